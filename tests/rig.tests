@@ -1,0 +1,31 @@
+// A stand-in for the instrument, which writes down all that a matcher tells it.
+import framesets { Camera, Frame, Matcher, Reason, Receiver, Time }
+
+// It can't be copied or dropped, and remembers where it came from, so a mix-up would be seen.
+pub unique type Buffer { camera: Size, time: Time } must finish
+
+pub data Returned { camera: Size, time: Time, reason: Reason }
+pub data Rig { returned: List<Returned> = [] }
+
+pub Rig is Receiver<Buffer> {
+  fn give_back(edit self, take frame: Frame<Buffer>, reason: Reason) {
+    Buffer { camera, time } = take frame.buffer
+    expect (frame.camera, frame.time) == (camera, time)
+    @returned.push(Returned { camera, time, reason })
+  }
+}
+
+pub fn Rig.send(edit self, edit matcher: Matcher<Buffer>, camera: Size, times: [Int]) {
+  for time in times {
+    matcher.push(Frame { camera, time, buffer: Buffer { camera, time } }, edit self)
+  }
+}
+
+// The camera and time of each frame that has gone back for this reason.
+pub fn Rig.returned_as(self, reason: Reason) -> List<(Int, Int)> {
+  @returned.filter(each => each.reason == reason).map(each => (Int(each.camera), Int(each.time)))
+}
+
+pub fn cameras(count: Size, capacity: Size = 8, min_interval: Time = 1) -> List<Camera> {
+  List.filled(count, Camera { capacity, min_interval })
+}
