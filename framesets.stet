@@ -1,9 +1,14 @@
 // Groups the frames of unsynchronized cameras into sets, each with one frame from every camera, and
 // gives back the other buffers as early as it can. It only moves handles, and never sees a pixel.
+//
+// A set's spread is the time from its first frame to its last. Among the frames that are later than
+// the previous set's, the next set is the earliest one within the allowed spread that doesn't
+// overlap a tighter one in time. That depends only on the frames' times, and a set comes out as
+// soon as no future frame could change it.
 
 pub module
 
-import ./ring { Ring }
+import ./lanes { Lane, Window }
 
 // In nanoseconds since 1970, this is in the year 2116. The sum of two times still fits in an Int.
 pub const max_time = (1 << 62) - 1
@@ -24,63 +29,135 @@ pub data Frame<Buffer: Any + Owned> { camera: Size, time: Time, buffer: Buffer }
 
 // Why a buffer is going back.
 pub type Reason =
+  | used       // It was in a set.
   | unmatched  // No set within the allowed spread can have it.
+  | beaten     // A tighter set overlaps any that it could be in.
   | too_soon   // It wasn't at least min_interval later than its camera's previous frame.
-  | overflow   // Its camera's ring was full, and it was the oldest there.
+  | overflow   // Its camera's ring was full, it was the oldest there, and it had no set yet.
+
+// One frame from each camera. The matcher has a single one of these, and fills it for each set.
+pub unique type FrameSet<Buffer: Any + Owned> {
+  // When its first frame was taken.
+  pub readonly start: Time = 0,
+  // How much later its last frame was taken.
+  pub readonly spread: Time = 0,
+  // True if it had to come out while a future frame could still have improved it.
+  pub readonly is_forced: Bool = false,
+  members: List<Member<Buffer>>,
+}
+
+type Member<Buffer: Any + Owned> { time: Time, buffer: Buffer? }
+
+pub fn FrameSet.camera_count(self) -> Size { @members.size }
+
+pub fn FrameSet.time(self, camera: Size) -> Time { @members[camera].time }
+
+pub fn FrameSet.buffer(self, camera: Size) -> edit Buffer {
+  @members[camera].buffer else panic("this buffer has left its set")
+}
 
 // The caller's side, which is told of each buffer during the call that decides its fate.
 pub trait Receiver<Buffer: Any + Owned> {
+  // Lends a set. Its buffers go back as soon as this returns.
+  matched(edit self, edit set: FrameSet<Buffer>)
+
   // Called exactly once for each frame that was pushed.
   give_back(edit self, take frame: Frame<Buffer>, reason: Reason)
 }
 
-// What the matcher knows of one camera.
-type Lane<Buffer: Any + Owned> {
-  camera: Camera,
-  ring: Ring<Buffer>,
-  // The earliest time that a future frame can have.
-  horizon: Int = 0,
-}
-
 // It can't be copied or dropped, since its buffers would then go back twice or never.
-pub unique type Matcher<Buffer: Any + Owned> { lanes: List<Lane<Buffer>> } must finish
+pub unique type Matcher<Buffer: Any + Owned> {
+  max_spread: Time,
+  lanes: List<Lane<Buffer>>,
+  set: FrameSet<Buffer>,
+} must finish
 
-pub fn Matcher.new(cameras: [Camera]) -> Matcher<Buffer> {
+pub fn Matcher.new(cameras: [Camera], max_spread: Time) -> Matcher<Buffer> {
   require not cameras.is_empty()
 
-  var lanes = List<Lane<Buffer>>()
-
-  // A ring has a spare slot, since a new frame may make room for itself by settling an old one.
+  var all_lanes = List<Lane<Buffer>>(), members = List<Member<Buffer>>()
   for camera in cameras {
-    lanes.push(Lane { camera, ring: Ring.new(camera.capacity + 1) })
+    all_lanes.push(Lane.new(camera.capacity, camera.min_interval))
+    members.push(Member { time: 0, buffer: none })
   }
 
-  Matcher { lanes }
+  Matcher { max_spread, lanes: all_lanes, set: FrameSet { members } }
 }
 
 // Takes a frame that has arrived. Each camera's frames have to come in the order they were taken.
 pub fn Matcher.push(edit self, take frame: Frame<Buffer>, edit receiver: any Receiver<Buffer>) {
   require frame.camera < @lanes.size
 
-  edit lane = @lanes[frame.camera]
-  if frame.time < lane.horizon {
+  if frame.time < @lanes[frame.camera].horizon {
     receiver.give_back(frame, :too_soon)
     return
   }
 
   Frame { camera, time, buffer } = take frame
-  lane.ring.push(time, buffer)
-  lane.horizon = time + lane.camera.min_interval
-  if lane.ring.size > lane.camera.capacity { receiver.give_back(@pop(camera), :overflow) }
+  @lanes[camera].push(time, buffer)
+  @settle(edit receiver)
+  if @lanes[camera].is_overfull() { @make_room(camera, edit receiver) }
 }
 
-// Ends the run, and gives back every buffer that's still held.
+// Ends the run. The sets that were waiting come out, and every other buffer goes back.
 pub fn Matcher.finish(take self, edit receiver: any Receiver<Buffer>) {
   var matcher = take self
-  matcher.give_back_before(max_time + 1, :unmatched, edit receiver)
+  for edit lane in matcher.lanes { lane.stop() }
+  matcher.settle(edit receiver)
 
-  Matcher { lanes } = take matcher
-  for lane in take lanes { lane.ring.close() }
+  Matcher { lanes: stopped, set, .. } = take matcher
+  for lane in take stopped { lane.close() }
+  for member in take set.members {
+    if take member.buffer is some(_held) { panic("a buffer was left in a set") }
+  }
+}
+
+// Deals with the oldest frames, until nothing more can be decided without a new one.
+fn Matcher.settle(edit self, edit receiver: any Receiver<Buffer>) {
+  while lanes.front_window(@lanes) is some(window) {
+    if window.spread() > @max_spread {
+      @give_back_before(window.end - @max_spread, :unmatched, edit receiver)
+      continue
+    }
+
+    match lanes.judge(edit @lanes, window) {
+      :best => @emit(window, false, edit receiver)
+      :beaten(rival_start) => @give_back_before(rival_start, :beaten, edit receiver)
+      :undecided => return
+    }
+  }
+}
+
+// A set that's only waiting to be improved is better sent early than broken up.
+fn Matcher.make_room(edit self, camera: Size, edit receiver: any Receiver<Buffer>) {
+  if lanes.front_window(@lanes) is some(window) and window.is_complete {
+    @emit(window, true, edit receiver)
+  } else {
+    receiver.give_back(@pop(camera), :overflow)
+  }
+
+  @settle(edit receiver)
+}
+
+// Makes a set of each camera's oldest frame.
+fn Matcher.emit(edit self, window: Window, is_forced: Bool, edit receiver: any Receiver<Buffer>) {
+  @set.start = window.start
+  @set.spread = window.spread()
+  @set.is_forced = is_forced
+  for camera in 0..@lanes.size {
+    Frame { time, buffer, .. } = @pop(camera)
+    edit member = @set.members[camera]
+    member.time = time
+    if replace(edit member.buffer, buffer) is some(_held) { panic("a buffer was left in a set") }
+  }
+
+  receiver.matched(edit @set)
+  for camera in 0..@lanes.size {
+    edit member = @set.members[camera]
+    if member.buffer.take() is some(buffer) {
+      receiver.give_back(Frame { camera, time: member.time, buffer }, :used)
+    }
+  }
 }
 
 fn Matcher.give_back_before(
@@ -98,5 +175,3 @@ fn Matcher.pop(edit self, camera: Size) -> Frame<Buffer> {
   edit ring = @lanes[camera].ring
   Frame { camera, time: ring.time(0), buffer: ring.pop() }
 }
-
-fn Lane.has_frame_before(self, limit: Int) -> Bool { @ring.size > 0 and @ring.time(0) < limit }

@@ -1,13 +1,24 @@
 // A stand-in for the instrument, which writes down all that a matcher tells it.
-import framesets { Camera, Frame, Matcher, Reason, Receiver, Time }
+import framesets { Camera, Frame, FrameSet, Matcher, Reason, Receiver, Time }
 
 // It can't be copied or dropped, and remembers where it came from, so a mix-up would be seen.
 pub unique type Buffer { camera: Size, time: Time } must finish
 
 pub data Returned { camera: Size, time: Time, reason: Reason }
-pub data Rig { returned: List<Returned> = [] }
+pub data Matched { times: List<Int>, is_forced: Bool }
+pub data Rig { sets: List<Matched> = [], returned: List<Returned> = [] }
 
 pub Rig is Receiver<Buffer> {
+  fn matched(edit self, edit set: FrameSet<Buffer>) {
+    times = List.filled_by(set.camera_count(), camera => Int(set.time(camera)))
+    for camera, time in times {
+      expect (set.buffer(camera).camera, set.buffer(camera).time) == (camera, time)
+    }
+
+    expect times.min() == set.start and times.max() == set.start + set.spread
+    @sets.push(Matched { times, is_forced: set.is_forced })
+  }
+
   fn give_back(edit self, take frame: Frame<Buffer>, reason: Reason) {
     Buffer { camera, time } = take frame.buffer
     expect (frame.camera, frame.time) == (camera, time)
@@ -20,6 +31,8 @@ pub fn Rig.send(edit self, edit matcher: Matcher<Buffer>, camera: Size, times: [
     matcher.push(Frame { camera, time, buffer: Buffer { camera, time } }, edit self)
   }
 }
+
+pub fn Rig.set_times(self) -> List<List<Int>> { @sets.map(set => set.times) }
 
 // The camera and time of each frame that has gone back for this reason.
 pub fn Rig.returned_as(self, reason: Reason) -> List<(Int, Int)> {

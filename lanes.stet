@@ -1,0 +1,115 @@
+// What's known of each camera, and the searches over it that decide which frames belong together.
+import ./ring { Ring }
+
+// Later than any frame, by more than any spread.
+const end_of_time = Int.max_value()
+
+pub type Lane<Buffer: Any + Owned> {
+  capacity: Size,
+  min_interval: Int,
+  pub ring: Ring<Buffer>,
+  // The earliest time that a future frame can have.
+  pub readonly horizon: Int = 0,
+  // How far `judge` has looked. It's kept here so that a search needs no memory of its own.
+  cursor: Size = 0,
+  cursor_time: Int = 0,
+}
+
+// The ring has a spare slot, since a new frame may make room for itself by settling an old one.
+pub fn Lane.new(capacity: Size, min_interval: Int) -> Lane<Buffer> {
+  Lane { capacity, min_interval, ring: Ring.new(capacity + 1) }
+}
+
+pub fn Lane.push(edit self, time: Int, take buffer: Buffer) {
+  @ring.push(time, buffer)
+  @horizon = time + @min_interval
+}
+
+pub fn Lane.is_overfull(self) -> Bool { @ring.size > @capacity }
+
+pub fn Lane.has_frame_before(self, limit: Int) -> Bool { @ring.size > 0 and @ring.time(0) < limit }
+
+// Records that no more frames will come.
+pub fn Lane.stop(edit self) { @horizon = end_of_time }
+
+pub fn Lane.close(take self) { @ring.close() }
+
+// The time that's covered by each camera's oldest frame. Where a camera has none, the window isn't
+// complete, and ends as early as that camera's next frame could let it.
+pub data Window { start: Int, end: Int, is_complete: Bool }
+
+pub fn Window.spread(self) -> Int { @end - @start }
+
+// Returns none if no frame is held.
+pub fn front_window<Buffer: Any + Owned>(lanes: [Lane<Buffer>]) -> Window? {
+  var start = end_of_time, end = 0, is_complete = true
+  for lane in lanes {
+    if lane.ring.size == 0 {
+      end = max(end, lane.horizon)
+      is_complete = false
+    } else {
+      start = min(start, lane.ring.time(0))
+      end = max(end, lane.ring.time(0))
+    }
+  }
+
+  if start == end_of_time { none } else { Window { start, end, is_complete } }
+}
+
+pub type Verdict =
+  | best         // It's complete, and no overlapping set is tighter or can be.
+  | beaten(Int)  // Whatever arrives, an overlapping set that starts at this time is tighter.
+  | undecided
+
+// Compares the front window with each later one that overlaps it. A cursor in each lane marks the
+// rival's frames, and moving the earliest cursor on gives the next rival.
+//
+// A camera with no frame is supposed to send the one that suits the front window best. If the
+// window is beaten even then, it's beaten whenever that frame is really taken.
+pub fn judge<Buffer: Any + Owned>(edit lanes: [Lane<Buffer>], window: Window) -> Verdict {
+  for edit lane in lanes {
+    lane.cursor = 0
+    lane.cursor_time = if lane.ring.size > 0 {
+      lane.ring.time(0)
+    } else {
+      max(lane.horizon, window.start)
+    }
+  }
+
+  var rival_end = window.end, needs_future_frame = false
+
+  // An overlapping rival starts by window.end, so one that ends this late can't be tighter.
+  while rival_end - window.end < window.spread() {
+    edit lane = lanes[earliest_cursor(lanes)]
+    rival_start = lane.cursor_time
+    if rival_start > window.end { break }
+    if rival_end - rival_start < window.spread() {
+      return if needs_future_frame { :undecided } else { :beaten(rival_start) }
+    }
+
+    lane.cursor += 1
+    if lane.cursor < lane.ring.size {
+      lane.cursor_time = lane.ring.time(lane.cursor)
+      rival_end = max(rival_end, lane.cursor_time)
+    } else {
+      if not window.is_complete { break }
+
+      // From here on, rivals need a frame that may never come, or may come at any time from the
+      // horizon on. So it never has to be a rival's first.
+      needs_future_frame = true
+      lane.cursor_time = end_of_time
+      rival_end = max(rival_end, lane.horizon)
+    }
+  }
+
+  if window.is_complete { :best } else { :undecided }
+}
+
+fn earliest_cursor<Buffer: Any + Owned>(lanes: [Lane<Buffer>]) -> Size {
+  var earliest = 0, time = end_of_time
+  for camera, lane in lanes {
+    if lane.cursor_time < time { (earliest, time) = (camera, lane.cursor_time) }
+  }
+
+  earliest
+}
