@@ -34,6 +34,7 @@ pub type Reason =
   | beaten     // A tighter set overlaps any that it could be in.
   | too_soon   // It wasn't at least min_interval later than its camera's previous frame.
   | overflow   // Its camera's ring was full, it was the oldest there, and it had no set yet.
+  | timed_out  // Its deadline passed, and it had no set yet.
 
 // One frame from each camera. The matcher has a single one of these, and fills it for each set.
 pub unique type FrameSet<Buffer: Any + Owned> {
@@ -68,11 +69,18 @@ pub trait Receiver<Buffer: Any + Owned> {
 // It can't be copied or dropped, since its buffers would then go back twice or never.
 pub unique type Matcher<Buffer: Any + Owned> {
   max_spread: Time,
+  max_wait: Time,
   lanes: List<Lane<Buffer>>,
   set: FrameSet<Buffer>,
 } must finish
 
-pub fn Matcher.new(cameras: [Camera], max_spread: Time) -> Matcher<Buffer> {
+// A frame's deadline is max_wait after it was taken. That should be more than max_spread plus the
+// longest delay of any camera, or frames will time out before their partners can arrive.
+pub fn Matcher.new(
+  cameras: [Camera],
+  max_spread: Time,
+  max_wait: Time = max_time,
+) -> Matcher<Buffer> {
   require not cameras.is_empty()
 
   var all_lanes = List<Lane<Buffer>>(), members = List<Member<Buffer>>()
@@ -81,7 +89,7 @@ pub fn Matcher.new(cameras: [Camera], max_spread: Time) -> Matcher<Buffer> {
     members.push(Member { time: 0, buffer: none })
   }
 
-  Matcher { max_spread, lanes: all_lanes, set: FrameSet { members } }
+  Matcher { max_spread, max_wait, lanes: all_lanes, set: FrameSet { members } }
 }
 
 // Takes a frame that has arrived. Each camera's frames have to come in the order they were taken.
@@ -97,6 +105,23 @@ pub fn Matcher.push(edit self, take frame: Frame<Buffer>, edit receiver: any Rec
   @lanes[camera].push(time, buffer)
   @settle(edit receiver)
   if @lanes[camera].is_overfull() { @make_room(camera, edit receiver) }
+}
+
+// When `expire` will next have something to do, or none if no frame is held.
+pub fn Matcher.deadline(self) -> Int? { (try lanes.front_window(@lanes)).start + @max_wait }
+
+// Stops waiting for the frames whose deadlines are at or before `now`, on the frames' own clock.
+// One that has a set comes out in it, and the others go back.
+pub fn Matcher.expire(edit self, now: Int, edit receiver: any Receiver<Buffer>) {
+  while lanes.front_window(@lanes) is some(window) and window.start + @max_wait <= now {
+    if window.is_complete {
+      @emit(window, true, edit receiver)
+    } else {
+      @give_back_before(window.start + 1, :timed_out, edit receiver)
+    }
+
+    @settle(edit receiver)
+  }
 }
 
 // Ends the run. The sets that were waiting come out, and every other buffer goes back.

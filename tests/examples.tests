@@ -117,3 +117,38 @@ test "the largest times and spreads don't overflow" {
   matcher.finish(edit rig)
   expect rig.set_times() == [[max_time, max_time]]
 }
+
+test "a waiting set comes out at its first frame's deadline" {
+  var rig = Rig {}, matcher = Matcher<Buffer>.new(cameras(2), max_spread: 10, max_wait: 30)
+  expect matcher.deadline() is none
+  rig.send(edit matcher, 1, [104])
+  rig.send(edit matcher, 0, [100])
+  expect matcher.deadline() == 130
+  matcher.expire(129, edit rig)
+  expect rig.sets == []
+  matcher.expire(130, edit rig)
+  expect rig.sets == [Matched { times: [100, 104], is_forced: true }]
+  expect matcher.deadline() is none
+  matcher.finish(edit rig)
+}
+
+test "a silent camera can't hold the others' buffers, and sets resume when it's back" {
+  var rig = Rig {}, matcher = Matcher<Buffer>.new(cameras(2), max_spread: 3, max_wait: 30)
+  rig.send(edit matcher, 0, [100, 110, 120])
+  matcher.expire(140, edit rig)
+  expect rig.returned_as(:timed_out) == [(0, 100), (0, 110)] and matcher.deadline() == 150
+  rig.send(edit matcher, 1, [110, 120])
+  expect rig.set_times() == [[120, 120]] and rig.returned_as(:unmatched) == [(1, 110)]
+  matcher.finish(edit rig)
+}
+
+test "a frame that arrives after its set was forced out can't make an earlier set" {
+  var rig = Rig {}, matcher = Matcher<Buffer>.new(cameras(2), max_spread: 10, max_wait: 30)
+  rig.send(edit matcher, 0, [100])
+  rig.send(edit matcher, 1, [108])
+  matcher.expire(130, edit rig)
+  rig.send(edit matcher, 0, [107])
+  rig.send(edit matcher, 1, [107, 115])
+  matcher.finish(edit rig)
+  expect rig.set_times() == [[100, 108], [107, 115]]
+}
