@@ -72,6 +72,10 @@ pub unique type Matcher<Buffer: Any + Owned> {
   max_wait: Time,
   lanes: List<Lane<Buffer>>,
   set: FrameSet<Buffer>,
+  // The window of the oldest frames, as the last call left it.
+  front: Window? = none,
+  // Frames up to this time may have depended on one that has just left a ring.
+  recheck_until: Int = 0,
 } must finish
 
 // A frame's deadline is max_wait after it was taken. That should be more than max_spread plus the
@@ -96,7 +100,8 @@ pub fn Matcher.new(
 pub fn Matcher.push(edit self, take frame: Frame<Buffer>, edit receiver: any Receiver<Buffer>) {
   require frame.camera < @lanes.size
 
-  if frame.time < @lanes[frame.camera].horizon {
+  horizon = @lanes[frame.camera].horizon
+  if frame.time < horizon {
     receiver.give_back(frame, :too_soon)
     return
   }
@@ -104,16 +109,19 @@ pub fn Matcher.push(edit self, take frame: Frame<Buffer>, edit receiver: any Rec
   Frame { camera, time, buffer } = take frame
   @lanes[camera].push(time, buffer)
   @settle(edit receiver)
+
+  // Other frames may have been counting on one from this camera, at a time that it has now passed.
+  @give_back_unmatched(horizon - @max_spread, @lanes[camera].horizon - 1, edit receiver)
   if @lanes[camera].is_overfull() { @make_room(camera, edit receiver) }
 }
 
 // When `expire` will next have something to do, or none if no frame is held.
-pub fn Matcher.deadline(self) -> Int? { (try lanes.front_window(@lanes)).start + @max_wait }
+pub fn Matcher.deadline(self) -> Int? { (try @front).start + @max_wait }
 
 // Stops waiting for the frames whose deadlines are at or before `now`, on the frames' own clock.
 // One that has a set comes out in it, and the others go back.
 pub fn Matcher.expire(edit self, now: Int, edit receiver: any Receiver<Buffer>) {
-  while lanes.front_window(@lanes) is some(window) and window.start + @max_wait <= now {
+  while @front is some(window) and window.start + @max_wait <= now {
     if window.is_complete {
       @emit(window, true, edit receiver)
     } else {
@@ -139,7 +147,9 @@ pub fn Matcher.finish(take self, edit receiver: any Receiver<Buffer>) {
 
 // Deals with the oldest frames, until nothing more can be decided without a new one.
 fn Matcher.settle(edit self, edit receiver: any Receiver<Buffer>) {
-  while lanes.front_window(@lanes) is some(window) {
+  loop {
+    @front = lanes.front_window(@lanes)
+    window = @front else break
     if window.spread() > @max_spread {
       @give_back_before(window.end - @max_spread, :unmatched, edit receiver)
       continue
@@ -148,14 +158,35 @@ fn Matcher.settle(edit self, edit receiver: any Receiver<Buffer>) {
     match lanes.judge(edit @lanes, window) {
       :best => @emit(window, false, edit receiver)
       :beaten(rival_start) => @give_back_before(rival_start, :beaten, edit receiver)
-      :undecided => return
+      :undecided => break
     }
+  }
+
+  @give_back_unmatched(0, replace(edit @recheck_until, 0), edit receiver)
+}
+
+// Gives back the frames in from..=to that can't be in any set, wherever they are in their rings.
+// That changes no other frame's chances, so there's nothing to settle afterward.
+fn Matcher.give_back_unmatched(edit self, from: Int, to: Int, edit receiver: any Receiver<Buffer>) {
+  front = @front else return
+
+  // The front window is within the allowed spread, so the frames near it all have a chance.
+  var unchecked = max(from, front.start + @max_spread + 1)
+  while lanes.first_dead_zone(@lanes, unchecked, to, @max_spread) is some(zone) {
+    for camera in 0..@lanes.size {
+      edit ring = @lanes[camera].ring
+      ring.remove(ring.count_before(zone.from), ring.count_before(zone.to), (time, take buffer) => {
+        receiver.give_back(Frame { camera, time, buffer }, :unmatched)
+      })
+    }
+
+    unchecked = zone.to
   }
 }
 
 // A set that's only waiting to be improved is better sent early than broken up.
 fn Matcher.make_room(edit self, camera: Size, edit receiver: any Receiver<Buffer>) {
-  if lanes.front_window(@lanes) is some(window) and window.is_complete {
+  if @front is some(window) and window.is_complete {
     @emit(window, true, edit receiver)
   } else {
     receiver.give_back(@pop(camera), :overflow)
@@ -198,5 +229,7 @@ fn Matcher.give_back_before(
 
 fn Matcher.pop(edit self, camera: Size) -> Frame<Buffer> {
   edit ring = @lanes[camera].ring
-  Frame { camera, time: ring.time(0), buffer: ring.pop() }
+  time = ring.time(0)
+  @recheck_until = max(@recheck_until, time + @max_spread)
+  Frame { camera, time, buffer: ring.pop() }
 }

@@ -34,22 +34,30 @@ pub fn Lane.stop(edit self) { @horizon = end_of_time }
 
 pub fn Lane.close(take self) { @ring.close() }
 
-// The time that's covered by each camera's oldest frame. Where a camera has none, the window isn't
-// complete, and ends as early as that camera's next frame could let it.
+// The time that's covered by one frame from each camera. Where a camera has none yet, the window
+// isn't complete, and ends as early as that camera's next frame could let it.
 pub data Window { start: Int, end: Int, is_complete: Bool }
 
 pub fn Window.spread(self) -> Int { @end - @start }
 
-// Returns none if no frame is held.
+// The window of each camera's oldest frame, or none if no frame is held.
 pub fn front_window<Buffer: Any + Owned>(lanes: [Lane<Buffer>]) -> Window? {
+  window_of(lanes, _ => 0)
+}
+
+fn window_of<Buffer: Any + Owned>(
+  lanes: [Lane<Buffer>],
+  position_in: fn(Ring<Buffer>) -> Size,
+) -> Window? {
   var start = end_of_time, end = 0, is_complete = true
   for lane in lanes {
-    if lane.ring.size == 0 {
+    position = position_in(lane.ring)
+    if position == lane.ring.size {
       end = max(end, lane.horizon)
       is_complete = false
     } else {
-      start = min(start, lane.ring.time(0))
-      end = max(end, lane.ring.time(0))
+      start = min(start, lane.ring.time(position))
+      end = max(end, lane.ring.time(position))
     }
   }
 
@@ -112,4 +120,55 @@ fn earliest_cursor<Buffer: Any + Owned>(lanes: [Lane<Buffer>]) -> Size {
   }
 
   earliest
+}
+
+// The times from..to, in which no frame can be in a set within the allowed spread.
+pub data DeadZone { from: Int, to: Int }
+
+// Finds the first dead zone that begins with a frame in from..=to. A stretch of max_spread is open
+// if every camera has a frame in it or may yet send one, and the search steps over such stretches.
+pub fn first_dead_zone<Buffer: Any + Owned>(
+  lanes: [Lane<Buffer>],
+  from: Int,
+  to: Int,
+  max_spread: Int,
+) -> DeadZone? {
+  var unchecked = from
+  while unchecked <= to {
+    window = try window_of(lanes, ring => ring.count_before(unchecked))
+    if window.start > to { break }
+
+    open_start = if window.spread() <= max_spread {
+      window.start
+    } else {
+      latest_open_start(lanes, window.start, max_spread)
+        else return DeadZone { from: window.start, to: window.end - max_spread }
+    }
+
+    unchecked = open_start + max_spread + 1
+  }
+
+  none
+}
+
+// The start of the latest open stretch that includes `time`.
+fn latest_open_start<Buffer: Any + Owned>(
+  lanes: [Lane<Buffer>],
+  time: Int,
+  max_spread: Int,
+) -> Int? {
+  var start = time
+  while start >= time - max_spread {
+    tried = start
+    for lane in lanes {
+      if lane.horizon <= start + max_spread { continue }
+      count = lane.ring.count_before(start + max_spread + 1)
+      if count == 0 { return none }
+      start = min(start, lane.ring.time(count - 1))
+    }
+
+    if start == tried { return start }
+  }
+
+  none
 }

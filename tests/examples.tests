@@ -152,3 +152,22 @@ test "a frame that arrives after its set was forced out can't make an earlier se
   matcher.finish(edit rig)
   expect rig.set_times() == [[100, 108], [107, 115]]
 }
+
+test "frames with no partner go back from the middle of a ring, while a third camera is late" {
+  var rig = Rig {}, matcher = Matcher<Buffer>.new(cameras(3), max_spread: 2)
+  rig.send(edit matcher, 0, [0, 10, 20, 30])
+  rig.send(edit matcher, 1, [1, 31])
+  expect rig.returned_as(:unmatched) == [(0, 10), (0, 20)]
+  rig.send(edit matcher, 2, [2, 29])
+  matcher.finish(edit rig)
+  expect rig.set_times() == [[0, 1, 2], [30, 31, 29]]
+}
+
+test "a frame with no partner doesn't push a useful one out of a full ring" {
+  var rig = Rig {}, matcher = Matcher<Buffer>.new(cameras(3, capacity: 2), max_spread: 2)
+  rig.send(edit matcher, 1, [1, 41])
+  rig.send(edit matcher, 0, [0, 10, 20, 30, 40])
+  expect rig.returned_as(:unmatched) == [(0, 10), (0, 20), (0, 30)]
+  expect rig.returned_as(:overflow) == []
+  matcher.finish(edit rig)
+}

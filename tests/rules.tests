@@ -1,0 +1,157 @@
+// Random runs with small rings, deadlines and bad timestamps. After every call, the rules are
+// checked from outside, on the frames that were pushed and haven't come back.
+import framesets { Camera, Matcher }
+import random
+import ./model { Choice, Streams, first_of, last_of, spread_of }
+import ./rig { Buffer, Rig }
+
+data World {
+  cameras: List<Camera>,
+  max_spread: Int,
+  max_wait: Int,
+  held: Streams,
+  // The earliest time that each camera's next frame may have.
+  horizons: List<Int>,
+  previous_set: Choice? = none,
+}
+
+// Returns false if the frame has to be refused.
+fn World.arrive(edit self, camera: Size, time: Int) -> Bool {
+  if time < @horizons[camera] { return false }
+  @held[camera].push(time)
+  @horizons[camera] = time + @cameras[camera].min_interval
+  true
+}
+
+// Checks what one call reported, and takes its frames out of those that are held.
+fn World.account_for(edit self, rig: Rig) {
+  var in_sets = List<(Int, Int)>()
+  for set in rig.sets {
+    expect set.times.size == @cameras.size and spread_of(set.times) <= @max_spread
+    if @previous_set is some(previous) {
+      expect first_of(previous) < first_of(set.times) and last_of(previous) < last_of(set.times)
+      for camera, time in set.times { expect previous[camera] < time }
+    }
+
+    @previous_set = set.times
+    for camera, time in set.times { in_sets.push((camera, time)) }
+  }
+
+  expect rig.returned_as(:used) == in_sets
+  for frame in rig.returned {
+    position = @held[frame.camera].find(frame.time) else panic("{frame} wasn't held")
+    _ = @held[frame.camera].remove(position)
+  }
+}
+
+// Some of the things that could happen next: each camera in a group sends one more frame, as near
+// to a common time as it can, and then all of them stop. The checks below only need one that suits.
+fn World.futures(self) -> List<Streams> {
+  var futures = List<Streams>()
+  for time in Set.of(@held.flat_map(stream => stream)) {
+    for group in 0..1 << @cameras.size {
+      var future = copy @held
+      for camera, horizon in @horizons {
+        if ((group >> camera) & 1) == 1 { future[camera].push(max(horizon, time)) }
+      }
+
+      futures.push(future)
+    }
+  }
+
+  futures
+}
+
+fn World.expect_nothing_held_in_vain(self) {
+  futures = @futures()
+  next_sets = futures.filter_map(future => model.next_set(future, @max_spread))
+
+  // A set that could come out now is waiting for a tighter one.
+  if model.next_set(@held, @max_spread) is some(waiting) {
+    expect next_sets.any(set => spread_of(set) < spread_of(waiting))
+  }
+
+  possible_sets = futures.flat_map(future => model.allowed_sets(future, @max_spread))
+  for camera, stream in @held {
+    expect stream.size <= @cameras[camera].capacity
+    for time in stream { expect possible_sets.any(set => set[camera] == time) }
+    if stream.first() is some(oldest) {
+      expect futures.any(future => is_chosen(future, @max_spread, camera, oldest))
+    }
+  }
+}
+
+fn is_chosen(streams: Streams, max_spread: Int, camera: Size, time: Int) -> Bool {
+  model.all_sets(streams, max_spread).any(set => set[camera] == time)
+}
+
+fn World.push(edit self, edit matcher: Matcher<Buffer>, camera: Size, time: Int) {
+  var rig = Rig {}
+  rig.send(edit matcher, camera, [time])
+  if not @arrive(camera, time) {
+    expect rig.returned.size == 1 and rig.returned_as(:too_soon) == [(camera, time)]
+    return
+  }
+
+  @account_for(rig)
+  expect rig.returned_as(:too_soon) == [] and rig.returned_as(:timed_out) == []
+  overflows = rig.returned_as(:overflow).size + rig.sets.count(set => set.is_forced)
+  was_full = @held[camera].size + rig.returned.count(frame => frame.camera == camera)
+    > @cameras[camera].capacity
+
+  expect overflows <= if was_full { 1 } else { 0 }
+}
+
+fn World.expire(edit self, edit matcher: Matcher<Buffer>, now: Int) {
+  var rig = Rig {}
+  matcher.expire(now, edit rig)
+  @account_for(rig)
+  for (_, time) in rig.returned_as(:timed_out) { expect time + @max_wait <= now }
+  for set in rig.sets {
+    expect not set.is_forced or first_of(set.times) + @max_wait <= now
+  }
+
+  for stream in @held { expect stream.all(time => now < time + @max_wait) }
+}
+
+fn random_run(seed: Int) {
+  var rng = random.new(seed), cameras = List<Camera>()
+  for _ in 0..2 + rng.below(3) {
+    cameras.push(Camera { capacity: 1 + rng.below(7), min_interval: 1 + rng.below(6) })
+  }
+
+  var world = World {
+    cameras,
+    max_spread: rng.below(9),
+    max_wait: rng.below(30),
+    held: List.filled(cameras.size, List<Int>()),
+    horizons: List.filled(cameras.size, 0),
+  }
+
+  var matcher = Matcher<Buffer>.new(cameras, world.max_spread, world.max_wait)
+  jitters = List.filled_by(cameras.size, _ => 1 + rng.below(12))
+  for _ in 0..40 {
+    camera = rng.below(cameras.size)
+    horizon = world.horizons[camera]
+    match rng.below(16) {
+      0 => world.expire(edit matcher, horizon + rng.below(20))
+      1 => world.push(edit matcher, camera, rng.below(horizon + 1))
+      2 => world.push(edit matcher, camera, horizon + rng.below(30))
+      else => world.push(edit matcher, camera, horizon + rng.below(jitters[camera]))
+    }
+
+    world.expect_nothing_held_in_vain()
+    oldest = world.held.flat_map(stream => stream).min()
+    expect matcher.deadline() == oldest.map(time => time + world.max_wait)
+  }
+
+  var rig = Rig {}
+  matcher.finish(edit rig)
+  expect rig.set_times() == model.all_sets(world.held, world.max_spread)
+  world.account_for(rig)
+  expect world.held.all(stream => stream.is_empty())
+}
+
+test "the rules hold through overflows, deadlines and bad timestamps" (seed: u32) {
+  random_run(seed)
+}
