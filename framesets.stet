@@ -54,15 +54,23 @@ pub fn FrameSet.camera_count(self) -> Size { @members.size }
 pub fn FrameSet.time(self, camera: Size) -> Time { @members[camera].time }
 
 pub fn FrameSet.buffer(self, camera: Size) -> edit Buffer {
-  @members[camera].buffer else panic("this buffer has left its set")
+  @members[camera].buffer else panic("this buffer has already been kept")
+}
+
+// Takes a frame out of the set, for work that outlasts `matched`. The matcher won't give it back,
+// so the caller has to.
+pub fn FrameSet.keep(edit self, camera: Size) -> Frame<Buffer> {
+  edit member = @members[camera]
+  buffer = member.buffer.take() else panic("this buffer has already been kept")
+  Frame { camera, time: member.time, buffer }
 }
 
 // The caller's side, which is told of each buffer during the call that decides its fate.
 pub trait Receiver<Buffer: Any + Owned> {
-  // Lends a set. Its buffers go back as soon as this returns.
+  // Lends a set. Its buffers go back as soon as this returns, apart from any that it keeps.
   matched(edit self, edit set: FrameSet<Buffer>)
 
-  // Called exactly once for each frame that was pushed.
+  // Called exactly once for each frame that was pushed, unless it was kept from a set.
   give_back(edit self, take frame: Frame<Buffer>, reason: Reason)
 }
 
