@@ -84,6 +84,7 @@ pub unique type Matcher<Buffer: Any + Owned> {
   front: Window? = none,
   // Frames up to this time may have depended on one that has just left a ring.
   recheck_until: Int = 0,
+  latest_horizon: Int = 0,
 } must finish
 
 // A frame's deadline is max_wait after it was taken. That should be more than max_spread plus the
@@ -116,6 +117,7 @@ pub fn Matcher.push(edit self, take frame: Frame<Buffer>, edit receiver: any Rec
 
   Frame { camera, time, buffer } = take frame
   @lanes[camera].push(time, buffer)
+  @latest_horizon = max(@latest_horizon, @lanes[camera].horizon)
   @settle(edit receiver)
 
   // Other frames may have been counting on one from this camera, at a time that it has now passed.
@@ -178,9 +180,11 @@ fn Matcher.settle(edit self, edit receiver: any Receiver<Buffer>) {
 fn Matcher.give_back_unmatched(edit self, from: Int, to: Int, edit receiver: any Receiver<Buffer>) {
   front = @front else return
 
-  // The front window is within the allowed spread, so the frames near it all have a chance.
+  // A frame has a chance if it's near the front window, which is within the allowed spread, or so
+  // recent that every camera may yet send it a partner.
+  last = min(to, @latest_horizon - @max_spread - 1)
   var unchecked = max(from, front.start + @max_spread + 1)
-  while lanes.first_dead_zone(@lanes, unchecked, to, @max_spread) is some(zone) {
+  while lanes.first_dead_zone(@lanes, unchecked, last, @max_spread) is some(zone) {
     for camera in 0..@lanes.size {
       edit ring = @lanes[camera].ring
       ring.remove(ring.count_before(zone.from), ring.count_before(zone.to), (time, take buffer) => {

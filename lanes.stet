@@ -36,7 +36,7 @@ pub fn Lane.close(take self) { @ring.close() }
 
 // The time that's covered by one frame from each camera. Where a camera has none yet, the window
 // isn't complete, and ends as early as that camera's next frame could let it.
-pub data Window { start: Int, end: Int, is_complete: Bool }
+pub data Window { start: Int, end: Int, is_complete: Bool, first_camera: Size }
 
 pub fn Window.spread(self) -> Int { @end - @start }
 
@@ -49,19 +49,20 @@ fn window_of<Buffer: Any + Owned>(
   lanes: [Lane<Buffer>],
   position_in: fn(Ring<Buffer>) -> Size,
 ) -> Window? {
-  var start = end_of_time, end = 0, is_complete = true
-  for lane in lanes {
+  var start = end_of_time, end = 0, is_complete = true, first_camera = 0
+  for camera, lane in lanes {
     position = position_in(lane.ring)
     if position == lane.ring.size {
       end = max(end, lane.horizon)
       is_complete = false
     } else {
-      start = min(start, lane.ring.time(position))
-      end = max(end, lane.ring.time(position))
+      time = lane.ring.time(position)
+      if time < start { (start, first_camera) = (time, camera) }
+      end = max(end, time)
     }
   }
 
-  if start == end_of_time { none } else { Window { start, end, is_complete } }
+  if start == end_of_time { none } else { Window { start, end, is_complete, first_camera } }
 }
 
 pub type Verdict =
@@ -75,6 +76,13 @@ pub type Verdict =
 // A camera with no frame is supposed to send the one that suits the front window best. If the
 // window is beaten even then, it's beaten whenever that frame is really taken.
 pub fn judge<Buffer: Any + Owned>(edit lanes: [Lane<Buffer>], window: Window) -> Verdict {
+  // Every rival needs the first camera's next frame, and that's usually enough to decide.
+  first = lanes[window.first_camera]
+  if first.ring.size == 1 {
+    if not window.is_complete { return :undecided }
+    if first.horizon - window.end >= window.spread() { return :best }
+  }
+
   for edit lane in lanes {
     lane.cursor = 0
     lane.cursor_time = if lane.ring.size > 0 {

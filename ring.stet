@@ -9,7 +9,7 @@ pub type Ring<Buffer: Any + Owned> {
   slots: List<Slot<Buffer>>,
   head: Size,
   pub readonly size: Size,
-}
+} where slots.size.is_power_of_two()
 
 pub fn Ring.new(capacity: Size) -> Ring<Buffer> {
   var slot_count = 1
@@ -27,7 +27,10 @@ pub fn Ring.time(self, position: Size) -> Int { @slots[@slot_of(position)].time 
 
 // The number of frames that were taken before `time`, which is also the position of the next one.
 pub fn Ring.count_before(self, time: Int) -> Size {
-  var low = 0, high = @size
+  if @size == 0 or @time(0) >= time { return 0 }
+  if @time(@size - 1) < time { return @size }
+
+  var low = 1, high = @size - 1
   while low < high {
     middle = (low + high) / 2
     if @time(middle) < time { low = middle + 1 } else { high = middle }
@@ -57,11 +60,17 @@ pub fn Ring.remove(edit self, from: Size, to: Size, removed: fn(Int, take Buffer
 
   if from == to { return }
   for position in from..to { removed(@time(position), @take_buffer(position)) }
-  for position in to..@size {
-    @slots.swap(@slot_of(position), @slot_of(position - (to - from)))
+
+  // The shorter side moves, since most gaps in a long ring are near one of its ends.
+  gap = to - from
+  if from < @size - to {
+    for position in reverse 0..from { @slots.swap(@slot_of(position), @slot_of(position + gap)) }
+    @head = @slot_of(gap)
+  } else {
+    for position in to..@size { @slots.swap(@slot_of(position), @slot_of(position - gap)) }
   }
 
-  @size -= to - from
+  @size -= gap
 }
 
 fn Ring.take_buffer(edit self, position: Size) -> Buffer {
