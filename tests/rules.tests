@@ -1,6 +1,6 @@
 // Random runs with small rings, deadlines and bad timestamps. After every call, the rules are
 // checked from outside, on the frames that were pushed and haven't come back.
-import framesets { Camera, Matcher }
+import framesets { Camera, Matcher, Time }
 import random
 import ./model { Choice, Streams, first_of, last_of, spread_of }
 import ./rig { Buffer, Rig }
@@ -13,6 +13,11 @@ data World {
   // The earliest time that each camera's next frame may have.
   horizons: List<Int>,
   previous_set: Choice? = none,
+}
+
+fn World.new(cameras: [Camera], max_spread: Int, max_wait: Int) -> World {
+  held = List.filled(cameras.size, List<Int>())
+  World { cameras, max_spread, max_wait, held, horizons: List.filled(cameras.size, 0) }
 }
 
 // Returns false if the frame has to be refused.
@@ -114,20 +119,21 @@ fn World.expire(edit self, edit matcher: Matcher<Buffer>, now: Int) {
   for stream in @held { expect stream.all(time => now < time + @max_wait) }
 }
 
+fn World.finish(edit self, take matcher: Matcher<Buffer>) {
+  var rig = Rig {}
+  matcher.finish(edit rig)
+  expect rig.set_times() == model.all_sets(@held, @max_spread)
+  @account_for(rig)
+  expect @held.all(stream => stream.is_empty())
+}
+
 fn random_run(seed: Int) {
   var rng = random.new(seed), cameras = List<Camera>()
   for _ in 0..2 + rng.below(3) {
     cameras.push(Camera { capacity: 1 + rng.below(7), min_interval: 1 + rng.below(6) })
   }
 
-  var world = World {
-    cameras,
-    max_spread: rng.below(9),
-    max_wait: rng.below(30),
-    held: List.filled(cameras.size, List<Int>()),
-    horizons: List.filled(cameras.size, 0),
-  }
-
+  var world = World.new(cameras, rng.below(9), rng.below(30))
   var matcher = Matcher<Buffer>.new(cameras, world.max_spread, world.max_wait)
   jitters = List.filled_by(cameras.size, _ => 1 + rng.below(12))
   for _ in 0..40 {
@@ -145,13 +151,36 @@ fn random_run(seed: Int) {
     expect matcher.deadline() == oldest.map(time => time + world.max_wait)
   }
 
-  var rig = Rig {}
-  matcher.finish(edit rig)
-  expect rig.set_times() == model.all_sets(world.held, world.max_spread)
-  world.account_for(rig)
-  expect world.held.all(stream => stream.is_empty())
+  world.finish(matcher)
 }
 
 test "the rules hold through overflows, deadlines and bad timestamps" (seed: u32) {
   random_run(seed)
+}
+
+type Capacity = Int where 1 <= it <= 4
+type Interval = Time where it >= 1
+type CameraIndex = Int where 0 <= it < 3
+type Step = push(CameraIndex, Time) | expire(Int)
+
+// Generated numbers lean toward the ends of their ranges, where a sum could overflow.
+test "the rules hold for times of any size" (
+  settings: [(Capacity, Interval); 3],
+  max_spread: Time,
+  max_wait: Time,
+  steps: List<Step>,
+) {
+  cameras = settings.map(((capacity, min_interval)) => Camera { capacity, min_interval })
+  var world = World.new(cameras, max_spread, max_wait)
+  var matcher = Matcher<Buffer>.new(cameras, max_spread, max_wait)
+  for step in steps {
+    match step {
+      :push(camera, time) => world.push(edit matcher, camera, time)
+      :expire(now) => world.expire(edit matcher, now)
+    }
+
+    world.expect_nothing_held_in_vain()
+  }
+
+  world.finish(matcher)
 }
