@@ -84,6 +84,7 @@ pub unique type Matcher<Buffer: Any + Owned> {
   front: Window? = none,
   // Frames up to this time may have depended on one that has just left a ring.
   recheck_until: Int = 0,
+  // The latest of the cameras' horizons.
   latest_horizon: Int = 0,
 } must finish
 

@@ -1,0 +1,23 @@
+// This file is only here for its proofs. What a call does with memory depends on its receiver too,
+// so the claim is made for one that doesn't use the heap itself.
+import ./framesets { Frame, FrameSet, Matcher, Reason, Receiver }
+
+pub data Latest { spread: Int = 0, buffer: u64 = 0 }
+
+pub Latest is Receiver<u64> {
+  fn matched(edit self, edit set: FrameSet<u64>) {
+    @spread = set.spread
+    @buffer = set.keep(0).buffer
+  }
+
+  fn give_back(edit self, take frame: Frame<u64>, _reason: Reason) { @buffer = frame.buffer }
+}
+
+// Every call that's made between creating a matcher and finishing it.
+pub fn handle_arrival(edit matcher: Matcher<u64>, take frame: Frame<u64>, edit latest: Latest) {
+  claim never allocates
+  claim never frees
+
+  matcher.push(frame, edit latest)
+  if matcher.deadline() is some(deadline) { matcher.expire(deadline, edit latest) }
+}
