@@ -82,8 +82,6 @@ pub unique type Matcher<Buffer: Any + Owned> {
   set: FrameSet<Buffer>,
   // The window of the oldest frames, as the last call left it.
   front: Window? = none,
-  // Frames up to this time may have depended on one that has just left a ring.
-  recheck_until: Int = 0,
   // The latest of the cameras' horizons.
   latest_horizon: Int = 0,
 } must finish
@@ -122,6 +120,8 @@ pub fn Matcher.push(edit self, take frame: Frame<Buffer>, edit receiver: any Rec
   @settle(edit receiver)
 
   // Other frames may have been counting on one from this camera, at a time that it has now passed.
+  // Only an arrival can strand a frame like this. When a ring's oldest frame leaves, the next one
+  // is an even nearer partner for all that lies beyond the front window.
   @give_back_unmatched(horizon - @max_spread, @lanes[camera].horizon - 1, edit receiver)
   if @lanes[camera].is_overfull() { @make_room(camera, edit receiver) }
 }
@@ -160,7 +160,7 @@ pub fn Matcher.finish(take self, edit receiver: any Receiver<Buffer>) {
 fn Matcher.settle(edit self, edit receiver: any Receiver<Buffer>) {
   loop {
     @front = lanes.front_window(@lanes)
-    window = @front else break
+    window = @front else return
     if window.spread() > @max_spread {
       @give_back_before(window.end - @max_spread, :unmatched, edit receiver)
       continue
@@ -169,11 +169,9 @@ fn Matcher.settle(edit self, edit receiver: any Receiver<Buffer>) {
     match lanes.judge(edit @lanes, window) {
       :best => @emit(window, false, edit receiver)
       :beaten(rival_start) => @give_back_before(rival_start, :beaten, edit receiver)
-      :undecided => break
+      :undecided => return
     }
   }
-
-  @give_back_unmatched(0, replace(edit @recheck_until, 0), edit receiver)
 }
 
 // Gives back the frames in from..=to that can't be in any set, wherever they are in their rings.
@@ -242,7 +240,5 @@ fn Matcher.give_back_before(
 
 fn Matcher.pop(edit self, camera: Size) -> Frame<Buffer> {
   edit ring = @lanes[camera].ring
-  time = ring.time(0)
-  @recheck_until = max(@recheck_until, time + @max_spread)
-  Frame { camera, time, buffer: ring.pop() }
+  Frame { camera, time: ring.time(0), buffer: ring.pop() }
 }

@@ -94,11 +94,11 @@ pub fn judge<Buffer: Any + Owned>(edit lanes: [Lane<Buffer>], window: Window) ->
 
   var rival_end = window.end, needs_future_frame = false
 
-  // An overlapping rival starts by window.end, so one that ends this late can't be tighter.
+  // An overlapping rival starts by window.end, so one that ends this late can't be tighter. Any
+  // other that starts at window.end is tighter, so the cursors never get past that.
   while rival_end - window.end < window.spread() {
     edit lane = lanes[earliest_cursor(lanes)]
     rival_start = lane.cursor_time
-    if rival_start > window.end { break }
     if rival_end - rival_start < window.spread() {
       return if needs_future_frame { :undecided } else { :beaten(rival_start) }
     }
