@@ -12,3 +12,11 @@
 4. Unless a ring overflows or a deadline passes, the sets are the closest ones, however the arrivals are interleaved.
 5. A set is kept waiting only while a future frame could improve it, and nothing is kept past its deadline.
 6. A buffer that can't be in any set is never held.
+
+## Other rules
+- If a camera has several frames between a set's first and last, the set gets the earliest, which leaves the most for later sets.
+- Two sets may overlap in time, but each camera's frame is later in the later set.
+- When a ring overflows, a set that's waiting comes out at once. If there's none, the ring's oldest frame goes back.
+- A frame that arrives after its deadline is still matched if it can be. Only `expire` times frames out.
+- A camera's timestamps are trusted. After one that's far in the future, or after its clock is reset, its frames go back as `too_soon` until the caller starts a new matcher.
+- A camera number that's out of range, or use of a buffer that was kept from its set, is the caller's bug, and panics.
