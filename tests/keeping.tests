@@ -1,4 +1,5 @@
 import framesets { Camera, Frame, FrameSet, Matcher, Reason, Receiver }
+import ./rig { Buffer, Matched, Rig, cameras }
 
 // Keeps the second camera's frames, as it would to write them to a disk later.
 data Recorder { kept: List<Frame<Text>> = [], returned: List<Text> = [] }
@@ -23,4 +24,27 @@ test "a frame that's kept from a set isn't also given back" {
     Frame { camera: 1, time: 10, buffer: "green 10" },
     Frame { camera: 1, time: 20, buffer: "green 20" },
   ]
+}
+
+type Ending = deadline | overflow | finish
+
+test "any of a waiting set's frames can be kept, whatever sends it out" {
+  ending = each(Ending.all)
+  keeps: List<Bool> = [each(false, true), each(false, true)]
+  var rig = Rig { keeps }
+  var matcher = Matcher<Buffer>.new(cameras(2, capacity: 1), max_spread: 10, max_wait: 30)
+  rig.send(edit matcher, 0, [0])
+  rig.send(edit matcher, 1, [5])
+  expect rig.sets == []
+  match ending {
+    :deadline => matcher.expire(30, edit rig)
+    :overflow => rig.send(edit matcher, 1, [15])
+    :finish => {}
+  }
+
+  matcher.finish(edit rig)
+  frames = [(0, 0), (1, 5)]
+  expect rig.sets == [Matched { times: [0, 5], is_forced: ending != :finish }]
+  expect rig.kept == frames.filter(((camera, _)) => keeps[camera])
+  expect rig.returned_as(:used) == frames.filter(((camera, _)) => not keeps[camera])
 }

@@ -6,13 +6,24 @@ pub unique type Buffer { camera: Size, time: Time } must finish
 
 pub data Returned { camera: Size, time: Time, reason: Reason }
 pub data Matched { times: List<Int>, is_forced: Bool }
-pub data Rig { sets: List<Matched> = [], returned: List<Returned> = [] }
+
+pub data Rig {
+  // Whether to keep each frame that it's lent in a set, in turn. It keeps none after those.
+  keeps: List<Bool> = [],
+  sets: List<Matched> = [],
+  returned: List<Returned> = [],
+  // The camera and time of each frame that it kept.
+  kept: List<(Int, Int)> = [],
+}
 
 pub Rig is Receiver<Buffer> {
   fn matched(edit self, edit set: FrameSet<Buffer>) {
     times = List.filled_by(set.camera_count(), camera => Int(set.time(camera)))
     for camera, time in times {
       expect (set.buffer(camera).camera, set.buffer(camera).time) == (camera, time)
+      if @keeps.get(@sets.size * times.size + camera) == true {
+        @kept.push(release(set.keep(camera)))
+      }
     }
 
     expect times.min() == set.start and times.max() == set.start + set.spread
@@ -20,10 +31,16 @@ pub Rig is Receiver<Buffer> {
   }
 
   fn give_back(edit self, take frame: Frame<Buffer>, reason: Reason) {
-    Buffer { camera, time } = take frame.buffer
-    expect (frame.camera, frame.time) == (camera, time)
+    (camera, time) = release(frame)
     @returned.push(Returned { camera, time, reason })
   }
+}
+
+// Returns a frame's camera and time, which have to be its buffer's too.
+fn release(take frame: Frame<Buffer>) -> (Int, Int) {
+  Buffer { camera, time } = take frame.buffer
+  expect (frame.camera, frame.time) == (camera, time)
+  (camera, time)
 }
 
 pub fn Rig.send(edit self, edit matcher: Matcher<Buffer>, camera: Size, times: [Int]) {

@@ -1,5 +1,5 @@
-// Random runs with small rings, deadlines and bad timestamps. After every call, the rules are
-// checked from outside, on the frames that were pushed and haven't come back.
+// Random runs with small rings, deadlines, bad timestamps and kept buffers. After every call, the
+// rules are checked from outside, on the frames that were pushed and haven't come back.
 import framesets { Camera, Matcher, Time }
 import random
 import ./model { Choice, Streams, first_of, last_of, spread_of }
@@ -13,6 +13,8 @@ data World {
   // The earliest time that each camera's next frame may have.
   horizons: List<Int>,
   previous_set: Choice? = none,
+  // Which of the frames that a call lends are kept.
+  keeps: List<Bool> = [],
 }
 
 fn World.new(cameras: [Camera], max_spread: Int, max_wait: Int) -> World {
@@ -30,7 +32,7 @@ fn World.arrive(edit self, camera: Size, time: Int) -> Bool {
 
 // Checks what one call reported, and takes its frames out of those that are held.
 fn World.account_for(edit self, rig: Rig) {
-  var in_sets = List<(Int, Int)>()
+  var used = List<(Int, Int)>(), kept = List<(Int, Int)>()
   for set in rig.sets {
     expect set.times.size == @cameras.size and spread_of(set.times) <= @max_spread
     if @previous_set is some(previous) {
@@ -39,13 +41,16 @@ fn World.account_for(edit self, rig: Rig) {
     }
 
     @previous_set = set.times
-    for camera, time in set.times { in_sets.push((camera, time)) }
+    for camera, time in set.times {
+      is_kept = @keeps.get(used.size + kept.size) == true
+      if is_kept { kept.push((camera, time)) } else { used.push((camera, time)) }
+    }
   }
 
-  expect rig.returned_as(:used) == in_sets
-  for frame in rig.returned {
-    position = @held[frame.camera].find(frame.time) else panic("{frame} wasn't held")
-    _ = @held[frame.camera].remove(position)
+  expect rig.returned_as(:used) == used and rig.kept == kept
+  for (camera, time) in kept + rig.returned.map(frame => (Int(frame.camera), Int(frame.time))) {
+    position = @held[camera].find(time) else panic("{(camera, time)} wasn't held")
+    _ = @held[camera].remove(position)
   }
 }
 
@@ -91,7 +96,8 @@ fn is_chosen(streams: Streams, max_spread: Int, camera: Size, time: Int) -> Bool
 }
 
 fn World.push(edit self, edit matcher: Matcher<Buffer>, camera: Size, time: Int) {
-  var rig = Rig {}
+  was_full = @held[camera].size == @cameras[camera].capacity
+  var rig = Rig { keeps: @keeps }
   rig.send(edit matcher, camera, [time])
   if not @arrive(camera, time) {
     expect rig.returned.size == 1 and rig.returned_as(:too_soon) == [(camera, time)]
@@ -101,14 +107,11 @@ fn World.push(edit self, edit matcher: Matcher<Buffer>, camera: Size, time: Int)
   @account_for(rig)
   expect rig.returned_as(:too_soon) == [] and rig.returned_as(:timed_out) == []
   overflows = rig.returned_as(:overflow).size + rig.sets.count(set => set.is_forced)
-  was_full = @held[camera].size + rig.returned.count(frame => frame.camera == camera)
-    > @cameras[camera].capacity
-
   expect overflows <= if was_full { 1 } else { 0 }
 }
 
 fn World.expire(edit self, edit matcher: Matcher<Buffer>, now: Int) {
-  var rig = Rig {}
+  var rig = Rig { keeps: @keeps }
   matcher.expire(now, edit rig)
   @account_for(rig)
   for (_, time) in rig.returned_as(:timed_out) { expect time + @max_wait <= now }
@@ -120,7 +123,7 @@ fn World.expire(edit self, edit matcher: Matcher<Buffer>, now: Int) {
 }
 
 fn World.finish(edit self, take matcher: Matcher<Buffer>) {
-  var rig = Rig {}
+  var rig = Rig { keeps: @keeps }
   matcher.finish(edit rig)
   expect rig.set_times() == model.all_sets(@held, @max_spread)
   @account_for(rig)
@@ -139,6 +142,7 @@ fn random_run(seed: Int) {
   for _ in 0..40 {
     camera = rng.below(cameras.size)
     horizon = world.horizons[camera]
+    world.keeps = List.filled_by(rng.below(20), _ => rng.chance(0.5))
     match rng.below(16) {
       0 => world.expire(edit matcher, horizon + rng.below(20))
       1 => world.push(edit matcher, camera, rng.below(horizon + 1))
@@ -154,14 +158,14 @@ fn random_run(seed: Int) {
   world.finish(matcher)
 }
 
-test "the rules hold through overflows, deadlines and bad timestamps" (seed: u32) {
+test "the rules hold through overflows, deadlines, bad timestamps and kept buffers" (seed: u32) {
   random_run(seed)
 }
 
 type Capacity = Int where 1 <= it <= 4
 type Interval = Time where it >= 1
 type CameraIndex = Int where 0 <= it < 3
-type Step = push(CameraIndex, Time) | expire(Int)
+type Step = push(CameraIndex, Time) | expire(Int) | keep(List<Bool>)
 
 // Generated numbers lean toward the ends of their ranges, where a sum could overflow.
 test "the rules hold for times of any size" (
@@ -177,6 +181,7 @@ test "the rules hold for times of any size" (
     match step {
       :push(camera, time) => world.push(edit matcher, camera, time)
       :expire(now) => world.expire(edit matcher, now)
+      :keep(keeps) => world.keeps = keeps
     }
 
     world.expect_nothing_held_in_vain()
