@@ -57,8 +57,8 @@ Times are whole numbers from 0 to 2^62 - 1, in any unit, and all on one clock. A
 A set's spread is the time from its first frame to its last. Among the frames that are later than the previous set's, the next set is the earliest one within `max_spread` that doesn't overlap a tighter one in time. It comes out as soon as no future frame could change that. If a deadline or a full ring sends it out sooner, its `is_forced` is true.
 
 - **`min_interval`** is the shortest time between two of a camera's frames, allowing for jitter. With it, a set seldom has to wait for the next frame. A frame that comes sooner goes back as `too_soon`.
-- **`capacity`** is always enough if it covers the frames that a camera takes in this time: the longest delay of any camera, plus the longest gap between any camera's frames, plus twice `max_spread`. Far fewer will often do, since useless frames don't stay. A ring that's much too short can lose every set, so watch for the reason `overflow`.
-- **`max_wait`** should be more than the longest delay plus `max_spread`.
+- **`capacity`** is always enough if it covers the frames that a camera takes in this time: the longest delay of any camera, plus the longest gap between any camera's frames, plus twice `max_spread`. If a camera starts after the others or stops before them, that counts as a gap. If you keep to the deadlines, it's also enough to cover `max_wait`. Far fewer will often do, since useless frames don't stay. A ring that's much too short can lose every set, so watch for the reason `overflow`.
+- **`max_wait`** should be more than the longest delay plus twice `max_spread`, since a tighter set can start as a waiting one ends. Then deadlines never change the sets, though they may still send one out as forced.
 
 bench/main.stet times runs of four million frames. On one core of a server, a frame took about 20 ns with two cameras, 25 to 40 ns with four and 140 ns with sixteen. With 4,000 frames waiting for a late camera, it took 115 ns.
 

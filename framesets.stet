@@ -86,8 +86,8 @@ pub unique type Matcher<Buffer: Any + Owned> {
   latest_horizon: Int = 0,
 } must finish
 
-// A frame's deadline is max_wait after it was taken. That should be more than max_spread plus the
-// longest delay of any camera, or frames will time out before their partners can arrive.
+// A frame's deadline is max_wait after it was taken. That should be more than the longest delay of
+// any camera plus twice max_spread, or a set may be forced out before a tighter one can arrive.
 pub fn Matcher.new(
   cameras: [Camera],
   max_spread: Time,

@@ -1,0 +1,137 @@
+// Checks the README's advice on `capacity` and `max_wait`, on runs in which each frame arrives some
+// time after it's taken, and the caller keeps to the deadlines.
+import framesets { Camera, Matcher, max_time }
+import random
+import ./model { Streams }
+import ./rig { Buffer, Rig }
+
+data Arrival { camera: Size, taken: Int, at: Int }
+
+// Each camera's arrivals are listed in the order that it took them.
+data Run { min_intervals: List<Int>, max_spread: Int, arrivals: List<Arrival> }
+
+fn Run.streams(self) -> Streams {
+  var streams = List.filled(@min_intervals.size, List<Int>())
+  for arrival in @arrivals { streams[arrival.camera].push(arrival.taken) }
+  streams
+}
+
+fn Run.closest_sets(self) -> List<List<Int>> { model.all_sets(@streams(), @max_spread) }
+
+fn Run.longest_delay(self) -> Int { @arrivals.map(each => each.at - each.taken).max() else 0 }
+
+// A camera that starts after the others, or stops before them, has a gap there too.
+fn Run.longest_gap(self) -> Int {
+  times = @arrivals.map(each => each.taken).sorted()
+  var longest = 0
+  for stream in @streams() {
+    marks = [times[0]] + stream + [times[times.size - 1]]
+    for at in 1..marks.size { longest = max(longest, marks[at] - marks[at - 1]) }
+  }
+
+  longest
+}
+
+// The most frames that each camera takes in any stretch of this length.
+fn Run.capacities_for(self, length: Int) -> List<Int> {
+  @streams().map(stream => {
+    stream.map(from => stream.count(time => from <= time <= from + length)).max() else 1
+  })
+}
+
+// The least that the README allows.
+fn Run.advised_wait(self) -> Int { @longest_delay() + 2 * @max_spread + 1 }
+
+fn Run.advised_capacities(self) -> List<Int> {
+  @capacities_for(@longest_delay() + @longest_gap() + 2 * @max_spread)
+}
+
+// A deadline that falls just as a frame arrives goes first, which is the worse order for the sets.
+fn Run.play(self, capacities: [Int], max_wait: Int) -> Rig {
+  cameras = List.filled_by(capacities.size, camera => {
+    Camera { capacity: capacities[camera], min_interval: @min_intervals[camera] }
+  })
+
+  var rig = Rig {}, matcher = Matcher<Buffer>.new(cameras, @max_spread, max_wait)
+  for arrival in @arrivals.sorted_by(each => each.at) {
+    matcher.expire(arrival.at, edit rig)
+    rig.send(edit matcher, arrival.camera, [arrival.taken])
+  }
+
+  matcher.finish(edit rig)
+  rig
+}
+
+// Cameras start and stop at times of their own, and drop frames. Some are always as late as they
+// can be, since that's what tests a limit.
+fn random_run(edit rng: random.Rng) -> Run {
+  var run = Run { min_intervals: [], max_spread: rng.below(12), arrivals: [] }
+  for camera in 0..2 + rng.below(3) {
+    min_interval = 1 + rng.below(14)
+    jitter = 1 + rng.below(8)
+    delay = if rng.chance(0.4) { 0 } else { rng.below(25) }
+    is_steady = rng.chance(0.5)
+    stop = 50 + rng.below(30)
+    var taken = rng.below(30), at = 0
+    while taken < stop {
+      at = max(at, taken + if is_steady { delay } else { rng.below(delay + 1) })
+      run.arrivals.push(Arrival { camera, taken, at })
+      taken += min_interval * (if rng.chance(0.1) { 2 } else { 1 }) + rng.below(jitter)
+    }
+
+    run.min_intervals.push(min_interval)
+  }
+
+  run
+}
+
+fn random_runs(seed: Int) -> List<Run> {
+  var rng = random.new(seed)
+  List.filled_by(4, _ => random_run(edit rng))
+}
+
+fn without_delay(streams: Streams) -> List<Arrival> {
+  var arrivals = List<Arrival>()
+  for camera, stream in streams {
+    for taken in stream { arrivals.push(Arrival { camera, taken, at: taken }) }
+  }
+
+  arrivals
+}
+
+test "deadlines at the advised wait don't change the sets, in rings that cover it" (seed: u32) {
+  for run in random_runs(seed) {
+    rig = run.play(run.capacities_for(run.advised_wait()), run.advised_wait())
+    expect rig.set_times() == run.closest_sets() and rig.returned_as(:overflow) == []
+  }
+}
+
+test "rings of the advised capacity never overflow, even with no deadline" (seed: u32) {
+  for run in random_runs(seed) {
+    rig = run.play(run.advised_capacities(), max_time)
+    expect rig.returned_as(:overflow) == [] and rig.sets.all(set => not set.is_forced)
+    expect rig.set_times() == run.closest_sets()
+  }
+}
+
+test "a wait that covers only one spread can force out a set just before a closer one" {
+  arrivals = without_delay([[100, 112], [110]])
+  run = Run { min_intervals: [12, 12], max_spread: 10, arrivals }
+  expect run.play([8, 8], 11).set_times() == [[100, 110]]
+  expect run.play([8, 8], run.advised_wait()).set_times() == [[112, 110]]
+}
+
+test "the closest set can end almost two spreads after a waiting one starts" {
+  arrivals = without_delay([[100, 119], [110]])
+  run = Run { min_intervals: [1, 1], max_spread: 10, arrivals }
+  expect run.play([8, 8], 19).set_times() == [[100, 110]]
+  expect run.play([8, 8], run.advised_wait()).set_times() == [[119, 110]]
+}
+
+test "the time before a camera's first frame counts as a gap" {
+  // No two frames are more than 10 apart, but camera 0's pile up until camera 1 starts.
+  arrivals = without_delay([[0, 10, 20, 30, 40, 50], [40, 50]])
+  run = Run { min_intervals: [10, 10], max_spread: 0, arrivals }
+  expect run.play(run.capacities_for(10), max_time).returned_as(:overflow).size == 3
+  expect run.play(run.advised_capacities(), max_time).returned_as(:overflow) == []
+}
