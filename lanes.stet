@@ -17,7 +17,7 @@ pub type Lane<Buffer: Any + Owned> {
 
 // The ring has a spare slot, since a new frame may make room for itself by settling an old one.
 pub fn Lane.new(capacity: Size, min_interval: Int) -> Lane<Buffer> {
-  Lane { capacity, min_interval, ring: Ring.new(capacity + 1) }
+  Lane { capacity, min_interval, ring: Ring.new(capacity) }
 }
 
 pub fn Lane.push(edit self, time: Int, take buffer: Buffer) {

@@ -2,36 +2,75 @@
 //
 // A Buffer is `Any` throughout the package, so the compiler refuses code that copies or drops one.
 
-type Slot<Buffer: Any + Owned> { time: Int, buffer: Buffer? }
+must only panic explicitly
+
+import ./framesets { Time }
+
+type Slot<Buffer: Any + Owned> { time: Time, buffer: Buffer? }
 
 // The number of slots is a power of two, so that a position wraps around with a mask.
 pub type Ring<Buffer: Any + Owned> {
   slots: List<Slot<Buffer>>,
   head: Size,
   pub readonly size: Size,
+  // The frames' times as a plain list, so that other modules' proofs needn't know about slots.
+  pub readonly times: ProofOnly<List<Time>>,
 } where slots.size.is_power_of_two()
+  claim @head < @slots.size and @size <= @slots.size and @times.size == @size
+  claim every index, slot in @slots {
+    position = position_of(@slots, @head, index)
+    if position < @size {
+      slot.buffer is not none and slot.time == @times[position]
+    } else {
+      slot.buffer is none
+    }
+  }
+  claim every later in 0..@size, earlier in 0..later { @times[earlier] < @times[later] }
 
+fn index_of<Buffer: Any + Owned>(slots: [Slot<Buffer>], head: Size, position: Size) -> Int {
+  claim if slots.size.is_power_of_two() and head < slots.size and position <= slots.size {
+    result == head + position - if head + position < slots.size { 0 } else { slots.size }
+  }
+
+  (head + position) & (slots.size - 1)
+}
+
+spec fn position_of<Buffer: Any + Owned>(slots: [Slot<Buffer>], head: Int, index: Int) -> Int {
+  if index >= head { index - head } else { index - head + slots.size }
+}
+
+pub fn Ring.slot_count(self) -> Size { @slots.size }
+
+// It has at least one slot more than `capacity`.
 pub fn Ring.new(capacity: Size) -> Ring<Buffer> {
-  var slot_count = 1
-  while slot_count < capacity { slot_count *= 2 }
+  claim result.size == 0 and result.slot_count() > capacity
 
+  slot_count = 1 << capacity.bit_width()
   var slots = List<Slot<Buffer>>()
   slots.reserve(slot_count)
   for _ in 0..slot_count { slots.push(Slot { time: 0, buffer: none }) }
-  Ring { slots, head: 0, size: 0 }
+  Ring { slots, head: 0, size: 0, times: proof_only([]) }
 }
 
-fn Ring.slot_of(self, position: Size) -> Int { (@head + position) & (@slots.size - 1) }
+pub fn Ring.time(self, position: Size) -> Time {
+  claim if position < @size { result == @times[position] }
 
-pub fn Ring.time(self, position: Size) -> Int { @slots[@slot_of(position)].time }
+  @slots[index_of(@slots, @head, position)].time
+}
 
 // The number of frames that were taken before `time`, which is also the position of the next one.
 pub fn Ring.count_before(self, time: Int) -> Size {
+  claim result <= @size
+  claim every position, taken in @times { (taken < time) == (position < result) }
+
   if @size == 0 or @time(0) >= time { return 0 }
   if @time(@size - 1) < time { return @size }
 
   var low = 1, high = @size - 1
   while low < high {
+    invariant 1 <= low <= high < @size
+    invariant @times[low - 1] < time <= @times[high]
+
     middle = (low + high) / 2
     if @time(middle) < time { low = middle + 1 } else { high = middle }
   }
@@ -39,47 +78,92 @@ pub fn Ring.count_before(self, time: Int) -> Size {
   low
 }
 
-// Adds a frame, which has to be later than the others.
-pub fn Ring.push(edit self, time: Int, take buffer: Buffer) {
-  edit slot = @slots[@slot_of(@size)]
-  if replace(edit slot.buffer, buffer) is some(_held) { panic("a full ring was given a frame") }
+pub fn Ring.push(edit self, time: Time, take buffer: Buffer) {
+  require @size < @slot_count() and (@size == 0 or @time(@size - 1) < time)
+  claim @times == old @times + [time] and @slot_count() == old @slot_count()
+
+  edit slot = @slots[index_of(@slots, @head, @size)]
+  if replace(edit slot.buffer, buffer) is some(_held) { never }
   slot.time = time
   @size += 1
+  @times = proof_only(@times + [time])
 }
 
 pub fn Ring.pop(edit self) -> Buffer {
-  buffer = @take_buffer(0)
-  @head = @slot_of(1)
+  require @size > 0
+  claim @times == (old @times)[1..] and @slot_count() == old @slot_count()
+
+  buffer = @slots[index_of(@slots, @head, 0)].buffer.take() else never
+  @head = index_of(@slots, @head, 1)
   @size -= 1
+  @times = proof_only(@times[1..])
   buffer
 }
 
 // Hands over the frames at the positions from..to, and closes the gap that they leave.
-pub fn Ring.remove(edit self, from: Size, to: Size, removed: fn(Int, take Buffer)) {
+pub fn Ring.remove(edit self, from: Size, to: Size, removed: fn(Time, take Buffer)) {
   require from <= to <= @size
+  claim @times == (old @times)[..from] + (old @times)[to..]
+  claim @slot_count() == old @slot_count()
 
   if from == to { return }
-  for position in from..to { removed(@time(position), @take_buffer(position)) }
+  for position in from..to {
+    invariant has_gap(@slots, @head, @times[..from] + @times[position..], from, position - from)
+
+    edit slot = @slots[index_of(@slots, @head, position)]
+    removed(slot.time, slot.buffer.take() else never)
+  }
+
+  @times = proof_only(@times[..from] + @times[to..])
 
   // The shorter side moves, since most gaps in a long ring are near one of its ends.
   gap = to - from
   if from < @size - to {
-    for position in reverse 0..from { @slots.swap(@slot_of(position), @slot_of(position + gap)) }
-    @head = @slot_of(gap)
+    for position in reverse 0..from {
+      invariant has_gap(@slots, @head, @times, position, gap)
+
+      @slots.swap(index_of(@slots, @head, position), index_of(@slots, @head, position + gap))
+    }
+
+    @head = index_of(@slots, @head, gap)
   } else {
-    for position in to..@size { @slots.swap(@slot_of(position), @slot_of(position - gap)) }
+    for position in to..@size {
+      invariant has_gap(@slots, @head, @times, position - gap, gap)
+
+      @slots.swap(index_of(@slots, @head, position), index_of(@slots, @head, position - gap))
+    }
   }
 
   @size -= gap
 }
 
-fn Ring.take_buffer(edit self, position: Size) -> Buffer {
-  @slots[@slot_of(position)].buffer.take() else panic("a ring has no frame at that position")
+// The slots have these frames and no others, with `gap` empty slots at the position `from`.
+spec fn has_gap<Buffer: Any + Owned>(
+  slots: [Slot<Buffer>],
+  head: Int,
+  times: [Time],
+  from: Int,
+  gap: Int,
+) -> Bool {
+  every index, slot in slots {
+    position = position_of(slots, head, index)
+    time = if position < from {
+      times.get(position)
+    } else if position < from + gap {
+      none
+    } else {
+      times.get(position - gap)
+    }
+
+    if slot.buffer is none { time is none } else { time == slot.time }
+  }
 }
 
 // Frees a ring that's empty.
 pub fn Ring.close(take self) {
+  require @size == 0
+
   for slot in take @slots {
-    if take slot.buffer is some(_held) { panic("a ring was closed with a frame in it") }
+    if take slot.buffer is some(_held) { never }
   }
 }
