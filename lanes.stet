@@ -1,28 +1,68 @@
 // What's known of each camera, and the searches over it that decide which frames belong together.
+import ./framesets { Time, max_time }
 import ./ring { Ring }
+import ./tracks { Track, is_front }
 
 // Later than any frame, by more than any spread.
 const end_of_time = Int.max_value()
 
 pub type Lane<Buffer: Any + Owned> {
   capacity: Size,
-  min_interval: Int,
-  pub ring: Ring<Buffer>,
+  min_interval: Time,
+  pub readonly ring: Ring<Buffer>,
   // The earliest time that a future frame can have.
   pub readonly horizon: Int = 0,
   // How far `judge` has looked. It's kept here so that a search needs no memory of its own.
   cursor: Size = 0,
   cursor_time: Int = 0,
 }
+  claim @min_interval >= 1 and @capacity < @ring.slot_count()
+  claim @horizon >= 0 and every time in @ring.times { time < @horizon }
+
+pub spec fn Lane.track(self) -> Track {
+  claim result.is_in_order()
+
+  Track { times: @ring.times, horizon: @horizon, capacity: @capacity }
+}
+
+pub spec fn tracks_of<Buffer: Any + Owned>(lanes: [Lane<Buffer>]) -> [Track] {
+  claim result.size == lanes.size and every camera, lane in lanes { result[camera] == lane.track() }
+
+  lanes.map(lane => lane.track())
+}
 
 // The ring has a spare slot, since a new frame may make room for itself by settling an old one.
-pub fn Lane.new(capacity: Size, min_interval: Int) -> Lane<Buffer> {
+pub fn Lane.new(capacity: Size, min_interval: Time) -> Lane<Buffer> {
+  require min_interval >= 1
+  claim result.track() == Track { times: [], horizon: 0, capacity }
+
   Lane { capacity, min_interval, ring: Ring.new(capacity) }
 }
 
-pub fn Lane.push(edit self, time: Int, take buffer: Buffer) {
+pub fn Lane.push(edit self, time: Time, take buffer: Buffer) {
+  proved require time >= @horizon and not @is_overfull()
+  claim @track() == Track { ..old @track(), times: old @ring.times + [time], horizon: @horizon }
+
   @ring.push(time, buffer)
   @horizon = time + @min_interval
+}
+
+pub fn Lane.pop(edit self) -> Buffer {
+  proved require @ring.size > 0
+  claim @track() == (old @track()).without_oldest(1)
+
+  @ring.pop()
+}
+
+// Hands over the frames that were taken in from..to.
+pub fn Lane.remove(edit self, from: Int, to: Int, removed: fn(Time, take Buffer)) {
+  proved require from <= to
+  claim @track() == Track { ..old @track(), times: @ring.times }
+  claim every time in old @ring.times { from <= time < to or @ring.times.has(time) }
+  claim every time in @ring.times { not (from <= time < to) and (old @ring.times).has(time) }
+  claim @ring.size <= old @ring.size
+
+  @ring.remove(@ring.count_before(from), @ring.count_before(to), removed)
 }
 
 pub fn Lane.is_overfull(self) -> Bool { @ring.size > @capacity }
@@ -32,25 +72,60 @@ pub fn Lane.has_frame_before(self, limit: Int) -> Bool { @ring.size > 0 and @rin
 // Records that no more frames will come.
 pub fn Lane.stop(edit self) { @horizon = end_of_time }
 
-pub fn Lane.close(take self) { @ring.close() }
+pub fn Lane.close(take self) {
+  proved require @ring.size == 0
+
+  @ring.close()
+}
 
 // The time that's covered by one frame from each camera. Where a camera has none yet, the window
 // isn't complete, and ends as early as that camera's next frame could let it.
-pub data Window { start: Int, end: Int, is_complete: Bool, first_camera: Size }
+pub data Window { start: Time, end: Int, is_complete: Bool, first_camera: Size } where start <= end
 
 pub fn Window.spread(self) -> Int { @end - @start }
 
 // The window of each camera's oldest frame, or none if no frame is held.
 pub fn front_window<Buffer: Any + Owned>(lanes: [Lane<Buffer>]) -> Window? {
+  claim is_front(tracks_of(lanes), result)
+
   window_of(lanes, _ => 0)
 }
 
 fn window_of<Buffer: Any + Owned>(
   lanes: [Lane<Buffer>],
-  position_in: fn(Ring<Buffer>) -> Size,
+  position_in: pure fn(Ring<Buffer>) -> Size,
 ) -> Window? {
+  proved require every lane in lanes { position_in(lane.ring) <= lane.ring.size }
+  claim if result is some(window) {
+    window.first_camera < lanes.size
+      and lanes[window.first_camera].time_at(position_in) == window.start
+      and (every lane in lanes { window.start <= (lane.time_at(position_in) else max_time) })
+      and (every lane in lanes { (lane.time_at(position_in) else lane.horizon) <= window.end })
+      and (any lane in lanes { (lane.time_at(position_in) else lane.horizon) == window.end })
+      and window.is_complete == every lane in lanes { lane.time_at(position_in) is not none }
+  } else {
+    every lane in lanes { lane.time_at(position_in) is none }
+  }
+
   var start = end_of_time, end = 0, is_complete = true, first_camera = 0
   for camera, lane in lanes {
+    invariant start == end_of_time
+      or (0 <= first_camera < camera and lanes[first_camera].time_at(position_in) == start)
+    invariant every at in 0..camera { start <= (lanes[at].time_at(position_in) else end_of_time) }
+    invariant every at in 0..camera {
+      (lanes[at].time_at(position_in) else lanes[at].horizon) <= end
+    }
+
+    invariant if camera == 0 {
+      end == 0
+    } else {
+      any at in 0..camera {
+        (lanes[at].time_at(position_in) else lanes[at].horizon) == end
+      }
+    }
+
+    invariant is_complete == every at in 0..camera { lanes[at].time_at(position_in) is not none }
+
     position = position_in(lane.ring)
     if position == lane.ring.size {
       end = max(end, lane.horizon)
@@ -65,6 +140,10 @@ fn window_of<Buffer: Any + Owned>(
   if start == end_of_time { none } else { Window { start, end, is_complete, first_camera } }
 }
 
+spec fn Lane.time_at(self, position_in: pure fn(Ring<Buffer>) -> Size) -> Int? {
+  @track().times.get(position_in(@ring))
+}
+
 pub type Verdict =
   | best         // It's complete, and no overlapping set is tighter or can be.
   | beaten(Int)  // Whatever arrives, an overlapping set that starts at this time is tighter.
@@ -76,6 +155,17 @@ pub type Verdict =
 // A camera with no frame is supposed to send the one that suits the front window best. If the
 // window is beaten even then, it's beaten whenever that frame is really taken.
 pub fn judge<Buffer: Any + Owned>(edit lanes: [Lane<Buffer>], window: Window) -> Verdict {
+  proved require is_front(tracks_of(lanes), window) and window.spread() <= max_time
+  claim tracks_of(lanes) == tracks_of(old lanes)
+  claim if result is :best { window.is_complete }
+  claim if result is :undecided and window.is_complete {
+    any track in tracks_of(lanes) { track.horizon < window.end + window.spread() }
+  }
+
+  claim if result is :beaten(rival_start) { window.start < rival_start }
+
+  spec known = tracks_of(lanes)
+
   // Every rival needs the first camera's next frame, and that's usually enough to decide.
   first = lanes[window.first_camera]
   if first.ring.size == 1 {
@@ -83,7 +173,13 @@ pub fn judge<Buffer: Any + Owned>(edit lanes: [Lane<Buffer>], window: Window) ->
     if first.horizon - window.end >= window.spread() { return :best }
   }
 
-  for edit lane in lanes {
+  for camera, edit lane in lanes {
+    invariant lanes.size == known.size
+      and every at in 0..lanes.size { lanes[at].track() == known[at] }
+    invariant every at in 0..camera {
+      lanes[at].cursor == 0 and lanes[at].has_cursor_in(window.start, window.end)
+    }
+
     lane.cursor = 0
     lane.cursor_time = if lane.ring.size > 0 {
       lane.ring.time(0)
@@ -97,15 +193,27 @@ pub fn judge<Buffer: Any + Owned>(edit lanes: [Lane<Buffer>], window: Window) ->
   // An overlapping rival starts by window.end, so one that ends this late can't be tighter. Any
   // other that starts at window.end is tighter, so the cursors never get past that.
   while rival_end - window.end < window.spread() {
+    invariant lanes.size == known.size
+      and every at in 0..lanes.size { lanes[at].track() == known[at] }
+    invariant rival_end >= window.end
+    invariant if needs_future_frame {
+      any track in known { track.horizon <= rival_end }
+    }
+
+    invariant every each in lanes { each.has_cursor_in(window.start, rival_end) }
+    invariant any each in lanes { each.cursor_time == window.end }
+    decreases frames_ahead(lanes)
+
     edit lane = lanes[earliest_cursor(lanes)]
     rival_start = lane.cursor_time
     if rival_end - rival_start < window.spread() {
       return if needs_future_frame { :undecided } else { :beaten(rival_start) }
     }
 
-    lane.cursor += 1
-    if lane.cursor < lane.ring.size {
-      lane.cursor_time = lane.ring.time(lane.cursor)
+    next = lane.cursor + 1
+    lane.cursor = next
+    if next < lane.ring.size {
+      lane.cursor_time = lane.ring.time(next)
       rival_end = max(rival_end, lane.cursor_time)
     } else {
       if not window.is_complete { break }
@@ -121,7 +229,27 @@ pub fn judge<Buffer: Any + Owned>(edit lanes: [Lane<Buffer>], window: Window) ->
   if window.is_complete { :best } else { :undecided }
 }
 
+spec fn Lane.has_cursor_in(self, from: Int, to: Int) -> Bool {
+  if @cursor < @ring.size {
+    @cursor_time == @ring.times[@cursor] and from <= @cursor_time <= to
+  } else {
+    @cursor == @ring.size
+      and @horizon <= to
+      and @cursor_time == if @cursor == 0 { max(@horizon, from) } else { end_of_time }
+  }
+}
+
+spec fn frames_ahead<Buffer: Any + Owned>(lanes: [Lane<Buffer>]) -> Int {
+  claim result >= 0
+
+  lanes.sum(lane => max(lane.ring.size - lane.cursor, 0))
+}
+
 fn earliest_cursor<Buffer: Any + Owned>(lanes: [Lane<Buffer>]) -> Size {
+  proved require lanes.size > 0
+  claim result < lanes.size
+    and every lane in lanes { lanes[result].cursor_time <= lane.cursor_time }
+
   var earliest = 0, time = end_of_time
   for camera, lane in lanes {
     if lane.cursor_time < time { (earliest, time) = (camera, lane.cursor_time) }
@@ -139,10 +267,15 @@ pub fn first_dead_zone<Buffer: Any + Owned>(
   lanes: [Lane<Buffer>],
   from: Int,
   to: Int,
-  max_spread: Int,
+  max_spread: Time,
 ) -> DeadZone? {
+  claim if result is some(zone) { from <= zone.from <= to and zone.from < zone.to }
+
   var unchecked = from
   while unchecked <= to {
+    invariant unchecked >= from
+    decreases to - unchecked
+
     window = try window_of(lanes, ring => ring.count_before(unchecked))
     if window.start > to { break }
 
@@ -162,9 +295,11 @@ pub fn first_dead_zone<Buffer: Any + Owned>(
 // The start of the latest open stretch that includes `time`.
 fn latest_open_start<Buffer: Any + Owned>(
   lanes: [Lane<Buffer>],
-  time: Int,
-  max_spread: Int,
+  time: Time,
+  max_spread: Time,
 ) -> Int? {
+  claim if result is some(start) { time - max_spread <= start <= time }
+
   var start = time
   while start >= time - max_spread {
     tried = start

@@ -2,8 +2,6 @@
 //
 // A Buffer is `Any` throughout the package, so the compiler refuses code that copies or drops one.
 
-must only panic explicitly
-
 import ./framesets { Time }
 
 type Slot<Buffer: Any + Owned> { time: Time, buffer: Buffer? }
@@ -79,7 +77,8 @@ pub fn Ring.count_before(self, time: Int) -> Size {
 }
 
 pub fn Ring.push(edit self, time: Time, take buffer: Buffer) {
-  require @size < @slot_count() and (@size == 0 or @time(@size - 1) < time)
+  require @size < @slot_count()
+  proved require every taken in @times { taken < time }
   claim @times == old @times + [time] and @slot_count() == old @slot_count()
 
   edit slot = @slots[index_of(@slots, @head, @size)]
@@ -90,7 +89,7 @@ pub fn Ring.push(edit self, time: Time, take buffer: Buffer) {
 }
 
 pub fn Ring.pop(edit self) -> Buffer {
-  require @size > 0
+  proved require @size > 0
   claim @times == (old @times)[1..] and @slot_count() == old @slot_count()
 
   buffer = @slots[index_of(@slots, @head, 0)].buffer.take() else never
@@ -161,7 +160,7 @@ spec fn has_gap<Buffer: Any + Owned>(
 
 // Frees a ring that's empty.
 pub fn Ring.close(take self) {
-  require @size == 0
+  proved require @size == 0
 
   for slot in take @slots {
     if take slot.buffer is some(_held) { never }
