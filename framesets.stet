@@ -15,7 +15,10 @@ must only panic explicitly
 must terminate
 
 import ./lanes { Lane, Window, tracks_of }
-import ./tracks { Track, has_lost_oldest, has_same_oldest, held_count, is_front }
+import ./tracks {
+  SentSet, Track, has_lost_oldest, has_same_oldest, held_count, holds_frame_in, is_front,
+  sets_stay_in_order,
+}
 
 // In nanoseconds since 1970, this is in the year 2116. The sum of two times still fits in an Int.
 pub const max_time = (1 << 62) - 1
@@ -94,6 +97,12 @@ pub unique type Matcher<Buffer: Any + Owned> { max_wait: Time, state: State<Buff
   claim @state.is_settled()
   // No camera has more frames held than its capacity.
   claim every track in @state.tracks() { track.times.size <= track.capacity }
+  // No call changes the settings.
+  claim every method {
+    @camera_count() == old @camera_count()
+      and @max_wait == old @max_wait
+      and @state.max_spread == old @state.max_spread
+  }
 
 // A frame's deadline is max_wait after it was taken. That should be more than the longest delay of
 // any camera plus twice max_spread, or a set may be forced out before a tighter one can arrive.
@@ -103,6 +112,8 @@ pub fn Matcher.new(
   max_wait: Time = max_time,
 ) -> Matcher<Buffer> {
   require not cameras.is_empty()
+  claim result.camera_count() == cameras.size
+  claim result.state.max_spread == max_spread and result.max_wait == max_wait
 
   var all_lanes = List<Lane<Buffer>>(), members = List<Member<Buffer>>()
   for camera in cameras {
@@ -113,9 +124,11 @@ pub fn Matcher.new(
   Matcher { max_wait, state: State { max_spread, lanes: all_lanes, set: FrameSet { members } } }
 }
 
+pub fn Matcher.camera_count(self) -> Size { @state.lanes.size }
+
 // Takes a frame that has arrived. Each camera's frames have to come in the order they were taken.
 pub fn Matcher.push(edit self, take frame: Frame<Buffer>, edit receiver: any Receiver<Buffer>) {
-  require frame.camera < @state.lanes.size
+  require frame.camera < @camera_count()
 
   camera = frame.camera
   if frame.time < @state.lanes[camera].horizon {
@@ -128,11 +141,24 @@ pub fn Matcher.push(edit self, take frame: Frame<Buffer>, edit receiver: any Rec
 }
 
 // When `expire` will next have something to do, or none if no frame is held.
-pub fn Matcher.deadline(self) -> Int? { (try @state.front).start + @max_wait }
+pub fn Matcher.deadline(self) -> Int? {
+  claim if result is some(due) {
+    holds_frame_in(@state.tracks(), due - @max_wait, due - @max_wait)
+      and not holds_frame_in(@state.tracks(), 0, due - @max_wait - 1)
+  } else {
+    not holds_frame_in(@state.tracks(), 0, max_time)
+  }
+
+  (try @state.front).start + @max_wait
+}
 
 // Stops waiting for the frames whose deadlines are at or before `now`, on the frames' own clock.
 // One that has a set comes out in it, and the others go back.
 pub fn Matcher.expire(edit self, now: Int, edit receiver: any Receiver<Buffer>) {
+  // Nothing is kept past its deadline, and nothing happens before the first one.
+  claim not holds_frame_in(@state.tracks(), 0, now - @max_wait)
+  claim holds_frame_in(old @state.tracks(), 0, now - @max_wait) or identical(self, old self)
+
   while @state.front is some(window) and window.start + @max_wait <= now {
     invariant @state.is_settled() and has_lost_oldest(old @state.tracks(), @state.tracks())
     decreases held_count(@state.tracks())

@@ -109,7 +109,9 @@ pub fn Ring.remove(edit self, from: Size, to: Size, removed: fn(Time, take Buffe
   for position in from..to {
     invariant has_gap(@slots, @head, @times[..from] + @times[position..], from, position - from)
 
-    edit slot = @slots[index_of(@slots, @head, position)]
+    index = index_of(@slots, @head, position)
+    prove position_of(@slots, @head, index) == position
+    edit slot = @slots[index]
     removed(slot.time, slot.buffer.take() else never)
   }
 

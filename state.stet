@@ -11,10 +11,19 @@ type State<Buffer: Any + Owned> {
   front: Window? = none,
   // The latest of the cameras' horizons.
   latest_horizon: Int = 0,
+  // Every set that a receiver has been lent.
+  sent: ProofOnly<List<SentSet>> = proof_only([]),
 }
-  claim @set.members.size == @lanes.size and @latest_horizon >= 0
+  // Each set has a frame from every camera, and its true spread, which is within the allowed one.
+  claim every set in @sent {
+    set.times.size == @lanes.size and set.has_true_spread() and set.spread <= @max_spread
+  }
+  // Sets come out in time order, and no frame is in two.
+  claim every later in 0..@sent.size, earlier in 0..later { @sent[earlier].is_before(@sent[later]) }
+  claim every set in @sent { set.is_behind(tracks_of(@lanes)) }
+  claim @set.members.size == @lanes.size and @lanes.size > 0 and @latest_horizon >= 0
   // No buffer is left behind in a set.
-  claim every member in @set.members { member.buffer is none }
+  claim @set.is_empty()
 
 spec fn State.tracks(self) -> [Track] { tracks_of(@lanes) }
 
@@ -146,34 +155,80 @@ fn State.emit(edit self, window: Window, is_forced: Bool, edit receiver: any Rec
   claim every camera, track in @tracks() { track == before[camera].without_oldest(1) }
   claim held_count(@tracks()) < held_count(before)
 
-  @set.start = window.start
-  @set.spread = window.spread()
-  @set.is_forced = is_forced
-  for camera in 0..@lanes.size {
-    invariant every at in 0..@lanes.size {
+  @set.fill(edit @lanes, window, is_forced)
+  prove every set in @sent { set.is_before(@set.as_sent()) } by {
+    sets_stay_in_order(before, set, @set.as_sent())
+  }
+
+  @set.lend(edit @sent, edit receiver)
+}
+
+fn FrameSet.fill(edit self, edit all_lanes: [Lane<Buffer>], window: Window, is_forced: Bool) {
+  spec before = tracks_of(old all_lanes)
+
+  proved require @members.size == all_lanes.size and @is_empty()
+  proved require is_front(before, window) and window.is_complete and window.spread() <= max_time
+  claim @members.size == all_lanes.size and @is_full() and @is_forced == is_forced
+  claim @start == window.start and @spread == window.spread()
+  claim @as_sent().is_oldest_of(before) and @as_sent().has_true_spread()
+  claim @as_sent().is_behind(tracks_of(all_lanes))
+  claim every camera, track in tracks_of(all_lanes) { track == before[camera].without_oldest(1) }
+
+  @start = window.start
+  @spread = window.spread()
+  @is_forced = is_forced
+  for camera in 0..all_lanes.size {
+    invariant every at in 0..all_lanes.size {
       if at < camera {
-        @lanes[at].track() == before[at].without_oldest(1)
+        all_lanes[at].track() == before[at].without_oldest(1)
+          and @members[at].time == before[at].times[0]
+          and @members[at].buffer is not none
       } else {
-        @lanes[at].track() == before[at] and @set.members[at].buffer is none
+        all_lanes[at].track() == before[at] and @members[at].buffer is none
       }
     }
 
-    Frame { time, buffer, .. } = pop(edit @lanes, camera)
-    edit member = @set.members[camera]
+    Frame { time, buffer, .. } = pop(edit all_lanes, camera)
+    edit member = @members[camera]
     member.time = time
     if replace(edit member.buffer, buffer) is some(_held) { never }
   }
+}
 
-  receiver.matched(edit @set)
-  if @set.members.size != @lanes.size { panic("a receiver swapped two matchers' sets") }
-  for camera in 0..@lanes.size {
-    invariant every at in 0..camera { @set.members[at].buffer is none }
+// Every set has to reach its receiver through here, or the claims on `sent` won't cover it.
+fn FrameSet.lend(
+  edit self,
+  edit sent: ProofOnly<List<SentSet>>,
+  edit receiver: any Receiver<Buffer>,
+) {
+  proved require @is_full()
+  claim sent == old sent + [(old self).as_sent()]
+  claim @members.size == old @members.size and @is_empty()
 
-    edit member = @set.members[camera]
+  sent = proof_only(sent + [@as_sent()])
+  camera_count = @members.size
+  receiver.matched(edit self)
+  if @members.size != camera_count { panic("a receiver swapped two matchers' sets") }
+  for camera in 0..camera_count {
+    invariant every at in 0..camera { @members[at].buffer is none }
+
+    edit member = @members[camera]
     if member.buffer.take() is some(buffer) {
       receiver.give_back(Frame { camera, time: member.time, buffer }, :used)
     }
   }
+}
+
+spec fn FrameSet.is_empty(self) -> Bool {
+  every member in @members { member.buffer is none }
+}
+
+spec fn FrameSet.is_full(self) -> Bool {
+  every member in @members { member.buffer is not none }
+}
+
+spec fn FrameSet.as_sent(self) -> SentSet {
+  SentSet { times: @members.map(member => member.time), start: @start, spread: @spread }
 }
 
 fn State.give_back_before(

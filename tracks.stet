@@ -68,3 +68,35 @@ pub spec fn has_same_oldest(before: [Track], after: [Track]) -> Bool {
       and track.times.first() == was.times.first()
   }
 }
+
+// What a receiver saw of a set.
+pub spec data SentSet { times: List<Int>, start: Int, spread: Int }
+
+pub spec fn SentSet.end(self) -> Int { @start + @spread }
+
+pub spec fn SentSet.has_true_spread(self) -> Bool {
+  @times.has(@start) and @times.has(@end()) and every time in @times { @start <= time <= @end() }
+}
+
+pub spec fn SentSet.is_before(self, later: SentSet) -> Bool {
+  @start < later.start
+    and @end() < later.end()
+    and @times.size == later.times.size
+    and every camera, time in @times { time < later.times[camera] }
+}
+
+// Each of its frames is earlier than any that's held or yet to come from that camera.
+pub spec fn SentSet.is_behind(self, tracks: [Track]) -> Bool {
+  @times.size == tracks.size and every camera, track in tracks { @times[camera] < track.earliest() }
+}
+
+pub spec fn SentSet.is_oldest_of(self, tracks: [Track]) -> Bool {
+  @times.size == tracks.size
+    and every camera, track in tracks { track.times.first() == @times[camera] }
+}
+
+pub proof fn sets_stay_in_order(tracks: [Track], earlier: SentSet, later: SentSet) {
+  require earlier.has_true_spread() and earlier.is_behind(tracks)
+  require later.has_true_spread() and later.is_oldest_of(tracks)
+  claim earlier.is_before(later)
+}
