@@ -14,10 +14,11 @@ part state
 must only panic explicitly
 must terminate
 
-import ./lanes { Lane, Window, tracks_of }
+import ./lanes { DeadZone, Lane, Window, tracks_of }
 import ./tracks {
-  SentSet, Track, has_lost_oldest, has_same_oldest, held_count, holds_frame_in, is_front,
-  sets_stay_in_order,
+  SentSet, Track, all_have_chances, arrival_strands_only_neighbors, dead_frames_cost_no_chance,
+  front_ends_first, has_chance, has_lost_oldest, has_same_oldest, have_lost_zone, held_count,
+  holds_frame_in, is_dead, is_front, is_open, old_frames_cost_no_chance, sets_stay_in_order,
 }
 
 // In nanoseconds since 1970, this is in the year 2116. The sum of two times still fits in an Int.
@@ -95,6 +96,8 @@ pub trait Receiver<Buffer: Any + Owned> {
 // It can't be copied or dropped, since its buffers would then go back twice or never.
 pub unique type Matcher<Buffer: Any + Owned> { max_wait: Time, state: State<Buffer> } must finish
   claim @state.is_settled()
+  // A buffer that can't be in any set is never held.
+  claim @state.have_chances(0, max_time)
   // No camera has more frames held than its capacity.
   claim every track in @state.tracks() { track.times.size <= track.capacity }
   // No call changes the settings.
@@ -171,6 +174,15 @@ pub fn Matcher.expire(edit self, now: Int, edit receiver: any Receiver<Buffer>) 
 
     @state.settle(edit receiver)
   }
+
+  proof old_frames_cost_no_chance(
+    old @state.tracks(),
+    @state.tracks(),
+    @state.max_spread,
+    @state.front,
+    0,
+    max_time,
+  )
 }
 
 // Ends the run. The sets that were waiting come out, and every other buffer goes back.

@@ -1,10 +1,12 @@
 // What's known of each camera, and the searches over it that decide which frames belong together.
 import ./framesets { Time, max_time }
 import ./ring { Ring }
-import ./tracks { Track, is_front }
+import ./tracks {
+  Track, all_have_chances, are_in_order, has_chance, holds_frame_in, is_dead, is_front, is_open,
+}
 
 // Later than any frame, by more than any spread.
-const end_of_time = Int.max_value()
+pub const end_of_time = Int.max_value()
 
 pub type Lane<Buffer: Any + Owned> {
   capacity: Size,
@@ -27,6 +29,8 @@ pub spec fn Lane.track(self) -> Track {
 
 pub spec fn tracks_of<Buffer: Any + Owned>(lanes: [Lane<Buffer>]) -> [Track] {
   claim result.size == lanes.size and every camera, lane in lanes { result[camera] == lane.track() }
+
+  claim are_in_order(result)
 
   lanes.map(lane => lane.track())
 }
@@ -57,10 +61,7 @@ pub fn Lane.pop(edit self) -> Buffer {
 // Hands over the frames that were taken in from..to.
 pub fn Lane.remove(edit self, from: Int, to: Int, removed: fn(Time, take Buffer)) {
   proved require from <= to
-  claim @track() == Track { ..old @track(), times: @ring.times }
-  claim every time in old @ring.times { from <= time < to or @ring.times.has(time) }
-  claim every time in @ring.times { not (from <= time < to) and (old @ring.times).has(time) }
-  claim @ring.size <= old @ring.size
+  claim @track().has_lost_zone(old @track(), from, to)
 
   @ring.remove(@ring.count_before(from), @ring.count_before(to), removed)
 }
@@ -89,6 +90,22 @@ pub fn front_window<Buffer: Any + Owned>(lanes: [Lane<Buffer>]) -> Window? {
   claim is_front(tracks_of(lanes), result)
 
   window_of(lanes, _ => 0)
+}
+
+// The window of each camera's first frame at or after `from`, or none if there's no such frame.
+fn window_from<Buffer: Any + Owned>(lanes: [Lane<Buffer>], from: Int) -> Window? {
+  spec known = tracks_of(lanes)
+
+  claim if result is some(window) {
+    from <= window.start
+      and not holds_frame_in(known, from, window.start - 1)
+      and is_open(known, window.start, window.end)
+      and not is_open(known, from, window.end - 1)
+  } else {
+    not holds_frame_in(known, from, max_time)
+  }
+
+  window_of(lanes, ring => ring.count_before(from))
 }
 
 fn window_of<Buffer: Any + Owned>(
@@ -269,14 +286,23 @@ pub fn first_dead_zone<Buffer: Any + Owned>(
   to: Int,
   max_spread: Time,
 ) -> DeadZone? {
-  claim if result is some(zone) { from <= zone.from <= to and zone.from < zone.to }
+  spec known = tracks_of(lanes)
+
+  claim if result is some(zone) {
+    from <= zone.from <= to
+      and zone.from < zone.to
+      and is_dead(known, max_spread, zone.from, zone.to)
+      and all_have_chances(known, max_spread, from, zone.from - 1)
+  } else {
+    all_have_chances(known, max_spread, from, to)
+  }
 
   var unchecked = from
   while unchecked <= to {
-    invariant unchecked >= from
+    invariant unchecked >= from and all_have_chances(known, max_spread, from, unchecked - 1)
     decreases to - unchecked
 
-    window = try window_of(lanes, ring => ring.count_before(unchecked))
+    window = try window_from(lanes, unchecked)
     if window.start > to { break }
 
     open_start = if window.spread() <= max_spread {
@@ -286,6 +312,7 @@ pub fn first_dead_zone<Buffer: Any + Owned>(
         else return DeadZone { from: window.start, to: window.end - max_spread }
     }
 
+    prove is_open(known, open_start, open_start + max_spread)
     unchecked = open_start + max_spread + 1
   }
 
@@ -298,12 +325,25 @@ fn latest_open_start<Buffer: Any + Owned>(
   time: Time,
   max_spread: Time,
 ) -> Int? {
-  claim if result is some(start) { time - max_spread <= start <= time }
+  spec known = tracks_of(lanes)
+
+  claim if result is some(start) {
+    time - max_spread <= start <= time and is_open(known, start, start + max_spread)
+  } else {
+    not has_chance(known, max_spread, time)
+  }
 
   var start = time
   while start >= time - max_spread {
+    invariant start <= time
+    invariant every later in start + 1..=time { not is_open(known, later, later + max_spread) }
+
     tried = start
-    for lane in lanes {
+    for camera, lane in lanes {
+      invariant start <= tried
+      invariant every later in start + 1..=time { not is_open(known, later, later + max_spread) }
+      invariant start < tried or is_open(known[..camera], start, start + max_spread)
+
       if lane.horizon <= start + max_spread { continue }
       count = lane.ring.count_before(start + max_spread + 1)
       if count == 0 { return none }

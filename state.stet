@@ -21,7 +21,8 @@ type State<Buffer: Any + Owned> {
   // Sets come out in time order, and no frame is in two.
   claim every later in 0..@sent.size, earlier in 0..later { @sent[earlier].is_before(@sent[later]) }
   claim every set in @sent { set.is_behind(tracks_of(@lanes)) }
-  claim @set.members.size == @lanes.size and @lanes.size > 0 and @latest_horizon >= 0
+  claim @set.members.size == @lanes.size and @lanes.size > 0
+  claim every track in tracks_of(@lanes) { track.horizon <= @latest_horizon }
   // No buffer is left behind in a set.
   claim @set.is_empty()
 
@@ -31,12 +32,17 @@ spec fn State.is_settled(self) -> Bool {
   is_front(@tracks(), @front) and if @front is some(window) { window.spread() <= @max_spread }
 }
 
+spec fn State.have_chances(self, from: Int, to: Int) -> Bool {
+  all_have_chances(@tracks(), @max_spread, from, to)
+}
+
 // Holds a new frame, even if its ring is then overfull, and deals with all that it decides.
 fn State.add(edit self, take frame: Frame<Buffer>, edit receiver: any Receiver<Buffer>) {
   proved require frame.camera < @lanes.size
   proved require frame.time >= @lanes[frame.camera].horizon
   proved require every track in @tracks() { track.times.size <= track.capacity }
-  claim @lanes.size == old @lanes.size and @is_settled()
+  proved require @have_chances(0, max_time)
+  claim @lanes.size == old @lanes.size and @is_settled() and @have_chances(0, max_time)
   claim every camera, track in @tracks() {
     track.times.size <= track.capacity + if camera == frame.camera { 1 } else { 0 }
   }
@@ -45,7 +51,20 @@ fn State.add(edit self, take frame: Frame<Buffer>, edit receiver: any Receiver<B
   horizon = @lanes[camera].horizon
   @lanes[camera].push(time, buffer)
   @latest_horizon = max(@latest_horizon, @lanes[camera].horizon)
+  spec gained = @tracks()
+  proof arrival_strands_only_neighbors(old @tracks(), gained, @max_spread, camera, time)
   @settle(edit receiver)
+  proof {
+    old_frames_cost_no_chance(gained, @tracks(), @max_spread, @front, 0, horizon - @max_spread - 1)
+    old_frames_cost_no_chance(
+      gained,
+      @tracks(),
+      @max_spread,
+      @front,
+      gained[camera].horizon,
+      max_time,
+    )
+  }
 
   // Other frames may have been counting on one from this camera, at a time that it has now passed.
   // Only an arrival can strand a frame like this. When a ring's oldest frame leaves, the next one
@@ -61,6 +80,7 @@ fn State.finish(take self, edit receiver: any Receiver<Buffer>) {
     lane.stop()
   }
 
+  state.latest_horizon = lanes.end_of_time
   state.settle(edit receiver)
   state.close()
 }
@@ -105,7 +125,8 @@ fn State.settle(edit self, edit receiver: any Receiver<Buffer>) {
 // Gives back the frames in from..=to that can't be in any set, wherever they are in their rings.
 // That changes no other frame's chances, so there's nothing to settle afterward.
 fn State.give_back_unmatched(edit self, from: Int, to: Int, edit receiver: any Receiver<Buffer>) {
-  proved require @is_settled()
+  proved require @is_settled() and @have_chances(0, from - 1) and @have_chances(to + 1, max_time)
+  claim @have_chances(0, max_time)
   claim @is_settled() and has_same_oldest(old @tracks(), @tracks())
 
   front = @front else return
@@ -114,26 +135,59 @@ fn State.give_back_unmatched(edit self, from: Int, to: Int, edit receiver: any R
   // recent that every camera may yet send it a partner.
   last = min(to, @latest_horizon - @max_spread - 1)
   var unchecked = max(from, front.start + @max_spread + 1)
+  prove @have_chances(0, front.start + @max_spread) by {
+    front_ends_first(@tracks(), front, front.start, front.start + @max_spread)
+  }
+
+  prove every time in @latest_horizon - @max_spread..=max_time {
+    is_open(@tracks(), time, time + @max_spread)
+  }
+
   while lanes.first_dead_zone(@lanes, unchecked, last, @max_spread) is some(zone) {
     invariant unchecked > front.end and has_same_oldest(old @tracks(), @tracks())
+    invariant @have_chances(0, unchecked - 1) and @have_chances(last + 1, max_time)
     decreases last - unchecked
 
-    for camera in 0..@lanes.size {
-      invariant has_same_oldest(old @tracks(), @tracks())
-
-      @lanes[camera].remove(zone.from, zone.to, (time, take buffer) => {
-        receiver.give_back(Frame { camera, time, buffer }, :unmatched)
-      })
-    }
-
+    @give_back_zone(zone, edit receiver)
     unchecked = zone.to
   }
+}
+
+fn State.give_back_zone(edit self, zone: DeadZone, edit receiver: any Receiver<Buffer>) {
+  spec before = old @tracks()
+
+  proved require zone.from <= zone.to and is_dead(before, @max_spread, zone.from, zone.to)
+  claim have_lost_zone(before, @tracks(), zone.from, zone.to)
+  claim every time in 0..=max_time {
+    if has_chance(before, @max_spread, time) { has_chance(@tracks(), @max_spread, time) }
+  }
+
+  for camera in 0..@lanes.size {
+    invariant every at, lane in @lanes {
+      if at < camera {
+        lane.track().has_lost_zone(before[at], zone.from, zone.to)
+      } else {
+        lane.track() == before[at]
+      }
+    }
+
+    @lanes[camera].remove(zone.from, zone.to, (time, take buffer) => {
+      receiver.give_back(Frame { camera, time, buffer }, :unmatched)
+    })
+  }
+
+  proof dead_frames_cost_no_chance(before, @tracks(), @max_spread, zone)
 }
 
 // A set that's only waiting to be improved is better sent early than broken up.
 fn State.make_room(edit self, camera: Size, edit receiver: any Receiver<Buffer>) {
   proved require camera < @lanes.size and @lanes[camera].is_overfull() and @is_settled()
   claim @is_settled() and has_lost_oldest(old @tracks(), @tracks())
+  proved require @have_chances(0, max_time)
+  claim @have_chances(0, max_time) by {
+    old_frames_cost_no_chance(old @tracks(), @tracks(), @max_spread, @front, 0, max_time)
+  }
+
   claim @tracks()[camera].times.size < (old @tracks())[camera].times.size
 
   if @front is some(window) and window.is_complete {

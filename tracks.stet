@@ -1,6 +1,6 @@
 // The words that the claims are written in. Nothing here is compiled into a program.
 import ./framesets { max_time }
-import ./lanes { Window }
+import ./lanes { DeadZone, Window }
 
 // What's known of one camera: the times of the frames that are held, and the earliest time that a
 // future frame can have.
@@ -99,4 +99,144 @@ pub proof fn sets_stay_in_order(tracks: [Track], earlier: SentSet, later: SentSe
   require earlier.has_true_spread() and earlier.is_behind(tracks)
   require later.has_true_spread() and later.is_oldest_of(tracks)
   claim earlier.is_before(later)
+}
+
+// Whether a set within the allowed spread could still cover this time.
+pub spec fn has_chance(tracks: [Track], max_spread: Int, time: Int) -> Bool {
+  any start in time - max_spread..=time { is_open(tracks, start, start + max_spread) }
+}
+
+// Whether that's so of every frame in from..=to.
+pub spec fn all_have_chances(tracks: [Track], max_spread: Int, from: Int, to: Int) -> Bool {
+  every track in tracks, time in track.times {
+    if from <= time <= to { has_chance(tracks, max_spread, time) }
+  }
+}
+
+// Whether no set within the allowed spread could cover any time in from..to.
+pub spec fn is_dead(tracks: [Track], max_spread: Int, from: Int, to: Int) -> Bool {
+  every start in from - max_spread..to { not is_open(tracks, start, start + max_spread) }
+}
+
+// All that has changed is that it has lost the frames in from..to.
+pub spec fn Track.has_lost_zone(self, before: Track, from: Int, to: Int) -> Bool {
+  @horizon == before.horizon
+    and @capacity == before.capacity
+    and @times.size <= before.times.size
+    and (every time in before.times { from <= time < to or @times.has(time) })
+    and (every time in @times { not (from <= time < to) and before.times.has(time) })
+    and if before.earliest() < from { @times.first() == before.times.first() }
+}
+
+pub spec fn have_lost_zone(before: [Track], after: [Track], from: Int, to: Int) -> Bool {
+  after.size == before.size
+    and every camera, track in after { track.has_lost_zone(before[camera], from, to) }
+}
+
+pub proof fn wider_is_open(tracks: [Track], from: Int, to: Int, wider_from: Int, wider_to: Int) {
+  claim if is_open(tracks, from, to) and wider_from <= from and to <= wider_to {
+    is_open(tracks, wider_from, wider_to)
+  }
+}
+
+// The front window is open, and nothing that ends sooner is.
+pub proof fn front_ends_first(tracks: [Track], front: Window, from: Int, to: Int) {
+  require are_in_order(tracks) and is_front(tracks, front)
+  claim if is_open(tracks, from, to) { front.end <= to }
+  claim if from <= front.start and front.end <= to { is_open(tracks, from, to) }
+}
+
+pub spec fn are_in_order(tracks: [Track]) -> Bool {
+  every track in tracks { track.is_in_order() }
+}
+
+pub proof fn dead_frames_arent_missed(
+  before: [Track],
+  after: [Track],
+  max_spread: Int,
+  zone: DeadZone,
+  from: Int,
+  to: Int,
+) {
+  require is_dead(before, max_spread, zone.from, zone.to)
+  require have_lost_zone(before, after, zone.from, zone.to)
+  claim if to - from <= max_spread and is_open(before, from, to) { is_open(after, from, to) }
+
+  wider_is_open(before, from, to, from, from + max_spread)
+}
+
+pub proof fn dead_frames_cost_no_chance(
+  before: [Track],
+  after: [Track],
+  max_spread: Int,
+  zone: DeadZone,
+) {
+  require is_dead(before, max_spread, zone.from, zone.to)
+  require have_lost_zone(before, after, zone.from, zone.to)
+  claim every time in 0..=max_time {
+    if has_chance(before, max_spread, time) { has_chance(after, max_spread, time) }
+  }
+
+  prove every start in -max_spread..=max_time {
+    if is_open(before, start, start + max_spread) { is_open(after, start, start + max_spread) }
+  } by {
+    dead_frames_arent_missed(before, after, max_spread, zone, start, start + max_spread)
+  }
+}
+
+// When a camera's oldest frame leaves, its next one is an even nearer partner for all that lies
+// beyond the front window.
+pub proof fn old_frames_cost_no_chance(
+  before: [Track],
+  after: [Track],
+  max_spread: Int,
+  front: Window?,
+  from: Int,
+  to: Int,
+) {
+  require are_in_order(before) and are_in_order(after) and has_lost_oldest(before, after)
+  require is_front(after, front) and if front is some(window) { window.spread() <= max_spread }
+  require all_have_chances(before, max_spread, from, to)
+  claim all_have_chances(after, max_spread, from, to)
+
+  if front is some(window) {
+    front_ends_first(after, window, window.start, window.start + max_spread)
+    prove every start in window.start..=max_time {
+      if is_open(before, start, start + max_spread) { is_open(after, start, start + max_spread) }
+    }
+
+    prove every time in window.start..=max_time {
+      if has_chance(before, max_spread, time) { has_chance(after, max_spread, time) }
+    }
+  }
+}
+
+// All that has changed is that this frame has arrived.
+pub spec fn has_gained(before: [Track], after: [Track], camera: Int, time: Int) -> Bool {
+  after.size == before.size
+    and 0 <= camera < after.size
+    and before[camera].horizon <= time < after[camera].horizon
+    and after[camera].times == before[camera].times + [time]
+    and every other, track in after { other == camera or track == before[other] }
+}
+
+// Only frames near the time that a camera has now passed can have been counting on it.
+pub proof fn arrival_strands_only_neighbors(
+  before: [Track],
+  after: [Track],
+  max_spread: Int,
+  camera: Int,
+  time: Int,
+) {
+  require has_gained(before, after, camera, time) and are_in_order(before) and max_spread >= 0
+  require all_have_chances(before, max_spread, 0, max_time)
+  claim all_have_chances(after, max_spread, 0, before[camera].horizon - max_spread - 1)
+  claim all_have_chances(after, max_spread, after[camera].horizon, max_time)
+
+  prove every start in -max_spread..=max_time {
+    end = start + max_spread
+    if is_open(before, start, end) and not (before[camera].horizon <= end < after[camera].horizon) {
+      is_open(after, start, end)
+    }
+  }
 }
