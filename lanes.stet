@@ -2,7 +2,8 @@
 import ./framesets { Time, max_time }
 import ./ring { Ring }
 import ./tracks {
-  Track, all_have_chances, are_in_order, has_chance, holds_frame_in, is_dead, is_front, is_open,
+  Track, all_have_chances, are_in_order, can_improve, front_ends_first, has_chance, holds_frame_in,
+  is_beaten, is_dead, is_front, is_open, is_worth_waiting,
 }
 
 // Later than any frame, by more than any spread.
@@ -58,6 +59,22 @@ pub fn Lane.pop(edit self) -> Buffer {
   @ring.pop()
 }
 
+// Hands over the frames that were taken before `limit`.
+pub fn Lane.remove_before(edit self, limit: Int, removed: fn(Time, take Buffer)) {
+  claim @track().is_end_of(old @track()) and @track().has_lost_zone(old @track(), 0, limit)
+
+  while @ring.size > 0 and @ring.time(0) < limit {
+    invariant @track().is_end_of(old @track())
+    invariant every position in 0..old @ring.size - @ring.size {
+      (old @ring.times)[position] < limit
+    }
+
+    decreases @ring.size
+
+    removed(@ring.time(0), @ring.pop())
+  }
+}
+
 // Hands over the frames that were taken in from..to.
 pub fn Lane.remove(edit self, from: Int, to: Int, removed: fn(Time, take Buffer)) {
   proved require from <= to
@@ -67,8 +84,6 @@ pub fn Lane.remove(edit self, from: Int, to: Int, removed: fn(Time, take Buffer)
 }
 
 pub fn Lane.is_overfull(self) -> Bool { @ring.size > @capacity }
-
-pub fn Lane.has_frame_before(self, limit: Int) -> Bool { @ring.size > 0 and @ring.time(0) < limit }
 
 // Records that no more frames will come.
 pub fn Lane.stop(edit self) { @horizon = end_of_time }
@@ -172,16 +187,19 @@ pub type Verdict =
 // A camera with no frame is supposed to send the one that suits the front window best. If the
 // window is beaten even then, it's beaten whenever that frame is really taken.
 pub fn judge<Buffer: Any + Owned>(edit lanes: [Lane<Buffer>], window: Window) -> Verdict {
-  proved require is_front(tracks_of(lanes), window) and window.spread() <= max_time
-  claim tracks_of(lanes) == tracks_of(old lanes)
-  claim if result is :best { window.is_complete }
-  claim if result is :undecided and window.is_complete {
-    any track in tracks_of(lanes) { track.horizon < window.end + window.spread() }
+  spec known = tracks_of(old lanes)
+
+  proved require is_front(known, window) and window.spread() <= max_time
+  claim tracks_of(lanes) == known
+  claim match result {
+    :best => window.is_complete and not can_improve(known, window)
+    :beaten(rival_start) => is_beaten(known, window, rival_start)
+    :undecided => not window.is_complete or is_worth_waiting(known, window)
   }
 
-  claim if result is :beaten(rival_start) { window.start < rival_start }
-
-  spec known = tracks_of(lanes)
+  prove not is_open(known, window.start, window.end - 1) by {
+    front_ends_first(known, window, window.start, window.end - 1)
+  }
 
   // Every rival needs the first camera's next frame, and that's usually enough to decide.
   first = lanes[window.first_camera]
@@ -214,7 +232,17 @@ pub fn judge<Buffer: Any + Owned>(edit lanes: [Lane<Buffer>], window: Window) ->
       and every at in 0..lanes.size { lanes[at].track() == known[at] }
     invariant rival_end >= window.end
     invariant if needs_future_frame {
-      any track in known { track.horizon <= rival_end }
+      window.is_complete and any each in lanes { each.cursor == each.ring.size }
+    } else {
+      every each in lanes { each.cursor == 0 or each.cursor < each.ring.size }
+    }
+
+    // No tighter set has been passed over.
+    invariant every start in window.start..=window.end {
+      if is_open(known, start, start + window.spread() - 1) {
+        rival_end < start + window.spread()
+          and every each in lanes { each.cursor == 0 or each.ring.times[each.cursor - 1] < start }
+      }
     }
 
     invariant every each in lanes { each.has_cursor_in(window.start, rival_end) }
@@ -224,6 +252,7 @@ pub fn judge<Buffer: Any + Owned>(edit lanes: [Lane<Buffer>], window: Window) ->
     edit lane = lanes[earliest_cursor(lanes)]
     rival_start = lane.cursor_time
     if rival_end - rival_start < window.spread() {
+      prove is_open(known, rival_start, rival_start + window.spread() - 1)
       return if needs_future_frame { :undecided } else { :beaten(rival_start) }
     }
 

@@ -90,7 +90,8 @@ pub fn Ring.push(edit self, time: Time, take buffer: Buffer) {
 
 pub fn Ring.pop(edit self) -> Buffer {
   proved require @size > 0
-  claim @times == (old @times)[1..] and @slot_count() == old @slot_count()
+  claim @times == (old @times)[1..]
+  claim @size == old @size - 1 and @slot_count() == old @slot_count()
 
   buffer = @slots[index_of(@slots, @head, 0)].buffer.take() else never
   @head = index_of(@slots, @head, 1)

@@ -29,7 +29,11 @@ type State<Buffer: Any + Owned> {
 spec fn State.tracks(self) -> [Track] { tracks_of(@lanes) }
 
 spec fn State.is_settled(self) -> Bool {
-  is_front(@tracks(), @front) and if @front is some(window) { window.spread() <= @max_spread }
+  is_front(@tracks(), @front)
+    and if @front is some(window) {
+      window.spread() <= @max_spread
+        and if window.is_complete { is_worth_waiting(@tracks(), window) }
+    }
 }
 
 spec fn State.have_chances(self, from: Int, to: Int) -> Bool {
@@ -75,13 +79,14 @@ fn State.add(edit self, take frame: Frame<Buffer>, edit receiver: any Receiver<B
 fn State.finish(take self, edit receiver: any Receiver<Buffer>) {
   var state = take self
   for camera, edit lane in state.lanes {
-    invariant every at in 0..camera { state.lanes[at].horizon > 2 * max_time }
+    invariant every at in 0..camera { state.lanes[at].horizon == lanes.end_of_time }
 
     lane.stop()
   }
 
   state.latest_horizon = lanes.end_of_time
   state.settle(edit receiver)
+  proof if state.front is some(window) { nothing_waits_at_end(state.tracks(), window) }
   state.close()
 }
 
@@ -98,9 +103,6 @@ fn State.close(take self) {
 fn State.settle(edit self, edit receiver: any Receiver<Buffer>) {
   claim @is_settled() and has_lost_oldest(old @tracks(), @tracks())
   claim held_count(@tracks()) <= held_count(old @tracks())
-  claim if @front is some(window) and window.is_complete {
-    any track in @tracks() { track.horizon < window.end + window.spread() }
-  }
 
   loop {
     invariant has_lost_oldest(old @tracks(), @tracks())
@@ -144,7 +146,7 @@ fn State.give_back_unmatched(edit self, from: Int, to: Int, edit receiver: any R
   }
 
   while lanes.first_dead_zone(@lanes, unchecked, last, @max_spread) is some(zone) {
-    invariant unchecked > front.end and has_same_oldest(old @tracks(), @tracks())
+    invariant @is_settled() and unchecked > front.end and has_same_oldest(old @tracks(), @tracks())
     invariant @have_chances(0, unchecked - 1) and @have_chances(last + 1, max_time)
     decreases last - unchecked
 
@@ -157,7 +159,9 @@ fn State.give_back_zone(edit self, zone: DeadZone, edit receiver: any Receiver<B
   spec before = old @tracks()
 
   proved require zone.from <= zone.to and is_dead(before, @max_spread, zone.from, zone.to)
+  proved require @is_settled() and @front is some(front) and front.end < zone.from
   claim have_lost_zone(before, @tracks(), zone.from, zone.to)
+  claim @is_settled()
   claim every time in 0..=max_time {
     if has_chance(before, @max_spread, time) { has_chance(@tracks(), @max_spread, time) }
   }
@@ -177,6 +181,9 @@ fn State.give_back_zone(edit self, zone: DeadZone, edit receiver: any Receiver<B
   }
 
   proof dead_frames_cost_no_chance(before, @tracks(), @max_spread, zone)
+  proof if @front is some(front) {
+    dead_frames_end_no_wait(before, @tracks(), @max_spread, zone, front)
+  }
 }
 
 // A set that's only waiting to be improved is better sent early than broken up.
@@ -204,7 +211,7 @@ fn State.emit(edit self, window: Window, is_forced: Bool, edit receiver: any Rec
   spec before = old @tracks()
 
   proved require is_front(@tracks(), window) and window.is_complete
-  proved require window.spread() <= @max_spread
+  proved require window.spread() <= @max_spread and is_forced == can_improve(before, window)
   claim has_lost_oldest(before, @tracks())
   claim every camera, track in @tracks() { track == before[camera].without_oldest(1) }
   claim held_count(@tracks()) < held_count(before)
@@ -293,23 +300,24 @@ fn State.give_back_before(
 ) {
   spec before = old @tracks()
 
-  claim has_lost_oldest(before, @tracks())
-  claim every track in @tracks() { track.times.size == 0 or track.times[0] >= limit }
-  claim if any track in before { track.times.size > 0 and track.times[0] < limit } {
-    held_count(@tracks()) < held_count(before)
-  }
+  // A receiver isn't told that a frame is useless unless it is.
+  proved require if reason is :unmatched { is_dead(before, @max_spread, 0, limit) }
+  proved require if reason is :beaten { @front is some(front) and is_beaten(before, front, limit) }
+  claim has_lost_oldest(before, @tracks()) and have_lost_zone(before, @tracks(), 0, limit)
+  claim if holds_frame_in(before, 0, limit - 1) { held_count(@tracks()) < held_count(before) }
 
   for camera in 0..@lanes.size {
-    invariant has_lost_oldest(before, @tracks())
-    invariant every at in 0..camera { not @lanes[at].has_frame_before(limit) }
-
-    while @lanes[camera].has_frame_before(limit) {
-      invariant has_lost_oldest(before, @tracks())
-      invariant every at in 0..camera { not @lanes[at].has_frame_before(limit) }
-      decreases @lanes[camera].ring.size
-
-      receiver.give_back(pop(edit @lanes, camera), reason)
+    invariant every at, lane in @lanes {
+      if at < camera {
+        lane.track().is_end_of(before[at]) and lane.track().has_lost_zone(before[at], 0, limit)
+      } else {
+        lane.track() == before[at]
+      }
     }
+
+    @lanes[camera].remove_before(limit, (time, take buffer) => {
+      receiver.give_back(Frame { camera, time, buffer }, reason)
+    })
   }
 }
 

@@ -1,6 +1,6 @@
 // The words that the claims are written in. Nothing here is compiled into a program.
 import ./framesets { max_time }
-import ./lanes { DeadZone, Window }
+import ./lanes { DeadZone, Window, end_of_time }
 
 // What's known of one camera: the times of the frames that are held, and the earliest time that a
 // future frame can have.
@@ -30,6 +30,12 @@ pub spec fn holds_frame_in(tracks: [Track], from: Int, to: Int) -> Bool {
   any track in tracks { track.has_frame_in(from, to) }
 }
 
+pub spec fn holds_set_in(tracks: [Track], from: Int, to: Int) -> Bool {
+  claim if result { is_open(tracks, from, to) }
+
+  every track in tracks { track.has_frame_in(from, to) }
+}
+
 pub spec fn held_count(tracks: [Track]) -> Int { tracks.sum(track => track.times.size) }
 
 // Whether this is the window of each camera's earliest frame, or none if no frame is held.
@@ -50,12 +56,14 @@ pub spec fn Track.without_oldest(self, count: Int) -> Track {
   Track { ..self, times: @times[count..] }
 }
 
-// All that has changed is that each camera may have lost some of its oldest frames.
+// All that has changed is that it may have lost some of its oldest frames.
+pub spec fn Track.is_end_of(self, before: Track) -> Bool {
+  lost = before.times.size - @times.size
+  lost >= 0 and self == before.without_oldest(lost)
+}
+
 pub spec fn has_lost_oldest(before: [Track], after: [Track]) -> Bool {
-  after.size == before.size and every camera, track in after {
-    lost = before[camera].times.size - track.times.size
-    lost >= 0 and track == before[camera].without_oldest(lost)
-  }
+  after.size == before.size and every camera, track in after { track.is_end_of(before[camera]) }
 }
 
 // Each camera may have lost frames, but not its oldest.
@@ -184,6 +192,25 @@ pub proof fn dead_frames_cost_no_chance(
   }
 }
 
+pub proof fn dead_frames_end_no_wait(
+  before: [Track],
+  after: [Track],
+  max_spread: Int,
+  zone: DeadZone,
+  window: Window,
+) {
+  require is_dead(before, max_spread, zone.from, zone.to)
+  require have_lost_zone(before, after, zone.from, zone.to) and window.spread() <= max_spread
+  claim if is_worth_waiting(before, window) { is_worth_waiting(after, window) }
+
+  length = window.spread() - 1
+  prove every start in window.start..=window.end {
+    if is_open(before, start, start + length) { is_open(after, start, start + length) }
+  } by {
+    dead_frames_arent_missed(before, after, max_spread, zone, start, start + length)
+  }
+}
+
 // When a camera's oldest frame leaves, its next one is an even nearer partner for all that lies
 // beyond the front window.
 pub proof fn old_frames_cost_no_chance(
@@ -239,4 +266,41 @@ pub proof fn arrival_strands_only_neighbors(
       is_open(after, start, end)
     }
   }
+}
+
+// Whether a tighter set could still overlap this window.
+pub spec fn can_improve(tracks: [Track], window: Window) -> Bool {
+  any start in window.start..=window.end { is_open(tracks, start, start + window.spread() - 1) }
+}
+
+// Whether that's so, but only by a frame that's yet to come.
+pub spec fn is_worth_waiting(tracks: [Track], window: Window) -> Bool {
+  can_improve(tracks, window) and every start in window.start..=window.end {
+    not holds_set_in(tracks, start, start + window.spread() - 1)
+  }
+}
+
+// Whether a set from `rival_start` on is sure to overlap, and be tighter than, any that starts
+// sooner. Where a camera has no frame yet, the two can share whichever it sends.
+pub spec fn is_beaten(tracks: [Track], front: Window, rival_start: Int) -> Bool {
+  length = front.spread() - 1
+  front.start < rival_start <= front.end
+    and (every start in front.start..rival_start {
+      not (holds_frame_in(tracks, start, rival_start - 1)
+        and is_open(tracks, start, start + length))
+    })
+    and (every track in tracks {
+      if track.times.size == 0 {
+        rival_start <= track.horizon
+      } else {
+        track.has_frame_in(rival_start, rival_start + length)
+      }
+    })
+    and if front.is_complete { holds_frame_in(tracks, rival_start, rival_start) }
+}
+
+pub proof fn nothing_waits_at_end(tracks: [Track], front: Window) {
+  require every track in tracks { track.horizon == end_of_time }
+  require are_in_order(tracks) and is_front(tracks, front) and front.spread() <= max_time
+  claim front.is_complete and not is_worth_waiting(tracks, front)
 }
