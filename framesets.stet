@@ -118,6 +118,8 @@ pub fn Matcher.new(
 ) -> Matcher<Buffer> {
   require not cameras.is_empty()
   claim result.camera_count() == cameras.size
+  claim result.state.tracks()
+    == cameras.map(camera => Track { capacity: camera.capacity, min_interval: camera.min_interval })
   claim result.state.max_spread == max_spread and result.max_wait == max_wait
 
   var all_lanes = List<Lane<Buffer>>(), members = List<Member<Buffer>>()
@@ -134,6 +136,13 @@ pub fn Matcher.camera_count(self) -> Size { @state.lanes.size }
 // Takes a frame that has arrived. Each camera's frames have to come in the order they were taken.
 pub fn Matcher.push(edit self, take frame: Frame<Buffer>, edit receiver: any Receiver<Buffer>) {
   require frame.camera < @camera_count()
+
+  // A frame is accepted exactly when it's at least min_interval after its camera's previous one.
+  claim every camera, track in old @state.tracks() {
+    is_accepted = camera == frame.camera and frame.time >= track.horizon
+    @state.tracks()[camera].intake()
+      == (if is_accepted { track.with_frame(frame.time) } else { track }).intake()
+  }
 
   camera = frame.camera
   if frame.time < @state.lanes[camera].horizon {
@@ -163,6 +172,7 @@ pub fn Matcher.expire(edit self, now: Int, edit receiver: any Receiver<Buffer>) 
   // Nothing is kept past its deadline, and nothing happens before the first one.
   claim not holds_frame_in(@state.tracks(), 0, now - @max_wait)
   claim holds_frame_in(old @state.tracks(), 0, now - @max_wait) or identical(self, old self)
+  claim has_lost_oldest(old @state.tracks(), @state.tracks())
 
   while @state.front is some(window) and window.start + @max_wait <= now {
     invariant @state.is_settled() and has_lost_oldest(old @state.tracks(), @state.tracks())

@@ -18,14 +18,21 @@ pub type Lane<Buffer: Any + Owned> {
   // How far `judge` has looked. It's kept here so that a search needs no memory of its own.
   cursor: Size = 0,
   cursor_time: Int = 0,
+  accepted: ProofOnly<List<Time>> = proof_only([]),
 }
   claim @min_interval >= 1 and @capacity < @ring.slot_count()
-  claim @horizon >= 0 and every time in @ring.times { time < @horizon }
+  claim @horizon >= 0 and every time in @ring.times { time < @horizon and @accepted.has(time) }
 
 pub spec fn Lane.track(self) -> Track {
   claim result.is_in_order()
 
-  Track { times: @ring.times, horizon: @horizon, capacity: @capacity }
+  Track {
+    capacity: @capacity,
+    min_interval: @min_interval,
+    times: @ring.times,
+    accepted: @accepted,
+    horizon: @horizon,
+  }
 }
 
 pub spec fn tracks_of<Buffer: Any + Owned>(lanes: [Lane<Buffer>]) -> [Track] {
@@ -39,17 +46,18 @@ pub spec fn tracks_of<Buffer: Any + Owned>(lanes: [Lane<Buffer>]) -> [Track] {
 // The ring has a spare slot, since a new frame may make room for itself by settling an old one.
 pub fn Lane.new(capacity: Size, min_interval: Time) -> Lane<Buffer> {
   require min_interval >= 1
-  claim result.track() == Track { times: [], horizon: 0, capacity }
+  claim result.track() == Track { capacity, min_interval }
 
   Lane { capacity, min_interval, ring: Ring.new(capacity) }
 }
 
 pub fn Lane.push(edit self, time: Time, take buffer: Buffer) {
   proved require time >= @horizon and not @is_overfull()
-  claim @track() == Track { ..old @track(), times: old @ring.times + [time], horizon: @horizon }
+  claim @track() == (old @track()).with_frame(time)
 
   @ring.push(time, buffer)
   @horizon = time + @min_interval
+  @accepted = proof_only(@accepted + [time])
 }
 
 pub fn Lane.pop(edit self) -> Buffer {

@@ -48,7 +48,9 @@ fn State.add(edit self, take frame: Frame<Buffer>, edit receiver: any Receiver<B
   proved require @have_chances(0, max_time)
   claim @lanes.size == old @lanes.size and @is_settled() and @have_chances(0, max_time)
   claim every camera, track in @tracks() {
-    track.times.size <= track.capacity + if camera == frame.camera { 1 } else { 0 }
+    was = (old @tracks())[camera]
+    gained = if camera == frame.camera { was.with_frame(frame.time) } else { was }
+    track.intake() == gained.intake() and track.times.size <= gained.times.size
   }
 
   Frame { camera, time, buffer } = take frame

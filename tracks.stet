@@ -2,13 +2,34 @@
 import ./framesets { max_time }
 import ./lanes { DeadZone, Window, end_of_time }
 
-// What's known of one camera: the times of the frames that are held, and the earliest time that a
-// future frame can have.
-pub spec data Track { times: List<Int>, horizon: Int, capacity: Int }
+// What's known of one camera.
+pub spec data Track {
+  capacity: Int,
+  min_interval: Int,
+  // The times of the frames that are held.
+  times: List<Int> = [],
+  // The times of all the frames that it has sent, apart from those that came too soon.
+  accepted: List<Int> = [],
+  // The earliest time that a future frame can have.
+  horizon: Int = 0,
+}
+
+pub spec fn Track.with_frame(self, time: Int) -> Track {
+  Track {
+    ..self,
+    times: @times + [time],
+    accepted: @accepted + [time],
+    horizon: time + @min_interval,
+  }
+}
+
+// All that's known of it, apart from which frames are still held.
+pub spec fn Track.intake(self) -> Track { Track { ..self, times: [] } }
 
 pub spec fn Track.is_in_order(self) -> Bool {
   @horizon >= 0
     and (every time in @times { 0 <= time <= max_time and time < @horizon })
+    and (every time in @times { @accepted.has(time) })
     and every later in 0..@times.size, earlier in 0..later { @times[earlier] < @times[later] }
 }
 
@@ -70,8 +91,7 @@ pub spec fn has_lost_oldest(before: [Track], after: [Track]) -> Bool {
 pub spec fn has_same_oldest(before: [Track], after: [Track]) -> Bool {
   after.size == before.size and every camera, track in after {
     was = before[camera]
-    track.horizon == was.horizon
-      and track.capacity == was.capacity
+    track.intake() == was.intake()
       and track.times.size <= was.times.size
       and track.times.first() == was.times.first()
   }
@@ -128,8 +148,7 @@ pub spec fn is_dead(tracks: [Track], max_spread: Int, from: Int, to: Int) -> Boo
 
 // All that has changed is that it has lost the frames in from..to.
 pub spec fn Track.has_lost_zone(self, before: Track, from: Int, to: Int) -> Bool {
-  @horizon == before.horizon
-    and @capacity == before.capacity
+  @intake() == before.intake()
     and @times.size <= before.times.size
     and (every time in before.times { from <= time < to or @times.has(time) })
     and (every time in @times { not (from <= time < to) and before.times.has(time) })
@@ -243,7 +262,7 @@ pub spec fn has_gained(before: [Track], after: [Track], camera: Int, time: Int) 
   after.size == before.size
     and 0 <= camera < after.size
     and before[camera].horizon <= time < after[camera].horizon
-    and after[camera].times == before[camera].times + [time]
+    and after[camera] == before[camera].with_frame(time)
     and every other, track in after { other == camera or track == before[other] }
 }
 
