@@ -16,7 +16,7 @@ must terminate
 
 import ./lanes { DeadZone, Lane, Window, tracks_of }
 import ./tracks {
-  SentSet, Track, all_have_chances, arrival_strands_only_neighbors, can_improve,
+  Choice, Track, all_have_chances, arrival_strands_only_neighbors, can_improve,
   dead_frames_cost_no_chance, dead_frames_end_no_wait, front_ends_first, has_chance,
   has_lost_oldest, has_same_oldest, have_lost_zone, held_count, holds_frame_in, is_beaten, is_dead,
   is_front, is_open, is_worth_waiting, nothing_waits_at_end, old_frames_cost_no_chance,

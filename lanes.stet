@@ -22,6 +22,7 @@ pub type Lane<Buffer: Any + Owned> {
 }
   claim @min_interval >= 1 and @capacity < @ring.slot_count()
   claim @horizon >= 0 and every time in @ring.times { time < @horizon and @accepted.has(time) }
+  claim every time in @accepted { time < @horizon }
 
 pub spec fn Lane.track(self) -> Track {
   claim result.is_in_order()

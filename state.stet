@@ -12,7 +12,7 @@ type State<Buffer: Any + Owned> {
   // The latest of the cameras' horizons.
   latest_horizon: Int = 0,
   // Every set that a receiver has been lent.
-  sent: ProofOnly<List<SentSet>> = proof_only([]),
+  sent: ProofOnly<List<Choice>> = proof_only([]),
 }
   // Each set has a frame from every camera, and its true spread, which is within the allowed one.
   claim every set in @sent {
@@ -219,8 +219,8 @@ fn State.emit(edit self, window: Window, is_forced: Bool, edit receiver: any Rec
   claim held_count(@tracks()) < held_count(before)
 
   @set.fill(edit @lanes, window, is_forced)
-  prove every set in @sent { set.is_before(@set.as_sent()) } by {
-    sets_stay_in_order(before, set, @set.as_sent())
+  prove every set in @sent { set.is_before(@set.choice()) } by {
+    sets_stay_in_order(before, set, @set.choice())
   }
 
   @set.lend(edit @sent, edit receiver)
@@ -233,8 +233,8 @@ fn FrameSet.fill(edit self, edit all_lanes: [Lane<Buffer>], window: Window, is_f
   proved require is_front(before, window) and window.is_complete and window.spread() <= max_time
   claim @members.size == all_lanes.size and @is_full() and @is_forced == is_forced
   claim @start == window.start and @spread == window.spread()
-  claim @as_sent().is_oldest_of(before) and @as_sent().has_true_spread()
-  claim @as_sent().is_behind(tracks_of(all_lanes))
+  claim @choice().is_oldest_of(before) and @choice().has_true_spread()
+  claim @choice().is_behind(tracks_of(all_lanes))
   claim every camera, track in tracks_of(all_lanes) { track == before[camera].without_oldest(1) }
 
   @start = window.start
@@ -261,14 +261,14 @@ fn FrameSet.fill(edit self, edit all_lanes: [Lane<Buffer>], window: Window, is_f
 // Every set has to reach its receiver through here, or the claims on `sent` won't cover it.
 fn FrameSet.lend(
   edit self,
-  edit sent: ProofOnly<List<SentSet>>,
+  edit sent: ProofOnly<List<Choice>>,
   edit receiver: any Receiver<Buffer>,
 ) {
   proved require @is_full()
-  claim sent == old sent + [(old self).as_sent()]
+  claim sent == old sent + [(old self).choice()]
   claim @members.size == old @members.size and @is_empty()
 
-  sent = proof_only(sent + [@as_sent()])
+  sent = proof_only(sent + [@choice()])
   camera_count = @members.size
   receiver.matched(edit self)
   if @members.size != camera_count { panic("a receiver swapped two matchers' sets") }
@@ -290,8 +290,8 @@ spec fn FrameSet.is_full(self) -> Bool {
   every member in @members { member.buffer is not none }
 }
 
-spec fn FrameSet.as_sent(self) -> SentSet {
-  SentSet { times: @members.map(member => member.time), start: @start, spread: @spread }
+spec fn FrameSet.choice(self) -> Choice {
+  Choice { times: @members.map(member => member.time), start: @start, spread: @spread }
 }
 
 fn State.give_back_before(

@@ -1,4 +1,7 @@
 // The words that the claims are written in. Nothing here is compiled into a program.
+
+part proofs/tracks
+
 import ./framesets { max_time }
 import ./lanes { DeadZone, Window, end_of_time }
 
@@ -14,20 +17,9 @@ pub spec data Track {
   horizon: Int = 0,
 }
 
-pub spec fn Track.with_frame(self, time: Int) -> Track {
-  Track {
-    ..self,
-    times: @times + [time],
-    accepted: @accepted + [time],
-    horizon: time + @min_interval,
-  }
-}
-
-// All that's known of it, apart from which frames are still held.
-pub spec fn Track.intake(self) -> Track { Track { ..self, times: [] } }
-
 pub spec fn Track.is_in_order(self) -> Bool {
-  @horizon >= 0
+  0 <= @horizon <= end_of_time
+    and (every time in @accepted { 0 <= time <= max_time and time < @horizon })
     and (every time in @times { 0 <= time <= max_time and time < @horizon })
     and (every time in @times { @accepted.has(time) })
     and every later in 0..@times.size, earlier in 0..later { @times[earlier] < @times[later] }
@@ -42,33 +34,16 @@ pub spec fn Track.has_frame_in(self, from: Int, to: Int) -> Bool {
   any time in @times { from <= time <= to }
 }
 
-// Whether every camera has a frame in from..=to or may yet send one, so that a set could lie there.
-pub spec fn is_open(tracks: [Track], from: Int, to: Int) -> Bool {
-  every track in tracks { track.horizon <= to or track.has_frame_in(from, to) }
-}
+// All that's known of it, apart from which frames are still held.
+pub spec fn Track.intake(self) -> Track { Track { ..self, times: [] } }
 
-pub spec fn holds_frame_in(tracks: [Track], from: Int, to: Int) -> Bool {
-  any track in tracks { track.has_frame_in(from, to) }
-}
-
-pub spec fn holds_set_in(tracks: [Track], from: Int, to: Int) -> Bool {
-  claim if result { is_open(tracks, from, to) }
-
-  every track in tracks { track.has_frame_in(from, to) }
-}
-
-pub spec fn held_count(tracks: [Track]) -> Int { tracks.sum(track => track.times.size) }
-
-// Whether this is the window of each camera's earliest frame, or none if no frame is held.
-pub spec fn is_front(tracks: [Track], front: Window?) -> Bool {
-  window = front else return every track in tracks { track.times.size == 0 }
-  window.first_camera < tracks.size
-    and tracks[window.first_camera].times.size > 0
-    and tracks[window.first_camera].times[0] == window.start
-    and (every track in tracks { track.times.size == 0 or window.start <= track.times[0] })
-    and (every track in tracks { track.earliest() <= window.end })
-    and (any track in tracks { track.earliest() == window.end })
-    and window.is_complete == every track in tracks { track.times.size > 0 }
+pub spec fn Track.with_frame(self, time: Int) -> Track {
+  Track {
+    ..self,
+    times: @times + [time],
+    accepted: @accepted + [time],
+    horizon: time + @min_interval,
+  }
 }
 
 pub spec fn Track.without_oldest(self, count: Int) -> Track {
@@ -83,50 +58,34 @@ pub spec fn Track.is_end_of(self, before: Track) -> Bool {
   lost >= 0 and self == before.without_oldest(lost)
 }
 
-pub spec fn has_lost_oldest(before: [Track], after: [Track]) -> Bool {
-  after.size == before.size and every camera, track in after { track.is_end_of(before[camera]) }
+// All that has changed is that it has lost the frames in from..to.
+pub spec fn Track.has_lost_zone(self, before: Track, from: Int, to: Int) -> Bool {
+  @intake() == before.intake()
+    and @times.size <= before.times.size
+    and (every time in before.times { from <= time < to or @times.has(time) })
+    and (every time in @times { not (from <= time < to) and before.times.has(time) })
+    and if before.earliest() < from { @times.first() == before.times.first() }
 }
 
-// Each camera may have lost frames, but not its oldest.
-pub spec fn has_same_oldest(before: [Track], after: [Track]) -> Bool {
-  after.size == before.size and every camera, track in after {
-    was = before[camera]
-    track.intake() == was.intake()
-      and track.times.size <= was.times.size
-      and track.times.first() == was.times.first()
-  }
+pub spec fn are_in_order(tracks: [Track]) -> Bool {
+  every track in tracks { track.is_in_order() }
 }
 
-// What a receiver saw of a set.
-pub spec data SentSet { times: List<Int>, start: Int, spread: Int }
+pub spec fn held_count(tracks: [Track]) -> Int { tracks.sum(track => track.times.size) }
 
-pub spec fn SentSet.end(self) -> Int { @start + @spread }
-
-pub spec fn SentSet.has_true_spread(self) -> Bool {
-  @times.has(@start) and @times.has(@end()) and every time in @times { @start <= time <= @end() }
+pub spec fn holds_frame_in(tracks: [Track], from: Int, to: Int) -> Bool {
+  any track in tracks { track.has_frame_in(from, to) }
 }
 
-pub spec fn SentSet.is_before(self, later: SentSet) -> Bool {
-  @start < later.start
-    and @end() < later.end()
-    and @times.size == later.times.size
-    and every camera, time in @times { time < later.times[camera] }
+pub spec fn holds_set_in(tracks: [Track], from: Int, to: Int) -> Bool {
+  claim if result { is_open(tracks, from, to) }
+
+  every track in tracks { track.has_frame_in(from, to) }
 }
 
-// Each of its frames is earlier than any that's held or yet to come from that camera.
-pub spec fn SentSet.is_behind(self, tracks: [Track]) -> Bool {
-  @times.size == tracks.size and every camera, track in tracks { @times[camera] < track.earliest() }
-}
-
-pub spec fn SentSet.is_oldest_of(self, tracks: [Track]) -> Bool {
-  @times.size == tracks.size
-    and every camera, track in tracks { track.times.first() == @times[camera] }
-}
-
-pub proof fn sets_stay_in_order(tracks: [Track], earlier: SentSet, later: SentSet) {
-  require earlier.has_true_spread() and earlier.is_behind(tracks)
-  require later.has_true_spread() and later.is_oldest_of(tracks)
-  claim earlier.is_before(later)
+// Whether every camera has a frame in from..=to or may yet send one, so that a set could lie there.
+pub spec fn is_open(tracks: [Track], from: Int, to: Int) -> Bool {
+  every track in tracks { track.horizon <= to or track.has_frame_in(from, to) }
 }
 
 // Whether a set within the allowed spread could still cover this time.
@@ -146,145 +105,16 @@ pub spec fn is_dead(tracks: [Track], max_spread: Int, from: Int, to: Int) -> Boo
   every start in from - max_spread..to { not is_open(tracks, start, start + max_spread) }
 }
 
-// All that has changed is that it has lost the frames in from..to.
-pub spec fn Track.has_lost_zone(self, before: Track, from: Int, to: Int) -> Bool {
-  @intake() == before.intake()
-    and @times.size <= before.times.size
-    and (every time in before.times { from <= time < to or @times.has(time) })
-    and (every time in @times { not (from <= time < to) and before.times.has(time) })
-    and if before.earliest() < from { @times.first() == before.times.first() }
-}
-
-pub spec fn have_lost_zone(before: [Track], after: [Track], from: Int, to: Int) -> Bool {
-  after.size == before.size
-    and every camera, track in after { track.has_lost_zone(before[camera], from, to) }
-}
-
-pub proof fn wider_is_open(tracks: [Track], from: Int, to: Int, wider_from: Int, wider_to: Int) {
-  claim if is_open(tracks, from, to) and wider_from <= from and to <= wider_to {
-    is_open(tracks, wider_from, wider_to)
-  }
-}
-
-// The front window is open, and nothing that ends sooner is.
-pub proof fn front_ends_first(tracks: [Track], front: Window, from: Int, to: Int) {
-  require are_in_order(tracks) and is_front(tracks, front)
-  claim if is_open(tracks, from, to) { front.end <= to }
-  claim if from <= front.start and front.end <= to { is_open(tracks, from, to) }
-}
-
-pub spec fn are_in_order(tracks: [Track]) -> Bool {
-  every track in tracks { track.is_in_order() }
-}
-
-pub proof fn dead_frames_arent_missed(
-  before: [Track],
-  after: [Track],
-  max_spread: Int,
-  zone: DeadZone,
-  from: Int,
-  to: Int,
-) {
-  require is_dead(before, max_spread, zone.from, zone.to)
-  require have_lost_zone(before, after, zone.from, zone.to)
-  claim if to - from <= max_spread and is_open(before, from, to) { is_open(after, from, to) }
-
-  wider_is_open(before, from, to, from, from + max_spread)
-}
-
-pub proof fn dead_frames_cost_no_chance(
-  before: [Track],
-  after: [Track],
-  max_spread: Int,
-  zone: DeadZone,
-) {
-  require is_dead(before, max_spread, zone.from, zone.to)
-  require have_lost_zone(before, after, zone.from, zone.to)
-  claim every time in 0..=max_time {
-    if has_chance(before, max_spread, time) { has_chance(after, max_spread, time) }
-  }
-
-  prove every start in -max_spread..=max_time {
-    if is_open(before, start, start + max_spread) { is_open(after, start, start + max_spread) }
-  } by {
-    dead_frames_arent_missed(before, after, max_spread, zone, start, start + max_spread)
-  }
-}
-
-pub proof fn dead_frames_end_no_wait(
-  before: [Track],
-  after: [Track],
-  max_spread: Int,
-  zone: DeadZone,
-  window: Window,
-) {
-  require is_dead(before, max_spread, zone.from, zone.to)
-  require have_lost_zone(before, after, zone.from, zone.to) and window.spread() <= max_spread
-  claim if is_worth_waiting(before, window) { is_worth_waiting(after, window) }
-
-  length = window.spread() - 1
-  prove every start in window.start..=window.end {
-    if is_open(before, start, start + length) { is_open(after, start, start + length) }
-  } by {
-    dead_frames_arent_missed(before, after, max_spread, zone, start, start + length)
-  }
-}
-
-// When a camera's oldest frame leaves, its next one is an even nearer partner for all that lies
-// beyond the front window.
-pub proof fn old_frames_cost_no_chance(
-  before: [Track],
-  after: [Track],
-  max_spread: Int,
-  front: Window?,
-  from: Int,
-  to: Int,
-) {
-  require are_in_order(before) and are_in_order(after) and has_lost_oldest(before, after)
-  require is_front(after, front) and if front is some(window) { window.spread() <= max_spread }
-  require all_have_chances(before, max_spread, from, to)
-  claim all_have_chances(after, max_spread, from, to)
-
-  if front is some(window) {
-    front_ends_first(after, window, window.start, window.start + max_spread)
-    prove every start in window.start..=max_time {
-      if is_open(before, start, start + max_spread) { is_open(after, start, start + max_spread) }
-    }
-
-    prove every time in window.start..=max_time {
-      if has_chance(before, max_spread, time) { has_chance(after, max_spread, time) }
-    }
-  }
-}
-
-// All that has changed is that this frame has arrived.
-pub spec fn has_gained(before: [Track], after: [Track], camera: Int, time: Int) -> Bool {
-  after.size == before.size
-    and 0 <= camera < after.size
-    and before[camera].horizon <= time < after[camera].horizon
-    and after[camera] == before[camera].with_frame(time)
-    and every other, track in after { other == camera or track == before[other] }
-}
-
-// Only frames near the time that a camera has now passed can have been counting on it.
-pub proof fn arrival_strands_only_neighbors(
-  before: [Track],
-  after: [Track],
-  max_spread: Int,
-  camera: Int,
-  time: Int,
-) {
-  require has_gained(before, after, camera, time) and are_in_order(before) and max_spread >= 0
-  require all_have_chances(before, max_spread, 0, max_time)
-  claim all_have_chances(after, max_spread, 0, before[camera].horizon - max_spread - 1)
-  claim all_have_chances(after, max_spread, after[camera].horizon, max_time)
-
-  prove every start in -max_spread..=max_time {
-    end = start + max_spread
-    if is_open(before, start, end) and not (before[camera].horizon <= end < after[camera].horizon) {
-      is_open(after, start, end)
-    }
-  }
+// Whether this is the window of each camera's earliest frame, or none if no frame is held.
+pub spec fn is_front(tracks: [Track], front: Window?) -> Bool {
+  window = front else return every track in tracks { track.times.size == 0 }
+  window.first_camera < tracks.size
+    and tracks[window.first_camera].times.size > 0
+    and tracks[window.first_camera].times[0] == window.start
+    and (every track in tracks { track.times.size == 0 or window.start <= track.times[0] })
+    and (every track in tracks { track.earliest() <= window.end })
+    and (any track in tracks { track.earliest() == window.end })
+    and window.is_complete == every track in tracks { track.times.size > 0 }
 }
 
 // Whether a tighter set could still overlap this window.
@@ -318,8 +148,57 @@ pub spec fn is_beaten(tracks: [Track], front: Window, rival_start: Int) -> Bool 
     and if front.is_complete { holds_frame_in(tracks, rival_start, rival_start) }
 }
 
-pub proof fn nothing_waits_at_end(tracks: [Track], front: Window) {
-  require every track in tracks { track.horizon == end_of_time }
-  require are_in_order(tracks) and is_front(tracks, front) and front.spread() <= max_time
-  claim front.is_complete and not is_worth_waiting(tracks, front)
+// All that has changed is that this frame has arrived.
+pub spec fn has_gained(before: [Track], after: [Track], camera: Int, time: Int) -> Bool {
+  after.size == before.size
+    and 0 <= camera < after.size
+    and before[camera].horizon <= time < after[camera].horizon
+    and after[camera] == before[camera].with_frame(time)
+    and every other, track in after { other == camera or track == before[other] }
+}
+
+pub spec fn has_lost_oldest(before: [Track], after: [Track]) -> Bool {
+  after.size == before.size and every camera, track in after { track.is_end_of(before[camera]) }
+}
+
+// Each camera may have lost frames, but not its oldest.
+pub spec fn has_same_oldest(before: [Track], after: [Track]) -> Bool {
+  after.size == before.size and every camera, track in after {
+    was = before[camera]
+    track.intake() == was.intake()
+      and track.times.size <= was.times.size
+      and track.times.first() == was.times.first()
+  }
+}
+
+pub spec fn have_lost_zone(before: [Track], after: [Track], from: Int, to: Int) -> Bool {
+  after.size == before.size
+    and every camera, track in after { track.has_lost_zone(before[camera], from, to) }
+}
+
+// The time of one frame from each camera, as a receiver sees them in a set.
+pub spec data Choice { times: List<Int>, start: Int, spread: Int }
+
+pub spec fn Choice.end(self) -> Int { @start + @spread }
+
+pub spec fn Choice.has_true_spread(self) -> Bool {
+  @times.has(@start) and @times.has(@end()) and every time in @times { @start <= time <= @end() }
+}
+
+pub spec fn Choice.has_earlier_frames(self, later: Choice) -> Bool {
+  @times.size == later.times.size and every camera, time in @times { time < later.times[camera] }
+}
+
+pub spec fn Choice.is_before(self, later: Choice) -> Bool {
+  @start < later.start and @end() < later.end() and @has_earlier_frames(later)
+}
+
+// Each of its frames is earlier than any that's held or yet to come from that camera.
+pub spec fn Choice.is_behind(self, tracks: [Track]) -> Bool {
+  @times.size == tracks.size and every camera, track in tracks { @times[camera] < track.earliest() }
+}
+
+pub spec fn Choice.is_oldest_of(self, tracks: [Track]) -> Bool {
+  @times.size == tracks.size
+    and every camera, track in tracks { track.times.first() == @times[camera] }
 }
