@@ -13,6 +13,11 @@ import ./tracks {
 // The times of all the frames that each camera takes in a run.
 pub spec data Streams { times: List<List<Int>> }
 
+// The frames that have been accepted so far.
+pub spec fn Streams.of(known: [Track]) -> Streams {
+  Streams { times: known.map(track => track.accepted) }
+}
+
 // Whether these frames could form a set after those that have been sent.
 spec fn Streams.offers(self, sent: [Choice], choice: Choice) -> Bool {
   choice.has_true_spread()

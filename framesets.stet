@@ -14,7 +14,12 @@ part state
 must only panic explicitly
 must terminate
 
-import ./lanes { DeadZone, Lane, Window, tracks_of }
+import ./closest {
+  Streams, arrival_keeps_course, course_ends_with_all_sets, is_on_course,
+  losing_beaten_keeps_course, losing_dead_keeps_course, sending_best_keeps_course,
+  start_is_on_course, stopping_keeps_course,
+}
+import ./lanes { DeadZone, Lane, Window, end_of_time, tracks_of }
 import ./tracks {
   Choice, Track, all_have_chances, arrival_strands_only_neighbors, can_improve,
   dead_frames_cost_no_chance, dead_frames_end_no_wait, front_ends_first, has_chance,
@@ -120,6 +125,7 @@ pub fn Matcher.new(
   claim result.camera_count() == cameras.size
   claim result.state.tracks()
     == cameras.map(camera => Track { capacity: camera.capacity, min_interval: camera.min_interval })
+  claim result.state.sent == [] and not result.state.was_rushed
   claim result.state.max_spread == max_spread and result.max_wait == max_wait
 
   var all_lanes = List<Lane<Buffer>>(), members = List<Member<Buffer>>()
@@ -128,6 +134,7 @@ pub fn Matcher.new(
     members.push(Member { time: 0, buffer: none })
   }
 
+  proof start_is_on_course(tracks_of(all_lanes), max_spread)
   Matcher { max_wait, state: State { max_spread, lanes: all_lanes, set: FrameSet { members } } }
 }
 
@@ -143,6 +150,10 @@ pub fn Matcher.push(edit self, take frame: Frame<Buffer>, edit receiver: any Rec
     @state.tracks()[camera].intake()
       == (if is_accepted { track.with_frame(frame.time) } else { track }).intake()
   }
+
+  // Only a frame whose ring is full can rush the matcher.
+  spec own = old @state.tracks()[frame.camera]
+  claim @state.was_rushed == old @state.was_rushed or own.times.size == own.capacity
 
   camera = frame.camera
   if frame.time < @state.lanes[camera].horizon {
@@ -178,6 +189,7 @@ pub fn Matcher.expire(edit self, now: Int, edit receiver: any Receiver<Buffer>) 
     invariant @state.is_settled() and has_lost_oldest(old @state.tracks(), @state.tracks())
     decreases held_count(@state.tracks())
 
+    @state.was_rushed = proof_only(true)
     if window.is_complete {
       @state.emit(window, true, edit receiver)
     } else {

@@ -13,6 +13,8 @@ type State<Buffer: Any + Owned> {
   latest_horizon: Int = 0,
   // Every set that a receiver has been lent.
   sent: ProofOnly<List<Choice>> = proof_only([]),
+  // Whether a ring has ever overflowed, or a deadline has passed.
+  was_rushed: ProofOnly<Bool> = proof_only(false),
 }
   // Each set has a frame from every camera, and its true spread, which is within the allowed one.
   claim every set in @sent {
@@ -21,6 +23,8 @@ type State<Buffer: Any + Owned> {
   // Sets come out in time order, and no frame is in two.
   claim every later in 0..@sent.size, earlier in 0..later { @sent[earlier].is_before(@sent[later]) }
   claim every set in @sent { set.is_behind(tracks_of(@lanes)) }
+  // Unless it was rushed, the sets are the closest ones, whatever arrives from now on.
+  claim @was_rushed or is_on_course(tracks_of(@lanes), @max_spread, @sent)
   claim @set.members.size == @lanes.size and @lanes.size > 0
   claim every track in tracks_of(@lanes) { track.horizon <= @latest_horizon }
   // No buffer is left behind in a set.
@@ -59,6 +63,10 @@ fn State.add(edit self, take frame: Frame<Buffer>, edit receiver: any Receiver<B
   @latest_horizon = max(@latest_horizon, @lanes[camera].horizon)
   spec gained = @tracks()
   proof arrival_strands_only_neighbors(old @tracks(), gained, @max_spread, camera, time)
+  proof if not @was_rushed {
+    arrival_keeps_course(old @tracks(), gained, @max_spread, @sent, camera, time)
+  }
+
   @settle(edit receiver)
   proof {
     old_frames_cost_no_chance(gained, @tracks(), @max_spread, @front, 0, horizon - @max_spread - 1)
@@ -78,22 +86,43 @@ fn State.add(edit self, take frame: Frame<Buffer>, edit receiver: any Receiver<B
   @give_back_unmatched(horizon - @max_spread, @lanes[camera].horizon - 1, edit receiver)
 }
 
-fn State.finish(take self, edit receiver: any Receiver<Buffer>) {
-  var state = take self
-  for camera, edit lane in state.lanes {
-    invariant every at in 0..camera { state.lanes[at].horizon == lanes.end_of_time }
+// Records that no more frames will come.
+fn State.stop(edit self) {
+  spec before = old @tracks()
+
+  claim @tracks() == before.map(track => Track { ..track, horizon: end_of_time })
+
+  for camera, edit lane in @lanes {
+    invariant every at, track in before {
+      @lanes[at].track()
+        == if at < camera { Track { ..track, horizon: end_of_time } } else { track }
+    }
 
     lane.stop()
   }
 
-  state.latest_horizon = lanes.end_of_time
-  state.settle(edit receiver)
-  proof if state.front is some(window) { nothing_waits_at_end(state.tracks(), window) }
-  state.close()
+  @latest_horizon = end_of_time
+  proof if not @was_rushed { stopping_keeps_course(before, @tracks(), @max_spread, @sent) }
 }
 
-fn State.close(take self) {
+fn State.finish(take self, edit receiver: any Receiver<Buffer>) {
+  spec streams = Streams.of(@tracks())
+
+  var state = take self
+  state.stop()
+  state.settle(edit receiver)
+  proof if state.front is some(window) { nothing_waits_at_end(state.tracks(), window) }
+  proof if not state.was_rushed {
+    course_ends_with_all_sets(streams, state.tracks(), state.max_spread, state.sent)
+  }
+
+  state.close(proof_only(streams))
+}
+
+fn State.close(take self, streams: ProofOnly<Streams>) {
+  // A run ends with no buffer held, and with all of its closest sets sent unless it was rushed.
   proved require every lane in @lanes { lane.ring.size == 0 }
+  proved require @was_rushed or streams.give(@max_spread, @sent)
 
   for lane in take @lanes { lane.close() }
   for member in take @set.members {
@@ -183,6 +212,10 @@ fn State.give_back_zone(edit self, zone: DeadZone, edit receiver: any Receiver<B
   }
 
   proof dead_frames_cost_no_chance(before, @tracks(), @max_spread, zone)
+  proof if not @was_rushed {
+    losing_dead_keeps_course(before, @tracks(), @max_spread, @sent, zone.from, zone.to)
+  }
+
   proof if @front is some(front) {
     dead_frames_end_no_wait(before, @tracks(), @max_spread, zone, front)
   }
@@ -199,6 +232,7 @@ fn State.make_room(edit self, camera: Size, edit receiver: any Receiver<Buffer>)
 
   claim @tracks()[camera].times.size < (old @tracks())[camera].times.size
 
+  @was_rushed = proof_only(true)
   if @front is some(window) and window.is_complete {
     @emit(window, true, edit receiver)
   } else {
@@ -214,6 +248,7 @@ fn State.emit(edit self, window: Window, is_forced: Bool, edit receiver: any Rec
 
   proved require is_front(@tracks(), window) and window.is_complete
   proved require window.spread() <= @max_spread and is_forced == can_improve(before, window)
+  proved require @was_rushed or not is_forced
   claim has_lost_oldest(before, @tracks())
   claim every camera, track in @tracks() { track == before[camera].without_oldest(1) }
   claim held_count(@tracks()) < held_count(before)
@@ -221,6 +256,10 @@ fn State.emit(edit self, window: Window, is_forced: Bool, edit receiver: any Rec
   @set.fill(edit @lanes, window, is_forced)
   prove every set in @sent { set.is_before(@set.choice()) } by {
     sets_stay_in_order(before, set, @set.choice())
+  }
+
+  proof if not @was_rushed {
+    sending_best_keeps_course(before, @tracks(), @max_spread, @sent, window, @set.choice())
   }
 
   @set.lend(edit @sent, edit receiver)
@@ -303,8 +342,12 @@ fn State.give_back_before(
   spec before = old @tracks()
 
   // A receiver isn't told that a frame is useless unless it is.
-  proved require if reason is :unmatched { is_dead(before, @max_spread, 0, limit) }
-  proved require if reason is :beaten { @front is some(front) and is_beaten(before, front, limit) }
+  proved require match reason {
+    :unmatched => is_dead(before, @max_spread, 0, limit)
+    :beaten => @front is some(front) and is_front(before, front) and is_beaten(before, front, limit)
+    else => @was_rushed
+  }
+
   claim has_lost_oldest(before, @tracks()) and have_lost_zone(before, @tracks(), 0, limit)
   claim if holds_frame_in(before, 0, limit - 1) { held_count(@tracks()) < held_count(before) }
 
@@ -320,6 +363,14 @@ fn State.give_back_before(
     @lanes[camera].remove_before(limit, (time, take buffer) => {
       receiver.give_back(Frame { camera, time, buffer }, reason)
     })
+  }
+
+  proof if not @was_rushed {
+    if reason is :beaten and @front is some(front) {
+      losing_beaten_keeps_course(before, @tracks(), @max_spread, @sent, front, limit)
+    } else {
+      losing_dead_keeps_course(before, @tracks(), @max_spread, @sent, 0, limit)
+    }
   }
 }
 
