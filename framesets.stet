@@ -10,10 +10,6 @@ pub module
 
 part state
 
-// A panic or a hang would strand every buffer that's held.
-must only panic explicitly
-must terminate
-
 import ./closest {
   Streams, arrival_keeps_course, course_ends_with_all_sets, is_on_course,
   losing_beaten_keeps_course, losing_dead_keeps_course, sending_best_keeps_course,
@@ -63,7 +59,7 @@ pub unique type FrameSet<Buffer: Any + Owned> {
   // True if it had to come out while a future frame could still have improved it.
   pub readonly is_forced: Bool = false,
   members: List<Member<Buffer>>,
-}
+} where members.size > 0
 
 type Member<Buffer: Any + Owned> { time: Time, buffer: Buffer? }
 

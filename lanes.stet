@@ -45,14 +45,14 @@ pub spec fn tracks_of<Buffer: Any + Owned>(lanes: [Lane<Buffer>]) -> [Track] {
 }
 
 // The ring has a spare slot, since a new frame may make room for itself by settling an old one.
-pub fn Lane.new(capacity: Size, min_interval: Time) -> Lane<Buffer> {
+internal fn Lane.new(capacity: Size, min_interval: Time) -> Lane<Buffer> {
   require min_interval >= 1
   claim result.track() == Track { capacity, min_interval }
 
   Lane { capacity, min_interval, ring: Ring.new(capacity) }
 }
 
-pub fn Lane.push(edit self, time: Time, take buffer: Buffer) {
+internal fn Lane.push(edit self, time: Time, take buffer: Buffer) {
   proved require time >= @horizon and not @is_overfull()
   claim @track() == (old @track()).with_frame(time)
 
@@ -61,7 +61,7 @@ pub fn Lane.push(edit self, time: Time, take buffer: Buffer) {
   @accepted = proof_only(@accepted + [time])
 }
 
-pub fn Lane.pop(edit self) -> Buffer {
+internal fn Lane.pop(edit self) -> Buffer {
   proved require @ring.size > 0
   claim @track() == (old @track()).without_oldest(1)
 
@@ -69,7 +69,7 @@ pub fn Lane.pop(edit self) -> Buffer {
 }
 
 // Hands over the frames that were taken before `limit`.
-pub fn Lane.remove_before(edit self, limit: Int, removed: fn(Time, take Buffer)) {
+internal fn Lane.remove_before(edit self, limit: Int, removed: fn(Time, take Buffer)) {
   claim @track().is_end_of(old @track()) and @track().has_lost_zone(old @track(), 0, limit)
 
   while @ring.size > 0 and @ring.time(0) < limit {
@@ -85,19 +85,19 @@ pub fn Lane.remove_before(edit self, limit: Int, removed: fn(Time, take Buffer))
 }
 
 // Hands over the frames that were taken in from..to.
-pub fn Lane.remove(edit self, from: Int, to: Int, removed: fn(Time, take Buffer)) {
+internal fn Lane.remove(edit self, from: Int, to: Int, removed: fn(Time, take Buffer)) {
   proved require from <= to
   claim @track().has_lost_zone(old @track(), from, to)
 
   @ring.remove(@ring.count_before(from), @ring.count_before(to), removed)
 }
 
-pub fn Lane.is_overfull(self) -> Bool { @ring.size > @capacity }
+internal fn Lane.is_overfull(self) -> Bool { @ring.size > @capacity }
 
 // Records that no more frames will come.
-pub fn Lane.stop(edit self) { @horizon = end_of_time }
+internal fn Lane.stop(edit self) { @horizon = end_of_time }
 
-pub fn Lane.close(take self) {
+internal fn Lane.close(take self) {
   proved require @ring.size == 0
 
   @ring.close()
@@ -107,10 +107,10 @@ pub fn Lane.close(take self) {
 // isn't complete, and ends as early as that camera's next frame could let it.
 pub data Window { start: Time, end: Int, is_complete: Bool, first_camera: Size } where start <= end
 
-pub fn Window.spread(self) -> Int { @end - @start }
+internal fn Window.spread(self) -> Int { @end - @start }
 
 // The window of each camera's oldest frame, or none if no frame is held.
-pub fn front_window<Buffer: Any + Owned>(lanes: [Lane<Buffer>]) -> Window? {
+internal fn front_window<Buffer: Any + Owned>(lanes: [Lane<Buffer>]) -> Window? {
   claim is_front(tracks_of(lanes), result)
 
   window_of(lanes, _ => 0)
@@ -195,7 +195,7 @@ pub type Verdict =
 //
 // A camera with no frame is supposed to send the one that suits the front window best. If the
 // window is beaten even then, it's beaten whenever that frame is really taken.
-pub fn judge<Buffer: Any + Owned>(edit lanes: [Lane<Buffer>], window: Window) -> Verdict {
+internal fn judge<Buffer: Any + Owned>(edit lanes: [Lane<Buffer>], window: Window) -> Verdict {
   spec known = tracks_of(old lanes)
 
   proved require is_front(known, window) and window.spread() <= max_time
@@ -318,7 +318,7 @@ pub data DeadZone { from: Int, to: Int }
 
 // Finds the first dead zone that begins with a frame in from..=to. A stretch of max_spread is open
 // if every camera has a frame in it or may yet send one, and the search steps over such stretches.
-pub fn first_dead_zone<Buffer: Any + Owned>(
+internal fn first_dead_zone<Buffer: Any + Owned>(
   lanes: [Lane<Buffer>],
   from: Int,
   to: Int,

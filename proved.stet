@@ -1,7 +1,14 @@
-// This file is only here for its proofs. What a call does with memory depends on its receiver too,
-// so the claim is made for one that doesn't use the heap itself.
+// This file is only here for its proofs.
+
+// A panic or a hang would strand every buffer that's held. These lines cover the whole package.
+// They can't go in framesets.stet, where they'd make a user's release fail (test/as_a_user.sh).
+must only panic explicitly
+must terminate
+
 import ./framesets { Frame, FrameSet, Matcher, Reason, Receiver }
 
+// What a call does with memory depends on its receiver too, so those claims are made for one that
+// doesn't use the heap itself.
 pub data Latest { spread: Int = 0, buffer: u64 = 0 }
 
 pub Latest is Receiver<u64> {
@@ -15,6 +22,7 @@ pub Latest is Receiver<u64> {
 
 // Every call that's made between creating a matcher and finishing it.
 pub fn handle_arrival(edit matcher: Matcher<u64>, take frame: Frame<u64>, edit latest: Latest) {
+  require frame.camera < matcher.camera_count()
   claim never allocates
   claim never frees
 

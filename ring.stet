@@ -37,10 +37,10 @@ spec fn position_of<Buffer: Any + Owned>(slots: [Slot<Buffer>], head: Int, index
   if index >= head { index - head } else { index - head + slots.size }
 }
 
-pub fn Ring.slot_count(self) -> Size { @slots.size }
+internal fn Ring.slot_count(self) -> Size { @slots.size }
 
 // It has at least one slot more than `capacity`.
-pub fn Ring.new(capacity: Size) -> Ring<Buffer> {
+internal fn Ring.new(capacity: Size) -> Ring<Buffer> {
   claim result.size == 0 and result.slot_count() > capacity
 
   slot_count = 1 << capacity.bit_width()
@@ -50,14 +50,14 @@ pub fn Ring.new(capacity: Size) -> Ring<Buffer> {
   Ring { slots, head: 0, size: 0, times: proof_only([]) }
 }
 
-pub fn Ring.time(self, position: Size) -> Time {
+internal fn Ring.time(self, position: Size) -> Time {
   claim if position < @size { result == @times[position] }
 
   @slots[index_of(@slots, @head, position)].time
 }
 
 // The number of frames that were taken before `time`, which is also the position of the next one.
-pub fn Ring.count_before(self, time: Int) -> Size {
+internal fn Ring.count_before(self, time: Int) -> Size {
   claim result <= @size
   claim every position, taken in @times { (taken < time) == (position < result) }
 
@@ -76,7 +76,7 @@ pub fn Ring.count_before(self, time: Int) -> Size {
   low
 }
 
-pub fn Ring.push(edit self, time: Time, take buffer: Buffer) {
+internal fn Ring.push(edit self, time: Time, take buffer: Buffer) {
   require @size < @slot_count()
   proved require every taken in @times { taken < time }
   claim @times == old @times + [time] and @slot_count() == old @slot_count()
@@ -88,7 +88,7 @@ pub fn Ring.push(edit self, time: Time, take buffer: Buffer) {
   @times = proof_only(@times + [time])
 }
 
-pub fn Ring.pop(edit self) -> Buffer {
+internal fn Ring.pop(edit self) -> Buffer {
   proved require @size > 0
   claim @times == (old @times)[1..]
   claim @size == old @size - 1 and @slot_count() == old @slot_count()
@@ -101,7 +101,7 @@ pub fn Ring.pop(edit self) -> Buffer {
 }
 
 // Hands over the frames at the positions from..to, and closes the gap that they leave.
-pub fn Ring.remove(edit self, from: Size, to: Size, removed: fn(Time, take Buffer)) {
+internal fn Ring.remove(edit self, from: Size, to: Size, removed: fn(Time, take Buffer)) {
   require from <= to <= @size
   claim @times == (old @times)[..from] + (old @times)[to..]
   claim @slot_count() == old @slot_count()
@@ -162,7 +162,7 @@ spec fn has_gap<Buffer: Any + Owned>(
 }
 
 // Frees a ring that's empty.
-pub fn Ring.close(take self) {
+internal fn Ring.close(take self) {
   proved require @size == 0
 
   for slot in take @slots {

@@ -25,7 +25,7 @@ type State<Buffer: Any + Owned> {
   claim every set in @sent { set.is_behind(tracks_of(@lanes)) }
   // Unless it was rushed, the sets are the closest ones, whatever arrives from now on.
   claim @was_rushed or is_on_course(tracks_of(@lanes), @max_spread, @sent)
-  claim @set.members.size == @lanes.size and @lanes.size > 0
+  claim @set.members.size == @lanes.size
   claim every track in tracks_of(@lanes) { track.horizon <= @latest_horizon }
   // No buffer is left behind in a set.
   claim @set.is_empty()
