@@ -9,19 +9,22 @@ import ./tracks {
 // Later than any frame, by more than any spread.
 pub const end_of_time = Int.max_value()
 
+// A time that may be later than any frame's, as a horizon can be.
+pub type FarTime = Int where it >= 0
+
 pub type Lane<Buffer: Any + Owned> {
   capacity: Size,
   min_interval: Time,
   pub readonly ring: Ring<Buffer>,
   // The earliest time that a future frame can have.
-  pub readonly horizon: Int = 0,
+  pub readonly horizon: FarTime = 0,
   // How far `judge` has looked. It's kept here so that a search needs no memory of its own.
   cursor: Size = 0,
-  cursor_time: Int = 0,
+  cursor_time: FarTime = 0,
   accepted: ProofOnly<List<Time>> = proof_only([]),
 }
   claim @min_interval >= 1 and @capacity < @ring.slot_count()
-  claim @horizon >= 0 and every time in @ring.times { time < @horizon and @accepted.has(time) }
+  claim every time in @ring.times { time < @horizon and @accepted.has(time) }
   claim every time in @accepted { time < @horizon }
 
 pub spec fn Lane.track(self) -> Track {
@@ -120,9 +123,9 @@ internal fn front_window<Buffer: Any + Owned>(lanes: [Lane<Buffer>]) -> Window? 
 fn window_from<Buffer: Any + Owned>(lanes: [Lane<Buffer>], from: Int) -> Window? {
   spec known = tracks_of(lanes)
 
+  claim if result is some(window) { from <= window.start }
   claim if result is some(window) {
-    from <= window.start
-      and not holds_frame_in(known, from, window.start - 1)
+    not holds_frame_in(known, from, window.start - 1)
       and is_open(known, window.start, window.end)
       and not is_open(known, from, window.end - 1)
   } else {
@@ -301,12 +304,16 @@ spec fn frames_ahead<Buffer: Any + Owned>(lanes: [Lane<Buffer>]) -> Int {
 }
 
 fn earliest_cursor<Buffer: Any + Owned>(lanes: [Lane<Buffer>]) -> Size {
-  proved require lanes.size > 0
+  require lanes.size > 0
   claim result < lanes.size
-    and every lane in lanes { lanes[result].cursor_time <= lane.cursor_time }
+  claim every lane in lanes { lanes[result].cursor_time <= lane.cursor_time }
 
   var earliest = 0, time = end_of_time
   for camera, lane in lanes {
+    invariant 0 <= earliest < lanes.size
+    invariant time == if camera == 0 { end_of_time } else { lanes[earliest].cursor_time }
+    invariant earliest <= camera and every at in 0..camera { time <= lanes[at].cursor_time }
+
     if lane.cursor_time < time { (earliest, time) = (camera, lane.cursor_time) }
   }
 
@@ -326,10 +333,9 @@ internal fn first_dead_zone<Buffer: Any + Owned>(
 ) -> DeadZone? {
   spec known = tracks_of(lanes)
 
+  claim if result is some(zone) { from <= zone.from <= to and zone.from < zone.to }
   claim if result is some(zone) {
-    from <= zone.from <= to
-      and zone.from < zone.to
-      and is_dead(known, max_spread, zone.from, zone.to)
+    is_dead(known, max_spread, zone.from, zone.to)
       and all_have_chances(known, max_spread, from, zone.from - 1)
   } else {
     all_have_chances(known, max_spread, from, to)

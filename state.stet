@@ -10,7 +10,7 @@ type State<Buffer: Any + Owned> {
   // The window of the oldest frames, as `settle` last left it.
   front: Window? = none,
   // The latest of the cameras' horizons.
-  latest_horizon: Int = 0,
+  latest_horizon: lanes.FarTime = 0,
   // Every set that a receiver has been lent.
   sent: ProofOnly<List<Choice>> = proof_only([]),
   // Whether a ring has ever overflowed, or a deadline has passed.
@@ -46,7 +46,7 @@ spec fn State.have_chances(self, from: Int, to: Int) -> Bool {
 
 // Holds a new frame, even if its ring is then overfull, and deals with all that it decides.
 fn State.add(edit self, take frame: Frame<Buffer>, edit receiver: any Receiver<Buffer>) {
-  proved require frame.camera < @lanes.size
+  require frame.camera < @lanes.size
   proved require frame.time >= @lanes[frame.camera].horizon
   proved require every track in @tracks() { track.times.size <= track.capacity }
   proved require @have_chances(0, max_time)
@@ -223,7 +223,8 @@ fn State.give_back_zone(edit self, zone: DeadZone, edit receiver: any Receiver<B
 
 // A set that's only waiting to be improved is better sent early than broken up.
 fn State.make_room(edit self, camera: Size, edit receiver: any Receiver<Buffer>) {
-  proved require camera < @lanes.size and @lanes[camera].is_overfull() and @is_settled()
+  require camera < @lanes.size
+  proved require @lanes[camera].is_overfull() and @is_settled()
   claim @is_settled() and has_lost_oldest(old @tracks(), @tracks())
   proved require @have_chances(0, max_time)
   claim @have_chances(0, max_time) by {
@@ -375,7 +376,8 @@ fn State.give_back_before(
 }
 
 fn pop<Buffer: Any + Owned>(edit all_lanes: [Lane<Buffer>], camera: Size) -> Frame<Buffer> {
-  proved require camera < all_lanes.size and all_lanes[camera].ring.size > 0
+  require camera < all_lanes.size
+  proved require all_lanes[camera].ring.size > 0
 
   edit lane = all_lanes[camera]
   Frame { camera, time: lane.ring.time(0), buffer: lane.pop() }
