@@ -6,8 +6,8 @@ part proofs/closest
 import ./framesets { max_time }
 import ./lanes { Window, end_of_time }
 import ./tracks {
-  Choice, Track, are_in_order, can_improve, front_ends_first, has_gained, have_lost_zone,
-  holds_frame_in, is_beaten, is_dead, is_front, is_open, wider_is_open,
+  Choice, Track, are_in_order, can_improve, has_gained, have_lost_zone, holds_frame_in, is_beaten,
+  is_dead, is_front, is_open, wider_is_open,
 }
 
 // The times of all the frames that each camera takes in a run.
@@ -73,11 +73,4 @@ pub proof fn frames_decide_sets(streams: Streams, max_spread: Int, one: [Choice]
 
   count = min(one.size, other.size)
   first_sets_agree(streams, max_spread, one, other, count)
-  if count < one.size {
-    next_set_is_unique(streams, max_spread, one[..count], one[count], one[count])
-  }
-
-  if count < other.size {
-    next_set_is_unique(streams, max_spread, other[..count], other[count], other[count])
-  }
 }

@@ -5,6 +5,8 @@
 // the previous set's, the next set is the earliest one within the allowed spread that doesn't
 // overlap a tighter one in time. That depends only on the frames' times, and a set comes out as
 // soon as no future frame could change it.
+//
+// The claims about the sets that come out are on State, in state.stet.
 
 pub module
 
@@ -13,7 +15,7 @@ part state
 import ./closest {
   Streams, arrival_keeps_course, course_ends_with_all_sets, is_on_course,
   losing_beaten_keeps_course, losing_dead_keeps_course, sending_best_keeps_course,
-  start_is_on_course, stopping_keeps_course,
+  stopping_keeps_course,
 }
 import ./lanes { DeadZone, Lane, Window, end_of_time, tracks_of }
 import ./tracks {
@@ -98,6 +100,7 @@ pub trait Receiver<Buffer: Any + Owned> {
 
 // It can't be copied or dropped, since its buffers would then go back twice or never.
 pub unique type Matcher<Buffer: Any + Owned> { max_wait: Time, state: State<Buffer> } must finish
+  // A set is kept waiting only while a future frame could improve it.
   claim @state.is_settled()
   // A buffer that can't be in any set is never held.
   claim @state.have_chances(0, max_time)
@@ -130,7 +133,6 @@ pub fn Matcher.new(
     members.push(Member { time: 0, buffer: none })
   }
 
-  proof start_is_on_course(tracks_of(all_lanes), max_spread)
   Matcher { max_wait, state: State { max_spread, lanes: all_lanes, set: FrameSet { members } } }
 }
 

@@ -76,11 +76,6 @@ internal fn Lane.remove_before(edit self, limit: Int, removed: fn(Time, take Buf
   claim @track().is_end_of(old @track()) and @track().has_lost_zone(old @track(), 0, limit)
 
   while @ring.size > 0 and @ring.time(0) < limit {
-    invariant @track().is_end_of(old @track())
-    invariant every position in 0..old @ring.size - @ring.size {
-      (old @ring.times)[position] < limit
-    }
-
     decreases @ring.size
 
     removed(@ring.time(0), @ring.pop())
@@ -153,8 +148,6 @@ fn window_of<Buffer: Any + Owned>(
 
   var start = end_of_time, end = 0, is_complete = true, first_camera = 0
   for camera, lane in lanes {
-    invariant start == end_of_time
-      or (0 <= first_camera < camera and lanes[first_camera].time_at(position_in) == start)
     invariant every at in 0..camera { start <= (lanes[at].time_at(position_in) else end_of_time) }
     invariant every at in 0..camera {
       (lanes[at].time_at(position_in) else lanes[at].horizon) <= end
@@ -184,6 +177,7 @@ fn window_of<Buffer: Any + Owned>(
   if start == end_of_time { none } else { Window { start, end, is_complete, first_camera } }
 }
 
+// The time of the frame at that position, or none if it's past the last.
 spec fn Lane.time_at(self, position_in: pure fn(Ring<Buffer>) -> Size) -> Int? {
   @track().times.get(position_in(@ring))
 }
@@ -223,6 +217,8 @@ internal fn judge<Buffer: Any + Owned>(edit lanes: [Lane<Buffer>], window: Windo
   for camera, edit lane in lanes {
     invariant lanes.size == known.size
       and every at in 0..lanes.size { lanes[at].track() == known[at] }
+
+    // The cursors start on the front window.
     invariant every at in 0..camera {
       lanes[at].cursor == 0 and lanes[at].has_cursor_in(window.start, window.end)
     }
@@ -287,6 +283,7 @@ internal fn judge<Buffer: Any + Owned>(edit lanes: [Lane<Buffer>], window: Windo
   if window.is_complete { :best } else { :undecided }
 }
 
+// Whether its cursor marks a frame in from..=to, or a future one that could be there.
 spec fn Lane.has_cursor_in(self, from: Int, to: Int) -> Bool {
   if @cursor < @ring.size {
     @cursor_time == @ring.times[@cursor] and from <= @cursor_time <= to
@@ -356,7 +353,6 @@ internal fn first_dead_zone<Buffer: Any + Owned>(
         else return DeadZone { from: window.start, to: window.end - max_spread }
     }
 
-    prove is_open(known, open_start, open_start + max_spread)
     unchecked = open_start + max_spread + 1
   }
 
@@ -379,13 +375,11 @@ fn latest_open_start<Buffer: Any + Owned>(
 
   var start = time
   while start >= time - max_spread {
-    invariant start <= time
     invariant every later in start + 1..=time { not is_open(known, later, later + max_spread) }
 
     tried = start
     for camera, lane in lanes {
       invariant start <= tried
-      invariant every later in start + 1..=time { not is_open(known, later, later + max_spread) }
       invariant start < tried or is_open(known[..camera], start, start + max_spread)
 
       if lane.horizon <= start + max_spread { continue }

@@ -15,6 +15,7 @@ pub type Ring<Buffer: Any + Owned> {
   pub readonly times: ProofOnly<List<Time>>,
 } where slots.size.is_power_of_two()
   claim @head < @slots.size and @size <= @slots.size and @times.size == @size
+  // The slots from the head on have the frames, and the others have no buffer.
   claim every index, slot in @slots {
     position = position_of(@slots, @head, index)
     if position < @size {
@@ -110,9 +111,7 @@ internal fn Ring.remove(edit self, from: Size, to: Size, removed: fn(Time, take 
   for position in from..to {
     invariant has_gap(@slots, @head, @times[..from] + @times[position..], from, position - from)
 
-    index = index_of(@slots, @head, position)
-    prove position_of(@slots, @head, index) == position
-    edit slot = @slots[index]
+    edit slot = @slots[index_of(@slots, @head, position)]
     removed(slot.time, slot.buffer.take() else never)
   }
 

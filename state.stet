@@ -32,6 +32,7 @@ type State<Buffer: Any + Owned> {
 
 spec fn State.tracks(self) -> [Track] { tracks_of(@lanes) }
 
+// `front` is up to date, and nothing about it can be decided without another frame.
 spec fn State.is_settled(self) -> Bool {
   is_front(@tracks(), @front)
     and if @front is some(window) {
@@ -40,6 +41,7 @@ spec fn State.is_settled(self) -> Bool {
     }
 }
 
+// Whether each frame in from..=to could still be in a set within the allowed spread.
 spec fn State.have_chances(self, from: Int, to: Int) -> Bool {
   all_have_chances(@tracks(), @max_spread, from, to)
 }
@@ -225,8 +227,8 @@ fn State.give_back_zone(edit self, zone: DeadZone, edit receiver: any Receiver<B
 fn State.make_room(edit self, camera: Size, edit receiver: any Receiver<Buffer>) {
   require camera < @lanes.size
   proved require @lanes[camera].is_overfull() and @is_settled()
-  claim @is_settled() and has_lost_oldest(old @tracks(), @tracks())
   proved require @have_chances(0, max_time)
+  claim @is_settled() and has_lost_oldest(old @tracks(), @tracks())
   claim @have_chances(0, max_time) by {
     old_frames_cost_no_chance(old @tracks(), @tracks(), @max_spread, @front, 0, max_time)
   }
@@ -313,8 +315,6 @@ fn FrameSet.lend(
   receiver.matched(edit self)
   if @members.size != camera_count { panic("a receiver swapped two matchers' sets") }
   for camera in 0..camera_count {
-    invariant every at in 0..camera { @members[at].buffer is none }
-
     edit member = @members[camera]
     if member.buffer.take() is some(buffer) {
       receiver.give_back(Frame { camera, time: member.time, buffer }, :used)

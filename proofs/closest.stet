@@ -3,21 +3,6 @@
 
 part of closest
 
-proof fn next_set_is_unique(
-  streams: Streams,
-  max_spread: Int,
-  sent: [Choice],
-  one: Choice,
-  other: Choice,
-) {
-  require streams.is_next(max_spread, sent, one) and streams.is_next(max_spread, sent, other)
-  claim one == other and streams.offers(sent, one) and one.spread <= max_spread
-
-  unfold streams.is_next(max_spread, sent, one)
-  unfold streams.is_next(max_spread, sent, other)
-  prove one.times == other.times
-}
-
 proof fn first_sets_agree(
   streams: Streams,
   max_spread: Int,
@@ -30,10 +15,7 @@ proof fn first_sets_agree(
   decreases count
   claim one[..count] == other[..count]
 
-  if count > 0 {
-    first_sets_agree(streams, max_spread, one, other, count - 1)
-    next_set_is_unique(streams, max_spread, one[..count - 1], one[count - 1], other[count - 1])
-  }
+  if count > 0 { first_sets_agree(streams, max_spread, one, other, count - 1) }
 }
 
 // Each of its frames is held, or is yet to come.
@@ -80,13 +62,6 @@ pub spec fn is_on_course(known: [Track], max_spread: Int, sent: [Choice]) -> Boo
   }
 }
 
-pub proof fn start_is_on_course(known: [Track], max_spread: Int) {
-  require every track in known { track.accepted.size == 0 }
-  claim is_on_course(known, max_spread, [])
-
-  unfold is_on_course(known, max_spread, [])
-}
-
 spec fn has_moved_on(before: [Track], after: [Track]) -> Bool {
   after.size == before.size
     and every camera, track in after { before[camera].earliest() <= track.earliest() }
@@ -109,16 +84,6 @@ proof fn step_keeps_course(before: [Track], after: [Track], max_spread: Int, sen
   }
 
   claim is_on_course(after, max_spread, sent)
-
-  unfold is_on_course(before, max_spread, sent)
-  unfold is_on_course(after, max_spread, sent)
-  prove every choice: Choice {
-    if is_passed(before, choice) { is_passed(after, choice) }
-  }
-
-  prove every choice: Choice {
-    if reaches_front(before, choice) { reaches_front(after, choice) }
-  }
 }
 
 pub proof fn arrival_keeps_course(
@@ -133,12 +98,6 @@ pub proof fn arrival_keeps_course(
   require is_on_course(before, max_spread, sent)
   claim is_on_course(after, max_spread, sent)
 
-  prove every streams: Streams, choice: Choice {
-    if streams.fit(after) and streams.offers(sent, choice) and is_live(before, choice) {
-      is_live(after, choice)
-    }
-  }
-
   step_keeps_course(before, after, max_spread, sent)
 }
 
@@ -151,12 +110,6 @@ pub proof fn stopping_keeps_course(
   require after == before.map(track => Track { ..track, horizon: end_of_time })
   require are_in_order(before) and is_on_course(before, max_spread, sent)
   claim is_on_course(after, max_spread, sent)
-
-  prove every streams: Streams, choice: Choice {
-    if streams.fit(after) and streams.offers(sent, choice) and is_live(before, choice) {
-      is_live(after, choice)
-    }
-  }
 
   step_keeps_course(before, after, max_spread, sent)
 }
@@ -228,9 +181,7 @@ proof fn passed_set_is_beaten(
   rival = rival_of(after, choice)
   prove holds_frame_in(before, choice.start, limit - 1) and front.start <= choice.start < limit
   live_set_is_open(before, choice, choice.end())
-  front_ends_first(before, front, choice.start, choice.end())
   wider_is_open(before, choice.start, choice.end(), choice.start, choice.start + front.spread() - 1)
-  prove choice.spread >= front.spread()
   prove every camera, track in after {
     if before[camera].times.size > 0 {
       track.times.size > 0 and limit <= track.times[0] < limit + front.spread()
@@ -240,7 +191,7 @@ proof fn passed_set_is_beaten(
   }
 
   prove every time in rival.times { limit <= time < limit + choice.spread }
-  prove any time in rival.times { time <= choice.end() } by { cases front.is_complete }
+  prove any time in rival.times { time <= choice.end() }
 }
 
 proof fn rival_is_offered(streams: Streams, known: [Track], sent: [Choice], choice: Choice) {
@@ -266,7 +217,6 @@ pub proof fn losing_beaten_keeps_course(
   claim is_on_course(after, max_spread, sent)
 
   prove has_moved_on(before, after)
-  prove every set in sent { set.is_behind(after) }
   prove every streams: Streams, choice: Choice {
     if streams.fit(after)
         and streams.offers(sent, choice)
@@ -282,7 +232,7 @@ pub proof fn losing_beaten_keeps_course(
   step_keeps_course(before, after, max_spread, sent)
 }
 
-// If no live set that starts by `end` is tighter than `spread`, then no other set is.
+// For any set that starts by `end`, a live one that's at least as tight does too.
 proof fn rivals_lead_to_live_set(
   streams: Streams,
   known: [Track],
@@ -337,7 +287,6 @@ proof fn best_set_is_next(
     }
   } by {
     live_set_is_open(known, live, live.start + front.spread() - 1)
-    front_ends_first(known, front, live.start, live.start + front.spread() - 1)
   }
 
   prove every rival: Choice {
@@ -346,12 +295,10 @@ proof fn best_set_is_next(
     rivals_lead_to_live_set(streams, known, max_spread, sent, front.end, rival)
   }
 
-  prove streams.is_unbeaten(max_spread, sent, best)
+  // Any other unbeaten set is live, so it has no frame that's earlier than these.
   prove every other: Choice {
     if streams.is_unbeaten(max_spread, sent, other) { is_live(known, other) }
   }
-
-  unfold streams.is_next(max_spread, sent, best)
 }
 
 pub proof fn sending_best_keeps_course(
@@ -382,18 +329,8 @@ pub proof fn sending_best_keeps_course(
         and streams.accounts_for_all(after, max_spread, sent + [best])
     }
   } by {
-    prove streams.fit(before)
-    unfold is_on_course(before, max_spread, sent)
     best_set_is_next(streams, before, max_spread, sent, front, best)
-    prove every count in 0..=sent.size { (sent + [best])[..count] == sent[..count] }
-    prove every choice: Choice {
-      if streams.offers(sent + [best], choice) {
-        streams.offers(sent, choice) and best.has_earlier_frames(choice)
-      }
-    }
   }
-
-  unfold is_on_course(after, max_spread, sent + [best])
 }
 
 pub proof fn course_ends_with_all_sets(
@@ -405,11 +342,6 @@ pub proof fn course_ends_with_all_sets(
   require every track in known { track.times.size == 0 and track.horizon == end_of_time }
   require streams.fit(known) and is_on_course(known, max_spread, sent)
   claim streams.give(max_spread, sent)
-
-  unfold is_on_course(known, max_spread, sent)
-  prove every choice: Choice {
-    if streams.offers(sent, choice) { choice.start <= max_time and not is_live(known, choice) }
-  }
 
   prove every choice: Choice {
     if streams.offers(sent, choice) { choice.spread > max_spread }

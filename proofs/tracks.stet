@@ -21,21 +21,6 @@ pub proof fn front_ends_first(tracks: [Track], front: Window, from: Int, to: Int
   claim if from <= front.start and front.end <= to { is_open(tracks, from, to) }
 }
 
-pub proof fn dead_frames_arent_missed(
-  before: [Track],
-  after: [Track],
-  max_spread: Int,
-  zone: DeadZone,
-  from: Int,
-  to: Int,
-) {
-  require is_dead(before, max_spread, zone.from, zone.to)
-  require have_lost_zone(before, after, zone.from, zone.to)
-  claim if to - from <= max_spread and is_open(before, from, to) { is_open(after, from, to) }
-
-  wider_is_open(before, from, to, from, from + max_spread)
-}
-
 pub proof fn dead_frames_cost_no_chance(
   before: [Track],
   after: [Track],
@@ -46,12 +31,6 @@ pub proof fn dead_frames_cost_no_chance(
   require have_lost_zone(before, after, zone.from, zone.to)
   claim every time in 0..=max_time {
     if has_chance(before, max_spread, time) { has_chance(after, max_spread, time) }
-  }
-
-  prove every start in -max_spread..=max_time {
-    if is_open(before, start, start + max_spread) { is_open(after, start, start + max_spread) }
-  } by {
-    dead_frames_arent_missed(before, after, max_spread, zone, start, start + max_spread)
   }
 }
 
@@ -65,13 +44,6 @@ pub proof fn dead_frames_end_no_wait(
   require is_dead(before, max_spread, zone.from, zone.to)
   require have_lost_zone(before, after, zone.from, zone.to) and window.spread() <= max_spread
   claim if is_worth_waiting(before, window) { is_worth_waiting(after, window) }
-
-  length = window.spread() - 1
-  prove every start in window.start..=window.end {
-    if is_open(before, start, start + length) { is_open(after, start, start + length) }
-  } by {
-    dead_frames_arent_missed(before, after, max_spread, zone, start, start + length)
-  }
 }
 
 // When a camera's oldest frame leaves, its next one is an even nearer partner for all that lies
@@ -94,10 +66,6 @@ pub proof fn old_frames_cost_no_chance(
     prove every start in window.start..=max_time {
       if is_open(before, start, start + max_spread) { is_open(after, start, start + max_spread) }
     }
-
-    prove every time in window.start..=max_time {
-      if has_chance(before, max_spread, time) { has_chance(after, max_spread, time) }
-    }
   }
 }
 
@@ -113,13 +81,6 @@ pub proof fn arrival_strands_only_neighbors(
   require all_have_chances(before, max_spread, 0, max_time)
   claim all_have_chances(after, max_spread, 0, before[camera].horizon - max_spread - 1)
   claim all_have_chances(after, max_spread, after[camera].horizon, max_time)
-
-  prove every start in -max_spread..=max_time {
-    end = start + max_spread
-    if is_open(before, start, end) and not (before[camera].horizon <= end < after[camera].horizon) {
-      is_open(after, start, end)
-    }
-  }
 }
 
 pub proof fn nothing_waits_at_end(tracks: [Track], front: Window) {
