@@ -1,4 +1,6 @@
 import framesets { Camera, Frame, FrameSet, Matcher, Reason, Receiver }
+import sim
+import tasks
 import ./rig { Buffer, Matched, Rig, cameras }
 
 // Keeps the second camera's frames, as it would to write them to a disk later.
@@ -47,4 +49,33 @@ test "any of a waiting set's frames can be kept, whatever sends it out" {
   expect rig.sets == [Matched { times: [0, 5], is_forced: ending != :finish }]
   expect rig.kept == frames.filter(((camera, _)) => keeps[camera])
   expect rig.returned_as(:used) == frames.filter(((camera, _)) => not keeps[camera])
+}
+
+type Misuse = keep_twice | read_kept | read_missing_camera | push_missing_camera
+data Misuser { misuse: Misuse }
+
+Misuser is Receiver<Int> {
+  fn matched(edit self, edit set: FrameSet<Int>) {
+    _ = set.keep(0)
+    match @misuse {
+      :keep_twice => _ = set.keep(0)
+      :read_kept => _ = set.buffer(0)
+      :read_missing_camera => _ = set.time(1)
+      :push_missing_camera => {}
+    }
+  }
+
+  fn give_back(edit self, take _frame: Frame<Int>, _reason: Reason) {}
+}
+
+test "using a kept buffer or a camera that's out of range panics" {
+  sim.allow_panics(1)
+  misuse = each(Misuse.all)
+  camera = if misuse == :push_missing_camera { 1 } else { 0 }
+  expect tasks.isolated(() => {
+    var misuser = Misuser { misuse }
+    var matcher = Matcher<Int>.new(cameras(1), max_spread: 0)
+    matcher.push(Frame { camera, time: 0, buffer: 7 }, edit misuser)
+    matcher.finish(edit misuser)
+  }) fails
 }
