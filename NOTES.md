@@ -19,4 +19,4 @@
 - When a ring overflows, a set that's waiting comes out at once. If there's none, the ring's oldest frame goes back.
 - A frame that arrives after its deadline is still matched if it can be. Only `expire` times frames out.
 - A camera's timestamps are trusted. After one that's far in the future, or after its clock is reset, its frames go back as `too_soon` until the caller starts a new matcher.
-- A camera number that's out of range, or use of a buffer that was kept from its set, is the caller's bug, and panics.
+- A camera number that's out of range, use of a buffer that was kept from its set, or swapping a set for one with another number of cameras is the caller's bug, and panics.

@@ -44,6 +44,7 @@ demo/main.stet runs a simulated microscope, with a loop that keeps to the deadli
 | Call | What it does |
 |-|-|
 | `Matcher.new(cameras, max_spread, max_wait)` | Allocates the rings. Without `max_wait`, there's in effect no deadline. |
+| `camera_count()` | Says how many cameras it has. A frame's `camera` has to be less than that. |
 | `push(frame, receiver)` | Takes a frame, and tells the receiver of every set and buffer that this decides. |
 | `deadline()` | Says when to call `expire`, or none if nothing is held. |
 | `expire(now, receiver)` | Stops waiting for frames that were taken `max_wait` or more before `now`. |
@@ -63,12 +64,31 @@ A set's spread is the time from its first frame to its last. Among the frames th
 bench/main.stet times runs of four million frames. On one core of a server, a frame took about 20 ns with two cameras, 25 to 40 ns with four and 140 ns with sixteen. With 4,000 frames waiting for a late camera, it took 115 ns.
 
 ## What's proved and what's tested
-**Proved:** `push`, `deadline` and `expire` never allocate or free memory. That's checked for `u64` handles and a receiver that doesn't allocate (proved.stet).
+**Proved,** for any cameras, settings and sequence of calls:
+- Every set has one frame from each camera, and its true spread, which is within `max_spread`. Sets come out in time order, and no frame is in two (state.stet).
+- Unless a frame finds its ring full or `expire` finds a deadline passed, the sets are exactly those described above, and by `finish` none is missing. They depend only on the frames' times, so the order of arrival can't change them (closest.stet).
+- A frame is accepted exactly when it's at least `min_interval` after the last one that was accepted from its camera.
+- A set is kept waiting only while a future frame could improve it. It's marked as forced exactly when a tighter one was still possible.
+- Between calls, no camera holds more than its `capacity`, and every frame that's held could still be in a set within `max_spread`.
+- `deadline` is the oldest held frame's. `expire` does nothing before then, and leaves nothing whose deadline has passed.
+- `finish` leaves no buffer behind. The compiler doesn't let the package copy or drop a handle, so each one is given back or kept exactly once.
+- No index, sum or other check inside the package can fail, and every loop ends (proved.stet).
+- `push`, `deadline` and `expire` never allocate or free memory. That's for `u64` handles and a receiver that doesn't allocate.
 
-**Checked by the compiler:** the package can't copy or drop a buffer handle, so it can't hand one over twice. That no handle is left behind is checked at run time, by `finish`, as are the package's indexes and sums.
+**Where the proofs stop:**
+- They're checked for the handle types and receivers in this repository. Your own build doesn't repeat them, and your receiver can still panic or hang.
+- They follow frames by their camera and time. That each handle stays with its own camera and time, and so goes back to the right one, is only tested.
+- The rules on sets are about a record that's made just before `matched` is called. That a receiver sees those sets and no others is only tested.
+- A camera counts as able to send any time from `min_interval` after its last, even one past 2^62 - 1.
 
-**Only tested:**
+**Checked at run time:** a matcher with no cameras, a camera number that's out of range, a buffer that's used after it's kept, and a receiver that swaps its set for one with another number of cameras. Each is the caller's bug, and panics. `Matcher.new` can also run out of memory.
+
+`stet add` reports 3 calls of `panic`, which are among those checks. It also reports 16 unproved guards and 5 loops that may not end, because it doesn't run the proofs. `stet prove deps` runs them.
+
+**Tested:**
 - The sets equal those of a plain model that tries every combination, in every order of arrival for small cases, and in random orders for longer ones.
-- Through overflows, deadlines and bad timestamps, each buffer goes back once to its own camera, and sets are in time order, within `max_spread`, with their true spread.
-- After every call, a waiting set could still be improved, each held frame could still be in an allowed set, and each camera's oldest frame could still be chosen.
+- Through overflows, deadlines, bad timestamps and `finish`, each buffer is kept or goes back once, with its own camera and time. None times out early, or overflows from a ring that has room.
+- After every call, each camera's oldest frame could still be chosen.
+- With the advice on `capacity` and `max_wait` above, no ring overflows and the sets are the model's, in random runs with delays and dropped frames.
 - An hour of four cameras gives the same sets when their delays are reversed.
+- A new project can add the package, and release and run the example above.
