@@ -1,6 +1,7 @@
 // A fast camera's frames pile up while they wait for slow cameras. Each should cost about the same
 // when the pile is a hundred times as long.
 import framesets { Camera, Frame, FrameSet, Matcher, Reason, Receiver }
+import random
 
 const frame_count = 100_000
 
@@ -64,9 +65,27 @@ fn Instrument.expect_steady_cost(self) {
   }
 }
 
+// Its slow cameras may be late, and may understate their min_interval.
+fn random_instrument(edit rng: random.Rng) -> Instrument {
+  slow_cameras = List.filled_by(1 + rng.below(4), _ => {
+    period = rng.between(5_000, 20_000)
+    SlowCamera {
+      period,
+      min_interval: if rng.chance(0.5) { period } else { 1 + rng.below(period) },
+      phase: rng.below(period),
+      delay: if rng.chance(0.5) { 0 } else { rng.below(30_000) },
+    }
+  })
+
+  Instrument { slow_cameras, max_spread: rng.below(20_000) }
+}
+
 fn main() {
   // Each set waits for the first camera's next frame, which might just improve it.
   first = SlowCamera { period: 10_000, min_interval: 9_800 }
   second = SlowCamera { ..first, phase: 4_950 }
   Instrument { slow_cameras: [first, second], max_spread: 5_000 }.expect_steady_cost()
+
+  var rng = random.new(1)
+  for _ in 0..50 { random_instrument(edit rng).expect_steady_cost() }
 }
