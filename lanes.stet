@@ -18,9 +18,6 @@ pub type Lane<Buffer: Any + Owned> {
   pub readonly ring: Ring<Buffer>,
   // The earliest time that a future frame can have.
   pub readonly horizon: FarTime = 0,
-  // How far `judge` has looked. It's kept here so that a search needs no memory of its own.
-  cursor: Size = 0,
-  cursor_time: FarTime = 0,
   accepted: ProofOnly<List<Time>> = proof_only([]),
 }
   claim @min_interval >= 1 and @capacity < @ring.slot_count()
@@ -187,16 +184,16 @@ pub type Verdict =
   | beaten(Int)  // Whatever arrives, an overlapping set that starts at this time is tighter.
   | undecided
 
-// Compares the front window with each later one that overlaps it. A cursor in each lane marks the
-// rival's frames, and moving the earliest cursor on gives the next rival.
+// Looks for a tighter set that overlaps the front window. A rival that's too wide rules out every
+// start that's as far from its end, so the search makes about one pass for each camera at most,
+// however many frames are waiting.
 //
 // A camera with no frame is supposed to send the one that suits the front window best. If the
 // window is beaten even then, it's beaten whenever that frame is really taken.
-internal fn judge<Buffer: Any + Owned>(edit lanes: [Lane<Buffer>], window: Window) -> Verdict {
-  spec known = tracks_of(old lanes)
+internal fn judge<Buffer: Any + Owned>(lanes: [Lane<Buffer>], window: Window) -> Verdict {
+  spec known = tracks_of(lanes)
 
   proved require is_front(known, window) and window.spread() <= max_time
-  claim tracks_of(lanes) == known
   claim match result {
     :best => window.is_complete and not can_improve(known, window)
     :beaten(rival_start) => is_beaten(known, window, rival_start)
@@ -214,107 +211,46 @@ internal fn judge<Buffer: Any + Owned>(edit lanes: [Lane<Buffer>], window: Windo
     if first.horizon - window.end >= window.spread() { return :best }
   }
 
-  for camera, edit lane in lanes {
-    invariant lanes.size == known.size
-      and every at in 0..lanes.size { lanes[at].track() == known[at] }
-
-    // The cursors start on the front window.
-    invariant every at in 0..camera {
-      lanes[at].cursor == 0 and lanes[at].has_cursor_in(window.start, window.end)
-    }
-
-    lane.cursor = 0
-    lane.cursor_time = if lane.ring.size > 0 {
-      lane.ring.time(0)
-    } else {
-      max(lane.horizon, window.start)
-    }
-  }
-
-  var rival_end = window.end, needs_future_frame = false
-
-  // An overlapping rival starts by window.end, so one that ends this late can't be tighter. Any
-  // other that starts at window.end is tighter, so the cursors never get past that.
-  while rival_end - window.end < window.spread() {
-    invariant lanes.size == known.size
-      and every at in 0..lanes.size { lanes[at].track() == known[at] }
-    invariant rival_end >= window.end
-    invariant if needs_future_frame {
-      window.is_complete and any each in lanes { each.cursor == each.ring.size }
-    } else {
-      every each in lanes { each.cursor == 0 or each.cursor < each.ring.size }
-    }
-
+  var from = window.start + 1
+  while from <= window.end and window_from(lanes, from) is some(rival) {
     // No tighter set has been passed over.
-    invariant every start in window.start..=window.end {
-      if is_open(known, start, start + window.spread() - 1) {
-        rival_end < start + window.spread()
-          and every each in lanes { each.cursor == 0 or each.ring.times[each.cursor - 1] < start }
-      }
+    invariant window.start < from
+    invariant every start in window.start..from {
+      not is_open(known, start, start + window.spread() - 1)
     }
 
-    invariant every each in lanes { each.has_cursor_in(window.start, rival_end) }
-    invariant any each in lanes { each.cursor_time == window.end }
-    decreases frames_ahead(lanes)
+    decreases window.end - from
 
-    edit lane = lanes[earliest_cursor(lanes)]
-    rival_start = lane.cursor_time
-    if rival_end - rival_start < window.spread() {
-      prove is_open(known, rival_start, rival_start + window.spread() - 1)
-      return if needs_future_frame { :undecided } else { :beaten(rival_start) }
+    if rival.end - from < window.spread() {
+      reach = shortest_reach(lanes)
+      return if from <= reach { :beaten(min(rival.start, reach)) } else { :undecided }
     }
 
-    next = lane.cursor + 1
-    lane.cursor = next
-    if next < lane.ring.size {
-      lane.cursor_time = lane.ring.time(next)
-      rival_end = max(rival_end, lane.cursor_time)
-    } else {
-      if not window.is_complete { break }
-
-      // From here on, rivals need a frame that may never come, or may come at any time from the
-      // horizon on. So it never has to be a rival's first.
-      needs_future_frame = true
-      lane.cursor_time = end_of_time
-      rival_end = max(rival_end, lane.horizon)
-    }
+    from = rival.end - window.spread() + 1
   }
 
   if window.is_complete { :best } else { :undecided }
 }
 
-// Whether its cursor marks a frame in from..=to, or a future one that could be there.
-spec fn Lane.has_cursor_in(self, from: Int, to: Int) -> Bool {
-  if @cursor < @ring.size {
-    @cursor_time == @ring.times[@cursor] and from <= @cursor_time <= to
-  } else {
-    @cursor == @ring.size
-      and @horizon <= to
-      and @cursor_time == if @cursor == 0 { max(@horizon, from) } else { end_of_time }
-  }
+// The latest time at which a set can start and be sure of a frame from this camera. If it has no
+// frame yet, any set has to wait for its next one.
+fn Lane.reach(self) -> Int {
+  if @ring.size > 0 { @ring.time(@ring.size - 1) } else { @horizon }
 }
 
-spec fn frames_ahead<Buffer: Any + Owned>(lanes: [Lane<Buffer>]) -> Int {
-  claim result >= 0
+fn shortest_reach<Buffer: Any + Owned>(lanes: [Lane<Buffer>]) -> Int {
+  claim every lane in lanes { result <= lane.reach() }
+  claim result == end_of_time or any lane in lanes { result == lane.reach() }
 
-  lanes.sum(lane => max(lane.ring.size - lane.cursor, 0))
-}
-
-fn earliest_cursor<Buffer: Any + Owned>(lanes: [Lane<Buffer>]) -> Size {
-  require lanes.size > 0
-  claim result < lanes.size
-  claim every lane in lanes { lanes[result].cursor_time <= lane.cursor_time }
-
-  var earliest = 0, time = end_of_time
+  var reach = end_of_time
   for camera, lane in lanes {
-    invariant 0 <= earliest < lanes.size
-    invariant time == if camera == 0 { end_of_time } else { lanes[earliest].cursor_time }
-    invariant earliest <= camera and every at in 0..camera { time <= lanes[at].cursor_time }
+    invariant every at in 0..camera { reach <= lanes[at].reach() }
+    invariant reach == end_of_time or any at in 0..camera { reach == lanes[at].reach() }
 
-    if lane.cursor_time < time { (earliest, time) = (camera, lane.cursor_time) }
+    reach = min(reach, lane.reach())
   }
 
-  earliest
+  reach
 }
 
 // The times from..to, in which no frame can be in a set within the allowed spread.

@@ -64,8 +64,9 @@ internal fn Ring.count_before(self, time: Int) -> Size {
 
   if @size == 0 or @time(0) >= time { return 0 }
   if @time(@size - 1) < time { return @size }
+  if @time(1) >= time { return 1 }  // A search for a rival usually skips just the oldest frame.
 
-  var low = 1, high = @size - 1
+  var low = 2, high = @size - 1
   while low < high {
     invariant 1 <= low <= high < @size
     invariant @times[low - 1] < time <= @times[high]

@@ -149,7 +149,7 @@ fn State.settle(edit self, edit receiver: any Receiver<Buffer>) {
       continue
     }
 
-    match lanes.judge(edit @lanes, window) {
+    match lanes.judge(@lanes, window) {
       :best => @emit(window, false, edit receiver)
       :beaten(rival_start) => @give_back_before(rival_start, :beaten, edit receiver)
       :undecided => return
