@@ -118,6 +118,25 @@ test "the largest times and spreads don't overflow" {
   expect rig.set_times() == [[max_time, max_time]]
 }
 
+test "a set doesn't wait for a frame that would have to be later than the last time" {
+  // With 4, camera 0 could still send a frame at max_time.
+  min_interval = each(4, 5)
+  var rig = Rig {}, matcher = Matcher<Buffer>.new(cameras(2, 8, min_interval), max_spread: 10)
+  rig.send(edit matcher, 0, [max_time - 4])
+  rig.send(edit matcher, 1, [max_time])
+  expect rig.sets.size == if min_interval == 5 { 1 } else { 0 }
+  matcher.finish(edit rig)
+}
+
+test "no buffer is held for a camera that can't send another frame" {
+  single_shot_and_fast = cameras(1, min_interval: max_time) + cameras(1)
+  var rig = Rig {}, matcher = Matcher<Buffer>.new(single_shot_and_fast, max_spread: max_time)
+  rig.send(edit matcher, 0, [100])
+  rig.send(edit matcher, 1, [100, 200])
+  expect rig.returned_as(:unmatched) == [(1, 200)]
+  matcher.finish(edit rig)
+}
+
 test "a waiting set comes out at its first frame's deadline" {
   var rig = Rig {}, matcher = Matcher<Buffer>.new(cameras(2), max_spread: 10, max_wait: 30)
   expect matcher.deadline() is none
