@@ -23,6 +23,8 @@ pub type Lane<Buffer: Any + Owned> {
   claim @min_interval >= 1 and @capacity < @ring.slot_count()
   claim every time in @ring.times { time < @horizon and @accepted.has(time) }
   claim every time in @accepted { time < @horizon }
+  // Nothing waits for a frame that can't be pushed.
+  claim @horizon <= max_time or @horizon == end_of_time
 
 pub spec fn Lane.track(self) -> Track {
   claim result.is_in_order()

@@ -1,6 +1,6 @@
 // Random runs with small rings, deadlines, bad timestamps and kept buffers. After every call, the
 // rules are checked from outside, on the frames that were pushed and haven't come back.
-import framesets { Camera, Matcher, Time }
+import framesets { Camera, Matcher, Time, max_time }
 import random
 import ./model { Choice, Streams, first_of, last_of, spread_of }
 import ./rig { Buffer, Rig }
@@ -62,7 +62,8 @@ fn World.futures(self) -> List<Streams> {
     for group in 0..1 << @cameras.size {
       var future = copy @held
       for camera, horizon in @horizons {
-        if ((group >> camera) & 1) == 1 { future[camera].push(max(horizon, time)) }
+        is_in_group = ((group >> camera) & 1) == 1
+        if is_in_group and horizon <= max_time { future[camera].push(max(horizon, time)) }
       }
 
       futures.push(future)
