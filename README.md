@@ -79,7 +79,6 @@ bench/main.stet times runs of four million frames. On one core of a server, a fr
 - They're checked for the handle types and receivers in this repository. Your own build doesn't repeat them, and your receiver can still panic or hang.
 - They follow frames by their camera and time. That each handle stays with its own camera and time, and so goes back to the right one, is only tested.
 - The rules on sets are about a record that's made just before `matched` is called. That a receiver sees those sets and no others is only tested.
-- A camera counts as able to send any time from `min_interval` after its last, even one past 2^62 - 1.
 
 **Checked at run time:** a matcher with no cameras, a camera number that's out of range, a buffer that's used after it's kept, and a receiver that swaps its set for one with another number of cameras. Each is the caller's bug, and panics. `Matcher.new` can also run out of memory.
 

@@ -16,7 +16,7 @@ pub type Lane<Buffer: Any + Owned> {
   capacity: Size,
   min_interval: Time,
   pub readonly ring: Ring<Buffer>,
-  // The earliest time that a future frame can have.
+  // The earliest time that a future frame can have, or end_of_time if there can be none.
   pub readonly horizon: FarTime = 0,
   accepted: ProofOnly<List<Time>> = proof_only([]),
 }
@@ -59,7 +59,7 @@ internal fn Lane.push(edit self, time: Time, take buffer: Buffer) {
   claim @track() == (old @track()).with_frame(time)
 
   @ring.push(time, buffer)
-  @horizon = time + @min_interval
+  @horizon = if time + @min_interval <= max_time { time + @min_interval } else { end_of_time }
   @accepted = proof_only(@accepted + [time])
 }
 

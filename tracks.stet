@@ -13,7 +13,7 @@ pub spec data Track {
   times: List<Int> = [],
   // The times of all the frames that it has sent, apart from those that came too soon.
   accepted: List<Int> = [],
-  // The earliest time that a future frame can have.
+  // The earliest time that a future frame can have, or end_of_time if there can be none.
   horizon: Int = 0,
 }
 
@@ -42,7 +42,7 @@ pub spec fn Track.with_frame(self, time: Int) -> Track {
     ..self,
     times: @times + [time],
     accepted: @accepted + [time],
-    horizon: time + @min_interval,
+    horizon: if time + @min_interval <= max_time { time + @min_interval } else { end_of_time },
   }
 }
 
