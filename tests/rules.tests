@@ -32,6 +32,7 @@ fn World.arrive(edit self, camera: Size, time: Int) -> Bool {
 
 // Checks what one call reported, and takes its frames out of those that are held.
 fn World.account_for(edit self, rig: Rig) {
+  sets_in_hand = model.all_sets(@held, @max_spread)
   var used = List<(Int, Int)>(), kept = List<(Int, Int)>()
   for set in rig.sets {
     expect set.times.size == @cameras.size and spread_of(set.times) <= @max_spread
@@ -52,6 +53,9 @@ fn World.account_for(edit self, rig: Rig) {
     position = @held[camera].find(time) else panic("{(camera, time)} wasn't held")
     _ = @held[camera].remove(position)
   }
+
+  // Not even an overflow or a deadline may cost a set whose frames have all arrived.
+  expect rig.set_times() + model.all_sets(@held, @max_spread) == sets_in_hand
 }
 
 // Some of the things that could happen next: each camera in a group sends one more frame, as near
@@ -109,6 +113,10 @@ fn World.push(edit self, edit matcher: Matcher<Buffer>, camera: Size, time: Int)
   expect rig.returned_as(:too_soon) == [] and rig.returned_as(:timed_out) == []
   overflows = rig.returned_as(:overflow).size + rig.sets.count(set => set.is_forced)
   expect overflows <= if was_full { 1 } else { 0 }
+  for (owner, taken) in rig.returned_as(:overflow) {
+    expect owner == camera and taken < @held[camera][0]
+    expect @held[camera].size == @cameras[camera].capacity
+  }
 }
 
 fn World.expire(edit self, edit matcher: Matcher<Buffer>, now: Int) {
@@ -126,7 +134,6 @@ fn World.expire(edit self, edit matcher: Matcher<Buffer>, now: Int) {
 fn World.finish(edit self, take matcher: Matcher<Buffer>) {
   var rig = Rig { keeps: @keeps }
   matcher.finish(edit rig)
-  expect rig.set_times() == model.all_sets(@held, @max_spread)
   @account_for(rig)
   expect @held.all(stream => stream.is_empty())
 }
