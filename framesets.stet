@@ -73,6 +73,7 @@ pub fn FrameSet.time(self, camera: Size) -> Time {
   @members[camera].time
 }
 
+// A receiver can change or replace the buffer, and whatever it leaves here is what goes back.
 pub fn FrameSet.buffer(self, camera: Size) -> edit Buffer {
   require camera < @camera_count()
 

@@ -190,3 +190,32 @@ test "a frame with no partner doesn't push a useful one out of a full ring" {
   expect rig.returned_as(:overflow) == []
   matcher.finish(edit rig)
 }
+
+// The rest are the examples for the open questions in NOTES.md.
+
+test "a chain of ever tighter sets gives only its last" {
+  var rig = Rig {}, matcher = Matcher<Buffer>.new(cameras(2), max_spread: 10)
+  rig.send(edit matcher, 0, [0, 19, 34, 45])
+  rig.send(edit matcher, 1, [10, 27, 40, 49])
+  matcher.finish(edit rig)
+  expect rig.set_times() == [[45, 49]]
+}
+
+test "frames that would never be chosen can push a closer one out of a full ring" {
+  (capacity, chosen) = each((6, 100), (4, 104))
+  var rig = Rig {}, matcher = Matcher<Buffer>.new(cameras(3, capacity), max_spread: 10)
+  rig.send(edit matcher, 1, [100, 200])
+  rig.send(edit matcher, 0, [100, 102, 104, 106, 108, 110])
+  rig.send(edit matcher, 2, [100])
+  expect rig.sets == [Matched { times: [chosen, 100, 100], is_forced: false }]
+  matcher.finish(edit rig)
+}
+
+test "one timestamp that's far in the future stops the sets" {
+  var rig = Rig {}, matcher = Matcher<Buffer>.new(cameras(2), max_spread: 5, max_wait: 50)
+  rig.send(edit matcher, 0, [100, 1_000_000, 120])
+  rig.send(edit matcher, 1, [100, 110, 120])
+  expect rig.set_times() == [[100, 100]] and rig.returned_as(:too_soon) == [(0, 120)]
+  expect matcher.deadline() == 1_000_050
+  matcher.finish(edit rig)
+}

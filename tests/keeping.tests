@@ -28,6 +28,22 @@ test "a frame that's kept from a set isn't also given back" {
   ]
 }
 
+// Takes the first camera's buffer, and leaves the one that it had in its place.
+data Trader { own: Text, returned: List<Text> = [] }
+
+Trader is Receiver<Text> {
+  fn matched(edit self, edit set: FrameSet<Text>) { swap(edit @own, edit set.buffer(0)) }
+
+  fn give_back(edit self, take frame: Frame<Text>, _reason: Reason) { @returned.push(frame.buffer) }
+}
+
+test "a buffer that a receiver puts in a set goes back in place of the one that was pushed" {
+  var trader = Trader { own: "spare" }, matcher = Matcher<Text>.new(cameras(1), max_spread: 0)
+  matcher.push(Frame { camera: 0, time: 10, buffer: "red" }, edit trader)
+  matcher.finish(edit trader)
+  expect trader.own == "red" and trader.returned == ["spare"]
+}
+
 type Ending = deadline | overflow | finish
 
 test "any of a waiting set's frames can be kept, whatever sends it out" {
