@@ -61,7 +61,7 @@ A set's spread is the time from its first frame to its last. Among the frames th
 - **`capacity`** is always enough if it covers the frames that a camera takes in this time: the longest delay of any camera, plus the longest gap between any camera's frames, plus twice `max_spread`. If a camera starts after the others or stops before them, that counts as a gap. If you keep to the deadlines, it's also enough to cover `max_wait`. Far fewer will often do, since useless frames don't stay. A ring that's much too short can lose every set, so watch for the reason `overflow`.
 - **`max_wait`** should be more than the longest delay plus twice `max_spread`, since a tighter set can start as a waiting one ends. Then deadlines never change the sets, though they may still send one out as forced.
 
-bench/main.stet times runs of four million frames. On one core of a server, a frame took about 20 ns with two cameras, 25 to 40 ns with four and 140 ns with sixteen. With 4,000 frames waiting for a late camera, it took 115 ns.
+bench/main.stet times runs of four million frames. On one core of a server, a frame took about 15 ns with two cameras, 20 to 30 ns with four and 140 ns with sixteen. With 4,000 frames waiting for a late camera, it took 100 ns, or 700 ns if another camera was half as late. Frames then leave from the middle of a ring, which takes time in proportion to its length.
 
 ## What's proved and what's tested
 **Proved,** for any cameras, settings and sequence of calls:

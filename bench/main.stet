@@ -21,6 +21,13 @@ fn scenarios() -> List<Scenario> {
       max_spread: 1_000,
       capacity: 8_000,
     },
+    // The second camera strands frames in the middle of the first one's ring.
+    Scenario {
+      name: "3, another half as late",
+      sources: [source(1_000, 0), source(2_000, 2_000_000), source(2_000, 4_000_000)],
+      max_spread: 500,
+      capacity: 8_000,
+    },
   ]
 }
 
