@@ -6,7 +6,7 @@ Add it with `stet add PATH_TO_THIS_FOLDER lab/framesets`.
 ```stet
 import lab/framesets { Camera, Frame, FrameSet, Matcher, Reason, Receiver }
 
-// A buffer handle can be any type of yours. Here it's an Int.
+// A buffer handle can be any type that holds no borrow. Here it's an Int.
 data Microscope {}
 
 Microscope is Receiver<Int> {
@@ -50,15 +50,15 @@ demo/main.stet runs a simulated microscope, with a loop that keeps to the deadli
 | `expire(now, receiver)` | Stops waiting for frames that were taken `max_wait` or more before `now`. |
 | `finish(receiver)` | Sends out the waiting sets and gives back the rest. Code that could skip it doesn't compile. |
 
-A set has a `start`, a `spread`, and each camera's `time` and `buffer`. Its buffers go back when `matched` returns. To work on one for longer, take it with `set.keep(camera)`, and return it to its camera yourself.
+A set has a `start`, a `spread`, and each camera's `time` and `buffer`. Its buffers go back when `matched` returns. To work on one for longer, take it with `set.keep(camera)`, and return it to its camera yourself. If you assign to `set.buffer(camera)`, the new handle goes back, and the old one is yours to return.
 
-Times are whole numbers from 0 to 2^62 - 1, in any unit, and all on one clock. A matcher has one owner, so if each camera has a thread, send their frames to it through a queue.
+Times are whole numbers from 0 to 2^62 - 1, in any unit, and all on one clock. A matcher has one owner, so if each camera has a thread, send their frames to it through a queue. std's queue drops a frame that it refuses, so return that buffer yourself. It can't carry a `must finish` handle like the demo's.
 
 ## Which sets come out
 A set's spread is the time from its first frame to its last. Among the frames that are later than the previous set's, the next set is the earliest one within `max_spread` that doesn't overlap a tighter one in time. It comes out as soon as no future frame could change that. If a deadline or a full ring sends it out sooner, its `is_forced` is true.
 
 - **`min_interval`** is the shortest time between two of a camera's frames, allowing for jitter. With it, a set seldom has to wait for the next frame. A frame that comes sooner goes back as `too_soon`.
-- **`capacity`** is always enough if it covers the frames that a camera takes in this time: the longest delay of any camera, plus the longest gap between any camera's frames, plus twice `max_spread`. If a camera starts after the others or stops before them, that counts as a gap. If you keep to the deadlines, it's also enough to cover `max_wait`. Far fewer will often do, since useless frames don't stay. A ring that's much too short can lose every set, so watch for the reason `overflow`.
+- **`capacity`** is always enough if it covers the frames that a camera takes in this time: the longest delay of any camera, plus the longest gap between any camera's frames, plus twice `max_spread`. If a camera starts after the others or stops before them, that counts as a gap. If you keep to the deadlines, it's also enough to cover `max_wait`. Far fewer will often do, since frames with no possible set don't stay. A ring that's much too short can lose every set, so watch for the reason `overflow`.
 - **`max_wait`** should be more than the longest delay plus twice `max_spread`, since a tighter set can start as a waiting one ends. Then deadlines never change the sets, though they may still send one out as forced.
 
 bench/main.stet times runs of four million frames. On one core of a server, a frame took about 15 ns with two cameras, 20 to 30 ns with four and 140 ns with sixteen. With 4,000 frames waiting for a late camera, it took 100 ns, or 700 ns if another camera was half as late. Frames then leave from the middle of a ring, which takes time in proportion to its length.
@@ -66,7 +66,7 @@ bench/main.stet times runs of four million frames. On one core of a server, a fr
 ## What's proved and what's tested
 **Proved,** for any cameras, settings and sequence of calls:
 - Every set has one frame from each camera, and its true spread, which is within `max_spread`. Sets come out in time order, and no frame is in two (state.stet).
-- Unless a frame finds its ring full or `expire` finds a deadline passed, the sets are exactly those described above, and by `finish` none is missing. They depend only on the frames' times, so the order of arrival can't change them (closest.stet).
+- In a run where no frame finds its ring full and `expire` finds no deadline passed, the sets are exactly those described above, and by `finish` none is missing. They depend only on the frames' times, so the order of arrival can't change them (closest.stet).
 - A frame is accepted exactly when it's at least `min_interval` after the last one that was accepted from its camera.
 - A set is kept waiting only while a future frame could improve it. It's marked as forced exactly when a tighter one was still possible.
 - Between calls, no camera holds more than its `capacity`, and every frame that's held could still be in a set within `max_spread`.
@@ -77,17 +77,20 @@ bench/main.stet times runs of four million frames. On one core of a server, a fr
 
 **Where the proofs stop:**
 - They're checked for the handle types and receivers in this repository. Your own build doesn't repeat them, and your receiver can still panic or hang.
+- After one full ring or passed deadline, it's only tested that the later sets are the closest, and that none is missing. So is which frames overflow or time out.
 - They follow frames by their camera and time. That each handle stays with its own camera and time, and so goes back to the right one, is only tested.
 - The rules on sets are about a record that's made just before `matched` is called. That a receiver sees those sets and no others is only tested.
 
 **Checked at run time:** a matcher with no cameras, a camera number that's out of range, a buffer that's used after it's kept, and a receiver that swaps its set for one with another number of cameras. Each is the caller's bug, and panics. `Matcher.new` can also run out of memory.
 
-`stet add` reports 3 calls of `panic`, which are among those checks. It also reports 16 unproved guards and 5 loops that may not end, because it doesn't run the proofs. `stet prove deps` runs them.
+`stet add` reports 3 calls of `panic`, which are among those checks. It also reports 15 unproved guards and 4 loops that may not end, because it doesn't run the proofs. `stet prove deps` runs them.
 
 **Tested:**
 - The sets equal those of a plain model that tries every combination, in every order of arrival for small cases, and in random orders for longer ones.
 - Through overflows, deadlines, bad timestamps and `finish`, each buffer is kept or goes back once, with its own camera and time. None times out early, or overflows from a ring that has room.
+- An overflow or a deadline never costs a set whose frames are all held.
 - After every call, each camera's oldest frame could still be chosen.
 - With the advice on `capacity` and `max_wait` above, no ring overflows and the sets are the model's, in random runs with delays and dropped frames.
 - An hour of four cameras gives the same sets when their delays are reversed.
+- A fast camera's frame costs at most ten times as much when a hundred times as many are waiting for slow cameras.
 - A new project can add the package, and release and run the example above.

@@ -54,7 +54,7 @@ fn World.account_for(edit self, rig: Rig) {
     _ = @held[camera].remove(position)
   }
 
-  // Not even an overflow or a deadline may cost a set whose frames have all arrived.
+  // Not even an overflow or a deadline may cost a set whose frames are all held.
   expect rig.set_times() + model.all_sets(@held, @max_spread) == sets_in_hand
 }
 
