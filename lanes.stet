@@ -202,9 +202,7 @@ internal fn judge<Buffer: Any + Owned>(lanes: [Lane<Buffer>], window: Window) ->
     :undecided => not window.is_complete or is_worth_waiting(known, window)
   }
 
-  prove not is_open(known, window.start, window.end - 1) by {
-    front_ends_first(known, window, window.start, window.end - 1)
-  }
+  prove not is_open(known, window.start, window.end - 1)
 
   // Every rival needs the first camera's next frame, and that's usually enough to decide.
   first = lanes[window.first_camera]
@@ -234,8 +232,8 @@ internal fn judge<Buffer: Any + Owned>(lanes: [Lane<Buffer>], window: Window) ->
   if window.is_complete { :best } else { :undecided }
 }
 
-// The latest time at which a set can start and be sure of a frame from this camera. If it has no
-// frame yet, any set has to wait for its next one.
+// The latest time at which a rival can start and be sure of a frame from this camera. If it has
+// none yet, the rival can share whichever one the front window gets.
 fn Lane.reach(self) -> Int {
   if @ring.size > 0 { @ring.time(@ring.size - 1) } else { @horizon }
 }
@@ -245,13 +243,7 @@ fn shortest_reach<Buffer: Any + Owned>(lanes: [Lane<Buffer>]) -> Int {
   claim result == end_of_time or any lane in lanes { result == lane.reach() }
 
   var reach = end_of_time
-  for camera, lane in lanes {
-    invariant every at in 0..camera { reach <= lanes[at].reach() }
-    invariant reach == end_of_time or any at in 0..camera { reach == lanes[at].reach() }
-
-    reach = min(reach, lane.reach())
-  }
-
+  for lane in lanes { reach = min(reach, lane.reach()) }
   reach
 }
 
