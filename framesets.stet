@@ -45,12 +45,13 @@ pub data Frame<Buffer: Any + Owned> { camera: Size, time: Time, buffer: Buffer }
 
 // Why a buffer is going back.
 pub type Reason =
-  | used       // It was in a set.
-  | unmatched  // No set within the allowed spread can have it.
-  | beaten     // A tighter set overlaps any that it could be in.
-  | too_soon   // It wasn't at least min_interval later than its camera's previous frame.
-  | overflow   // Its camera's ring was full, it was the oldest there, and it had no set yet.
-  | timed_out  // Its deadline passed, and it had no set yet.
+  | used         // It was in a set.
+  | unmatched    // No set within the allowed spread can have it.
+  | beaten       // A tighter set overlaps any that it could be in.
+  | too_soon     // It wasn't at least min_interval later than its camera's previous frame.
+  | overflow     // Its camera's ring was full, it was the oldest there, and it had no set yet.
+  | timed_out    // Its deadline passed, and it had no set yet.
+  | from_future  // It was stamped later than the `now` that it was pushed with.
 
 // One frame from each camera. The matcher has a single one of these, and fills it for each set.
 pub unique type FrameSet<Buffer: Any + Owned> {
@@ -140,7 +141,12 @@ pub fn Matcher.new(
 pub fn Matcher.camera_count(self) -> Size { @state.lanes.size }
 
 // Takes a frame that has arrived. Each camera's frames have to come in the order they were taken.
-pub fn Matcher.push(edit self, take frame: Frame<Buffer>, edit receiver: any Receiver<Buffer>) {
+pub fn Matcher.push(
+  edit self,
+  take frame: Frame<Buffer>,
+  edit receiver: any Receiver<Buffer>,
+  now: Int = max_time,
+) {
   require frame.camera < @camera_count()
 
   // A frame is accepted exactly when it's at least min_interval after its camera's previous one.

@@ -49,6 +49,10 @@ pub fn Rig.send(edit self, edit matcher: Matcher<Buffer>, camera: Size, times: [
   }
 }
 
+pub fn Rig.send_at(edit self, edit matcher: Matcher<Buffer>, camera: Size, time: Int, now: Int) {
+  matcher.push(Frame { camera, time, buffer: Buffer { camera, time } }, edit self, now)
+}
+
 pub fn Rig.set_times(self) -> List<List<Int>> { @sets.map(set => set.times) }
 
 // The camera and time of each frame that has gone back for this reason.
