@@ -149,9 +149,12 @@ pub fn Matcher.push(
 ) {
   require frame.camera < @camera_count()
 
-  // A frame is accepted exactly when it's at least min_interval after its camera's previous one.
+  // A frame from the future leaves no trace.
+  claim if frame.time > now { identical(self, old self) }
+
+  // Any other is accepted exactly when it's at least min_interval after its camera's previous one.
   claim every camera, track in old @state.tracks() {
-    is_accepted = camera == frame.camera and frame.time >= track.horizon
+    is_accepted = camera == frame.camera and track.horizon <= frame.time <= now
     @state.tracks()[camera].intake()
       == (if is_accepted { track.with_frame(frame.time) } else { track }).intake()
   }
