@@ -23,10 +23,10 @@ fn main() {
   cameras = [Camera { capacity: 8, min_interval: 9 }, Camera { capacity: 4, min_interval: 30 }]
   var matcher = Matcher<Int>.new(cameras, max_spread: 5, max_wait: 50)
   var microscope = Microscope {}
-  matcher.push(Frame { camera: 0, time: 100, buffer: 1 }, edit microscope)
-  matcher.push(Frame { camera: 0, time: 110, buffer: 2 }, edit microscope)
-  matcher.push(Frame { camera: 1, time: 108, buffer: 3 }, edit microscope)
-  matcher.push(Frame { camera: 0, time: 140, buffer: 4 }, edit microscope)
+  matcher.push(Frame { camera: 0, time: 100, buffer: 1 }, edit microscope, now: 101)
+  matcher.push(Frame { camera: 0, time: 110, buffer: 2 }, edit microscope, now: 111)
+  matcher.push(Frame { camera: 1, time: 108, buffer: 3 }, edit microscope, now: 115)
+  matcher.push(Frame { camera: 0, time: 140, buffer: 4 }, edit microscope, now: 141)
   matcher.expire(190, edit microscope)
   matcher.finish(edit microscope)
 }
@@ -45,7 +45,7 @@ demo/main.stet runs a simulated microscope, with a loop that keeps to the deadli
 |-|-|
 | `Matcher.new(cameras, max_spread, max_wait)` | Allocates the rings. Without `max_wait`, there's in effect no deadline. |
 | `camera_count()` | Says how many cameras it has. A frame's `camera` has to be less than that. |
-| `push(frame, receiver)` | Takes a frame, and tells the receiver of every set and buffer that this decides. |
+| `push(frame, receiver, now)` | Takes a frame, and tells the receiver of every set and buffer that this decides. `now` can be left out. |
 | `deadline()` | Says when to call `expire`, or none if nothing is held. |
 | `expire(now, receiver)` | Stops waiting for frames that were taken `max_wait` or more before `now`. |
 | `finish(receiver)` | Sends out the waiting sets and gives back the rest. Code that could skip it doesn't compile. |
@@ -53,6 +53,11 @@ demo/main.stet runs a simulated microscope, with a loop that keeps to the deadli
 A set has a `start`, a `spread`, and each camera's `time` and `buffer`. Its buffers go back when `matched` returns. To work on one for longer, take it with `set.keep(camera)`, and return it to its camera yourself. If you assign to `set.buffer(camera)`, the new handle goes back, and the old one is yours to return.
 
 Times are whole numbers from 0 to 2^62 - 1, in any unit, and all on one clock. A matcher has one owner, so if each camera has a thread, send their frames to it through a queue. std's queue drops a frame that it refuses, so return that buffer yourself. It can't carry a `must finish` handle like the demo's.
+
+## Wild timestamps
+Give `push` the present time as `now`, read from the frames' clock after the frame has arrived. A frame that's stamped later than `now` goes straight back as `from_future`, and all else is as if it had never been pushed. `now` judges that frame alone. It isn't remembered, and times nothing out.
+
+Without `now`, stamps are trusted. After one that's far in the future, its camera's good frames go back as `too_soon`, and the sets stop. A clock that's set back does the same, with or without `now`, and still needs a new matcher.
 
 ## Which sets come out
 A set's spread is the time from its first frame to its last. Among the frames that are later than the previous set's, the next set is the earliest one within `max_spread` that doesn't overlap a tighter one in time. It comes out as soon as no future frame could change that. If a deadline or a full ring sends it out sooner, its `is_forced` is true.
@@ -67,7 +72,8 @@ bench/main.stet times runs of four million frames. On one core of a server, a fr
 **Proved,** for any cameras, settings and sequence of calls:
 - Every set has one frame from each camera, and its true spread, which is within `max_spread`. Sets come out in time order, and no frame is in two (state.stet).
 - In a run where no frame finds its ring full and `expire` finds no deadline passed, the sets are exactly those described above, and by `finish` none is missing. They depend only on the frames' times, so the order of arrival can't change them (closest.stet).
-- A frame is accepted exactly when it's at least `min_interval` after the last one that was accepted from its camera.
+- A frame that's stamped later than `now` leaves the matcher exactly as it was, so it changes no set, no deadline and no other frame's fate.
+- Any other frame is accepted exactly when it's at least `min_interval` after the last one that was accepted from its camera.
 - A set is kept waiting only while a future frame could improve it. It's marked as forced exactly when a tighter one was still possible.
 - Between calls, no camera holds more than its `capacity`, and every frame that's held could still be in a set within `max_spread`.
 - `deadline` is the oldest held frame's. `expire` does nothing before then, and leaves nothing whose deadline has passed.
@@ -88,6 +94,7 @@ bench/main.stet times runs of four million frames. On one core of a server, a fr
 **Tested:**
 - The sets equal those of a plain model that tries every combination, in every order of arrival for small cases, and in random orders for longer ones.
 - Through overflows, deadlines, bad timestamps and `finish`, each buffer is kept or goes back once, with its own camera and time. None times out early, or overflows from a ring that has room.
+- A frame from the future goes back in its own `push`, as `from_future`, and the receiver is told nothing else. For other frames, `now` changes nothing.
 - An overflow or a deadline never costs a set whose frames are all held.
 - After every call, each camera's oldest frame could still be chosen.
 - With the advice on `capacity` and `max_wait` above, no ring overflows and the sets are the model's, in random runs with delays and dropped frames.

@@ -141,6 +141,9 @@ pub fn Matcher.new(
 pub fn Matcher.camera_count(self) -> Size { @state.lanes.size }
 
 // Takes a frame that has arrived. Each camera's frames have to come in the order they were taken.
+//
+// `now` is the present time on the frames' clock, and only judges this frame. Without it the stamp
+// is trusted, and one that's far in the future makes all its camera's later frames too soon.
 pub fn Matcher.push(
   edit self,
   take frame: Frame<Buffer>,
@@ -162,6 +165,11 @@ pub fn Matcher.push(
   // Only a frame whose ring is full can rush the matcher.
   spec own = old @state.tracks()[frame.camera]
   claim @state.was_rushed == old @state.was_rushed or own.times.size == own.capacity
+
+  if frame.time > now {
+    receiver.give_back(frame, :from_future)
+    return
+  }
 
   camera = frame.camera
   if frame.time < @state.lanes[camera].horizon {

@@ -21,11 +21,16 @@ pub Latest is Receiver<u64> {
 }
 
 // Every call that's made between creating a matcher and finishing it.
-pub fn handle_arrival(edit matcher: Matcher<u64>, take frame: Frame<u64>, edit latest: Latest) {
+pub fn handle_arrival(
+  edit matcher: Matcher<u64>,
+  take frame: Frame<u64>,
+  edit latest: Latest,
+  now: Int,
+) {
   require frame.camera < matcher.camera_count()
   claim never allocates
   claim never frees
 
-  matcher.push(frame, edit latest)
+  matcher.push(frame, edit latest, now)
   if matcher.deadline() is some(deadline) { matcher.expire(deadline, edit latest) }
 }

@@ -11,7 +11,7 @@ pub spec data Track {
   min_interval: Int,
   // The times of the frames that are held.
   times: List<Int> = [],
-  // The times of all the frames that it has sent, apart from those that came too soon.
+  // The times of all its frames, apart from those that came too soon or from the future.
   accepted: List<Int> = [],
   // The earliest time that a future frame can have, or end_of_time if there can be none.
   horizon: Int = 0,

@@ -48,7 +48,7 @@ fn main() {
     microscope.now = arrival.at
     microscope.buffers_out.add(number)
     frame = Frame { camera: Int(arrival.channel), time: arrival.taken, buffer: Buffer { number } }
-    matcher.push(frame, edit microscope)
+    matcher.push(frame, edit microscope, now: arrival.at)
   }
 
   matcher.finish(edit microscope)

@@ -211,7 +211,7 @@ test "frames that would never be chosen can push a closer one out of a full ring
   matcher.finish(edit rig)
 }
 
-test "one timestamp that's far in the future stops the sets" {
+test "without the present time, one timestamp that's far in the future stops the sets" {
   var rig = Rig {}, matcher = Matcher<Buffer>.new(cameras(2), max_spread: 5, max_wait: 50)
   rig.send(edit matcher, 0, [100, 1_000_000, 120])
   rig.send(edit matcher, 1, [100, 110, 120])
