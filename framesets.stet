@@ -38,7 +38,11 @@ pub data Camera {
   // The shortest time that there can be between two of its frames, allowing for jitter. The nearer
   // this is to the truth, the sooner sets come out and buffers go back.
   min_interval: Time = 1,
+  // Which frame goes back when its ring is over capacity and no set is waiting.
+  loses: RingEnd = :oldest,
 } where capacity >= 1 and min_interval >= 1
+
+pub type RingEnd = oldest | newest
 
 // `camera` is a position in the list that the matcher was made with.
 pub data Frame<Buffer: Any + Owned> { camera: Size, time: Time, buffer: Buffer }
