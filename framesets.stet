@@ -21,9 +21,9 @@ import ./lanes { DeadZone, Lane, Window, end_of_time, tracks_of }
 import ./tracks {
   Choice, Track, all_have_chances, arrival_strands_only_neighbors, can_improve,
   dead_frames_cost_no_chance, dead_frames_end_no_wait, front_ends_first, has_chance,
-  has_lost_oldest, has_same_oldest, have_lost_zone, held_count, holds_frame_in, is_beaten, is_dead,
-  is_front, is_open, is_worth_waiting, nothing_waits_at_end, old_frames_cost_no_chance,
-  sets_stay_in_order,
+  has_lost_oldest, has_same_oldest, have_lost_zone, held_count, holds_frame_in, holds_set_in,
+  is_beaten, is_dead, is_front, is_open, is_worth_waiting, nothing_waits_at_end,
+  old_frames_cost_no_chance, sets_stay_in_order,
 }
 
 // In nanoseconds since 1970, this is in the year 2116. The sum of two times still fits in an Int.
@@ -128,14 +128,16 @@ pub fn Matcher.new(
 ) -> Matcher<Buffer> {
   require not cameras.is_empty()
   claim result.camera_count() == cameras.size
-  claim result.state.tracks()
-    == cameras.map(camera => Track { capacity: camera.capacity, min_interval: camera.min_interval })
+  claim result.state.tracks() == cameras.map(camera => {
+    Track { capacity: camera.capacity, min_interval: camera.min_interval, loses: camera.loses }
+  })
+
   claim result.state.sent == [] and not result.state.was_rushed
   claim result.state.max_spread == max_spread and result.max_wait == max_wait
 
   var all_lanes = List<Lane<Buffer>>(), members = List<Member<Buffer>>()
   for camera in cameras {
-    all_lanes.push(Lane.new(camera.capacity, camera.min_interval))
+    all_lanes.push(Lane.new(camera.capacity, camera.min_interval, camera.loses))
     members.push(Member { time: 0, buffer: none })
   }
 

@@ -1,5 +1,5 @@
 // What's known of each camera, and the searches over it that decide which frames belong together.
-import ./framesets { Time, max_time }
+import ./framesets { RingEnd, Time, max_time }
 import ./ring { Ring }
 import ./tracks {
   Track, all_have_chances, are_in_order, can_improve, front_ends_first, has_chance, holds_frame_in,
@@ -15,6 +15,7 @@ pub type FarTime = Int where it >= 0
 pub type Lane<Buffer: Any + Owned> {
   capacity: Size,
   min_interval: Time,
+  pub readonly loses: RingEnd,
   pub readonly ring: Ring<Buffer>,
   // The earliest time that a future frame can have, or end_of_time if there can be none.
   pub readonly horizon: FarTime = 0,
@@ -32,6 +33,7 @@ pub spec fn Lane.track(self) -> Track {
   Track {
     capacity: @capacity,
     min_interval: @min_interval,
+    loses: @loses,
     times: @ring.times,
     accepted: @accepted,
     horizon: @horizon,
@@ -47,11 +49,11 @@ pub spec fn tracks_of<Buffer: Any + Owned>(lanes: [Lane<Buffer>]) -> [Track] {
 }
 
 // The ring has a spare slot, since a new frame may make room for itself by settling an old one.
-internal fn Lane.new(capacity: Size, min_interval: Time) -> Lane<Buffer> {
+internal fn Lane.new(capacity: Size, min_interval: Time, loses: RingEnd) -> Lane<Buffer> {
   require min_interval >= 1
-  claim result.track() == Track { capacity, min_interval }
+  claim result.track() == Track { capacity, min_interval, loses }
 
-  Lane { capacity, min_interval, ring: Ring.new(capacity) }
+  Lane { capacity, min_interval, loses, ring: Ring.new(capacity) }
 }
 
 internal fn Lane.push(edit self, time: Time, take buffer: Buffer) {

@@ -235,6 +235,12 @@ fn State.make_room(edit self, camera: Size, edit receiver: any Receiver<Buffer>)
 
   claim @tracks()[camera].times.size < (old @tracks())[camera].times.size
 
+  // With no set waiting, a camera that loses its newest frame keeps all that it was holding.
+  spec own = (old @tracks())[camera]
+  claim if own.loses is :newest and not holds_set_in(old @tracks(), 0, max_time) {
+    every time in own.times[..own.times.size - 1] { @tracks()[camera].times.has(time) }
+  }
+
   @was_rushed = proof_only(true)
   if @front is some(window) and window.is_complete {
     @emit(window, true, edit receiver)

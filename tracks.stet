@@ -2,13 +2,14 @@
 
 part proofs/tracks
 
-import ./framesets { max_time }
+import ./framesets { RingEnd, max_time }
 import ./lanes { DeadZone, Window, end_of_time }
 
 // What's known of one camera.
 pub spec data Track {
   capacity: Int,
   min_interval: Int,
+  loses: RingEnd,
   // The times of the frames that are held.
   times: List<Int> = [],
   // The times of all its frames, apart from those that came too soon or from the future.

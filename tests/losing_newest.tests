@@ -1,5 +1,6 @@
 // A camera whose full ring loses its newest frame keeps the ones that a late camera needs next.
 import framesets { Camera, Matcher, Time }
+import random
 import ./rig { Buffer, Matched, Returned, Rig, cameras }
 
 fn losing_newest(capacity: Size, min_interval: Time = 1) -> List<Camera> {
@@ -27,6 +28,16 @@ test "a short ring that loses its newest doesn't starve a late camera" {
   rig = run_with_late_camera(losing_newest(8) + cameras(1), 5, frame_count: 1_000, delay: 15)
   expect rig.sets.size == 725 and rig.sets.count(set => set.is_forced) == 709
   expect rig.sets[..9] == exact_sets(0, 8) + [Matched { times: [16, 11], is_forced: true }]
+}
+
+test "however late a camera is, each slot of the other's ring gives a set per delay" (seed: u32) {
+  var rng = random.new(seed)
+  (capacity, delay, max_spread) = (1 + rng.below(10), rng.below(40), rng.below(10))
+  rounds = 10
+  settings = losing_newest(capacity) + cameras(1)
+  rig = run_with_late_camera(settings, max_spread, rounds * (delay + 1), delay)
+  expect rig.sets.size >= rounds * min(capacity, delay + 1)
+  expect rig.sets[..capacity] == exact_sets(0, capacity)
 }
 
 test "by default, a short ring gives a late camera no set until the prompt one stops" {

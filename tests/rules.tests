@@ -1,6 +1,6 @@
 // Random runs with small rings, deadlines, bad timestamps and kept buffers. After every call, the
 // rules are checked from outside, on the frames that were pushed and haven't come back.
-import framesets { Camera, Matcher, Time, max_time }
+import framesets { Camera, Matcher, RingEnd, Time, max_time }
 import random
 import ./model { Choice, Streams, first_of, last_of, spread_of }
 import ./rig { Buffer, Rig }
@@ -101,7 +101,8 @@ fn is_chosen(streams: Streams, max_spread: Int, camera: Size, time: Int) -> Bool
 }
 
 fn World.push(edit self, edit matcher: Matcher<Buffer>, camera: Size, time: Int) {
-  was_full = @held[camera].size == @cameras[camera].capacity
+  was_held = @held[camera]
+  was_full = was_held.size == @cameras[camera].capacity
   var rig = Rig { keeps: @keeps }
   rig.send(edit matcher, camera, [time])
   if not @arrive(camera, time) {
@@ -114,7 +115,12 @@ fn World.push(edit self, edit matcher: Matcher<Buffer>, camera: Size, time: Int)
   overflows = rig.returned_as(:overflow).size + rig.sets.count(set => set.is_forced)
   expect overflows <= if was_full { 1 } else { 0 }
   for (owner, taken) in rig.returned_as(:overflow) {
-    expect owner == camera and taken < @held[camera][0]
+    lost = match @cameras[camera].loses {
+      :oldest => was_held[0]
+      :newest => time
+    }
+
+    expect owner == camera and taken == lost
     expect @held[camera].size == @cameras[camera].capacity
   }
 }
@@ -138,10 +144,12 @@ fn World.finish(edit self, take matcher: Matcher<Buffer>) {
   expect @held.all(stream => stream.is_empty())
 }
 
-fn random_run(seed: Int) {
+// Each camera's full ring loses one of these ends.
+fn random_run(seed: Int, ends: [RingEnd]) {
   var rng = random.new(seed), cameras = List<Camera>()
   for _ in 0..2 + rng.below(3) {
-    cameras.push(Camera { capacity: 1 + rng.below(7), min_interval: 1 + rng.below(6) })
+    loses = ends[rng.below(ends.size)]
+    cameras.push(Camera { capacity: 1 + rng.below(7), min_interval: 1 + rng.below(6), loses })
   }
 
   var world = World.new(cameras, rng.below(9), rng.below(30))
@@ -167,7 +175,15 @@ fn random_run(seed: Int) {
 }
 
 test "the rules hold through overflows, deadlines, bad timestamps and kept buffers" (seed: u32) {
-  random_run(seed)
+  random_run(seed, [:oldest])
+}
+
+test "the rules hold when every full ring loses its newest frame" (seed: u32) {
+  random_run(seed, [:newest])
+}
+
+test "the rules hold when the cameras differ in which frame they lose" (seed: u32) {
+  random_run(seed, RingEnd.all)
 }
 
 type Capacity = Int where 1 <= it <= 4
@@ -177,12 +193,13 @@ type Step = push(CameraIndex, Time) | expire(Int) | keep(List<Bool>)
 
 // Generated numbers lean toward the ends of their ranges, where a sum could overflow.
 test "the rules hold for times of any size" (
-  settings: [(Capacity, Interval); 3],
+  settings: [(Capacity, Interval, RingEnd); 3],
   max_spread: Time,
   max_wait: Time,
   steps: List<Step>,
 ) {
-  cameras = settings.map(((capacity, min_interval)) => Camera { capacity, min_interval })
+  cameras =
+    settings.map(((capacity, min_interval, loses)) => Camera { capacity, min_interval, loses })
   var world = World.new(cameras, max_spread, max_wait)
   var matcher = Matcher<Buffer>.new(cameras, max_spread, max_wait)
   for step in steps {
