@@ -63,9 +63,18 @@ Without `now`, stamps are trusted. After one that's far in the future, its camer
 A set's spread is the time from its first frame to its last. Among the frames that are later than the previous set's, the next set is the earliest one within `max_spread` that doesn't overlap a tighter one in time. It comes out as soon as no future frame could change that. If a deadline or a full ring sends it out sooner, its `is_forced` is true.
 
 - **`min_interval`** is the shortest time between two of a camera's frames, allowing for jitter. With it, a set seldom has to wait for the next frame. A frame that comes sooner goes back as `too_soon`.
-- **`capacity`** is always enough if it covers the frames that a camera takes in this time: the longest delay of any camera, plus the longest gap between any camera's frames, plus twice `max_spread`. If a camera starts after the others or stops before them, that counts as a gap. If you keep to the deadlines, it's also enough to cover `max_wait`. Far fewer will often do, since frames with no possible set don't stay. A ring that's much too short can lose every set, so watch for the reason `overflow`.
+- **`capacity`** is always enough if it covers the frames that a camera takes in this time: the longest delay of any camera, plus the longest gap between any camera's frames, plus twice `max_spread`. If a camera starts after the others or stops before them, that counts as a gap. If you keep to the deadlines, it's also enough to cover `max_wait`. Far fewer will often do, since frames with no possible set don't stay. A ring that's much too short can lose every set, so watch for the reason `overflow`, and see the next section.
 - **`max_wait`** should be more than the longest delay plus twice `max_spread`, since a tighter set can start as a waiting one ends. Then deadlines never change the sets, though they may still send one out as forced.
 
+## Which frame a full ring loses
+An arrival first decides all that it can. If its ring is then still over capacity, a waiting set comes out, forced. If no set is waiting, one frame goes back as `overflow`, and its `Camera` says which, as in `Camera { capacity: 8, loses: :newest }`. Any frame that's then left with no possible set goes back in the same call.
+
+- **`loses: :oldest`,** the default, suits a camera whose partners haven't been *taken* yet, as when it's much faster than another. But it can lose every set to a camera that's late, since the oldest frame is the one that's needed next.
+- **`loses: :newest`** gives back the frame that just arrived, though `min_interval` still counts from it. Choose it when the partners have been taken but *arrive* late, and the ring can't be made long enough to cover the delay. It can cost every set too, as when a fast camera's ring fills up long before a slow camera takes its frame, and that frame arrives `max_spread` or more late.
+
+Say that two cameras each take 1,000 frames, 1 ms apart, with rings of 8 and a `max_spread` of 5 ms, and one is 15 ms late. If the prompt one loses its oldest, there are 8 sets. If it loses its newest, there are 725, of which 709 are forced.
+
+## Speed
 bench/main.stet times runs of four million frames. On one core of a server, a frame took about 15 ns with two cameras, 20 to 30 ns with four and 140 ns with sixteen. With 4,000 frames waiting for a late camera, it took 100 ns, or 700 ns if another camera was half as late. Frames then leave from the middle of a ring, which takes time in proportion to its length.
 
 ## What's proved and what's tested
@@ -76,6 +85,7 @@ bench/main.stet times runs of four million frames. On one core of a server, a fr
 - Any other frame is accepted exactly when it's at least `min_interval` after the last one that was accepted from its camera.
 - A set is kept waiting only while a future frame could improve it. It's marked as forced exactly when a tighter one was still possible.
 - Between calls, no camera holds more than its `capacity`, and every frame that's held could still be in a set within `max_spread`.
+- When a ring that loses its newest is over capacity and no set is waiting, it loses that frame and keeps all its others.
 - `deadline` is the oldest held frame's. `expire` does nothing before then, and leaves nothing whose deadline has passed.
 - `finish` leaves no buffer behind. The compiler doesn't let the package copy or drop a handle, so each one is given back or kept exactly once.
 - No index, sum or other check inside the package can fail, and every loop ends (proved.stet).
@@ -83,7 +93,7 @@ bench/main.stet times runs of four million frames. On one core of a server, a fr
 
 **Where the proofs stop:**
 - They're checked for the handle types and receivers in this repository. Your own build doesn't repeat them, and your receiver can still panic or hang.
-- After one full ring or passed deadline, it's only tested that the later sets are the closest, and that none is missing. So is which frames overflow or time out.
+- After one full ring or passed deadline, it's only tested that the later sets are the closest, and that none is missing. So is which frames time out, that a ring which loses its oldest gives back just one as `overflow`, and that a lost newest frame is the one that just arrived.
 - They follow frames by their camera and time. That each handle stays with its own camera and time, and so goes back to the right one, is only tested.
 - The rules on sets are about a record that's made just before `matched` is called. That a receiver sees those sets and no others is only tested.
 

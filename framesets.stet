@@ -21,9 +21,10 @@ import ./lanes { DeadZone, Lane, Window, end_of_time, tracks_of }
 import ./tracks {
   Choice, Track, all_have_chances, arrival_strands_only_neighbors, can_improve,
   dead_frames_cost_no_chance, dead_frames_end_no_wait, front_ends_first, has_chance,
-  has_lost_oldest, has_same_oldest, have_lost_zone, held_count, holds_frame_in, holds_set_in,
-  is_beaten, is_dead, is_front, is_open, is_worth_waiting, nothing_waits_at_end,
-  old_frames_cost_no_chance, sets_stay_in_order,
+  has_kept_chances, has_lost_oldest, has_same_oldest, have_lost_zone, held_count, holds_frame_in,
+  holds_set_in, is_beaten, is_dead, is_front, is_open, is_worth_waiting,
+  losing_newest_strands_only_neighbors, nothing_waits_at_end, old_frames_cost_no_chance,
+  sets_stay_in_order,
 }
 
 // In nanoseconds since 1970, this is in the year 2116. The sum of two times still fits in an Int.
@@ -53,7 +54,7 @@ pub type Reason =
   | unmatched    // No set within the allowed spread can have it.
   | beaten       // A tighter set overlaps any that it could be in.
   | too_soon     // It wasn't at least min_interval later than its camera's previous frame.
-  | overflow     // Its camera's ring was full, it was the oldest there, and it had no set yet.
+  | overflow     // Its camera's ring was full, no set was waiting, and it's the one that's lost.
   | timed_out    // Its deadline passed, and it had no set yet.
   | from_future  // It was stamped later than the `now` that it was pushed with.
 

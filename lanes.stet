@@ -21,7 +21,7 @@ pub type Lane<Buffer: Any + Owned> {
   pub readonly horizon: FarTime = 0,
   accepted: ProofOnly<List<Time>> = proof_only([]),
 }
-  claim @min_interval >= 1 and @capacity < @ring.slot_count()
+  claim @min_interval >= 1 and 1 <= @capacity < @ring.slot_count()
   claim every time in @ring.times { time < @horizon and @accepted.has(time) }
   claim every time in @accepted { time < @horizon }
   // Nothing waits for a frame that can't be pushed.
@@ -50,7 +50,7 @@ pub spec fn tracks_of<Buffer: Any + Owned>(lanes: [Lane<Buffer>]) -> [Track] {
 
 // The ring has a spare slot, since a new frame may make room for itself by settling an old one.
 internal fn Lane.new(capacity: Size, min_interval: Time, loses: RingEnd) -> Lane<Buffer> {
-  require min_interval >= 1
+  require capacity >= 1 and min_interval >= 1
   claim result.track() == Track { capacity, min_interval, loses }
 
   Lane { capacity, min_interval, loses, ring: Ring.new(capacity) }
@@ -70,6 +70,13 @@ internal fn Lane.pop(edit self) -> Buffer {
   claim @track() == (old @track()).without_oldest(1)
 
   @ring.pop()
+}
+
+internal fn Lane.pop_newest(edit self) -> Buffer {
+  proved require @ring.size > 0
+  claim @track() == (old @track()).without_newest()
+
+  @ring.pop_newest()
 }
 
 // Hands over the frames that were taken before `limit`.

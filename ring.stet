@@ -102,6 +102,17 @@ internal fn Ring.pop(edit self) -> Buffer {
   buffer
 }
 
+internal fn Ring.pop_newest(edit self) -> Buffer {
+  proved require @size > 0
+  claim @times == (old @times)[..old @size - 1]
+  claim @size == old @size - 1 and @slot_count() == old @slot_count()
+
+  buffer = @slots[index_of(@slots, @head, @size - 1)].buffer.take() else never
+  @size -= 1
+  @times = proof_only(@times[..@size])
+  buffer
+}
+
 // Hands over the frames at the positions from..to, and closes the gap that they leave.
 internal fn Ring.remove(edit self, from: Size, to: Size, removed: fn(Time, take Buffer)) {
   require from <= to <= @size

@@ -1,5 +1,5 @@
 type Position = Int where 0 <= it <= 5
-type Step = push | pop | remove(Position, Position)
+type Step = push | pop | pop_newest | remove(Position, Position)
 
 test "a ring behaves like a list" (capacity: Position, steps: List<Step>) {
   var ring = Ring<Text>.new(capacity), model = List<Int>()
@@ -11,6 +11,9 @@ test "a ring behaves like a list" (capacity: Position, steps: List<Step>) {
         model.push(time)
       }
       :pop => if not model.is_empty() { expect ring.pop() == "taken at {model.remove(0)}" }
+      :pop_newest => if model.pop() is some(taken) {
+        expect ring.pop_newest() == "taken at {taken}"
+      }
       :remove(from, to) => if from <= to <= model.size {
         var removed = List<(Int, Text)>()
         ring.remove(from, to, (taken, take buffer) => removed.push((taken, buffer)))

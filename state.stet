@@ -162,6 +162,7 @@ fn State.settle(edit self, edit receiver: any Receiver<Buffer>) {
 fn State.give_back_unmatched(edit self, from: Int, to: Int, edit receiver: any Receiver<Buffer>) {
   proved require @is_settled() and @have_chances(0, from - 1) and @have_chances(to + 1, max_time)
   claim @have_chances(0, max_time)
+  claim has_kept_chances(old @tracks(), @tracks(), @max_spread)
   claim @is_settled() and has_same_oldest(old @tracks(), @tracks())
 
   front = @front else return
@@ -181,6 +182,11 @@ fn State.give_back_unmatched(edit self, from: Int, to: Int, edit receiver: any R
   while lanes.first_dead_zone(@lanes, unchecked, last, @max_spread) is some(zone) {
     invariant @is_settled() and unchecked > front.end and has_same_oldest(old @tracks(), @tracks())
     invariant @have_chances(0, unchecked - 1) and @have_chances(last + 1, max_time)
+    invariant has_kept_chances(old @tracks(), @tracks(), @max_spread)
+    invariant every time in 0..=max_time {
+      if has_chance(old @tracks(), @max_spread, time) { has_chance(@tracks(), @max_spread, time) }
+    }
+
     decreases last - unchecked
 
     @give_back_zone(zone, edit receiver)
@@ -225,30 +231,55 @@ fn State.give_back_zone(edit self, zone: DeadZone, edit receiver: any Receiver<B
 
 // A set that's only waiting to be improved is better sent early than broken up.
 fn State.make_room(edit self, camera: Size, edit receiver: any Receiver<Buffer>) {
+  spec before = old @tracks()
+
   require camera < @lanes.size
   proved require @lanes[camera].is_overfull() and @is_settled()
   proved require @have_chances(0, max_time)
-  claim @is_settled() and has_lost_oldest(old @tracks(), @tracks())
-  claim @have_chances(0, max_time) by {
-    old_frames_cost_no_chance(old @tracks(), @tracks(), @max_spread, @front, 0, max_time)
-  }
-
-  claim @tracks()[camera].times.size < (old @tracks())[camera].times.size
+  claim @is_settled() and @have_chances(0, max_time)
 
   // With no set waiting, a camera that loses its newest frame keeps all that it was holding.
-  spec own = (old @tracks())[camera]
-  claim if own.loses is :newest and not holds_set_in(old @tracks(), 0, max_time) {
-    every time in own.times[..own.times.size - 1] { @tracks()[camera].times.has(time) }
+  claim if before[camera].loses is :newest and not holds_set_in(before, 0, max_time) {
+    has_same_oldest(before, @tracks())
+      and every time in before[camera].without_newest().times { @tracks()[camera].times.has(time) }
+  } else {
+    has_lost_oldest(before, @tracks())
   }
+
+  claim @tracks()[camera].times.size < before[camera].times.size
 
   @was_rushed = proof_only(true)
   if @front is some(window) and window.is_complete {
     @emit(window, true, edit receiver)
+  } else if @lanes[camera].loses is :newest {
+    @give_back_newest(camera, edit receiver)
+    return
   } else {
     receiver.give_back(pop(edit @lanes, camera), :overflow)
   }
 
   @settle(edit receiver)
+  proof old_frames_cost_no_chance(before, @tracks(), @max_spread, @front, 0, max_time)
+}
+
+// Gives back an overfull ring's newest frame, and any others that had no possible set without it.
+// The front window stays as it is and gains no rival, so there's nothing to settle afterward.
+fn State.give_back_newest(edit self, camera: Size, edit receiver: any Receiver<Buffer>) {
+  spec before = old @tracks()
+
+  require camera < @lanes.size
+  proved require @lanes[camera].is_overfull() and @was_rushed
+  proved require @is_settled() and @front is some(front) and not front.is_complete
+  proved require @have_chances(0, max_time)
+  claim @is_settled() and @have_chances(0, max_time) and has_same_oldest(before, @tracks())
+  claim @tracks()[camera].times.size < before[camera].times.size
+  claim every time in before[camera].without_newest().times { @tracks()[camera].times.has(time) }
+
+  edit lane = @lanes[camera]
+  time = lane.ring.time(lane.ring.size - 1)
+  receiver.give_back(Frame { camera, time, buffer: lane.pop_newest() }, :overflow)
+  proof losing_newest_strands_only_neighbors(before, @tracks(), @max_spread, camera)
+  @give_back_unmatched(time - @max_spread, time + @max_spread, edit receiver)
 }
 
 // Makes a set of each camera's oldest frame.

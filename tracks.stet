@@ -53,6 +53,12 @@ pub spec fn Track.without_oldest(self, count: Int) -> Track {
   Track { ..self, times: @times[count..] }
 }
 
+pub spec fn Track.without_newest(self) -> Track {
+  require @times.size > 0
+
+  Track { ..self, times: @times[..@times.size - 1] }
+}
+
 // All that has changed is that it may have lost some of its oldest frames.
 pub spec fn Track.is_end_of(self, before: Track) -> Bool {
   lost = before.times.size - @times.size
@@ -169,6 +175,13 @@ pub spec fn has_same_oldest(before: [Track], after: [Track]) -> Bool {
     track.intake() == was.intake()
       and track.times.size <= was.times.size
       and track.times.first() == was.times.first()
+  }
+}
+
+// Every frame that could have been in a set within the allowed spread is still held.
+pub spec fn has_kept_chances(before: [Track], after: [Track], max_spread: Int) -> Bool {
+  after.size == before.size and every camera, track in before, time in track.times {
+    if has_chance(before, max_spread, time) { after[camera].times.has(time) }
   }
 }
 

@@ -83,6 +83,24 @@ pub proof fn arrival_strands_only_neighbors(
   claim all_have_chances(after, max_spread, after[camera].horizon, max_time)
 }
 
+// Only other cameras' frames within the allowed spread can have been counting on a frame.
+pub proof fn losing_newest_strands_only_neighbors(
+  before: [Track],
+  after: [Track],
+  max_spread: Int,
+  camera: Int,
+) {
+  require after.size == before.size and 0 <= camera < before.size and before[camera].times.size > 0
+  require after[camera] == before[camera].without_newest()
+  require every other, track in after { other == camera or track == before[other] }
+  require all_have_chances(before, max_spread, 0, max_time) and are_in_order(before)
+  claim every time in after[camera].times { has_chance(after, max_spread, time) }
+
+  spec lost = before[camera].times[after[camera].times.size]
+  claim all_have_chances(after, max_spread, 0, lost - max_spread - 1)
+  claim all_have_chances(after, max_spread, lost + max_spread + 1, max_time)
+}
+
 pub proof fn nothing_waits_at_end(tracks: [Track], front: Window) {
   require every track in tracks { track.horizon == end_of_time }
   require are_in_order(tracks) and is_front(tracks, front) and front.spread() <= max_time

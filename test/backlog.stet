@@ -11,13 +11,13 @@ const max_slowdown = 10
 data SlowCamera { period: Int, min_interval: Int, phase: Int = 0, delay: Int = 0 }
 data Instrument { slow_cameras: List<SlowCamera>, max_spread: Int }
 
-data Tally { returned: Int = 0 }
+data Tally { returned: Int = 0, lost: Int = 0 }
 
 Tally is Receiver<Int> {
   fn matched(edit self, edit _set: FrameSet<Int>) {}
 
   fn give_back(edit self, take _frame: Frame<Int>, reason: Reason) {
-    if reason is :overflow | :too_soon { panic("a frame went back as {reason.name}") }
+    if reason is :overflow | :too_soon { @lost += 1 }
     @returned += 1
   }
 }
@@ -48,6 +48,7 @@ fn Instrument.time_to_match(self, frames: [Frame<Int>]) -> Duration {
   elapsed = Clock.monotonic() - start
   matcher.finish(edit tally)
   if tally.returned != frames.size { panic("{frames.size} frames gave {tally.returned} buffers") }
+  if tally.lost > 0 { panic("{tally.lost} frames overflowed or came too soon") }
   elapsed
 }
 

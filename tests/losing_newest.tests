@@ -1,5 +1,5 @@
 // A camera whose full ring loses its newest frame keeps the ones that a late camera needs next.
-import framesets { Camera, Matcher, Time }
+import framesets { Camera, Matcher, RingEnd, Time }
 import random
 import ./rig { Buffer, Matched, Returned, Rig, cameras }
 
@@ -103,4 +103,30 @@ test "a lost frame's only partner goes back with it, and min_interval counts fro
   rig.send(edit matcher, 2, [0])
   expect rig.set_times() == [[0, 0, 0]]
   matcher.finish(edit rig)
+}
+
+test "a lost frame's partners go back from the middle of their ring, unless they have another" {
+  settings = losing_newest(1, min_interval: 20) + cameras(2)
+  var rig = Rig {}, matcher = Matcher<Buffer>.new(settings, max_spread: 5)
+  rig.send(edit matcher, 0, [0])
+  rig.send(edit matcher, 1, [0, 5, 15, 25, 35])
+  expect rig.returned == []
+  rig.send(edit matcher, 0, [20])
+  expect rig.returned_as(:unmatched) == [(1, 15), (1, 25)]
+  matcher.finish(edit rig)
+}
+
+test "losing the newest costs every set if a ring fills long before a slow camera's frame" {
+  (loses, set_count) = each((RingEnd.oldest, 10), (RingEnd.newest, 0))
+  settings = [Camera { capacity: 8, loses }, Camera { capacity: 8 }]
+  var rig = Rig {}, matcher = Matcher<Buffer>.new(settings, max_spread: 5)
+  for now in 0..1_000 {
+    rig.send(edit matcher, 0, [now])
+
+    // Any sooner, and it could be matched with the fast camera's next frame.
+    if now % 100 == 99 { rig.send(edit matcher, 1, [now - 5]) }
+  }
+
+  matcher.finish(edit rig)
+  expect rig.sets.size == set_count
 }
