@@ -62,6 +62,11 @@ Without `now`, stamps are trusted. After one that's far in the future, its camer
 ## Which sets come out
 A set's spread is the time from its first frame to its last. Among the frames that are later than the previous set's, the next set is the earliest one within `max_spread` that doesn't overlap a tighter one in time. It comes out as soon as no future frame could change that. If a deadline or a full ring sends it out sooner, its `is_forced` is true.
 
+Closeness comes before the number of sets, even where the tighter set is passed over too. With frames at 0, 19, 34, 45 and at 10, 27, 40, 49, and a `max_spread` of 10, only (45, 49) comes out, where four sets could. Two jittering cameras at one rate, half a period apart, lose about a quarter of their sets that way.
+
+A buffer goes back in the call that leaves it no possible set or, if it's its camera's oldest, no chance of being chosen. A frame further back, whose possible sets would all lose, may be held until it's its camera's oldest. It takes up a slot until then, and so can cost a full ring a closer frame.
+
+Three settings need care:
 - **`min_interval`** is the shortest time between two of a camera's frames, allowing for jitter. With it, a set seldom has to wait for the next frame. A frame that comes sooner goes back as `too_soon`.
 - **`capacity`** is always enough if it covers the frames that a camera takes in this time: the longest delay of any camera, plus the longest gap between any camera's frames, plus twice `max_spread`. If a camera starts after the others or stops before them, that counts as a gap. If you keep to the deadlines, it's also enough to cover `max_wait`. Far fewer will often do, since frames with no possible set don't stay. A ring that's much too short can lose every set, so watch for the reason `overflow`, and see the next section.
 - **`max_wait`** should be more than the longest delay plus twice `max_spread`, since a tighter set can start as a waiting one ends. Then deadlines never change the sets, though they may still send one out as forced.

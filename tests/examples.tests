@@ -1,4 +1,5 @@
 import framesets { Matcher, max_time }
+import random
 import ./rig { Buffer, Matched, Rig, cameras }
 
 test "finishing gives back what's still held" {
@@ -191,7 +192,7 @@ test "a frame with no partner doesn't push a useful one out of a full ring" {
   matcher.finish(edit rig)
 }
 
-// The rest are the examples for the open questions in NOTES.md.
+// The rest show the limits that README.md tells a user of.
 
 test "a chain of ever tighter sets gives only its last" {
   var rig = Rig {}, matcher = Matcher<Buffer>.new(cameras(2), max_spread: 10)
@@ -199,6 +200,19 @@ test "a chain of ever tighter sets gives only its last" {
   rig.send(edit matcher, 1, [10, 27, 40, 49])
   matcher.finish(edit rig)
   expect rig.set_times() == [[45, 49]]
+}
+
+test "two jittering cameras that are half a period apart lose about a quarter of their sets" {
+  var rng = random.new(1)
+  var rig = Rig {}, matcher = Matcher<Buffer>.new(cameras(2), max_spread: 6_000)
+  for period in 0..2_000 {
+    for camera in 0..2 {
+      rig.send(edit matcher, camera, [period * 10_000 + camera * 5_000 + rng.below(200)])
+    }
+  }
+
+  matcher.finish(edit rig)
+  expect 1_400 <= rig.sets.size <= 1_600
 }
 
 test "frames that would never be chosen can push a closer one out of a full ring" {
