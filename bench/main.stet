@@ -1,11 +1,18 @@
 // Times the matcher on long runs. Times in the scenarios are in microseconds.
-import framesets { Camera, Frame, FrameSet, Matcher, Reason, Receiver }
+import framesets { Camera, Frame, FrameSet, Matcher, Reason, Receiver, RingEnd }
 import random
 
 const frames_per_run = 4_000_000
 
 data Source { period: Int, delay: Int }
-data Scenario { name: Text, sources: List<Source>, max_spread: Int, capacity: Size }
+
+data Scenario {
+  name: Text,
+  sources: List<Source>,
+  max_spread: Int,
+  capacity: Size,
+  loses: RingEnd = :oldest,
+}
 
 fn scenarios() -> List<Scenario> {
   mixed = [source(1_000, 300), source(5_000, 2_000), source(10_000, 4_000), source(33_000, 15_000)]
@@ -27,6 +34,13 @@ fn scenarios() -> List<Scenario> {
       sources: [source(1_000, 0), source(2_000, 2_000_000), source(2_000, 4_000_000)],
       max_spread: 500,
       capacity: 8_000,
+    },
+    Scenario {
+      name: "3, losing their newest",
+      sources: [source(1_000, 0), source(1_100, 0), source(5_000, 4_000_000)],
+      max_spread: 1_000,
+      capacity: 2_000,
+      loses: :newest,
     },
   ]
 }
@@ -65,7 +79,11 @@ Tally is Receiver<u32> {
 
 fn run(scenario: Scenario, frames: [Frame<u32>]) -> Tally {
   cameras = scenario.sources.map(each => {
-    Camera { capacity: scenario.capacity, min_interval: each.period * 99 / 100 }
+    Camera {
+      capacity: scenario.capacity,
+      min_interval: each.period * 99 / 100,
+      loses: scenario.loses,
+    }
   })
 
   var tally = Tally {}, matcher = Matcher<u32>.new(cameras, scenario.max_spread)
