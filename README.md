@@ -104,7 +104,7 @@ bench/main.stet times runs of four million frames. On one core of a server, a fr
 
 **Checked at run time:** a matcher with no cameras, a camera number that's out of range, a buffer that's used after it's kept, and a receiver that swaps its set for one with another number of cameras. Each is the caller's bug, and panics. `Matcher.new` can also run out of memory.
 
-`stet add` reports 3 calls of `panic`, which are among those checks. It also reports 15 unproved guards and 4 loops that may not end, because it doesn't run the proofs. `stet prove deps` runs them.
+`stet add` reports 3 calls of `panic`, which are among those checks. It also reports 18 unproved guards and 4 loops that may not end, because it doesn't run the proofs. `stet prove deps` runs them.
 
 **Tested:**
 - The sets equal those of a plain model that tries every combination, in every order of arrival for small cases, and in random orders for longer ones.

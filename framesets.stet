@@ -24,7 +24,7 @@ import ./tracks {
   has_kept_chances, has_lost_oldest, has_same_oldest, have_lost_zone, held_count, holds_frame_in,
   holds_set_in, is_beaten, is_dead, is_front, is_open, is_worth_waiting,
   losing_newest_strands_only_neighbors, nothing_waits_at_end, old_frames_cost_no_chance,
-  sets_stay_in_order,
+  recent_frames_have_chances, sets_stay_in_order,
 }
 
 // In nanoseconds since 1970, this is in the year 2116. The sum of two times still fits in an Int.
