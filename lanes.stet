@@ -211,6 +211,7 @@ internal fn judge<Buffer: Any + Owned>(lanes: [Lane<Buffer>], window: Window) ->
     :undecided => not window.is_complete or is_worth_waiting(known, window)
   }
 
+  // A tighter set has to start later than the window does.
   prove not is_open(known, window.start, window.end - 1)
 
   // Every rival needs the first camera's next frame, and that's usually enough to decide.

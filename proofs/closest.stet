@@ -181,7 +181,6 @@ proof fn passed_set_is_beaten(
   rival = rival_of(after, choice)
   prove holds_frame_in(before, choice.start, limit - 1) and front.start <= choice.start < limit
   live_set_is_open(before, choice, choice.end())
-  wider_is_open(before, choice.start, choice.end(), choice.start, choice.start + front.spread() - 1)
   prove every camera, track in after {
     if before[camera].times.size > 0 {
       track.times.size > 0 and limit <= track.times[0] < limit + front.spread()

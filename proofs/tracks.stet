@@ -21,13 +21,10 @@ pub proof fn front_ends_first(tracks: [Track], front: Window, from: Int, to: Int
   claim if from <= front.start and front.end <= to { is_open(tracks, from, to) }
 }
 
+// Every camera may yet send such a frame a partner.
 pub proof fn recent_frames_have_chances(tracks: [Track], max_spread: Int, latest_horizon: Int) {
   require max_spread >= 0 and every track in tracks { track.horizon <= latest_horizon }
   claim all_have_chances(tracks, max_spread, latest_horizon - max_spread, max_time)
-
-  prove every time in latest_horizon - max_spread..=max_time {
-    is_open(tracks, time, time + max_spread)
-  }
 }
 
 pub proof fn dead_frames_cost_no_chance(
