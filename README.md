@@ -80,7 +80,7 @@ An arrival first decides all that it can. If its ring is then still over capacit
 Say that two cameras each take 1,000 frames, 1 ms apart, with rings of 8 and a `max_spread` of 5 ms, and one is 15 ms late. If the prompt one loses its oldest, there are 8 sets. If it loses its newest, there are 725, of which 709 are forced.
 
 ## Speed
-bench/main.stet times runs of four million frames. On one core of a server, a frame took about 15 ns with two cameras, 20 to 30 ns with four and 140 ns with sixteen. With 4,000 frames waiting for a late camera, it took 100 ns, or 700 ns if another camera was half as late. Frames then leave from the middle of a ring, which takes time in proportion to its length.
+bench/main.stet times runs of four million frames. On one core of a server, a frame took about 15 ns with two cameras, 20 to 30 ns with four and 140 ns with sixteen. With 4,000 frames waiting for a late camera, it took 100 ns, and no more if shorter rings were losing their newest. It took 700 ns if another camera was half as late. Frames then leave from the middle of a ring, which takes time in proportion to its length.
 
 ## What's proved and what's tested
 **Proved,** for any cameras, settings and sequence of calls:
@@ -110,7 +110,8 @@ bench/main.stet times runs of four million frames. On one core of a server, a fr
 - The sets equal those of a plain model that tries every combination, in every order of arrival for small cases, and in random orders for longer ones.
 - Through overflows, deadlines, bad timestamps and `finish`, each buffer is kept or goes back once, with its own camera and time. None times out early, or overflows from a ring that has room.
 - A frame from the future goes back in its own `push`, as `from_future`, and the receiver is told nothing else. For other frames, `now` changes nothing.
-- An overflow or a deadline never costs a set whose frames are all held.
+- An overflow or a deadline never costs a set whose frames are all held, whichever frame each ring loses.
+- With two cameras at one rate, a ring that loses its newest keeps the sets coming, for drawn capacities and delays.
 - After every call, each camera's oldest frame could still be chosen.
 - With the advice on `capacity` and `max_wait` above, no ring overflows and the sets are the model's, in random runs with delays and dropped frames.
 - An hour of four cameras gives the same sets when their delays are reversed.
