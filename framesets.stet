@@ -6,6 +6,9 @@
 // overlap a tighter one in time. That depends only on the frames' times, and a set comes out as
 // soon as no future frame could change it.
 //
+// A camera can be paused. The beginning and the end of each pause cut time into stretches, and each
+// stretch is matched as a run of its own, among the cameras that are on in it.
+//
 // The claims about the sets that come out are on State, in state.stet.
 
 pub module
@@ -17,7 +20,8 @@ import ./closest {
   losing_beaten_keeps_course, losing_dead_keeps_course, sending_best_keeps_course,
   stopping_keeps_course,
 }
-import ./lanes { DeadZone, Lane, Window, end_of_time, tracks_of }
+import ./lanes { DeadZone, FarTime, Lane, Window, end_of_time, tracks_of }
+import ./stretches { Stretches }
 import ./tracks {
   Choice, Track, all_have_chances, arrival_strands_only_neighbors, can_improve,
   dead_frames_cost_no_chance, dead_frames_end_no_wait, front_ends_first, has_chance,
@@ -39,7 +43,7 @@ pub data Camera {
   // The shortest time that there can be between two of its frames, allowing for jitter. The nearer
   // this is to the truth, the sooner sets come out and buffers go back.
   min_interval: Time = 1,
-  // Which frame goes back when its ring is over capacity and no set is waiting.
+  // Which frame goes back when its ring is over capacity and it's in no waiting set.
   loses: RingEnd = :oldest,
 } where capacity >= 1 and min_interval >= 1
 
@@ -50,15 +54,17 @@ pub data Frame<Buffer: Any + Owned> { camera: Size, time: Time, buffer: Buffer }
 
 // Why a buffer is going back.
 pub type Reason =
-  | used         // It was in a set.
-  | unmatched    // No set within the allowed spread can have it.
-  | beaten       // A tighter set overlaps any that it could be in.
-  | too_soon     // It wasn't at least min_interval later than its camera's previous frame.
-  | overflow     // Its camera's ring was full, no set was waiting, and it's the one that's lost.
-  | timed_out    // Its deadline passed, and it had no set yet.
+  | used  // It was in a set.
+  | unmatched  // No set within the allowed spread can have it.
+  | beaten  // A tighter set overlaps any that it could be in.
+  | too_soon  // It wasn't at least min_interval later than its camera's previous frame.
+  | overflow  // Its camera's ring was full, no waiting set had that camera, and it's the one lost.
+  | timed_out  // Its deadline passed, and it had no set yet.
   | from_future  // It was stamped later than the `now` that it was pushed with.
+  | paused  // Its camera was paused, or it was stamped before that camera's latest pause ended.
 
-// One frame from each camera. The matcher has a single one of these, and fills it for each set.
+// One frame from each camera that's on. The matcher has just one of these, and fills it for each
+// set.
 pub unique type FrameSet<Buffer: Any + Owned> {
   // When its first frame was taken.
   pub readonly start: Time = 0,
@@ -69,13 +75,22 @@ pub unique type FrameSet<Buffer: Any + Owned> {
   members: List<Member<Buffer>>,
 } where members.size > 0
 
-type Member<Buffer: Any + Owned> { time: Time, buffer: Buffer? }
+type Member<Buffer: Any + Owned> { is_present: Bool, time: Time, buffer: Buffer? }
 
+// How many cameras the matcher has, including any that are absent from this set.
 pub fn FrameSet.camera_count(self) -> Size { @members.size }
+
+// False if the camera was paused in this set's stretch. It then has no time or buffer to ask for.
+pub fn FrameSet.has(self, camera: Size) -> Bool {
+  require camera < @camera_count()
+
+  @members[camera].is_present
+}
 
 pub fn FrameSet.time(self, camera: Size) -> Time {
   require camera < @camera_count()
 
+  if not @has(camera) { panic("this camera is absent from the set") }
   @members[camera].time
 }
 
@@ -83,7 +98,7 @@ pub fn FrameSet.time(self, camera: Size) -> Time {
 pub fn FrameSet.buffer(self, camera: Size) -> edit Buffer {
   require camera < @camera_count()
 
-  @members[camera].buffer else panic("this buffer has already been kept")
+  @members[camera].buffer else panic("this camera is absent, or its buffer has been kept")
 }
 
 // Takes a frame out of the set, for work that outlasts `matched`. The matcher won't give it back,
@@ -92,7 +107,7 @@ pub fn FrameSet.keep(edit self, camera: Size) -> Frame<Buffer> {
   require camera < @camera_count()
 
   edit member = @members[camera]
-  buffer = member.buffer.take() else panic("this buffer has already been kept")
+  buffer = member.buffer.take() else panic("this camera is absent, or its buffer has been kept")
   Frame { camera, time: member.time, buffer }
 }
 
@@ -139,10 +154,12 @@ pub fn Matcher.new(
   var all_lanes = List<Lane<Buffer>>(), members = List<Member<Buffer>>()
   for camera in cameras {
     all_lanes.push(Lane.new(camera.capacity, camera.min_interval, camera.loses))
-    members.push(Member { time: 0, buffer: none })
+    members.push(Member { is_present: false, time: 0, buffer: none })
   }
 
-  Matcher { max_wait, state: State { max_spread, lanes: all_lanes, set: FrameSet { members } } }
+  stretches = Stretches.new(cameras.size)
+  state = State { max_spread, lanes: all_lanes, stretches, set: FrameSet { members } }
+  Matcher { max_wait, state }
 }
 
 pub fn Matcher.camera_count(self) -> Size { @state.lanes.size }
@@ -179,6 +196,11 @@ pub fn Matcher.push(
   }
 
   camera = frame.camera
+  if @state.stretches.refuses(camera, frame.time) {
+    receiver.give_back(frame, :paused)
+    return
+  }
+
   if frame.time < @state.lanes[camera].horizon {
     receiver.give_back(frame, :too_soon)
     return
@@ -186,6 +208,30 @@ pub fn Matcher.push(
 
   @state.add(frame, edit receiver)
   if @state.lanes[camera].is_overfull() { @state.make_room(camera, edit receiver) }
+}
+
+// Lets the other cameras go on without this one. Call it at any time after pushing the camera's
+// last frame, which can still be matched. It does nothing if the camera is already paused.
+//
+// The pause begins min_interval or max_spread + 1 after the last accepted frame, whichever is
+// longer. With no frame since an earlier pause, it begins where that ended, and with neither it
+// begins at 0.
+pub fn Matcher.pause(edit self, camera: Size, edit receiver: any Receiver<Buffer>) {
+  require camera < @camera_count()
+
+  if @state.stretches.is_paused(camera) { return }
+  @state.switch(camera, @state.lanes[camera].pause_start(@state.max_spread), edit receiver)
+}
+
+// Ends a camera's pause at the latest of `time`, which may lie ahead, the pause's own beginning,
+// and one past the latest stamp accepted from any camera. It does nothing if the camera isn't
+// paused.
+pub fn Matcher.resume(edit self, camera: Size, time: Time, edit receiver: any Receiver<Buffer>) {
+  require camera < @camera_count()
+
+  if not @state.stretches.is_paused(camera) { return }
+  earliest_end = max(@state.lanes[camera].horizon, lanes.past_all_frames(@state.lanes))
+  @state.switch(camera, max(time, earliest_end), edit receiver)
 }
 
 // When `expire` will next have something to do, or none if no frame is held.

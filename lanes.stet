@@ -1,6 +1,7 @@
 // What's known of each camera, and the searches over it that decide which frames belong together.
 import ./framesets { RingEnd, Time, max_time }
 import ./ring { Ring }
+import ./stretches { Stretches }
 import ./tracks {
   Track, all_have_chances, are_in_order, can_improve, front_ends_first, has_chance, holds_frame_in,
   is_beaten, is_dead, is_front, is_open, is_worth_waiting,
@@ -19,6 +20,8 @@ pub type Lane<Buffer: Any + Owned> {
   pub readonly ring: Ring<Buffer>,
   // The earliest time that a future frame can have, or end_of_time if there can be none.
   pub readonly horizon: FarTime = 0,
+  // One past the time of its last accepted frame, or 0 if it has had none.
+  pub readonly accepted_until: FarTime = 0,
   accepted: ProofOnly<List<Time>> = proof_only([]),
 }
   claim @min_interval >= 1 and 1 <= @capacity < @ring.slot_count()
@@ -61,9 +64,26 @@ internal fn Lane.push(edit self, time: Time, take buffer: Buffer) {
   claim @track() == (old @track()).with_frame(time)
 
   @ring.push(time, buffer)
-  @horizon = if time + @min_interval <= max_time { time + @min_interval } else { end_of_time }
+  @horizon = horizon_at(time + @min_interval)
+  @accepted_until = time + 1
   @accepted = proof_only(@accepted + [time])
 }
+
+fn horizon_at(time: FarTime) -> FarTime {
+  if time <= max_time { time } else { end_of_time }
+}
+
+// When a pause would begin. That's too late to cut any set that has one of its frames.
+internal fn Lane.pause_start(self, max_spread: Time) -> FarTime {
+  if @accepted_until == 0 {
+    @horizon
+  } else {
+    max(@horizon, horizon_at(@accepted_until + max_spread))
+  }
+}
+
+// Records that no more frames will come from before this time.
+internal fn Lane.skip_to(edit self, time: FarTime) { @horizon = time }
 
 internal fn Lane.pop(edit self) -> Buffer {
   proved require @ring.size > 0
@@ -100,30 +120,56 @@ internal fn Lane.remove(edit self, from: Int, to: Int, removed: fn(Time, take Bu
 
 internal fn Lane.is_overfull(self) -> Bool { @ring.size > @capacity }
 
-// Records that no more frames will come.
-internal fn Lane.stop(edit self) { @horizon = end_of_time }
-
 internal fn Lane.close(take self) {
   proved require @ring.size == 0
 
   @ring.close()
 }
 
-// The time that's covered by one frame from each camera. Where a camera has none yet, the window
-// isn't complete, and ends as early as that camera's next frame could let it.
-pub data Window { start: Time, end: Int, is_complete: Bool, first_camera: Size } where start <= end
+// The earliest time that's later than every accepted frame.
+internal fn past_all_frames<Buffer: Any + Owned>(lanes: [Lane<Buffer>]) -> FarTime {
+  var time = 0
+  for lane in lanes { time = max(time, lane.accepted_until) }
+  horizon_at(time)
+}
+
+// The time that's covered by one frame from each camera that's on at its start. Where a camera has
+// none yet, the window isn't complete, and ends as early as that camera's next frame could let it.
+pub data Window {
+  start: Time,
+  end: Int,
+  is_complete: Bool,
+  first_camera: Size,
+  // Where the stretch that it starts in ends.
+  cut: FarTime,
+} where start <= end
 
 internal fn Window.spread(self) -> Int { @end - @start }
 
+// Whether it's within the allowed spread, and within its stretch.
+internal fn Window.fits(self, max_spread: Time) -> Bool { @spread() <= max_spread and @end < @cut }
+
+// If it doesn't fit, no later window does until this time.
+internal fn Window.next_start(self, max_spread: Time) -> Int {
+  if @end < @cut { @end - max_spread } else { @cut }
+}
+
 // The window of each camera's oldest frame, or none if no frame is held.
-internal fn front_window<Buffer: Any + Owned>(lanes: [Lane<Buffer>]) -> Window? {
+internal fn front_window<Buffer: Any + Owned>(
+  lanes: [Lane<Buffer>],
+  stretches: Stretches,
+) -> Window? {
   claim is_front(tracks_of(lanes), result)
 
-  window_of(lanes, _ => 0)
+  window_of(lanes, stretches, _ => 0)
 }
 
 // The window of each camera's first frame at or after `from`, or none if there's no such frame.
-fn window_from<Buffer: Any + Owned>(lanes: [Lane<Buffer>], from: Int) -> Window? {
+fn window_from<Buffer: Any + Owned>(
+  lanes: [Lane<Buffer>],
+  stretches: Stretches,
+  from: Int,
+) -> Window? {
   spec known = tracks_of(lanes)
 
   claim if result is some(window) { from <= window.start }
@@ -135,10 +181,35 @@ fn window_from<Buffer: Any + Owned>(lanes: [Lane<Buffer>], from: Int) -> Window?
     not holds_frame_in(known, from, max_time)
   }
 
-  window_of(lanes, ring => ring.count_before(from))
+  window_of(lanes, stretches, ring => ring.count_before(from))
 }
 
 fn window_of<Buffer: Any + Owned>(
+  lanes: [Lane<Buffer>],
+  stretches: Stretches,
+  position_in: pure fn(Ring<Buffer>) -> Size,
+) -> Window? {
+  window = try window_of_all(lanes, position_in)
+  if stretches.is_steady(window.start) { return window }
+
+  // It took that pass to find the start, which says which cameras count.
+  var end: Int = window.start, is_complete = true
+  for camera, lane in lanes {
+    if not stretches.is_on(camera, window.start) { continue }
+    position = position_in(lane.ring)
+    if position == lane.ring.size {
+      end = max(end, lane.horizon)
+      is_complete = false
+    } else {
+      end = max(end, lane.ring.time(position))
+    }
+  }
+
+  Window { ..window, end, is_complete, cut: stretches.next_cut(window.start) }
+}
+
+// The window that there would be if no camera were ever paused.
+fn window_of_all<Buffer: Any + Owned>(
   lanes: [Lane<Buffer>],
   position_in: pure fn(Ring<Buffer>) -> Size,
 ) -> Window? {
@@ -182,7 +253,11 @@ fn window_of<Buffer: Any + Owned>(
     }
   }
 
-  if start == end_of_time { none } else { Window { start, end, is_complete, first_camera } }
+  if start == end_of_time {
+    none
+  } else {
+    Window { start, end, is_complete, first_camera, cut: end_of_time }
+  }
 }
 
 // The time of the frame at that position, or none if it's past the last.
@@ -201,7 +276,11 @@ pub type Verdict =
 //
 // A camera with no frame is supposed to send the one that suits the front window best. If the
 // window is beaten even then, it's beaten whenever that frame is really taken.
-internal fn judge<Buffer: Any + Owned>(lanes: [Lane<Buffer>], window: Window) -> Verdict {
+internal fn judge<Buffer: Any + Owned>(
+  lanes: [Lane<Buffer>],
+  stretches: Stretches,
+  window: Window,
+) -> Verdict {
   spec known = tracks_of(lanes)
 
   proved require is_front(known, window) and window.spread() <= max_time
@@ -222,7 +301,9 @@ internal fn judge<Buffer: Any + Owned>(lanes: [Lane<Buffer>], window: Window) ->
   }
 
   var from = window.start + 1
-  while from <= window.end and window_from(lanes, from) is some(rival) {
+  while from <= window.end
+      and window_from(lanes, stretches, from) is some(rival)
+      and rival.end < window.cut {
     // No tighter set has been passed over.
     invariant window.start < from
     invariant every start in window.start..from {
@@ -232,7 +313,7 @@ internal fn judge<Buffer: Any + Owned>(lanes: [Lane<Buffer>], window: Window) ->
     decreases window.end - from
 
     if rival.end - from < window.spread() {
-      reach = shortest_reach(lanes)
+      reach = shortest_reach(lanes, stretches, window.start)
       return if from <= reach { :beaten(min(rival.start, reach)) } else { :undecided }
     }
 
@@ -248,22 +329,32 @@ fn Lane.reach(self) -> Int {
   if @ring.size > 0 { @ring.time(@ring.size - 1) } else { @horizon }
 }
 
-fn shortest_reach<Buffer: Any + Owned>(lanes: [Lane<Buffer>]) -> Int {
+// Of the cameras that are on at this time.
+fn shortest_reach<Buffer: Any + Owned>(
+  lanes: [Lane<Buffer>],
+  stretches: Stretches,
+  time: Time,
+) -> Int {
   claim every lane in lanes { result <= lane.reach() }
   claim result == end_of_time or any lane in lanes { result == lane.reach() }
 
   var reach = end_of_time
-  for lane in lanes { reach = min(reach, lane.reach()) }
+  for camera, lane in lanes {
+    if stretches.is_on(camera, time) { reach = min(reach, lane.reach()) }
+  }
+
   reach
 }
 
 // The times from..to, in which no frame can be in a set within the allowed spread.
 pub data DeadZone { from: Int, to: Int }
 
-// Finds the first dead zone that begins with a frame in from..=to. A stretch of max_spread is open
-// if every camera has a frame in it or may yet send one, and the search steps over such stretches.
+// Finds the first dead zone that begins with a frame in from..=to. A span lasts for max_spread or
+// until a cut. It's open if every camera that's on has a frame in it or may yet send one, and the
+// search steps over such spans.
 internal fn first_dead_zone<Buffer: Any + Owned>(
   lanes: [Lane<Buffer>],
+  stretches: Stretches,
   from: Int,
   to: Int,
   max_spread: Time,
@@ -283,25 +374,26 @@ internal fn first_dead_zone<Buffer: Any + Owned>(
     invariant unchecked >= from and all_have_chances(known, max_spread, from, unchecked - 1)
     decreases to - unchecked
 
-    window = try window_from(lanes, unchecked)
+    window = try window_from(lanes, stretches, unchecked)
     if window.start > to { break }
 
-    open_start = if window.spread() <= max_spread {
+    open_start = if window.fits(max_spread) {
       window.start
     } else {
-      latest_open_start(lanes, window.start, max_spread)
-        else return DeadZone { from: window.start, to: window.end - max_spread }
+      latest_open_start(lanes, stretches, window.start, max_spread)
+        else return DeadZone { from: window.start, to: window.next_start(max_spread) }
     }
 
-    unchecked = open_start + max_spread + 1
+    unchecked = min(open_start + max_spread + 1, window.cut)
   }
 
   none
 }
 
-// The start of the latest open stretch that includes `time`.
+// The start of the latest open span that includes `time`.
 fn latest_open_start<Buffer: Any + Owned>(
   lanes: [Lane<Buffer>],
+  stretches: Stretches,
   time: Time,
   max_spread: Time,
 ) -> Int? {
@@ -313,8 +405,9 @@ fn latest_open_start<Buffer: Any + Owned>(
     not has_chance(known, max_spread, time)
   }
 
+  cut = stretches.next_cut(time)
   var start = time
-  while start >= time - max_spread {
+  while start >= time - max_spread and stretches.next_cut(start) == cut {
     invariant every later in start + 1..=time { not is_open(known, later, later + max_spread) }
 
     tried = start
@@ -322,8 +415,9 @@ fn latest_open_start<Buffer: Any + Owned>(
       invariant start <= tried
       invariant start < tried or is_open(known[..camera], start, start + max_spread)
 
-      if lane.horizon <= start + max_spread { continue }
-      count = lane.ring.count_before(start + max_spread + 1)
+      limit = min(start + max_spread + 1, cut)
+      if lane.horizon < limit or not stretches.is_on(camera, time) { continue }
+      count = lane.ring.count_before(limit)
       if count == 0 { return none }
       start = min(start, lane.ring.time(count - 1))
     }

@@ -6,11 +6,12 @@ part of framesets
 type State<Buffer: Any + Owned> {
   max_spread: Time,
   lanes: List<Lane<Buffer>>,
+  stretches: Stretches,
   set: FrameSet<Buffer>,
   // The window of the oldest frames, as `settle` last left it.
   front: Window? = none,
   // The latest of the cameras' horizons.
-  latest_horizon: lanes.FarTime = 0,
+  latest_horizon: FarTime = 0,
   // Every set that a receiver has been lent.
   sent: ProofOnly<List<Choice>> = proof_only([]),
   // Whether a ring has ever overflowed, or a deadline has passed.
@@ -88,6 +89,20 @@ fn State.add(edit self, take frame: Frame<Buffer>, edit receiver: any Receiver<B
   @give_back_unmatched(horizon - @max_spread, @lanes[camera].horizon - 1, edit receiver)
 }
 
+// Begins or ends a camera's pause at this time, and deals with all that this decides.
+fn State.switch(edit self, camera: Size, time: FarTime, edit receiver: any Receiver<Buffer>) {
+  require camera < @lanes.size
+
+  horizon = @lanes[camera].horizon
+  @lanes[camera].skip_to(time)
+  @stretches.switch(camera, time)
+  @latest_horizon = max(@latest_horizon, time)
+  @settle(edit receiver)
+
+  // Frames may have been counting on one from this camera, or on one from across the new cut.
+  @give_back_unmatched(horizon - @max_spread, min(time, max_time) + @max_spread, edit receiver)
+}
+
 // Records that no more frames will come.
 fn State.stop(edit self) {
   spec before = old @tracks()
@@ -100,7 +115,7 @@ fn State.stop(edit self) {
         == if at < camera { Track { ..track, horizon: end_of_time } } else { track }
     }
 
-    lane.stop()
+    lane.skip_to(end_of_time)
   }
 
   @latest_horizon = end_of_time
@@ -142,14 +157,14 @@ fn State.settle(edit self, edit receiver: any Receiver<Buffer>) {
     invariant held_count(@tracks()) <= held_count(old @tracks())
     decreases held_count(@tracks())
 
-    @front = lanes.front_window(@lanes)
+    @front = lanes.front_window(@lanes, @stretches)
     window = @front else return
-    if window.spread() > @max_spread {
-      @give_back_before(window.end - @max_spread, :unmatched, edit receiver)
+    if not window.fits(@max_spread) {
+      @give_back_before(window.next_start(@max_spread), :unmatched, edit receiver)
       continue
     }
 
-    match lanes.judge(@lanes, window) {
+    match lanes.judge(@lanes, @stretches, window) {
       :best => @emit(window, false, edit receiver)
       :beaten(rival_start) => @give_back_before(rival_start, :beaten, edit receiver)
       :undecided => return
@@ -176,8 +191,8 @@ inline fn State.give_back_unmatched(
 
   // A frame has a chance if it's near the front window, which is within the allowed spread, or so
   // recent that every camera may yet send it a partner.
-  last = min(to, @latest_horizon - @max_spread - 1)
-  var unchecked = max(from, front.start + @max_spread + 1)
+  last = min(to, max(@latest_horizon - @max_spread, @stretches.latest_cut) - 1)
+  var unchecked = max(from, min(front.start + @max_spread + 1, front.cut))
   prove @have_chances(0, front.start + @max_spread) by {
     front_ends_first(@tracks(), front, front.start, front.start + @max_spread)
   }
@@ -185,7 +200,7 @@ inline fn State.give_back_unmatched(
   proof recent_frames_have_chances(@tracks(), @max_spread, @latest_horizon)
 
   if unchecked > last { return }
-  while lanes.first_dead_zone(@lanes, unchecked, last, @max_spread) is some(zone) {
+  while lanes.first_dead_zone(@lanes, @stretches, unchecked, last, @max_spread) is some(zone) {
     invariant @is_settled() and unchecked > front.end and has_same_oldest(old @tracks(), @tracks())
     invariant @have_chances(0, unchecked - 1) and @have_chances(last + 1, max_time)
     invariant has_kept_chances(old @tracks(), @tracks(), @max_spread)
@@ -255,10 +270,12 @@ fn State.make_room(edit self, camera: Size, edit receiver: any Receiver<Buffer>)
   claim @tracks()[camera].times.size < before[camera].times.size
 
   @was_rushed = proof_only(true)
-  if @front is some(window) and window.is_complete {
-    @emit(window, true, edit receiver)
-  } else if @lanes[camera].loses is :newest {
-    @give_back_newest(camera, edit receiver)
+  front = @front else never
+  is_in_front = @stretches.is_on(camera, front.start)
+  if is_in_front and front.is_complete {
+    @emit(front, true, edit receiver)
+  } else if @lanes[camera].loses is :newest or not is_in_front {
+    @overflow_behind_front(camera, edit receiver)
     return
   } else {
     receiver.give_back(pop(edit @lanes, camera), :overflow)
@@ -268,9 +285,10 @@ fn State.make_room(edit self, camera: Size, edit receiver: any Receiver<Buffer>)
   proof old_frames_cost_no_chance(before, @tracks(), @max_spread, @front, 0, max_time)
 }
 
-// Gives back an overfull ring's newest frame, and any others that had no possible set without it.
-// The front window stays as it is and gains no rival, so there's nothing to settle afterward.
-fn State.give_back_newest(edit self, camera: Size, edit receiver: any Receiver<Buffer>) {
+// Gives back the frame that an overfull ring loses, and any others that had no possible set without
+// it. That frame isn't in the front window, which stays as it is and gains no rival, so there's
+// nothing to settle afterward.
+fn State.overflow_behind_front(edit self, camera: Size, edit receiver: any Receiver<Buffer>) {
   spec before = old @tracks()
 
   require camera < @lanes.size
@@ -282,13 +300,17 @@ fn State.give_back_newest(edit self, camera: Size, edit receiver: any Receiver<B
   claim every time in before[camera].without_newest().times { @tracks()[camera].times.has(time) }
 
   edit lane = @lanes[camera]
-  time = lane.ring.time(lane.ring.size - 1)
-  receiver.give_back(Frame { camera, time, buffer: lane.pop_newest() }, :overflow)
+  (time, buffer) = match lane.loses {
+    :oldest => (lane.ring.time(0), lane.pop())
+    :newest => (lane.ring.time(lane.ring.size - 1), lane.pop_newest())
+  }
+
+  receiver.give_back(Frame { camera, time, buffer }, :overflow)
   proof losing_newest_strands_only_neighbors(before, @tracks(), @max_spread, camera)
   @give_back_unmatched(time - @max_spread, time + @max_spread, edit receiver)
 }
 
-// Makes a set of each camera's oldest frame.
+// Makes a set of the oldest frame of each camera that's on.
 fn State.emit(edit self, window: Window, is_forced: Bool, edit receiver: any Receiver<Buffer>) {
   spec before = old @tracks()
 
@@ -299,7 +321,7 @@ fn State.emit(edit self, window: Window, is_forced: Bool, edit receiver: any Rec
   claim every camera, track in @tracks() { track == before[camera].without_oldest(1) }
   claim held_count(@tracks()) < held_count(before)
 
-  @set.fill(edit @lanes, window, is_forced)
+  @set.fill(edit @lanes, @stretches, window, is_forced)
   prove every set in @sent { set.is_before(@set.choice()) } by {
     sets_stay_in_order(before, set, @set.choice())
   }
@@ -311,7 +333,13 @@ fn State.emit(edit self, window: Window, is_forced: Bool, edit receiver: any Rec
   @set.lend(edit @sent, edit receiver)
 }
 
-fn FrameSet.fill(edit self, edit all_lanes: [Lane<Buffer>], window: Window, is_forced: Bool) {
+fn FrameSet.fill(
+  edit self,
+  edit all_lanes: [Lane<Buffer>],
+  stretches: Stretches,
+  window: Window,
+  is_forced: Bool,
+) {
   spec before = tracks_of(old all_lanes)
 
   proved require @members.size == all_lanes.size and @is_empty()
@@ -336,8 +364,11 @@ fn FrameSet.fill(edit self, edit all_lanes: [Lane<Buffer>], window: Window, is_f
       }
     }
 
-    Frame { time, buffer, .. } = pop(edit all_lanes, camera)
     edit member = @members[camera]
+    member.is_present = stretches.is_on(camera, window.start)
+    if not member.is_present { continue }
+
+    Frame { time, buffer, .. } = pop(edit all_lanes, camera)
     member.time = time
     if replace(edit member.buffer, buffer) is some(_held) { never }
   }

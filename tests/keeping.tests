@@ -95,3 +95,29 @@ test "using a kept buffer or a camera that's out of range panics" {
     matcher.finish(edit misuser)
   }) fails
 }
+
+type Request = time | buffer | keep
+data Asker { request: Request }
+
+Asker is Receiver<Int> {
+  fn matched(edit self, edit set: FrameSet<Int>) {
+    match @request {
+      :time => _ = set.time(1)
+      :buffer => _ = set.buffer(1)
+      :keep => _ = set.keep(1)
+    }
+  }
+
+  fn give_back(edit self, take _frame: Frame<Int>, _reason: Reason) {}
+}
+
+test "asking for an absent camera's time or buffer, or keeping it, panics" {
+  sim.allow_panics(1)
+  request = each(Request.all)
+  expect tasks.isolated(() => {
+    var asker = Asker { request }, matcher = Matcher<Int>.new(cameras(2), max_spread: 0)
+    matcher.pause(1, edit asker)
+    matcher.push(Frame { camera: 0, time: 0, buffer: 7 }, edit asker)
+    matcher.finish(edit asker)
+  }) fails
+}

@@ -4,6 +4,9 @@ import framesets { Camera, Frame, FrameSet, Matcher, Reason, Receiver, Time }
 // It can't be copied or dropped, and remembers where it came from, so a mix-up would be seen.
 pub unique type Buffer { camera: Size, time: Time } must finish
 
+// Stands for the time of a camera that isn't in a set.
+pub const absent = -1
+
 pub data Returned { camera: Size, time: Time, reason: Reason }
 pub data Matched { times: List<Int>, is_forced: Bool }
 
@@ -18,15 +21,20 @@ pub data Rig {
 
 pub Rig is Receiver<Buffer> {
   fn matched(edit self, edit set: FrameSet<Buffer>) {
-    times = List.filled_by(set.camera_count(), camera => Int(set.time(camera)))
+    times = List.filled_by(set.camera_count(), camera => {
+      if set.has(camera) { Int(set.time(camera)) } else { absent }
+    })
+
     for camera, time in times {
+      if time == absent { continue }
       expect (set.buffer(camera).camera, set.buffer(camera).time) == (camera, time)
       if @keeps.get(@sets.size * times.size + camera) == true {
         @kept.push(release(set.keep(camera)))
       }
     }
 
-    expect times.min() == set.start and times.max() == set.start + set.spread
+    present = times.filter(time => time != absent)
+    expect present.min() == set.start and present.max() == set.start + set.spread
     @sets.push(Matched { times, is_forced: set.is_forced })
   }
 

@@ -1,0 +1,165 @@
+// Worked examples of pausing a camera while the others go on.
+import framesets { Camera, Matcher, max_time }
+import ./rig { Buffer, Matched, Returned, Rig, absent, cameras }
+
+fn matcher_of(settings: [Camera]) -> Matcher<Buffer> {
+  Matcher<Buffer>.new(settings, max_spread: 5, max_wait: 50)
+}
+
+fn unforced(sets: List<List<Int>>) -> List<Matched> {
+  sets.map(times => Matched { times, is_forced: false })
+}
+
+test "a paused camera's last frame is still matched, however late the pause is called" {
+  is_pause_last = each(false, true)
+  var rig = Rig {}, matcher = matcher_of(cameras(3, min_interval: 10))
+  rig.send(edit matcher, 2, [100])
+  if not is_pause_last { matcher.pause(2, edit rig) }
+  rig.send(edit matcher, 0, [101, 111])
+  expect rig.returned == []
+  rig.send(edit matcher, 1, [102])
+  expect rig.sets == unforced([[101, 102, 100]])
+  rig.send(edit matcher, 1, [112])
+  if is_pause_last { matcher.pause(2, edit rig) }
+  expect rig.sets == unforced([[101, 102, 100], [111, 112, absent]])
+  matcher.finish(edit rig)
+}
+
+test "pausing a dead camera sends out the sets that were waiting for it" {
+  var rig = Rig {}, matcher = matcher_of(cameras(3, min_interval: 10))
+  for camera in 0..3 { rig.send(edit matcher, camera, [100]) }
+  for time in [110, 120, 130] {
+    for camera in 0..2 { rig.send(edit matcher, camera, [time + camera]) }
+  }
+
+  matcher.expire(160, edit rig)
+  expect rig.returned_as(:timed_out) == [(0, 110)] and rig.returned_as(:unmatched) == [(1, 111)]
+  expect rig.sets.size == 1
+  matcher.pause(2, edit rig)
+  expect rig.sets == unforced([[100, 100, 100], [120, 121, absent], [130, 131, absent]])
+  expect rig.returned.size == 9 and matcher.deadline() is none
+  matcher.finish(edit rig)
+}
+
+test "a frame goes back as paused until its camera's pause has ended" {
+  var rig = Rig {}, matcher = matcher_of(cameras(2, min_interval: 10))
+  matcher.pause(1, edit rig)
+  rig.send(edit matcher, 0, [100])
+  expect rig.sets == unforced([[100, absent]])
+  rig.send(edit matcher, 1, [100])
+  rig.send_at(edit matcher, 1, 300, now: 200)
+  expect rig.returned_as(:paused) == [(1, 100)] and rig.returned_as(:from_future) == [(1, 300)]
+
+  matcher.resume(1, 90, edit rig)
+  rig.send(edit matcher, 1, [100, 101, 99])
+  expect rig.returned_as(:paused) == [(1, 100), (1, 100), (1, 99)]
+  expect rig.returned_as(:unmatched) == [(1, 101)]
+  for camera in 0..2 { rig.send(edit matcher, camera, [110 + camera]) }
+  expect rig.sets.size == 2
+
+  matcher.resume(1, 500, edit rig)
+  for camera in 0..2 { rig.send(edit matcher, camera, [120 + camera]) }
+  expect rig.sets == unforced([[100, absent], [110, 111], [120, 121]])
+  matcher.finish(edit rig)
+}
+
+test "no set crosses the end of a pause" {
+  var rig = Rig {}, matcher = matcher_of(cameras(3, min_interval: 10))
+  matcher.pause(2, edit rig)
+  rig.send(edit matcher, 0, [99])
+  matcher.resume(2, 100, edit rig)
+  expect rig.returned == []
+  rig.send(edit matcher, 1, [101])
+  expect rig.returned_as(:unmatched) == [(0, 99), (1, 101)]
+  matcher.finish(edit rig)
+}
+
+test "resuming gives back a frame that it leaves with no possible set" {
+  var rig = Rig {}, matcher = matcher_of(cameras(3, min_interval: 10))
+  matcher.pause(2, edit rig)
+  rig.send(edit matcher, 0, [89])
+  rig.send(edit matcher, 1, [91])
+  expect rig.sets == unforced([[89, 91, absent]])
+  rig.send(edit matcher, 0, [99])
+  expect rig.returned.size == 2
+  matcher.resume(2, 100, edit rig)
+  expect rig.returned_as(:unmatched) == [(0, 99)]
+  matcher.finish(edit rig)
+}
+
+test "pausing ends a set's wait, and every camera can be paused at once" {
+  var rig = Rig {}, matcher = matcher_of(cameras(2))
+  rig.send(edit matcher, 0, [100])
+  rig.send(edit matcher, 1, [104])
+  expect rig.sets == []
+  matcher.pause(0, edit rig)
+  expect rig.sets == unforced([[100, 104]])
+  rig.send(edit matcher, 1, [105])
+  expect rig.returned_as(:unmatched) == [(1, 105)]
+  rig.send(edit matcher, 1, [106])
+  expect rig.sets.size == 2
+
+  for _ in 0..2 { matcher.pause(1, edit rig) }
+  matcher.resume(0, 200, edit rig)
+  rig.send(edit matcher, 0, [200])
+  expect rig.sets == unforced([[100, 104], [absent, 106], [200, absent]])
+  matcher.finish(edit rig)
+}
+
+test "a full ring doesn't force out a set that lacks its camera" {
+  var rig = Rig {}, matcher = matcher_of(cameras(2) + cameras(1, capacity: 1))
+  matcher.pause(2, edit rig)
+  rig.send(edit matcher, 0, [100])
+  rig.send(edit matcher, 1, [104])
+  matcher.resume(2, 110, edit rig)
+  rig.send(edit matcher, 2, [110, 120])
+  expect rig == Rig { returned: [Returned { camera: 2, time: 110, reason: :overflow }] }
+  matcher.expire(150, edit rig)
+  expect rig.sets == [Matched { times: [100, 104, absent], is_forced: true }]
+  expect matcher.deadline() == 170
+  matcher.finish(edit rig)
+}
+
+// Camera 2 takes no frames from 1,000 to 1,999, and its frames arrive 25 late.
+fn run_with_gap(is_told: Bool) -> Rig {
+  var rig = Rig {}, matcher = matcher_of(cameras(3, min_interval: 10))
+  for now in 0..3_025 {
+    for camera, delay in [0, 3, 25] {
+      time = now - delay
+      is_taken = 0 <= time < 3_000 and time % 10 == camera
+      if not is_taken or (camera == 2 and 1_000 <= time < 2_000) { continue }
+
+      if is_told and time == 2_000 { matcher.resume(2, 2_000, edit rig) }
+      rig.send(edit matcher, camera, [time])
+      if is_told and time == 992 { matcher.pause(2, edit rig) }
+    }
+  }
+
+  matcher.finish(edit rig)
+  rig
+}
+
+test "two cameras keep their sets while a late third one is off" {
+  rig = run_with_gap(is_told: true)
+  expect rig.sets.size == 299 and rig.sets.all(set => not set.is_forced)
+  pairs = rig.set_times().filter(times => times.has(absent))
+  expect pairs.size == 99
+  for at, times in pairs { expect times == [1_010 + 10 * at, 1_011 + 10 * at, absent] }
+  unused = rig.returned.filter(frame => frame.reason != :used)
+  expect unused.map(frame => Int(frame.time)) == [1_000, 1_001]
+  expect run_with_gap(is_told: false).sets.size == 200
+}
+
+test "a huge max_spread or min_interval puts a pause off for good" {
+  (max_spread, min_interval) = each((max_time, 1), (0, max_time))
+  var rig = Rig {}
+  var matcher = Matcher<Buffer>.new(cameras(1) + cameras(1, 8, min_interval), max_spread)
+  for camera in 0..2 { rig.send(edit matcher, camera, [100]) }
+  matcher.pause(1, edit rig)
+  rig.send(edit matcher, 0, [200, max_time])
+  expect rig.returned_as(:unmatched) == [(0, 200), (0, max_time)]
+  matcher.resume(1, 300, edit rig)
+  rig.send(edit matcher, 1, [max_time])
+  expect rig.returned_as(:paused) == [(1, max_time)]
+  matcher.finish(edit rig)
+}
