@@ -1,13 +1,16 @@
 // The rules for choosing sets, in the plainest form: it sees all the frames at once, and tries
 // every combination. It shares no code with the package.
+import ./rig { absent }
 
 // The times of each camera's frames, in order.
 pub type Streams = List<List<Int>>
 
-// The time of one frame from each camera.
+// The time of one frame from each camera, or `absent`.
 pub type Choice = List<Int>
 
-pub fn first_of(choice: Choice) -> Int { choice.min() else panic("a set is empty") }
+pub fn first_of(choice: Choice) -> Int {
+  choice.filter(time => time != absent).min() else panic("a set is empty")
+}
 
 pub fn last_of(choice: Choice) -> Int { choice.max() else panic("a set is empty") }
 
@@ -32,7 +35,7 @@ fn beats(rival: Choice, choice: Choice) -> Bool {
 }
 
 // The earliest allowed set that doesn't overlap a tighter one.
-pub fn next_set(streams: Streams, max_spread: Int) -> Choice? {
+fn next_set(streams: Streams, max_spread: Int) -> Choice? {
   var allowed = allowed_sets(streams, max_spread)
   allowed.sort_by(choice => (first_of(choice), choice))
   allowed.first_where(choice => not allowed.any(rival => beats(rival, choice)))
@@ -51,3 +54,75 @@ pub fn all_sets(streams: Streams, max_spread: Int) -> List<Choice> {
 expect all_sets([[0, 10, 20], [1, 18]], 5) == [[0, 1], [20, 18]]
 expect all_sets([[0, 10], [6, 11]], 9) == [[10, 11]]
 expect all_sets([[0], [6]], 5) == []
+
+// A pause that hasn't been resumed lasts until the largest Int.
+data Pause { camera: Int, from: Int, to: Int = Int.max_value(), is_resumed: Bool = false }
+
+// The pauses that a run's calls have made, and the accepted frames that their times depend on.
+pub data History { pauses: List<Pause> = [], frames: List<(Int, Int)> = [] }
+
+fn History.latest_pause(self, camera: Int) -> edit Pause? {
+  @pauses.last_where(pause => pause.camera == camera)
+}
+
+pub fn History.is_paused(self, camera: Int) -> Bool { @latest_pause(camera)?.is_resumed == false }
+
+pub fn History.latest_end(self, camera: Int) -> Int { @latest_pause(camera)?.to else 0 }
+
+pub fn History.pause(edit self, camera: Int, min_interval: Int, max_spread: Int) {
+  if @is_paused(camera) { return }
+  end = @latest_end(camera)
+  from = match @frames.last_where(((owner, time)) => owner == camera and time >= end) {
+    some((_, time)) => time + max(min_interval, max_spread + 1)
+    none => end
+  }
+
+  @pauses.push(Pause { camera, from })
+}
+
+pub fn History.resume(edit self, camera: Int, time: Int) {
+  if not @is_paused(camera) { return }
+  latest_stamp = @frames.map(frame => frame.1).max() else -1
+  edit pause = @latest_pause(camera) else panic("a paused camera has a pause")
+  pause.to = max(time, max(pause.from, latest_stamp + 1))
+  pause.is_resumed = true
+}
+
+pub fn History.is_on(self, camera: Int, time: Int) -> Bool {
+  not @pauses.any(pause => pause.camera == camera and pause.from <= time < pause.to)
+}
+
+// When the stretch that has this time begins.
+pub fn History.stretch_of(self, time: Int) -> Int {
+  cuts = @pauses.map(pause => pause.from) + @pauses.map(pause => pause.to)
+  cuts.filter(cut => cut <= time).max() else 0
+}
+
+// Treats each stretch as a run of its own, among the cameras that are on in it.
+fn History.by_stretch(
+  self,
+  streams: Streams,
+  sets_of: fn(Streams) -> List<Choice>,
+) -> List<Choice> {
+  var sets = List<Choice>()
+  starts = Set.of(streams.flat_map(stream => stream.map(time => @stretch_of(time))))
+  for start in starts.keys().sorted() {
+    on = List.filled_by(streams.size, camera => camera).filter(camera => @is_on(camera, start))
+    own = on.map(camera => streams[camera].filter(time => @stretch_of(time) == start))
+    for set in sets_of(own) {
+      sets.push(
+        List.filled_by(streams.size, camera => on.find(camera).map(at => set[at]) else absent)
+      )
+    }
+  }
+
+  sets
+}
+
+pub fn History.allowed_sets(self, streams: Streams, max_spread: Int) -> List<Choice> {
+  @by_stretch(streams, own => allowed_sets(own, max_spread))
+}
+
+pub fn History.all_sets(self, streams: Streams, max_spread: Int) -> List<Choice> {
+  @by_stretch(streams, own => all_sets(own, max_spread))
+}

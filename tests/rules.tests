@@ -1,9 +1,9 @@
-// Random runs with small rings, deadlines, bad timestamps and kept buffers. After every call, the
-// rules are checked from outside, on the frames that were pushed and haven't come back.
-import framesets { Camera, Matcher, RingEnd, Time, max_time }
+// Random runs with small rings, deadlines, bad timestamps, kept buffers and pauses. After every
+// call, the rules are checked from outside, on the frames that were pushed and haven't come back.
+import framesets { Camera, Matcher, Reason, RingEnd, Time, max_time }
 import random
-import ./model { Choice, Streams, first_of, last_of, spread_of }
-import ./rig { Buffer, Rig }
+import ./model { Choice, History, Streams, first_of, last_of, spread_of }
+import ./rig { Buffer, Returned, Rig, absent }
 
 data World {
   cameras: List<Camera>,
@@ -12,6 +12,7 @@ data World {
   held: Streams,
   // The earliest time that each camera's next frame may have.
   horizons: List<Int>,
+  history: History = History {},
   previous_set: Choice? = none,
   // Which of the frames that a call lends are kept.
   keeps: List<Bool> = [],
@@ -22,28 +23,40 @@ fn World.new(cameras: [Camera], max_spread: Int, max_wait: Int) -> World {
   World { cameras, max_spread, max_wait, held, horizons: List.filled(cameras.size, 0) }
 }
 
-// Returns false if the frame has to be refused.
-fn World.arrive(edit self, camera: Size, time: Int) -> Bool {
-  if time < @horizons[camera] { return false }
+// Returns the reason if the frame has to be refused.
+fn World.arrive(edit self, camera: Size, time: Int) -> Reason? {
+  if @history.is_paused(camera) or time < @history.latest_end(camera) { return :paused }
+  if time < @horizons[camera] { return :too_soon }
   @held[camera].push(time)
+  @history.frames.push((camera, time))
   @horizons[camera] = time + @cameras[camera].min_interval
-  true
+  none
+}
+
+fn World.all_sets(self, streams: Streams) -> List<Choice> {
+  @history.all_sets(streams, @max_spread)
 }
 
 // Checks what one call reported, and takes its frames out of those that are held.
 fn World.account_for(edit self, rig: Rig) {
-  sets_in_hand = model.all_sets(@held, @max_spread)
+  sets_in_hand = @all_sets(@held)
   var used = List<(Int, Int)>(), kept = List<(Int, Int)>()
-  for set in rig.sets {
+  for index, set in rig.sets {
     expect set.times.size == @cameras.size and spread_of(set.times) <= @max_spread
+    expect @history.stretch_of(last_of(set.times)) <= first_of(set.times)
+    for camera, time in set.times {
+      expect (time != absent) == @history.is_on(camera, first_of(set.times))
+    }
+
     if @previous_set is some(previous) {
       expect first_of(previous) < first_of(set.times) and last_of(previous) < last_of(set.times)
-      for camera, time in set.times { expect previous[camera] < time }
+      for camera, time in set.times { expect time == absent or previous[camera] < time }
     }
 
     @previous_set = set.times
     for camera, time in set.times {
-      is_kept = @keeps.get(used.size + kept.size) == true
+      if time == absent { continue }
+      is_kept = @keeps.get(index * @cameras.size + camera) == true
       if is_kept { kept.push((camera, time)) } else { used.push((camera, time)) }
     }
   }
@@ -55,7 +68,7 @@ fn World.account_for(edit self, rig: Rig) {
   }
 
   // Not even an overflow or a deadline may cost a set whose frames are all held.
-  expect rig.set_times() + model.all_sets(@held, @max_spread) == sets_in_hand
+  expect rig.set_times() + @all_sets(@held) == sets_in_hand
 }
 
 // Some of the things that could happen next: each camera in a group sends one more frame, as near
@@ -67,7 +80,8 @@ fn World.futures(self) -> List<Streams> {
       var future = copy @held
       for camera, horizon in @horizons {
         is_in_group = ((group >> camera) & 1) == 1
-        if is_in_group and horizon <= max_time { future[camera].push(max(horizon, time)) }
+        earliest = max(horizon, @history.latest_end(camera))
+        if is_in_group and earliest <= max_time { future[camera].push(max(earliest, time)) }
       }
 
       futures.push(future)
@@ -79,39 +93,39 @@ fn World.futures(self) -> List<Streams> {
 
 fn World.expect_nothing_held_in_vain(self) {
   futures = @futures()
-  next_sets = futures.filter_map(future => model.next_set(future, @max_spread))
+  outcomes = futures.map(future => @all_sets(future))
 
   // A set that could come out now is waiting for a tighter one.
-  if model.next_set(@held, @max_spread) is some(waiting) {
-    expect next_sets.any(set => spread_of(set) < spread_of(waiting))
+  if @all_sets(@held).first() is some(waiting) {
+    expect outcomes.any(sets => spread_of(sets[0]) < spread_of(waiting))
   }
 
-  possible_sets = futures.flat_map(future => model.allowed_sets(future, @max_spread))
+  possible_sets = futures.flat_map(future => @history.allowed_sets(future, @max_spread))
+  first_stretch = @oldest().map(time => @history.stretch_of(time))
   for camera, stream in @held {
     expect stream.size <= @cameras[camera].capacity
     for time in stream { expect possible_sets.any(set => set[camera] == time) }
-    if stream.first() is some(oldest) {
-      expect futures.any(future => is_chosen(future, @max_spread, camera, oldest))
+    if stream.first() is some(oldest) and @history.stretch_of(oldest) == first_stretch {
+      expect outcomes.any(sets => sets.any(set => set[camera] == oldest))
     }
   }
 }
 
-fn is_chosen(streams: Streams, max_spread: Int, camera: Size, time: Int) -> Bool {
-  model.all_sets(streams, max_spread).any(set => set[camera] == time)
-}
+fn World.oldest(self) -> Int? { @held.flat_map(stream => stream).min() }
 
 fn World.push(edit self, edit matcher: Matcher<Buffer>, camera: Size, time: Int) {
   was_held = @held[camera]
   was_full = was_held.size == @cameras[camera].capacity
   var rig = Rig { keeps: @keeps }
   rig.send(edit matcher, camera, [time])
-  if not @arrive(camera, time) {
-    expect rig.returned.size == 1 and rig.returned_as(:too_soon) == [(camera, time)]
+  if @arrive(camera, time) is some(reason) {
+    expect rig.returned == [Returned { camera, time, reason }] and rig.sets == []
     return
   }
 
   @account_for(rig)
-  expect rig.returned_as(:too_soon) == [] and rig.returned_as(:timed_out) == []
+  expect rig.returned.all(frame => frame.reason is :used | :unmatched | :beaten | :overflow)
+  expect rig.sets.all(set => not set.is_forced or set.times[camera] != absent)
   overflows = rig.returned_as(:overflow).size + rig.sets.count(set => set.is_forced)
   expect overflows <= if was_full { 1 } else { 0 }
   for (owner, taken) in rig.returned_as(:overflow) {
@@ -137,6 +151,26 @@ fn World.expire(edit self, edit matcher: Matcher<Buffer>, now: Int) {
   for stream in @held { expect stream.all(time => now < time + @max_wait) }
 }
 
+fn World.pause(edit self, edit matcher: Matcher<Buffer>, camera: Size) {
+  var rig = Rig { keeps: @keeps }
+  matcher.pause(camera, edit rig)
+  @history.pause(camera, @cameras[camera].min_interval, @max_spread)
+  @account_for_unforced(rig)
+}
+
+fn World.resume(edit self, edit matcher: Matcher<Buffer>, camera: Size, time: Int) {
+  var rig = Rig { keeps: @keeps }
+  matcher.resume(camera, time, edit rig)
+  @history.resume(camera, time)
+  @account_for_unforced(rig)
+}
+
+fn World.account_for_unforced(edit self, rig: Rig) {
+  @account_for(rig)
+  expect rig.returned.all(frame => frame.reason is :used | :unmatched | :beaten)
+  expect rig.sets.all(set => not set.is_forced)
+}
+
 fn World.finish(edit self, take matcher: Matcher<Buffer>) {
   var rig = Rig { keeps: @keeps }
   matcher.finish(edit rig)
@@ -145,7 +179,7 @@ fn World.finish(edit self, take matcher: Matcher<Buffer>) {
 }
 
 // Each camera's full ring loses one of these ends.
-fn random_run(seed: Int, ends: [RingEnd]) {
+fn random_run(seed: Int, ends: [RingEnd], has_pauses: Bool = false) {
   var rng = random.new(seed), cameras = List<Camera>()
   for _ in 0..2 + rng.below(3) {
     loses = ends[rng.below(ends.size)]
@@ -155,20 +189,23 @@ fn random_run(seed: Int, ends: [RingEnd]) {
   var world = World.new(cameras, rng.below(9), rng.below(30))
   var matcher = Matcher<Buffer>.new(cameras, world.max_spread, world.max_wait)
   jitters = List.filled_by(cameras.size, _ => 1 + rng.below(12))
-  for _ in 0..40 {
+  for _ in 0..if has_pauses { 80 } else { 40 } {
     camera = rng.below(cameras.size)
-    horizon = world.horizons[camera]
+    is_paused = world.history.is_paused(camera)
+    horizon =
+      max(world.horizons[camera], if is_paused { 0 } else { world.history.latest_end(camera) })
     world.keeps = List.filled_by(rng.below(20), _ => rng.chance(0.5))
-    match rng.below(16) {
+    match rng.below(if has_pauses { 26 } else { 16 }) {
       0 => world.expire(edit matcher, horizon + rng.below(20))
       1 => world.push(edit matcher, camera, rng.below(horizon + 1))
       2 => world.push(edit matcher, camera, horizon + rng.below(30))
+      16..=18 => world.pause(edit matcher, camera)
+      19..=25 => world.resume(edit matcher, camera, horizon + rng.below(30))
       else => world.push(edit matcher, camera, horizon + rng.below(jitters[camera]))
     }
 
     world.expect_nothing_held_in_vain()
-    oldest = world.held.flat_map(stream => stream).min()
-    expect matcher.deadline() == oldest.map(time => time + world.max_wait)
+    expect matcher.deadline() == world.oldest().map(time => time + world.max_wait)
   }
 
   world.finish(matcher)
@@ -186,31 +223,52 @@ test "the rules hold when the cameras differ in which frame they lose" (seed: u3
   random_run(seed, RingEnd.all)
 }
 
+test "the rules hold while cameras are paused and resumed" (seed: u32) {
+  random_run(seed, RingEnd.all, has_pauses: true)
+}
+
 type Capacity = Int where 1 <= it <= 4
 type Interval = Time where it >= 1
 type CameraIndex = Int where 0 <= it < 3
 type Step = push(CameraIndex, Time) | expire(Int) | keep(List<Bool>)
+type PausingStep = plain(Step) | pause(CameraIndex) | resume(CameraIndex, Time)
+type Settings = [(Capacity, Interval, RingEnd); 3]
 
-// Generated numbers lean toward the ends of their ranges, where a sum could overflow.
-test "the rules hold for times of any size" (
-  settings: [(Capacity, Interval, RingEnd); 3],
-  max_spread: Time,
-  max_wait: Time,
-  steps: List<Step>,
-) {
+fn run_steps(settings: Settings, max_spread: Time, max_wait: Time, steps: [PausingStep]) {
   cameras =
     settings.map(((capacity, min_interval, loses)) => Camera { capacity, min_interval, loses })
   var world = World.new(cameras, max_spread, max_wait)
   var matcher = Matcher<Buffer>.new(cameras, max_spread, max_wait)
   for step in steps {
     match step {
-      :push(camera, time) => world.push(edit matcher, camera, time)
-      :expire(now) => world.expire(edit matcher, now)
-      :keep(keeps) => world.keeps = keeps
+      :plain(:push(camera, time)) => world.push(edit matcher, camera, time)
+      :plain(:expire(now)) => world.expire(edit matcher, now)
+      :plain(:keep(keeps)) => world.keeps = keeps
+      :pause(camera) => world.pause(edit matcher, camera)
+      :resume(camera, time) => world.resume(edit matcher, camera, time)
     }
 
     world.expect_nothing_held_in_vain()
   }
 
   world.finish(matcher)
+}
+
+// Generated numbers lean toward the ends of their ranges, where a sum could overflow.
+test "the rules hold for times of any size" (
+  settings: Settings,
+  max_spread: Time,
+  max_wait: Time,
+  steps: List<Step>,
+) {
+  run_steps(settings, max_spread, max_wait, steps.map(step => PausingStep.plain(step)))
+}
+
+test "the rules hold for pauses at times of any size" (
+  settings: Settings,
+  max_spread: Time,
+  max_wait: Time,
+  steps: List<PausingStep>,
+) {
+  run_steps(settings, max_spread, max_wait, steps)
 }
