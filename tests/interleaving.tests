@@ -1,7 +1,7 @@
 // With room for every frame and no deadline, the sets are the model's in every order of arrival.
 import framesets { Camera, Matcher }
 import random
-import ./model { Choice, Streams }
+import ./model { Choice, History, Streams }
 import ./rig { Buffer, Rig }
 
 // `order` names the camera of each arrival.
@@ -92,4 +92,81 @@ test "longer streams at different rates, in many orders" (seed: u32) {
     rng.shuffle(edit order)
     expect matched_sets(streams, cameras, max_spread, order) == expected
   }
+}
+
+type Call = push(Int) | pause | resume(Int)
+
+// One camera's calls, in order. Some of its pauses are empty, and its last may never end.
+fn random_calls(edit rng: random.Rng, min_interval: Int, max_spread: Int) -> List<Call> {
+  var calls = List<Call>(), time = rng.below(10)
+  while time < 80 {
+    if rng.chance(0.15) {
+      calls.push(:pause)
+      if rng.chance(0.1) { break }
+      time += rng.below(20)
+      calls.push(:resume(time))
+      time += rng.below(max_spread + 1)
+    } else {
+      calls.push(:push(time))
+      time += min_interval + rng.below(6)
+    }
+  }
+
+  calls
+}
+
+// A random order of the cameras' calls, in which some cameras lag far behind. No resume follows a
+// frame that's stamped at or after its time.
+fn interleave(edit rng: random.Rng, take calls: List<List<Call>>) -> List<(Int, Call)> {
+  speeds = calls.map(_ => 0.02 + rng.float())
+  var order = List<(Int, Call)>()
+  while calls.any(own => not own.is_empty()) {
+    camera = rng.below(calls.size)
+    call = calls[camera].first() else continue
+    is_early = call is :push(stamp)
+      and calls.any(own => own.any(later => later is :resume(time) and time <= stamp))
+    if not is_early and rng.float() < speeds[camera] {
+      order.push((camera, calls[camera].remove(0)))
+    }
+  }
+
+  order
+}
+
+test "frames, pauses and resumes, in many orders" (seed: u32) {
+  var rng = random.new(seed)
+  max_spread = rng.below(12)
+  cameras =
+    List.filled_by(1 + rng.below(4), _ => Camera { capacity: 80, min_interval: 1 + rng.below(8) })
+  calls = cameras.map(camera => random_calls(edit rng, camera.min_interval, max_spread))
+  var outcomes = Set<List<Choice>>()
+  for _ in 0..8 {
+    var rig = Rig {}, matcher = Matcher<Buffer>.new(cameras, max_spread)
+    var history = History {}, streams = List.filled(cameras.size, List<Int>())
+    for (camera, call) in interleave(edit rng, calls) {
+      match call {
+        :push(time) => {
+          rig.send(edit matcher, camera, [time])
+          if time < history.latest_end(camera) { continue }
+          history.frames.push((camera, time))
+          streams[camera].push(time)
+        }
+        :pause => {
+          matcher.pause(camera, edit rig)
+          history.pause(camera, cameras[camera].min_interval, max_spread)
+        }
+        :resume(time) => {
+          matcher.resume(camera, time, edit rig)
+          history.resume(camera, time)
+        }
+      }
+    }
+
+    matcher.finish(edit rig)
+    expect rig.set_times() == history.all_sets(streams, max_spread)
+    expect rig.sets.all(set => not set.is_forced)
+    outcomes.add(rig.set_times())
+  }
+
+  expect outcomes.size == 1
 }
