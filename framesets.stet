@@ -232,6 +232,9 @@ pub fn Matcher.resume(edit self, camera: Size, time: Time, edit receiver: any Re
   if not @state.stretches.is_paused(camera) { return }
   earliest_end = max(@state.lanes[camera].horizon, lanes.past_all_frames(@state.lanes))
   @state.switch(camera, max(time, earliest_end), edit receiver)
+
+  // Only this call uses more memory, so only this one has to let any go.
+  @state.stretches.forget_before(@state.earliest_needed())
 }
 
 // When `expire` will next have something to do, or none if no frame is held.

@@ -103,6 +103,18 @@ fn State.switch(edit self, camera: Size, time: FarTime, edit receiver: any Recei
   @give_back_unmatched(horizon - @max_spread, min(time, max_time) + @max_spread, edit receiver)
 }
 
+// The earliest time of any frame that's held, or that could yet be accepted.
+fn State.earliest_needed(self) -> FarTime {
+  earliest_resume = lanes.past_all_frames(@lanes)
+  var time: FarTime = @front?.start else end_of_time
+  for camera, lane in @lanes {
+    is_paused = @stretches.is_paused(camera)
+    time = min(time, if is_paused { max(lane.horizon, earliest_resume) } else { lane.horizon })
+  }
+
+  time
+}
+
 // Records that no more frames will come.
 fn State.stop(edit self) {
   spec before = old @tracks()

@@ -7,7 +7,7 @@ import ./lanes { FarTime, end_of_time }
 import ./pauses { Pauses }
 
 pub type Stretches {
-  cameras: List<Pauses>,
+  pub readonly cameras: List<Pauses>,
   pub readonly latest_cut: FarTime = 0,
   // From here on there's no cut and every camera is on, so nothing has to be looked up.
   steady_from: FarTime = 0,
@@ -48,4 +48,9 @@ internal fn Stretches.switch(edit self, camera: Size, time: FarTime) {
   @cameras[camera].switch(time)
   @latest_cut = max(@latest_cut, time)
   @steady_from = if @cameras.any(own => own.is_paused) { end_of_time } else { @latest_cut }
+}
+
+// Nothing will be asked about an earlier time than this.
+internal fn Stretches.forget_before(edit self, time: FarTime) {
+  for edit own in @cameras { own.forget_before(time) }
 }
