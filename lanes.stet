@@ -1,4 +1,5 @@
 // What's known of each camera, and the searches over it that decide which frames belong together.
+import hint
 import ./framesets { RingEnd, Time, max_time }
 import ./ring { Ring }
 import ./stretches { Stretches }
@@ -155,7 +156,7 @@ internal fn Window.next_start(self, max_spread: Time) -> Int {
 }
 
 // The window of each camera's oldest frame, or none if no frame is held.
-internal fn front_window<Buffer: Any + Owned>(
+internal inline fn front_window<Buffer: Any + Owned>(
   lanes: [Lane<Buffer>],
   stretches: Stretches,
 ) -> Window? {
@@ -165,7 +166,7 @@ internal fn front_window<Buffer: Any + Owned>(
 }
 
 // The window of each camera's first frame at or after `from`, or none if there's no such frame.
-fn window_from<Buffer: Any + Owned>(
+inline fn window_from<Buffer: Any + Owned>(
   lanes: [Lane<Buffer>],
   stretches: Stretches,
   from: Int,
@@ -184,15 +185,24 @@ fn window_from<Buffer: Any + Owned>(
   window_of(lanes, stretches, ring => ring.count_before(from))
 }
 
-fn window_of<Buffer: Any + Owned>(
+inline fn window_of<Buffer: Any + Owned>(
   lanes: [Lane<Buffer>],
   stretches: Stretches,
   position_in: pure fn(Ring<Buffer>) -> Size,
 ) -> Window? {
   window = try window_of_all(lanes, position_in)
   if stretches.is_steady(window.start) { return window }
+  hint.cold_path()
+  in_stretch(lanes, stretches, window, position_in)
+}
 
-  // It took that pass to find the start, which says which cameras count.
+// Leaves out the cameras that are off. That takes a second pass, since it depends on the start.
+fn in_stretch<Buffer: Any + Owned>(
+  lanes: [Lane<Buffer>],
+  stretches: Stretches,
+  window: Window,
+  position_in: pure fn(Ring<Buffer>) -> Size,
+) -> Window {
   var end: Int = window.start, is_complete = true
   for camera, lane in lanes {
     if not stretches.is_on(camera, window.start) { continue }
@@ -276,7 +286,7 @@ pub type Verdict =
 //
 // A camera with no frame is supposed to send the one that suits the front window best. If the
 // window is beaten even then, it's beaten whenever that frame is really taken.
-internal fn judge<Buffer: Any + Owned>(
+internal inline fn judge<Buffer: Any + Owned>(
   lanes: [Lane<Buffer>],
   stretches: Stretches,
   window: Window,

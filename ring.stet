@@ -71,7 +71,7 @@ internal fn Ring.count_before(self, time: Int) -> Size {
     invariant 1 <= low <= high < @size
     invariant @times[low - 1] < time <= @times[high]
 
-    middle = (low + high) / 2
+    middle = (low + high) >> 1  // Dividing a signed number made long rings 10% slower.
     if @time(middle) < time { low = middle + 1 } else { high = middle }
   }
 

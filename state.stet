@@ -160,7 +160,10 @@ fn State.close(take self, streams: ProofOnly<Streams>) {
 }
 
 // Deals with the oldest frames, until nothing more can be decided without a new one.
-fn State.settle(edit self, edit receiver: any Receiver<Buffer>) {
+//
+// It's inline, along with `emit` and the searches that it calls. As calls they cost an arrival up
+// to 20%.
+inline fn State.settle(edit self, edit receiver: any Receiver<Buffer>) {
   claim @is_settled() and has_lost_oldest(old @tracks(), @tracks())
   claim held_count(@tracks()) <= held_count(old @tracks())
 
@@ -323,7 +326,12 @@ fn State.overflow_behind_front(edit self, camera: Size, edit receiver: any Recei
 }
 
 // Makes a set of the oldest frame of each camera that's on.
-fn State.emit(edit self, window: Window, is_forced: Bool, edit receiver: any Receiver<Buffer>) {
+inline fn State.emit(
+  edit self,
+  window: Window,
+  is_forced: Bool,
+  edit receiver: any Receiver<Buffer>,
+) {
   spec before = old @tracks()
 
   proved require is_front(@tracks(), window) and window.is_complete
@@ -333,7 +341,7 @@ fn State.emit(edit self, window: Window, is_forced: Bool, edit receiver: any Rec
   claim every camera, track in @tracks() { track == before[camera].without_oldest(1) }
   claim held_count(@tracks()) < held_count(before)
 
-  @set.fill(edit @lanes, @stretches, window, is_forced)
+  @set.fill(edit @lanes, window, is_forced)
   prove every set in @sent { set.is_before(@set.choice()) } by {
     sets_stay_in_order(before, set, @set.choice())
   }
@@ -345,13 +353,7 @@ fn State.emit(edit self, window: Window, is_forced: Bool, edit receiver: any Rec
   @set.lend(edit @sent, edit receiver)
 }
 
-fn FrameSet.fill(
-  edit self,
-  edit all_lanes: [Lane<Buffer>],
-  stretches: Stretches,
-  window: Window,
-  is_forced: Bool,
-) {
+fn FrameSet.fill(edit self, edit all_lanes: [Lane<Buffer>], window: Window, is_forced: Bool) {
   spec before = tracks_of(old all_lanes)
 
   proved require @members.size == all_lanes.size and @is_empty()
@@ -376,11 +378,15 @@ fn FrameSet.fill(
       }
     }
 
+    // A camera that's off may hold frames, but only from later stretches.
     edit member = @members[camera]
-    member.is_present = stretches.is_on(camera, window.start)
-    if not member.is_present { continue }
+    if all_lanes[camera].ring.size == 0 or all_lanes[camera].ring.time(0) > window.end {
+      member.is_present = false
+      continue
+    }
 
     Frame { time, buffer, .. } = pop(edit all_lanes, camera)
+    member.is_present = true
     member.time = time
     if replace(edit member.buffer, buffer) is some(_held) { never }
   }

@@ -2,6 +2,7 @@
 //
 // Each camera has its own list, so a late camera's pause doesn't have to be inserted among the
 // others' later ones.
+import hint
 import ./framesets { Time }
 import ./lanes { FarTime, end_of_time }
 import ./pauses { Pauses }
@@ -23,16 +24,21 @@ internal fn Stretches.is_paused(self, camera: Size) -> Bool { @cameras[camera].i
 
 // Whether the camera is paused, or its latest pause ended after this time.
 internal fn Stretches.refuses(self, camera: Size, time: Time) -> Bool {
-  not @is_steady(time) and (@is_paused(camera) or time < @cameras[camera].switched_at)
+  if @is_steady(time) { return false }
+  hint.cold_path()
+  @is_paused(camera) or time < @cameras[camera].switched_at
 }
 
 internal fn Stretches.is_on(self, camera: Size, time: Time) -> Bool {
-  @is_steady(time) or time < @cameras[camera].next(time).from
+  if @is_steady(time) { return true }
+  hint.cold_path()
+  time < @cameras[camera].next(time).from
 }
 
 // The first cut after this time, or end_of_time if there's none.
 internal fn Stretches.next_cut(self, time: Time) -> FarTime {
   if time >= @latest_cut { return end_of_time }
+  hint.cold_path()
 
   var cut = end_of_time
   for own in @cameras {
