@@ -1,4 +1,5 @@
-// A quarter of a second on a microscope with three cameras. Times are in microseconds.
+// A quarter of a second on a microscope with three cameras, one of which is switched off for a
+// while. Times are in microseconds.
 import framesets { Camera, Frame, FrameSet, Matcher, Reason, Receiver }
 import random
 
@@ -14,12 +15,20 @@ table Channel | period: Int | delay: Int {
 const run_time = 250_000
 const jitter = 200
 
+// To spare the sample, the red channel takes no frames between these times.
+const red_off = 100_000
+const red_on = 190_000
+
 // The application's side. It uses each set, and puts buffers back in their drivers' queues.
 data Microscope { now: Int = 0, buffers_out: Set<Int> = Set(), reasons: Map<Reason, Int> = Map() }
 
 Microscope is Receiver<Buffer> {
   fn matched(edit self, edit set: FrameSet<Buffer>) {
-    frames = Channel.all.map(channel => "{channel.name} {ms(set.time(Int(channel)))}")
+    frames = Channel.all.map(channel => {
+      time = if set.has(Int(channel)) { ms(set.time(Int(channel))) } else { "  off" }
+      "{channel.name} {time}"
+    })
+
     remark = if set.is_forced { " (forced)" } else { "" }
     Console.print("at {ms(@now)} ms: {frames.join(", ")}, spread {ms(set.spread)}{remark}")
   }
@@ -34,47 +43,65 @@ Microscope is Receiver<Buffer> {
 fn main() {
   cameras =
     Channel.all.map(channel => Camera { capacity: 8, min_interval: channel.period - jitter })
-  all_arrivals = simulated_arrivals()
+  events = simulated_events()
   var microscope = Microscope {}
   var matcher = Matcher<Buffer>.new(cameras, max_spread: 10_000, max_wait: 40_000)
 
-  for number, arrival in all_arrivals {
-    // A real program would sleep until the deadline or the next frame, whichever comes first.
-    while matcher.deadline() is some(deadline) and deadline < arrival.at {
+  for number, event in events {
+    // A real program would sleep until the deadline or the next event, whichever comes first.
+    while matcher.deadline() is some(deadline) and deadline < event.at {
       microscope.now = deadline
       matcher.expire(deadline, edit microscope)
     }
 
-    microscope.now = arrival.at
-    microscope.buffers_out.add(number)
-    frame = Frame { camera: Int(arrival.channel), time: arrival.taken, buffer: Buffer { number } }
-    matcher.push(frame, edit microscope, now: arrival.at)
+    microscope.now = event.at
+    camera = Int(event.channel)
+    match event.action {
+      :arrival(taken) => {
+        microscope.buffers_out.add(number)
+        frame = Frame { camera, time: taken, buffer: Buffer { number } }
+        matcher.push(frame, edit microscope, now: event.at)
+      }
+      :pause => {
+        Console.print("at {ms(event.at)} ms: {event.channel.name} is paused")
+        matcher.pause(camera, edit microscope)
+      }
+      :resume => {
+        Console.print("at {ms(event.at)} ms: {event.channel.name} is resumed")
+        matcher.resume(camera, event.at, edit microscope)
+      }
+    }
   }
 
   matcher.finish(edit microscope)
   counts = microscope.reasons.map((reason, count) => "{count} {reason.name}")
-  Console.print("{all_arrivals.size} frames: {counts.join(", ")}")
+  Console.print("{events.count(event => event.action is :arrival(_))} frames: {counts.join(", ")}")
   Console.print("{microscope.buffers_out.size} buffers are still out")
 }
 
-data Arrival { channel: Channel, taken: Int, at: Int }
+type Action = arrival(Int) | pause | resume
+data Event { at: Int, channel: Channel, action: Action }
 
 // Each camera starts at a time of its own, and drops one frame in ten.
-fn simulated_arrivals() -> List<Arrival> {
-  var rng = random.new(1), arrivals = List<Arrival>()
+fn simulated_events() -> List<Event> {
+  var rng = random.new(1), events = List<Event>()
   for channel in Channel.all {
     var due = rng.below(channel.period)
     while due < run_time {
       taken = due + rng.below(jitter)
-      if not rng.chance(0.1) {
-        arrivals.push(Arrival { channel, taken, at: taken + channel.delay })
+      is_off = channel == :red and red_off <= taken < red_on
+      if not rng.chance(0.1) and not is_off {
+        events.push(Event { at: taken + channel.delay, channel, action: :arrival(taken) })
       }
 
       due += channel.period
     }
   }
 
-  arrivals.sorted_by(arrival => arrival.at)
+  // The pause has to wait until the last frame has had time to arrive.
+  events.push(Event { at: red_off + Channel.red.delay, channel: :red, action: :pause })
+  events.push(Event { at: red_on, channel: :red, action: :resume })
+  events.sorted_by(event => event.at)
 }
 
 fn ms(microseconds: Int) -> Text { (F64(microseconds) / 1000.0).to_fixed(1).pad_start(5) }
