@@ -1,8 +1,13 @@
 // The times at which one camera is off.
+import ./framesets { Time, max_time }
 import ./lanes { FarTime, end_of_time }
 
 // The camera is off in from..to. Both ends are cuts, even if they're the same.
 pub data Pause { from: FarTime, to: FarTime }
+
+internal fn Pause.cut_after(self, time: Time) -> FarTime {
+  if time < @from { @from } else { @to }
+}
 
 pub type Pauses {
   // Oldest first, without those that have been forgotten.
@@ -11,11 +16,33 @@ pub type Pauses {
   // When its pause began if it's paused, and otherwise when its latest one ended.
   pub readonly switched_at: FarTime = 0,
 }
+  claim every pause in @ended { pause.from <= pause.to <= @switched_at }
+  claim every later in 0..@ended.size, earlier in 0..later {
+    @ended[earlier].to <= @ended[later].from
+  }
+
+pub spec fn Pauses.is_on(self, time: Int) -> Bool {
+  not (@is_paused and @switched_at <= time)
+    and not any pause in @ended { pause.from <= time < pause.to }
+}
+
+pub spec fn Pauses.has_cut(self, time: Int) -> Bool {
+  (@is_paused and @switched_at == time)
+    or any pause in @ended { pause.from == time or pause.to == time }
+}
 
 internal fn Pauses.new() -> Pauses { Pauses {} }
 
 // Begins a pause, or ends the one that has begun.
 internal fn Pauses.switch(edit self, time: FarTime) {
+  proved require time >= @switched_at
+  claim @is_paused != old @is_paused and @switched_at == time
+  claim every at: Time {
+    @is_on(at) == if at < time { (old self).is_on(at) } else { old @is_paused }
+  }
+
+  claim every at: FarTime { @has_cut(at) == (at == time or (old self).has_cut(at)) }
+
   // An empty pause at the end of another cuts nothing new, and could be repeated without limit.
   if @is_paused and @ended.last()?.to != time {
     @ended.push(Pause { from: @switched_at, to: time })
@@ -27,12 +54,20 @@ internal fn Pauses.switch(edit self, time: FarTime) {
 
 // Forgets the pauses that are over at this time, once there are enough to pay for moving the rest.
 internal fn Pauses.forget_before(edit self, time: FarTime) {
+  claim every at in time..=max_time { @is_on(at) == (old self).is_on(at) }
+  claim every at: FarTime { at <= time or @has_cut(at) == (old self).has_cut(at) }
+
   count = @count_over(time)
   if 2 * count >= @ended.size { @ended.remove_range(0, count) }
 }
 
 // The first pause that isn't over at this time. One that hasn't been called for is at end_of_time.
-internal fn Pauses.next(self, time: Int) -> Pause {
+internal fn Pauses.next(self, time: Time) -> Pause {
+  claim (time < result.from) == @is_on(time)
+  claim time < result.cut_after(time)
+    and not any at in time + 1..result.cut_after(time) { @has_cut(at) }
+  claim result.cut_after(time) == end_of_time or @has_cut(result.cut_after(time))
+
   @ended.get(@count_over(time))
     else Pause { from: if @is_paused { @switched_at } else { end_of_time }, to: end_of_time }
 }

@@ -1,0 +1,87 @@
+// All that other proofs need to know of a timeline, so that they needn't look at its switches.
+
+part of timeline
+
+pub proof fn next_cut_is_first(timeline: Timeline, time: Int) {
+  decreases timeline.switches.size
+
+  spec cut = timeline.next_cut(time)
+
+  claim every switch in timeline.switches { not (time < switch.time < cut) }
+  claim cut == end_of_time or any switch in timeline.switches { switch.time == cut }
+
+  if timeline.switches.size > 0 { next_cut_is_first(timeline.without_last(), time) }
+}
+
+pub proof fn stretch_has_one_end(timeline: Timeline, earlier: Int, later: Int) {
+  about timeline.next_cut(earlier), timeline.next_cut(later)
+
+  decreases timeline.switches.size
+
+  claim if earlier <= later < timeline.next_cut(earlier) {
+    timeline.next_cut(later) == timeline.next_cut(earlier)
+  }
+
+  if timeline.switches.size > 0 { stretch_has_one_end(timeline.without_last(), earlier, later) }
+}
+
+pub proof fn stretch_has_same_cameras(timeline: Timeline, camera: Int, earlier: Int, later: Int) {
+  about timeline.is_on(camera, earlier), timeline.is_on(camera, later)
+
+  decreases timeline.switches.size
+
+  claim if earlier <= later < timeline.next_cut(earlier) {
+    timeline.is_on(camera, later) == timeline.is_on(camera, earlier)
+  }
+
+  if timeline.switches.size > 0 {
+    stretch_has_same_cameras(timeline.without_last(), camera, earlier, later)
+  }
+}
+
+pub proof fn switch_is_latest(
+  before: Timeline,
+  after: Timeline,
+  camera: Int,
+  cut: Int,
+  other: Int,
+) {
+  about after.has_switched(before, camera, cut), after.latest(other)
+  claim if after.has_switched(before, camera, cut) {
+    switch = Switch { camera, time: cut, is_on: before.is_paused(camera) }
+    after.latest(other) == if other == camera { switch } else { before.latest(other) }
+  }
+
+  if after.has_switched(before, camera, cut) { prove after.without_last() == before }
+}
+
+pub proof fn switch_makes_cut(before: Timeline, after: Timeline, camera: Int, cut: Int, time: Int) {
+  about after.has_switched(before, camera, cut), after.next_cut(time)
+  claim if after.has_switched(before, camera, cut) {
+    after.next_cut(time)
+      == if time < cut < before.next_cut(time) { cut } else { before.next_cut(time) }
+  }
+
+  if after.has_switched(before, camera, cut) { prove after.without_last() == before }
+}
+
+pub proof fn switch_holds_from_cut(
+  before: Timeline,
+  after: Timeline,
+  camera: Int,
+  cut: Int,
+  other: Int,
+  time: Int,
+) {
+  about after.has_switched(before, camera, cut), after.is_on(other, time)
+  claim if after.has_switched(before, camera, cut) {
+    after.is_on(other, time)
+      == if other == camera and time >= cut {
+        before.is_paused(camera)
+      } else {
+        before.is_on(other, time)
+      }
+  }
+
+  if after.has_switched(before, camera, cut) { prove after.without_last() == before }
+}
