@@ -5,9 +5,10 @@ part proofs/closest
 
 import ./framesets { max_time }
 import ./lanes { Window, end_of_time }
+import ./timeline { Timeline }
 import ./tracks {
   Choice, Track, are_in_order, can_improve, has_gained, have_lost_zone, holds_frame_in, is_beaten,
-  is_dead, is_front, is_open, wider_is_open,
+  is_dead, is_front, is_open,
 }
 
 // The times of all the frames that each camera takes in a run.

@@ -20,15 +20,16 @@ import ./closest {
   losing_beaten_keeps_course, losing_dead_keeps_course, sending_best_keeps_course,
   stopping_keeps_course,
 }
-import ./lanes { DeadZone, FarTime, Lane, Window, end_of_time, tracks_of }
+import ./lanes { DeadZone, FarTime, Lane, Window, end_of_time, lie_in, tracks_of }
 import ./stretches { Stretches }
+import ./timeline { Timeline }
 import ./tracks {
-  Choice, Track, all_have_chances, arrival_strands_only_neighbors, can_improve,
-  dead_frames_cost_no_chance, dead_frames_end_no_wait, front_ends_first, has_chance,
+  Choice, Track, all_have_chances, arrival_strands_only_neighbors, can_forget_before, can_improve,
+  can_switch, dead_frames_cost_no_chance, dead_frames_end_no_wait, front_ends_first, has_chance,
   has_kept_chances, has_lost_oldest, has_same_oldest, have_lost_zone, held_count, holds_frame_in,
   holds_set_in, is_beaten, is_dead, is_front, is_open, is_worth_waiting,
-  losing_newest_strands_only_neighbors, nothing_waits_at_end, old_frames_cost_no_chance,
-  recent_frames_have_chances, sets_stay_in_order,
+  loss_strands_only_neighbors, nothing_waits_at_end, old_frames_cost_no_chance,
+  recent_frames_have_chances, sets_stay_in_order, switch_strands_only_neighbors,
 }
 
 // In nanoseconds since 1970, this is in the year 2116. The sum of two times still fits in an Int.
@@ -128,6 +129,8 @@ pub unique type Matcher<Buffer: Any + Owned> { max_wait: Time, state: State<Buff
   claim @state.have_chances(0, max_time)
   // No camera has more frames held than its capacity.
   claim every track in @state.tracks() { track.times.size <= track.capacity }
+  // Only those two calls cut time, or switch a camera.
+  claim every method except [pause, resume] { @state.timeline() == old @state.timeline() }
   // No call changes the settings.
   claim every method {
     @camera_count() == old @camera_count()
@@ -148,7 +151,9 @@ pub fn Matcher.new(
     Track { capacity: camera.capacity, min_interval: camera.min_interval, loses: camera.loses }
   })
 
-  claim result.state.sent == [] and not result.state.was_rushed
+  claim result.state.sent == []
+    and not result.state.was_rushed
+    and result.state.timeline() == Timeline {}
   claim result.state.max_spread == max_spread and result.max_wait == max_wait
 
   var all_lanes = List<Lane<Buffer>>(), members = List<Member<Buffer>>()
@@ -176,12 +181,13 @@ pub fn Matcher.push(
 ) {
   require frame.camera < @camera_count()
 
-  // A frame from the future leaves no trace.
-  claim if frame.time > now { identical(self, old self) }
+  // A frame from the future or from a pause leaves no trace.
+  spec is_refused = old (frame.time > now or @state.timeline().refuses(frame.camera, frame.time))
+  claim if is_refused { identical(self, old self) }
 
   // Any other is accepted exactly when it's at least min_interval after its camera's previous one.
   claim every camera, track in old @state.tracks() {
-    is_accepted = camera == frame.camera and track.horizon <= frame.time <= now
+    is_accepted = camera == frame.camera and not is_refused and track.horizon <= frame.time
     @state.tracks()[camera].intake()
       == (if is_accepted { track.with_frame(frame.time) } else { track }).intake()
   }
@@ -218,6 +224,11 @@ pub fn Matcher.push(
 // begins at 0.
 pub fn Matcher.pause(edit self, camera: Size, edit receiver: any Receiver<Buffer>) {
   require camera < @camera_count()
+  claim if (old @state.timeline()).is_paused(camera) {
+    identical(self, old self)
+  } else {
+    @state.has_switched(old @state, camera)
+  }
 
   if @state.stretches.is_paused(camera) { return }
   @state.switch(camera, @state.lanes[camera].pause_start(@state.max_spread), edit receiver)
@@ -228,6 +239,11 @@ pub fn Matcher.pause(edit self, camera: Size, edit receiver: any Receiver<Buffer
 // paused.
 pub fn Matcher.resume(edit self, camera: Size, time: Time, edit receiver: any Receiver<Buffer>) {
   require camera < @camera_count()
+  claim if (old @state.timeline()).is_paused(camera) {
+    @state.has_switched(old @state, camera)
+  } else {
+    identical(self, old self)
+  }
 
   if not @state.stretches.is_paused(camera) { return }
   earliest_end = max(@state.lanes[camera].horizon, lanes.past_all_frames(@state.lanes))
@@ -255,10 +271,11 @@ pub fn Matcher.expire(edit self, now: Int, edit receiver: any Receiver<Buffer>) 
   // Nothing is kept past its deadline, and nothing happens before the first one.
   claim not holds_frame_in(@state.tracks(), 0, now - @max_wait)
   claim holds_frame_in(old @state.tracks(), 0, now - @max_wait) or identical(self, old self)
-  claim has_lost_oldest(old @state.tracks(), @state.tracks())
+  claim has_lost_oldest(old @state.tracks(), @state.tracks(), @state.timeline())
 
   while @state.front is some(window) and window.start + @max_wait <= now {
-    invariant @state.is_settled() and has_lost_oldest(old @state.tracks(), @state.tracks())
+    invariant @state.is_settled()
+      and has_lost_oldest(old @state.tracks(), @state.tracks(), @state.timeline())
     decreases held_count(@state.tracks())
 
     @state.was_rushed = proof_only(true)
@@ -274,6 +291,7 @@ pub fn Matcher.expire(edit self, now: Int, edit receiver: any Receiver<Buffer>) 
   proof old_frames_cost_no_chance(
     old @state.tracks(),
     @state.tracks(),
+    @state.timeline(),
     @state.max_spread,
     @state.front,
     0,

@@ -3,9 +3,10 @@ import hint
 import ./framesets { RingEnd, Time, max_time }
 import ./ring { Ring }
 import ./stretches { Stretches }
+import ./timeline { Timeline }
 import ./tracks {
   Track, all_have_chances, are_in_order, can_improve, front_ends_first, has_chance, holds_frame_in,
-  is_beaten, is_dead, is_front, is_open, is_worth_waiting,
+  is_beaten, is_dead, is_front, is_open, is_worth_waiting, were_on,
 }
 
 // Later than any frame, by more than any spread.
@@ -28,6 +29,8 @@ pub type Lane<Buffer: Any + Owned> {
   claim @min_interval >= 1 and 1 <= @capacity < @ring.slot_count()
   claim every time in @ring.times { time < @horizon and @accepted.has(time) }
   claim every time in @accepted { time < @horizon }
+  claim every time in @accepted { time < @accepted_until }
+  claim @accepted_until == 0 or any time in @accepted { time + 1 == @accepted_until }
   // Nothing waits for a frame that can't be pushed.
   claim @horizon <= max_time or @horizon == end_of_time
 
@@ -50,6 +53,13 @@ pub spec fn tracks_of<Buffer: Any + Owned>(lanes: [Lane<Buffer>]) -> [Track] {
   claim are_in_order(result)
 
   lanes.map(lane => lane.track())
+}
+
+// Whether each frame that's held lies in a stretch that isn't forgotten, and has its camera on.
+pub spec fn lie_in(known: [Track], stretches: Stretches) -> Bool {
+  stretches.cameras.size == known.size
+    and were_on(known, stretches.timeline)
+    and every track in known, time in track.times { stretches.known_from <= time }
 }
 
 // The ring has a spare slot, since a new frame may make room for itself by settling an old one.
@@ -76,6 +86,9 @@ fn horizon_at(time: FarTime) -> FarTime {
 
 // When a pause would begin. That's too late to cut any set that has one of its frames.
 internal fn Lane.pause_start(self, max_spread: Time) -> FarTime {
+  claim result >= @horizon and (result <= max_time or result == end_of_time)
+  claim every time in @track().accepted { time + max_spread < result }
+
   if @accepted_until == 0 {
     @horizon
   } else {
@@ -84,7 +97,12 @@ internal fn Lane.pause_start(self, max_spread: Time) -> FarTime {
 }
 
 // Records that no more frames will come from before this time.
-internal fn Lane.skip_to(edit self, time: FarTime) { @horizon = time }
+internal fn Lane.skip_to(edit self, time: FarTime) {
+  proved require time >= @horizon and (time <= max_time or time == end_of_time)
+  claim @track() == Track { ..old @track(), horizon: time }
+
+  @horizon = time
+}
 
 internal fn Lane.pop(edit self) -> Buffer {
   proved require @ring.size > 0
@@ -129,6 +147,11 @@ internal fn Lane.close(take self) {
 
 // The earliest time that's later than every accepted frame.
 internal fn past_all_frames<Buffer: Any + Owned>(lanes: [Lane<Buffer>]) -> FarTime {
+  claim result <= max_time or result == end_of_time
+  claim every track in tracks_of(lanes), taken in track.accepted { taken < result }
+  claim result == 0
+    or any track in tracks_of(lanes) { track.accepted.has(min(result - 1, max_time)) }
+
   var time = 0
   for lane in lanes { time = max(time, lane.accepted_until) }
   horizon_at(time)
@@ -160,12 +183,13 @@ internal inline fn front_window<Buffer: Any + Owned>(
   lanes: [Lane<Buffer>],
   stretches: Stretches,
 ) -> Window? {
-  claim is_front(tracks_of(lanes), result)
+  proved require lie_in(tracks_of(lanes), stretches)
+  claim is_front(tracks_of(lanes), stretches.timeline, result)
 
   window_of(lanes, stretches, _ => 0)
 }
 
-// The window of each camera's first frame at or after `from`, or none if there's no such frame.
+// The window of the first frames at or after `from`, or none if there's no such frame.
 inline fn window_from<Buffer: Any + Owned>(
   lanes: [Lane<Buffer>],
   stretches: Stretches,
@@ -173,11 +197,18 @@ inline fn window_from<Buffer: Any + Owned>(
 ) -> Window? {
   spec known = tracks_of(lanes)
 
+  proved require lie_in(known, stretches)
   claim if result is some(window) { from <= window.start }
   claim if result is some(window) {
     not holds_frame_in(known, from, window.start - 1)
-      and is_open(known, window.start, window.end)
-      and not is_open(known, from, window.end - 1)
+      and stretches.known_from <= window.start
+      and window.cut == stretches.timeline.next_cut(window.start)
+      and (window.end >= window.cut or is_open(known, stretches.timeline, window.start, window.end))
+      and any camera, track in known {
+        stretches.timeline.is_on(camera, window.start)
+          and track.horizon >= window.end
+          and not track.has_frame_in(from, window.end - 1)
+      }
   } else {
     not holds_frame_in(known, from, max_time)
   }
@@ -190,6 +221,9 @@ inline fn window_of<Buffer: Any + Owned>(
   stretches: Stretches,
   position_in: pure fn(Ring<Buffer>) -> Size,
 ) -> Window? {
+  proved require every lane in lanes { position_in(lane.ring) <= lane.ring.size }
+  proved require lie_in(tracks_of(lanes), stretches)
+
   window = try window_of_all(lanes, position_in)
   if stretches.is_steady(window.start) { return window }
   hint.cold_path()
@@ -203,8 +237,19 @@ fn in_stretch<Buffer: Any + Owned>(
   window: Window,
   position_in: pure fn(Ring<Buffer>) -> Size,
 ) -> Window {
+  proved require every lane in lanes { position_in(lane.ring) <= lane.ring.size }
+  proved require stretches.cameras.size == lanes.size and stretches.known_from <= window.start
+  claim result.start == window.start and result.first_camera == window.first_camera
+  claim result.cut == stretches.timeline.next_cut(window.start)
+  claim covers(
+    lanes, stretches.timeline, position_in, lanes.size, window.start, result.end,
+    result.is_complete,
+  )
+
   var end: Int = window.start, is_complete = true
   for camera, lane in lanes {
+    invariant covers(lanes, stretches.timeline, position_in, camera, window.start, end, is_complete)
+
     if not stretches.is_on(camera, window.start) { continue }
     position = position_in(lane.ring)
     if position == lane.ring.size {
@@ -216,6 +261,29 @@ fn in_stretch<Buffer: Any + Owned>(
   }
 
   Window { ..window, end, is_complete, cut: stretches.next_cut(window.start) }
+}
+
+// Whether that's the window of those among the first `count` cameras that are on at its start.
+spec fn covers<Buffer: Any + Owned>(
+  lanes: [Lane<Buffer>],
+  timeline: Timeline,
+  position_in: pure fn(Ring<Buffer>) -> Size,
+  count: Int,
+  start: Int,
+  end: Int,
+  is_complete: Bool,
+) -> Bool {
+  (every camera, lane in lanes {
+    if camera < count and timeline.is_on(camera, start) {
+      (lane.time_at(position_in) else lane.horizon) <= end
+    }
+  })
+    and (end == start or any camera, lane in lanes {
+      timeline.is_on(camera, start) and (lane.time_at(position_in) else lane.horizon) == end
+    })
+    and is_complete == every camera, lane in lanes {
+      if camera < count and timeline.is_on(camera, start) { lane.time_at(position_in) is not none }
+    }
 }
 
 // The window that there would be if no camera were ever paused.
@@ -293,15 +361,16 @@ internal inline fn judge<Buffer: Any + Owned>(
 ) -> Verdict {
   spec known = tracks_of(lanes)
 
-  proved require is_front(known, window) and window.spread() <= max_time
+  proved require is_front(known, stretches.timeline, window) and window.fits(max_time)
+  proved require lie_in(known, stretches)
   claim match result {
-    :best => window.is_complete and not can_improve(known, window)
-    :beaten(rival_start) => is_beaten(known, window, rival_start)
-    :undecided => not window.is_complete or is_worth_waiting(known, window)
+    :best => window.is_complete and not can_improve(known, stretches.timeline, window)
+    :beaten(rival_start) => is_beaten(known, stretches.timeline, window, rival_start)
+    :undecided => not window.is_complete or is_worth_waiting(known, stretches.timeline, window)
   }
 
   // A tighter set has to start later than the window does.
-  prove not is_open(known, window.start, window.end - 1)
+  prove not is_open(known, stretches.timeline, window.start, window.end - 1)
 
   // Every rival needs the first camera's next frame, and that's usually enough to decide.
   first = lanes[window.first_camera]
@@ -317,7 +386,7 @@ internal inline fn judge<Buffer: Any + Owned>(
     // No tighter set has been passed over.
     invariant window.start < from
     invariant every start in window.start..from {
-      not is_open(known, start, start + window.spread() - 1)
+      not is_open(known, stretches.timeline, start, start + window.spread() - 1)
     }
 
     decreases window.end - from
@@ -345,8 +414,14 @@ fn shortest_reach<Buffer: Any + Owned>(
   stretches: Stretches,
   time: Time,
 ) -> Int {
-  claim every lane in lanes { result <= lane.reach() }
-  claim result == end_of_time or any lane in lanes { result == lane.reach() }
+  proved require stretches.cameras.size == lanes.size and stretches.known_from <= time
+  claim every camera, lane in lanes {
+    if stretches.timeline.is_on(camera, time) { result <= lane.reach() }
+  }
+
+  claim result == end_of_time or any camera, lane in lanes {
+    stretches.timeline.is_on(camera, time) and result == lane.reach()
+  }
 
   var reach = end_of_time
   for camera, lane in lanes {
@@ -371,17 +446,19 @@ internal fn first_dead_zone<Buffer: Any + Owned>(
 ) -> DeadZone? {
   spec known = tracks_of(lanes)
 
+  proved require lie_in(known, stretches)
   claim if result is some(zone) { from <= zone.from <= to and zone.from < zone.to }
   claim if result is some(zone) {
-    is_dead(known, max_spread, zone.from, zone.to)
-      and all_have_chances(known, max_spread, from, zone.from - 1)
+    is_dead(known, stretches.timeline, max_spread, zone.from, zone.to)
+      and all_have_chances(known, stretches.timeline, max_spread, from, zone.from - 1)
   } else {
-    all_have_chances(known, max_spread, from, to)
+    all_have_chances(known, stretches.timeline, max_spread, from, to)
   }
 
   var unchecked = from
   while unchecked <= to {
-    invariant unchecked >= from and all_have_chances(known, max_spread, from, unchecked - 1)
+    invariant unchecked >= from
+      and all_have_chances(known, stretches.timeline, max_spread, from, unchecked - 1)
     decreases to - unchecked
 
     window = try window_from(lanes, stretches, unchecked)
@@ -409,21 +486,27 @@ fn latest_open_start<Buffer: Any + Owned>(
 ) -> Int? {
   spec known = tracks_of(lanes)
 
+  proved require lie_in(known, stretches) and stretches.known_from <= time
   claim if result is some(start) {
-    time - max_spread <= start <= time and is_open(known, start, start + max_spread)
+    time - max_spread <= start <= time < stretches.timeline.next_cut(start)
+      and is_open(known, stretches.timeline, start, start + max_spread)
   } else {
-    not has_chance(known, max_spread, time)
+    not has_chance(known, stretches.timeline, max_spread, time)
   }
 
   cut = stretches.next_cut(time)
   var start = time
   while start >= time - max_spread and stretches.next_cut(start) == cut {
-    invariant every later in start + 1..=time { not is_open(known, later, later + max_spread) }
+    invariant stretches.known_from <= start <= time
+    invariant every later in start + 1..=time {
+      not is_open(known, stretches.timeline, later, later + max_spread)
+    }
 
     tried = start
     for camera, lane in lanes {
-      invariant start <= tried
-      invariant start < tried or is_open(known[..camera], start, start + max_spread)
+      invariant stretches.known_from <= start <= tried
+      invariant start < tried
+        or is_open(known[..camera], stretches.timeline, start, start + max_spread)
 
       limit = min(start + max_spread + 1, cut)
       if lane.horizon < limit or not stretches.is_on(camera, time) { continue }

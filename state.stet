@@ -27,30 +27,50 @@ type State<Buffer: Any + Owned> {
   // Unless it was rushed, the sets are the closest ones, whatever arrives from now on.
   claim @was_rushed or is_on_course(tracks_of(@lanes), @max_spread, @sent)
   claim @set.members.size == @lanes.size
+  claim lie_in(tracks_of(@lanes), @stretches)
+  claim every camera, track in tracks_of(@lanes) {
+    @stretches.timeline.latest(camera).time <= track.horizon
+  }
+  // No stretch is forgotten while a camera could still send a frame from it.
+  claim can_forget_before(tracks_of(@lanes), @stretches.timeline, @stretches.known_from)
   claim every track in tracks_of(@lanes) { track.horizon <= @latest_horizon }
   // No buffer is left behind in a set.
   claim @set.is_empty()
 
 spec fn State.tracks(self) -> [Track] { tracks_of(@lanes) }
 
+spec fn State.timeline(self) -> Timeline { @stretches.timeline }
+
 // `front` is up to date, and nothing about it can be decided without another frame.
 spec fn State.is_settled(self) -> Bool {
-  is_front(@tracks(), @front)
+  is_front(@tracks(), @timeline(), @front)
     and if @front is some(window) {
-      window.spread() <= @max_spread
-        and if window.is_complete { is_worth_waiting(@tracks(), window) }
+      window.fits(@max_spread)
+        and if window.is_complete { is_worth_waiting(@tracks(), @timeline(), window) }
     }
 }
 
 // Whether each frame in from..=to could still be in a set within the allowed spread.
 spec fn State.have_chances(self, from: Int, to: Int) -> Bool {
-  all_have_chances(@tracks(), @max_spread, from, to)
+  all_have_chances(@tracks(), @timeline(), @max_spread, from, to)
+}
+
+// This camera's pause has begun or ended, and that has rushed nothing and accepted no frame.
+spec fn State.has_switched(self, before: State<Buffer>, camera: Int) -> Bool {
+  @timeline().has_switched(before.timeline(), camera, @timeline().latest(camera).time)
+    and @was_rushed == before.was_rushed
+    and @tracks().size == before.tracks().size
+    and every at, was in before.tracks() {
+      horizon = if at == camera { @timeline().latest(camera).time } else { was.horizon }
+      @tracks()[at].intake() == Track { ..was.intake(), horizon }
+    }
 }
 
 // Holds a new frame, even if its ring is then overfull, and deals with all that it decides.
 fn State.add(edit self, take frame: Frame<Buffer>, edit receiver: any Receiver<Buffer>) {
   require frame.camera < @lanes.size
   proved require frame.time >= @lanes[frame.camera].horizon
+    and not @timeline().is_paused(frame.camera)
   proved require every track in @tracks() { track.times.size <= track.capacity }
   proved require @have_chances(0, max_time)
   claim @lanes.size == old @lanes.size and @is_settled() and @have_chances(0, max_time)
@@ -65,17 +85,33 @@ fn State.add(edit self, take frame: Frame<Buffer>, edit receiver: any Receiver<B
   @lanes[camera].push(time, buffer)
   @latest_horizon = max(@latest_horizon, @lanes[camera].horizon)
   spec gained = @tracks()
-  proof arrival_strands_only_neighbors(old @tracks(), gained, @max_spread, camera, time)
+  proof arrival_strands_only_neighbors(
+    old @tracks(),
+    gained,
+    @timeline(),
+    @max_spread,
+    camera,
+    time,
+  )
   proof if not @was_rushed {
     arrival_keeps_course(old @tracks(), gained, @max_spread, @sent, camera, time)
   }
 
   @settle(edit receiver)
   proof {
-    old_frames_cost_no_chance(gained, @tracks(), @max_spread, @front, 0, horizon - @max_spread - 1)
     old_frames_cost_no_chance(
       gained,
       @tracks(),
+      @timeline(),
+      @max_spread,
+      @front,
+      0,
+      horizon - @max_spread - 1,
+    )
+    old_frames_cost_no_chance(
+      gained,
+      @tracks(),
+      @timeline(),
       @max_spread,
       @front,
       gained[camera].horizon,
@@ -92,12 +128,49 @@ fn State.add(edit self, take frame: Frame<Buffer>, edit receiver: any Receiver<B
 // Begins or ends a camera's pause at this time, and deals with all that this decides.
 fn State.switch(edit self, camera: Size, time: FarTime, edit receiver: any Receiver<Buffer>) {
   require camera < @lanes.size
+  proved require time >= @lanes[camera].horizon and (time <= max_time or time == end_of_time)
+  proved require can_switch(@tracks(), @timeline(), @max_spread, camera, time)
+  proved require @have_chances(0, max_time)
+  claim @lanes.size == old @lanes.size and @is_settled() and @have_chances(0, max_time)
+  claim @has_switched(old self, camera) and @timeline().latest(camera).time == time
+  claim every at, track in @tracks() { track.times.size <= (old @tracks())[at].times.size }
 
   horizon = @lanes[camera].horizon
   @lanes[camera].skip_to(time)
   @stretches.switch(camera, time)
   @latest_horizon = max(@latest_horizon, time)
+  spec skipped = @tracks()
+  proof switch_strands_only_neighbors(
+    old @tracks(),
+    skipped,
+    old @timeline(),
+    @timeline(),
+    @max_spread,
+    camera,
+    time,
+  )
+
   @settle(edit receiver)
+  proof {
+    old_frames_cost_no_chance(
+      skipped,
+      @tracks(),
+      @timeline(),
+      @max_spread,
+      @front,
+      0,
+      horizon - @max_spread - 1,
+    )
+    old_frames_cost_no_chance(
+      skipped,
+      @tracks(),
+      @timeline(),
+      @max_spread,
+      @front,
+      time + @max_spread,
+      max_time,
+    )
+  }
 
   // Frames may have been counting on one from this camera, or on one from across the new cut.
   @give_back_unmatched(horizon - @max_spread, min(time, max_time) + @max_spread, edit receiver)
@@ -105,9 +178,18 @@ fn State.switch(edit self, camera: Size, time: FarTime, edit receiver: any Recei
 
 // The earliest time of any frame that's held, or that could yet be accepted.
 fn State.earliest_needed(self) -> FarTime {
+  proved require @is_settled()
+  claim not holds_frame_in(@tracks(), 0, result - 1)
+  claim can_forget_before(@tracks(), @timeline(), result)
+
   earliest_resume = lanes.past_all_frames(@lanes)
   var time: FarTime = @front?.start else end_of_time
   for camera, lane in @lanes {
+    invariant time <= (@front?.start else end_of_time)
+    invariant every at in 0..camera {
+      time <= @lanes[at].horizon or (@timeline().is_paused(at) and time <= earliest_resume)
+    }
+
     is_paused = @stretches.is_paused(camera)
     time = min(time, if is_paused { max(lane.horizon, earliest_resume) } else { lane.horizon })
   }
@@ -140,7 +222,10 @@ fn State.finish(take self, edit receiver: any Receiver<Buffer>) {
   var state = take self
   state.stop()
   state.settle(edit receiver)
-  proof if state.front is some(window) { nothing_waits_at_end(state.tracks(), window) }
+  proof if state.front is some(window) {
+    nothing_waits_at_end(state.tracks(), state.timeline(), window)
+  }
+
   proof if not state.was_rushed {
     course_ends_with_all_sets(streams, state.tracks(), state.max_spread, state.sent)
   }
@@ -164,11 +249,11 @@ fn State.close(take self, streams: ProofOnly<Streams>) {
 // It's inline, along with `emit` and the searches that it calls. As calls they cost an arrival up
 // to 20%.
 inline fn State.settle(edit self, edit receiver: any Receiver<Buffer>) {
-  claim @is_settled() and has_lost_oldest(old @tracks(), @tracks())
+  claim @is_settled() and has_lost_oldest(old @tracks(), @tracks(), @timeline())
   claim held_count(@tracks()) <= held_count(old @tracks())
 
   loop {
-    invariant has_lost_oldest(old @tracks(), @tracks())
+    invariant has_lost_oldest(old @tracks(), @tracks(), @timeline())
     invariant held_count(@tracks()) <= held_count(old @tracks())
     decreases held_count(@tracks())
 
@@ -199,28 +284,33 @@ inline fn State.give_back_unmatched(
 ) {
   proved require @is_settled() and @have_chances(0, from - 1) and @have_chances(to + 1, max_time)
   claim @have_chances(0, max_time)
-  claim has_kept_chances(old @tracks(), @tracks(), @max_spread)
-  claim @is_settled() and has_same_oldest(old @tracks(), @tracks())
+  claim has_kept_chances(old @tracks(), @tracks(), @timeline(), @max_spread)
+  claim @is_settled() and has_same_oldest(old @tracks(), @tracks(), @front?.end else max_time)
 
   front = @front else return
 
   // A frame has a chance if it's near the front window, which is within the allowed spread, or so
   // recent that every camera may yet send it a partner.
-  last = min(to, max(@latest_horizon - @max_spread, @stretches.latest_cut) - 1)
+  recent = max(@latest_horizon - @max_spread, @stretches.latest_cut)
+  last = min(to, recent - 1)
   var unchecked = max(from, min(front.start + @max_spread + 1, front.cut))
-  prove @have_chances(0, front.start + @max_spread) by {
-    front_ends_first(@tracks(), front, front.start, front.start + @max_spread)
+  prove @have_chances(0, min(front.start + @max_spread, front.cut - 1)) by {
+    front_ends_first(@tracks(), @timeline(), front, front.start, front.start + @max_spread)
   }
 
-  proof recent_frames_have_chances(@tracks(), @max_spread, @latest_horizon)
+  proof recent_frames_have_chances(@tracks(), @timeline(), @max_spread, recent)
 
   if unchecked > last { return }
   while lanes.first_dead_zone(@lanes, @stretches, unchecked, last, @max_spread) is some(zone) {
-    invariant @is_settled() and unchecked > front.end and has_same_oldest(old @tracks(), @tracks())
+    invariant @is_settled()
+      and unchecked > front.end
+      and has_same_oldest(old @tracks(), @tracks(), front.end)
     invariant @have_chances(0, unchecked - 1) and @have_chances(last + 1, max_time)
-    invariant has_kept_chances(old @tracks(), @tracks(), @max_spread)
+    invariant has_kept_chances(old @tracks(), @tracks(), @timeline(), @max_spread)
     invariant every time in 0..=max_time {
-      if has_chance(old @tracks(), @max_spread, time) { has_chance(@tracks(), @max_spread, time) }
+      if has_chance(old @tracks(), @timeline(), @max_spread, time) {
+        has_chance(@tracks(), @timeline(), @max_spread, time)
+      }
     }
 
     decreases last - unchecked
@@ -233,12 +323,15 @@ inline fn State.give_back_unmatched(
 fn State.give_back_zone(edit self, zone: DeadZone, edit receiver: any Receiver<Buffer>) {
   spec before = old @tracks()
 
-  proved require zone.from <= zone.to and is_dead(before, @max_spread, zone.from, zone.to)
+  proved require zone.from <= zone.to
+    and is_dead(before, @timeline(), @max_spread, zone.from, zone.to)
   proved require @is_settled() and @front is some(front) and front.end < zone.from
   claim have_lost_zone(before, @tracks(), zone.from, zone.to)
   claim @is_settled()
   claim every time in 0..=max_time {
-    if has_chance(before, @max_spread, time) { has_chance(@tracks(), @max_spread, time) }
+    if has_chance(before, @timeline(), @max_spread, time) {
+      has_chance(@tracks(), @timeline(), @max_spread, time)
+    }
   }
 
   for camera in 0..@lanes.size {
@@ -255,13 +348,13 @@ fn State.give_back_zone(edit self, zone: DeadZone, edit receiver: any Receiver<B
     })
   }
 
-  proof dead_frames_cost_no_chance(before, @tracks(), @max_spread, zone)
+  proof dead_frames_cost_no_chance(before, @tracks(), @timeline(), @max_spread, zone)
   proof if not @was_rushed {
     losing_dead_keeps_course(before, @tracks(), @max_spread, @sent, zone.from, zone.to)
   }
 
   proof if @front is some(front) {
-    dead_frames_end_no_wait(before, @tracks(), @max_spread, zone, front)
+    dead_frames_end_no_wait(before, @tracks(), @timeline(), @max_spread, zone, front)
   }
 }
 
@@ -274,14 +367,22 @@ fn State.make_room(edit self, camera: Size, edit receiver: any Receiver<Buffer>)
   proved require @have_chances(0, max_time)
   claim @is_settled() and @have_chances(0, max_time)
 
-  // With no set waiting, a camera that loses its newest frame keeps all that it was holding.
-  claim if before[camera].loses is :newest and not holds_set_in(before, 0, max_time) {
-    has_same_oldest(before, @tracks())
+  // Unless it's in a waiting set, a camera that loses its newest frame keeps all that it was
+  // holding. One that's off in the oldest frame's stretch costs that stretch none of its oldest
+  // frames.
+  spec oldest = (old @front)?.start else 0
+  spec is_on = (old @timeline()).is_on(camera, oldest)
+  claim if before[camera].loses is :newest
+      and not (is_on and holds_set_in(before, @timeline(), oldest, max_time)) {
+    has_same_oldest(before, @tracks(), @front?.end else max_time)
       and every time in before[camera].without_newest().times { @tracks()[camera].times.has(time) }
+  } else if not is_on {
+    has_same_oldest(before, @tracks(), @front?.end else max_time)
   } else {
-    has_lost_oldest(before, @tracks())
+    has_lost_oldest(before, @tracks(), @timeline())
   }
 
+  claim is_on or @sent == old @sent
   claim @tracks()[camera].times.size < before[camera].times.size
 
   @was_rushed = proof_only(true)
@@ -297,7 +398,7 @@ fn State.make_room(edit self, camera: Size, edit receiver: any Receiver<Buffer>)
   }
 
   @settle(edit receiver)
-  proof old_frames_cost_no_chance(before, @tracks(), @max_spread, @front, 0, max_time)
+  proof old_frames_cost_no_chance(before, @tracks(), @timeline(), @max_spread, @front, 0, max_time)
 }
 
 // Gives back the frame that an overfull ring loses, and any others that had no possible set without
@@ -308,11 +409,20 @@ fn State.overflow_behind_front(edit self, camera: Size, edit receiver: any Recei
 
   require camera < @lanes.size
   proved require @lanes[camera].is_overfull() and @was_rushed
-  proved require @is_settled() and @front is some(front) and not front.is_complete
+  proved require @is_settled()
+    and @front is some(front)
+    and if @timeline().is_on(camera, front.start) {
+      before[camera].loses is :newest and not front.is_complete
+    }
+
   proved require @have_chances(0, max_time)
-  claim @is_settled() and @have_chances(0, max_time) and has_same_oldest(before, @tracks())
+  claim @is_settled()
+    and @have_chances(0, max_time)
+    and has_same_oldest(before, @tracks(), @front?.end else max_time)
   claim @tracks()[camera].times.size < before[camera].times.size
-  claim every time in before[camera].without_newest().times { @tracks()[camera].times.has(time) }
+  claim if before[camera].loses is :newest {
+    every time in before[camera].without_newest().times { @tracks()[camera].times.has(time) }
+  }
 
   edit lane = @lanes[camera]
   (time, buffer) = match lane.loses {
@@ -321,7 +431,7 @@ fn State.overflow_behind_front(edit self, camera: Size, edit receiver: any Recei
   }
 
   receiver.give_back(Frame { camera, time, buffer }, :overflow)
-  proof losing_newest_strands_only_neighbors(before, @tracks(), @max_spread, camera)
+  proof loss_strands_only_neighbors(before, @tracks(), @timeline(), @max_spread, camera, time)
   @give_back_unmatched(time - @max_spread, time + @max_spread, edit receiver)
 }
 
@@ -334,14 +444,14 @@ inline fn State.emit(
 ) {
   spec before = old @tracks()
 
-  proved require is_front(@tracks(), window) and window.is_complete
-  proved require window.spread() <= @max_spread and is_forced == can_improve(before, window)
+  proved require is_front(@tracks(), @timeline(), window) and window.is_complete
+  proved require window.fits(@max_spread) and is_forced == can_improve(before, @timeline(), window)
   proved require @was_rushed or not is_forced
-  claim has_lost_oldest(before, @tracks())
+  claim has_lost_oldest(before, @tracks(), @timeline())
   claim every camera, track in @tracks() { track == before[camera].without_oldest(1) }
   claim held_count(@tracks()) < held_count(before)
 
-  @set.fill(edit @lanes, window, is_forced)
+  @set.fill(edit @lanes, @stretches.timeline, window, is_forced)
   prove every set in @sent { set.is_before(@set.choice()) } by {
     sets_stay_in_order(before, set, @set.choice())
   }
@@ -353,11 +463,19 @@ inline fn State.emit(
   @set.lend(edit @sent, edit receiver)
 }
 
-fn FrameSet.fill(edit self, edit all_lanes: [Lane<Buffer>], window: Window, is_forced: Bool) {
+fn FrameSet.fill(
+  edit self,
+  edit all_lanes: [Lane<Buffer>],
+  timeline: ProofOnly<Timeline>,
+  window: Window,
+  is_forced: Bool,
+) {
   spec before = tracks_of(old all_lanes)
 
   proved require @members.size == all_lanes.size and @is_empty()
-  proved require is_front(before, window) and window.is_complete and window.spread() <= max_time
+  proved require is_front(before, timeline, window)
+    and window.is_complete
+    and window.spread() <= max_time
   claim @members.size == all_lanes.size and @is_full() and @is_forced == is_forced
   claim @start == window.start and @spread == window.spread()
   claim @choice().is_oldest_of(before) and @choice().has_true_spread()
@@ -436,12 +554,17 @@ fn State.give_back_before(
 
   // A receiver isn't told that a frame is useless unless it is.
   proved require match reason {
-    :unmatched => is_dead(before, @max_spread, 0, limit)
-    :beaten => @front is some(front) and is_front(before, front) and is_beaten(before, front, limit)
+    :unmatched => @front is some(front)
+      and is_front(before, @timeline(), front)
+      and is_dead(before, @timeline(), @max_spread, front.start, limit)
+    :beaten => @front is some(front)
+      and is_front(before, @timeline(), front)
+      and is_beaten(before, @timeline(), front, limit)
     else => @was_rushed
   }
 
-  claim has_lost_oldest(before, @tracks()) and have_lost_zone(before, @tracks(), 0, limit)
+  claim has_lost_oldest(before, @tracks(), @timeline())
+    and have_lost_zone(before, @tracks(), 0, limit)
   claim if holds_frame_in(before, 0, limit - 1) { held_count(@tracks()) < held_count(before) }
 
   for camera in 0..@lanes.size {

@@ -21,7 +21,7 @@ pub type Stretches {
   claim every switch in @timeline.switches {
     0 <= switch.camera < @cameras.size and switch.time <= @latest_cut
   }
-  claim @latest_cut <= @steady_from
+  claim @latest_cut <= @steady_from and @timeline.next_cut(@latest_cut) == end_of_time
   claim every own in @cameras {
     own.switched_at <= @latest_cut and if own.is_paused { @steady_from == end_of_time }
   }

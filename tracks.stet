@@ -4,6 +4,7 @@ part proofs/tracks
 
 import ./framesets { RingEnd, max_time }
 import ./lanes { DeadZone, Window, end_of_time }
+import ./timeline { Timeline }
 
 // What's known of one camera.
 pub spec data Track {
@@ -12,7 +13,7 @@ pub spec data Track {
   loses: RingEnd,
   // The times of the frames that are held.
   times: List<Int> = [],
-  // The times of all its frames, apart from those that came too soon or from the future.
+  // The times of all its frames, apart from those that went straight back.
   accepted: List<Int> = [],
   // The earliest time that a future frame can have, or end_of_time if there can be none.
   horizon: Int = 0,
@@ -78,79 +79,154 @@ pub spec fn are_in_order(tracks: [Track]) -> Bool {
   every track in tracks { track.is_in_order() }
 }
 
+// Each frame that's held was taken while its camera was on.
+pub spec fn were_on(tracks: [Track], timeline: Timeline) -> Bool {
+  every camera, track in tracks, time in track.times { timeline.is_on(camera, time) }
+}
+
 pub spec fn held_count(tracks: [Track]) -> Int { tracks.sum(track => track.times.size) }
 
 pub spec fn holds_frame_in(tracks: [Track], from: Int, to: Int) -> Bool {
   any track in tracks { track.has_frame_in(from, to) }
 }
 
-pub spec fn holds_set_in(tracks: [Track], from: Int, to: Int) -> Bool {
-  claim if result { is_open(tracks, from, to) }
-
-  every track in tracks { track.has_frame_in(from, to) }
+// Whether a frame has been accepted from this time or later. No pause can now end by then.
+pub spec fn has_reached(tracks: [Track], time: Int) -> Bool {
+  any track in tracks, taken in track.accepted { time <= taken }
 }
 
-// Whether every camera has a frame in from..=to or may yet send one, so that a set could lie there.
-pub spec fn is_open(tracks: [Track], from: Int, to: Int) -> Bool {
-  every track in tracks { track.horizon <= to or track.has_frame_in(from, to) }
+// A pause ends after every accepted frame, and begins too late for any set that has one of its own.
+pub spec fn can_switch(
+  tracks: [Track],
+  timeline: Timeline,
+  max_spread: Int,
+  camera: Int,
+  time: Int,
+) -> Bool {
+  0 <= camera < tracks.size
+    and timeline.latest(camera).time <= time
+    and if timeline.is_paused(camera) {
+      not has_reached(tracks, time)
+    } else {
+      every taken in tracks[camera].accepted { taken + max_spread < time }
+    }
+}
+
+// Whether no frame from before this time can be accepted any more, even after a resume.
+pub spec fn can_forget_before(tracks: [Track], timeline: Timeline, time: Int) -> Bool {
+  every camera, track in tracks {
+    time <= track.horizon
+      or (timeline.is_paused(camera) and has_reached(tracks, min(time - 1, max_time)))
+  }
+}
+
+pub spec fn holds_set_in(tracks: [Track], timeline: Timeline, from: Int, to: Int) -> Bool {
+  claim if result { is_open(tracks, timeline, from, to) }
+
+  last = timeline.clip(from, to)
+  every camera, track in tracks {
+    if timeline.is_on(camera, from) { track.has_frame_in(from, last) }
+  }
+}
+
+// Whether a set could lie in from..=to, before any cut. Every camera that's on has a frame there,
+// or may yet send one.
+pub spec fn is_open(tracks: [Track], timeline: Timeline, from: Int, to: Int) -> Bool {
+  last = timeline.clip(from, to)
+  every camera, track in tracks {
+    if timeline.is_on(camera, from) { track.horizon <= last or track.has_frame_in(from, last) }
+  }
 }
 
 // Whether a set within the allowed spread could still cover this time.
-pub spec fn has_chance(tracks: [Track], max_spread: Int, time: Int) -> Bool {
-  any start in time - max_spread..=time { is_open(tracks, start, start + max_spread) }
+pub spec fn has_chance(tracks: [Track], timeline: Timeline, max_spread: Int, time: Int) -> Bool {
+  any start in time - max_spread..=time {
+    time < timeline.next_cut(start) and is_open(tracks, timeline, start, start + max_spread)
+  }
 }
 
 // Whether that's so of every frame in from..=to.
-pub spec fn all_have_chances(tracks: [Track], max_spread: Int, from: Int, to: Int) -> Bool {
+pub spec fn all_have_chances(
+  tracks: [Track],
+  timeline: Timeline,
+  max_spread: Int,
+  from: Int,
+  to: Int,
+) -> Bool {
   every track in tracks, time in track.times {
-    if from <= time <= to { has_chance(tracks, max_spread, time) }
+    if from <= time <= to { has_chance(tracks, timeline, max_spread, time) }
   }
 }
 
 // Whether no set within the allowed spread could cover any time in from..to.
-pub spec fn is_dead(tracks: [Track], max_spread: Int, from: Int, to: Int) -> Bool {
-  every start in from - max_spread..to { not is_open(tracks, start, start + max_spread) }
+pub spec fn is_dead(
+  tracks: [Track],
+  timeline: Timeline,
+  max_spread: Int,
+  from: Int,
+  to: Int,
+) -> Bool {
+  every start in from - max_spread..to {
+    if from < timeline.next_cut(start) { not is_open(tracks, timeline, start, start + max_spread) }
+  }
 }
 
-// Whether this is the window of each camera's earliest frame, or none if no frame is held.
-pub spec fn is_front(tracks: [Track], front: Window?) -> Bool {
+// Whether this is the window of the oldest frame and the earliest of each other camera that's then
+// on, or none if no frame is held.
+pub spec fn is_front(tracks: [Track], timeline: Timeline, front: Window?) -> Bool {
   window = front else return every track in tracks { track.times.size == 0 }
   window.first_camera < tracks.size
     and tracks[window.first_camera].times.size > 0
     and tracks[window.first_camera].times[0] == window.start
+    and timeline.is_on(window.first_camera, window.start)
+    and window.cut == timeline.next_cut(window.start)
     and (every track in tracks { track.times.size == 0 or window.start <= track.times[0] })
-    and (every track in tracks { track.earliest() <= window.end })
-    and (any track in tracks { track.earliest() == window.end })
-    and window.is_complete == every track in tracks { track.times.size > 0 }
+    and (every camera, track in tracks {
+      if timeline.is_on(camera, window.start) { track.earliest() <= window.end }
+    })
+    and (any camera, track in tracks {
+      timeline.is_on(camera, window.start) and track.earliest() == window.end
+    })
+    and window.is_complete == every camera, track in tracks {
+      if timeline.is_on(camera, window.start) { track.times.size > 0 }
+    }
 }
 
 // Whether a tighter set could still overlap this window.
-pub spec fn can_improve(tracks: [Track], window: Window) -> Bool {
-  any start in window.start..=window.end { is_open(tracks, start, start + window.spread() - 1) }
+pub spec fn can_improve(tracks: [Track], timeline: Timeline, window: Window) -> Bool {
+  any start in window.start..=window.end {
+    is_open(tracks, timeline, start, start + window.spread() - 1)
+  }
 }
 
 // Whether that's so, but only by a frame that's yet to come.
-pub spec fn is_worth_waiting(tracks: [Track], window: Window) -> Bool {
-  can_improve(tracks, window) and every start in window.start..=window.end {
-    not holds_set_in(tracks, start, start + window.spread() - 1)
+pub spec fn is_worth_waiting(tracks: [Track], timeline: Timeline, window: Window) -> Bool {
+  can_improve(tracks, timeline, window) and every start in window.start..=window.end {
+    not holds_set_in(tracks, timeline, start, start + window.spread() - 1)
   }
 }
 
 // Whether a set from `rival_start` on is sure to overlap, and be tighter than, any that starts
 // sooner. Where a camera has no frame yet, the two can share whichever it sends.
-pub spec fn is_beaten(tracks: [Track], front: Window, rival_start: Int) -> Bool {
+pub spec fn is_beaten(
+  tracks: [Track],
+  timeline: Timeline,
+  front: Window,
+  rival_start: Int,
+) -> Bool {
   length = front.spread() - 1
   front.start < rival_start <= front.end
     and (every start in front.start..rival_start {
       not (holds_frame_in(tracks, start, rival_start - 1)
-        and is_open(tracks, start, start + length))
+        and is_open(tracks, timeline, start, start + length))
     })
-    and (every track in tracks {
-      if track.times.size == 0 {
-        rival_start <= track.horizon
-      } else {
-        track.has_frame_in(rival_start, rival_start + length)
-      }
+    and (every camera, track in tracks {
+      not timeline.is_on(camera, front.start)
+        or if track.times.size == 0 {
+          rival_start <= track.horizon
+        } else {
+          track.has_frame_in(rival_start, min(rival_start + length, front.cut - 1))
+        }
     })
     and if front.is_complete { holds_frame_in(tracks, rival_start, rival_start) }
 }
@@ -164,24 +240,48 @@ pub spec fn has_gained(before: [Track], after: [Track], camera: Int, time: Int) 
     and every other, track in after { other == camera or track == before[other] }
 }
 
-pub spec fn has_lost_oldest(before: [Track], after: [Track]) -> Bool {
-  after.size == before.size and every camera, track in after { track.is_end_of(before[camera]) }
+// All that has changed is that this camera will send no frame from before this time.
+pub spec fn has_skipped(before: [Track], after: [Track], camera: Int, time: Int) -> Bool {
+  after.size == before.size
+    and 0 <= camera < after.size
+    and before[camera].horizon <= time
+    and after[camera] == Track { ..before[camera], horizon: time }
+    and every other, track in after { other == camera or track == before[other] }
 }
 
-// Each camera may have lost frames, but not its oldest.
-pub spec fn has_same_oldest(before: [Track], after: [Track]) -> Bool {
+// Each camera may have lost its oldest frames, but none from a later stretch than one that's held.
+pub spec fn has_lost_oldest(before: [Track], after: [Track], timeline: Timeline) -> Bool {
+  after.size == before.size
+    and (every camera, track in after { track.is_end_of(before[camera]) })
+    and every camera, track in before, time in track.times {
+      after[camera].times.has(time) or is_in_first_stretch(after, timeline, time)
+    }
+}
+
+// No frame is held from an earlier stretch than this time's.
+pub spec fn is_in_first_stretch(tracks: [Track], timeline: Timeline, time: Int) -> Bool {
+  every track in tracks, held in track.times { time < timeline.next_cut(held) }
+}
+
+// Each camera may have lost frames, but not its oldest, unless that was later than `until`.
+pub spec fn has_same_oldest(before: [Track], after: [Track], until: Int) -> Bool {
   after.size == before.size and every camera, track in after {
     was = before[camera]
     track.intake() == was.intake()
       and track.times.size <= was.times.size
-      and track.times.first() == was.times.first()
+      and if was.earliest() <= until { track.times.first() == was.times.first() }
   }
 }
 
 // Every frame that could have been in a set within the allowed spread is still held.
-pub spec fn has_kept_chances(before: [Track], after: [Track], max_spread: Int) -> Bool {
+pub spec fn has_kept_chances(
+  before: [Track],
+  after: [Track],
+  timeline: Timeline,
+  max_spread: Int,
+) -> Bool {
   after.size == before.size and every camera, track in before, time in track.times {
-    if has_chance(before, max_spread, time) { after[camera].times.has(time) }
+    if has_chance(before, timeline, max_spread, time) { after[camera].times.has(time) }
   }
 }
 

@@ -116,7 +116,7 @@ pub proof fn stopping_keeps_course(
 
 proof fn live_set_is_open(known: [Track], choice: Choice, to: Int) {
   require choice.has_true_spread() and is_live(known, choice) and choice.end() <= to
-  claim is_open(known, choice.start, to)
+  claim is_open(known, Timeline {}, choice.start, to)
 }
 
 pub proof fn losing_dead_keeps_course(
@@ -127,7 +127,8 @@ pub proof fn losing_dead_keeps_course(
   from: Int,
   to: Int,
 ) {
-  require is_dead(before, max_spread, from, to) and have_lost_zone(before, after, from, to)
+  require is_dead(before, Timeline {}, max_spread, from, to)
+    and have_lost_zone(before, after, from, to)
   require are_in_order(before) and is_on_course(before, max_spread, sent)
   claim is_on_course(after, max_spread, sent)
 
@@ -171,7 +172,9 @@ proof fn passed_set_is_beaten(
   limit: Int,
   choice: Choice,
 ) {
-  require are_in_order(before) and is_front(before, front) and is_beaten(before, front, limit)
+  require are_in_order(before)
+    and is_front(before, Timeline {}, front)
+    and is_beaten(before, Timeline {}, front, limit)
   require are_in_order(after) and have_lost_zone(before, after, 0, limit)
   require choice.has_true_spread() and is_live(before, choice) and not is_live(after, choice)
   claim is_passed(after, choice)
@@ -210,7 +213,9 @@ pub proof fn losing_beaten_keeps_course(
   front: Window,
   limit: Int,
 ) {
-  require are_in_order(before) and is_front(before, front) and is_beaten(before, front, limit)
+  require are_in_order(before)
+    and is_front(before, Timeline {}, front)
+    and is_beaten(before, Timeline {}, front, limit)
   require are_in_order(after) and have_lost_zone(before, after, 0, limit)
   require is_on_course(before, max_spread, sent) and every set in sent { set.is_behind(before) }
   claim is_on_course(after, max_spread, sent)
@@ -273,7 +278,9 @@ proof fn best_set_is_next(
   front: Window,
   best: Choice,
 ) {
-  require are_in_order(known) and is_front(known, front) and not can_improve(known, front)
+  require are_in_order(known)
+    and is_front(known, Timeline {}, front)
+    and not can_improve(known, Timeline {}, front)
   require best.is_oldest_of(known) and best.has_true_spread()
   require best.start == front.start and best.spread == front.spread() <= max_spread
   require streams.fit(known) and streams.accounts_for_all(known, max_spread, sent)
@@ -308,7 +315,9 @@ pub proof fn sending_best_keeps_course(
   front: Window,
   best: Choice,
 ) {
-  require are_in_order(before) and is_front(before, front) and not can_improve(before, front)
+  require are_in_order(before)
+    and is_front(before, Timeline {}, front)
+    and not can_improve(before, Timeline {}, front)
   require best.is_oldest_of(before) and best.has_true_spread()
   require best.start == front.start and best.spread == front.spread() <= max_spread
   require after.size == before.size

@@ -8,48 +8,61 @@ pub proof fn sets_stay_in_order(tracks: [Track], earlier: Choice, later: Choice)
   claim earlier.is_before(later)
 }
 
-pub proof fn wider_is_open(tracks: [Track], from: Int, to: Int, wider_from: Int, wider_to: Int) {
-  claim if is_open(tracks, from, to) and wider_from <= from and to <= wider_to {
-    is_open(tracks, wider_from, wider_to)
+// The front window is open, and nothing in its stretch that ends sooner is.
+pub proof fn front_ends_first(
+  tracks: [Track],
+  timeline: Timeline,
+  front: Window,
+  from: Int,
+  to: Int,
+) {
+  require are_in_order(tracks) and is_front(tracks, timeline, front)
+  require timeline.next_cut(from) == front.cut and from <= max_time
+  claim if is_open(tracks, timeline, from, to) { front.end <= timeline.clip(from, to) }
+  claim if from <= front.start and front.end <= timeline.clip(from, to) {
+    is_open(tracks, timeline, from, to)
   }
 }
 
-// The front window is open, and nothing that ends sooner is.
-pub proof fn front_ends_first(tracks: [Track], front: Window, from: Int, to: Int) {
-  require are_in_order(tracks) and is_front(tracks, front)
-  claim if is_open(tracks, from, to) { front.end <= to }
-  claim if from <= front.start and front.end <= to { is_open(tracks, from, to) }
-}
-
 // Every camera may yet send such a frame a partner.
-pub proof fn recent_frames_have_chances(tracks: [Track], max_spread: Int, latest_horizon: Int) {
-  require max_spread >= 0 and every track in tracks { track.horizon <= latest_horizon }
-  claim all_have_chances(tracks, max_spread, latest_horizon - max_spread, max_time)
+pub proof fn recent_frames_have_chances(
+  tracks: [Track],
+  timeline: Timeline,
+  max_spread: Int,
+  from: Int,
+) {
+  require 0 <= max_spread <= max_time and timeline.next_cut(from) == end_of_time
+  require every track in tracks { track.horizon <= from + max_spread }
+  claim all_have_chances(tracks, timeline, max_spread, from, max_time)
 }
 
 pub proof fn dead_frames_cost_no_chance(
   before: [Track],
   after: [Track],
+  timeline: Timeline,
   max_spread: Int,
   zone: DeadZone,
 ) {
-  require is_dead(before, max_spread, zone.from, zone.to)
+  require is_dead(before, timeline, max_spread, zone.from, zone.to)
   require have_lost_zone(before, after, zone.from, zone.to)
   claim every time in 0..=max_time {
-    if has_chance(before, max_spread, time) { has_chance(after, max_spread, time) }
+    if has_chance(before, timeline, max_spread, time) {
+      has_chance(after, timeline, max_spread, time)
+    }
   }
 }
 
 pub proof fn dead_frames_end_no_wait(
   before: [Track],
   after: [Track],
+  timeline: Timeline,
   max_spread: Int,
   zone: DeadZone,
   window: Window,
 ) {
-  require is_dead(before, max_spread, zone.from, zone.to)
+  require is_dead(before, timeline, max_spread, zone.from, zone.to)
   require have_lost_zone(before, after, zone.from, zone.to) and window.spread() <= max_spread
-  claim if is_worth_waiting(before, window) { is_worth_waiting(after, window) }
+  claim if is_worth_waiting(before, timeline, window) { is_worth_waiting(after, timeline, window) }
 }
 
 // When a camera's oldest frame leaves, its next one is an even nearer partner for all that lies
@@ -57,20 +70,24 @@ pub proof fn dead_frames_end_no_wait(
 pub proof fn old_frames_cost_no_chance(
   before: [Track],
   after: [Track],
+  timeline: Timeline,
   max_spread: Int,
   front: Window?,
   from: Int,
   to: Int,
 ) {
-  require are_in_order(before) and are_in_order(after) and has_lost_oldest(before, after)
-  require is_front(after, front) and if front is some(window) { window.spread() <= max_spread }
-  require all_have_chances(before, max_spread, from, to)
-  claim all_have_chances(after, max_spread, from, to)
+  require are_in_order(before) and are_in_order(after) and has_lost_oldest(before, after, timeline)
+  require is_front(after, timeline, front)
+    and if front is some(window) { window.spread() <= max_spread and window.end < window.cut }
+  require all_have_chances(before, timeline, max_spread, from, to)
+  claim all_have_chances(after, timeline, max_spread, from, to)
 
   if front is some(window) {
-    front_ends_first(after, window, window.start, window.start + max_spread)
+    front_ends_first(after, timeline, window, window.start, window.start + max_spread)
     prove every start in window.start..=max_time {
-      if is_open(before, start, start + max_spread) { is_open(after, start, start + max_spread) }
+      if is_open(before, timeline, start, start + max_spread) {
+        is_open(after, timeline, start, start + max_spread)
+      }
     }
   }
 }
@@ -79,36 +96,61 @@ pub proof fn old_frames_cost_no_chance(
 pub proof fn arrival_strands_only_neighbors(
   before: [Track],
   after: [Track],
+  timeline: Timeline,
   max_spread: Int,
   camera: Int,
   time: Int,
 ) {
   require has_gained(before, after, camera, time) and are_in_order(before) and max_spread >= 0
-  require all_have_chances(before, max_spread, 0, max_time)
-  claim all_have_chances(after, max_spread, 0, before[camera].horizon - max_spread - 1)
-  claim all_have_chances(after, max_spread, after[camera].horizon, max_time)
+  require all_have_chances(before, timeline, max_spread, 0, max_time)
+  claim all_have_chances(after, timeline, max_spread, 0, before[camera].horizon - max_spread - 1)
+  claim all_have_chances(after, timeline, max_spread, after[camera].horizon, max_time)
+}
+
+// Likewise, or near the new cut.
+pub proof fn switch_strands_only_neighbors(
+  before: [Track],
+  after: [Track],
+  was: Timeline,
+  timeline: Timeline,
+  max_spread: Int,
+  camera: Int,
+  time: Int,
+) {
+  require has_skipped(before, after, camera, time) and timeline.has_switched(was, camera, time)
+  require all_have_chances(before, was, max_spread, 0, max_time) and are_in_order(before)
+  claim all_have_chances(after, timeline, max_spread, 0, before[camera].horizon - max_spread - 1)
+  claim all_have_chances(after, timeline, max_spread, time + max_spread, max_time)
+
+  prove every start in -max_spread..=max_time {
+    if (start >= time or start + max_spread < before[camera].horizon)
+        and max_spread >= 0
+        and is_open(before, was, start, start + max_spread) {
+      is_open(after, timeline, start, start + max_spread)
+    }
+  }
 }
 
 // Only other cameras' frames within the allowed spread can have been counting on a frame.
-pub proof fn losing_newest_strands_only_neighbors(
+pub proof fn loss_strands_only_neighbors(
   before: [Track],
   after: [Track],
+  timeline: Timeline,
   max_spread: Int,
   camera: Int,
+  lost: Int,
 ) {
-  require after.size == before.size and 0 <= camera < before.size and before[camera].times.size > 0
-  require after[camera] == before[camera].without_newest()
+  require after.size == before.size and 0 <= camera < before.size
+  require after[camera].has_lost_zone(before[camera], lost, lost + 1)
   require every other, track in after { other == camera or track == before[other] }
-  require all_have_chances(before, max_spread, 0, max_time) and are_in_order(before)
-  claim every time in after[camera].times { has_chance(after, max_spread, time) }
-
-  spec lost = before[camera].times[after[camera].times.size]
-  claim all_have_chances(after, max_spread, 0, lost - max_spread - 1)
-  claim all_have_chances(after, max_spread, lost + max_spread + 1, max_time)
+  require all_have_chances(before, timeline, max_spread, 0, max_time) and are_in_order(before)
+  claim every time in after[camera].times { has_chance(after, timeline, max_spread, time) }
+  claim all_have_chances(after, timeline, max_spread, 0, lost - max_spread - 1)
+  claim all_have_chances(after, timeline, max_spread, lost + max_spread + 1, max_time)
 }
 
-pub proof fn nothing_waits_at_end(tracks: [Track], front: Window) {
+pub proof fn nothing_waits_at_end(tracks: [Track], timeline: Timeline, front: Window) {
   require every track in tracks { track.horizon == end_of_time }
-  require are_in_order(tracks) and is_front(tracks, front) and front.spread() <= max_time
-  claim front.is_complete and not is_worth_waiting(tracks, front)
+  require are_in_order(tracks) and is_front(tracks, timeline, front) and front.spread() <= max_time
+  claim front.is_complete and not is_worth_waiting(tracks, timeline, front)
 }
