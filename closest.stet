@@ -1,5 +1,6 @@
-// Which sets have to come out of a run, given only the times of its frames. Nothing here knows of
-// arrivals or rings, and none of it is compiled. tests/model.tests is its counterpart for tests.
+// Which sets have to come out of a run, given only the times of its frames and its pauses. Nothing
+// here knows of arrivals or rings, and none of it is compiled. tests/model.tests is its counterpart
+// for tests.
 
 part proofs/closest
 
@@ -7,28 +8,40 @@ import ./framesets { max_time }
 import ./lanes { Window, end_of_time }
 import ./timeline { Timeline }
 import ./tracks {
-  Choice, Track, are_in_order, can_improve, has_gained, have_lost_zone, holds_frame_in, is_beaten,
-  is_dead, is_front, is_open,
+  Choice, Track, are_in_order, are_past_switches, can_improve, can_switch, has_gained, has_reached,
+  has_skipped, have_lost_zone, holds_frame_in, is_beaten, is_dead, is_front, is_open, were_on,
 }
 
-// The times of all the frames that each camera takes in a run.
-pub spec data Streams { times: List<List<Int>> }
+// The times of all the frames that each camera takes in a run, and of all its pauses.
+pub spec data Streams { times: List<List<Int>>, timeline: Timeline }
 
-// The frames that have been accepted so far.
-pub spec fn Streams.of(known: [Track]) -> Streams {
-  Streams { times: known.map(track => track.accepted) }
+// The frames that have been accepted so far, and the pauses so far.
+pub spec fn Streams.of(known: [Track], timeline: Timeline) -> Streams {
+  Streams { times: known.map(track => track.accepted), timeline }
 }
 
 // Whether these frames could form a set after those that have been sent.
 spec fn Streams.offers(self, sent: [Choice], choice: Choice) -> Bool {
   choice.has_true_spread()
     and choice.times.size == @times.size
-    and (every camera, time in choice.times { @times[camera].has(time) })
+    and choice.suits(@timeline)
+    and (every camera, entry in choice.times {
+      if entry is some(time) { @times[camera].has(time) }
+    })
     and every set in sent { set.has_earlier_frames(choice) }
 }
 
+// Sets in different stretches can't overlap, so none is beaten from across a cut.
 spec fn beats(rival: Choice, choice: Choice) -> Bool {
   rival.spread < choice.spread and rival.start <= choice.end() and choice.start <= rival.end()
+}
+
+spec fn is_as_early(choice: Choice, other: Choice) -> Bool {
+  choice.start <= other.start
+    and choice.times.size == other.times.size
+    and every camera, entry in choice.times {
+      if entry is some(time) and other.times[camera] is some(other_time) { time <= other_time }
+    }
 }
 
 spec fn Streams.is_unbeaten(self, max_spread: Int, sent: [Choice], choice: Choice) -> Bool {
@@ -42,9 +55,7 @@ spec fn Streams.is_next(self, max_spread: Int, sent: [Choice], choice: Choice) -
   opaque
 
   @is_unbeaten(max_spread, sent, choice) and every other: Choice {
-    if @is_unbeaten(max_spread, sent, other) {
-      every camera, time in choice.times { time <= other.times[camera] }
-    }
+    if @is_unbeaten(max_spread, sent, other) { is_as_early(choice, other) }
   }
 }
 
@@ -58,8 +69,13 @@ pub spec fn Streams.give(self, max_spread: Int, sent: [Choice]) -> Bool {
     and not any choice: Choice { @offers(sent, choice) and choice.spread <= max_spread }
 }
 
+// Whether a run that has gone like this so far might end with these frames and pauses.
+pub spec fn Streams.fit(self, known: [Track], timeline: Timeline, max_spread: Int) -> Bool {
+  @fit_frames(known) and @fit_pauses(known, timeline) and @spare_sets(known, timeline, max_spread)
+}
+
 // Whether these are the frames that have been accepted, along with any that could still be.
-pub spec fn Streams.fit(self, known: [Track]) -> Bool {
+spec fn Streams.fit_frames(self, known: [Track]) -> Bool {
   @times.size == known.size and every camera, track in known {
     (every time in track.accepted { @times[camera].has(time) }) and every time in @times[camera] {
       0 <= time <= max_time and (track.accepted.has(time) or time >= track.horizon)
@@ -67,7 +83,50 @@ pub spec fn Streams.fit(self, known: [Track]) -> Bool {
   }
 }
 
-// So two runs of the same frames have the same sets, however their arrivals were interleaved.
+// Every cut stays. A new pause begins after its camera's frames, and a new end is after all frames.
+spec fn Streams.fit_pauses(self, known: [Track], timeline: Timeline) -> Bool {
+  (every time in 0..=max_time { @timeline.next_cut(time) <= timeline.next_cut(time) })
+    and every camera, track in known, time in 0..=max_time {
+      if @timeline.is_on(camera, time) != timeline.is_on(camera, time) {
+        if timeline.is_on(camera, time) {
+          time >= track.horizon
+        } else {
+          not has_reached(known, time)
+        }
+      }
+    }
+}
+
+// No new cut falls where neither a pause nor a resume could put it.
+spec fn Streams.spare_sets(self, known: [Track], timeline: Timeline, max_spread: Int) -> Bool {
+  opaque
+
+  every from in 0..=max_time {
+    not @pin(known, timeline, max_spread, from, @timeline.next_cut(from))
+  }
+}
+
+// Whether it's too late to end a pause at `cut`, and each camera that's on at `from` has a frame
+// too near it to begin one there.
+spec fn Streams.pin(
+  self,
+  known: [Track],
+  timeline: Timeline,
+  max_spread: Int,
+  from: Int,
+  cut: Int,
+) -> Bool {
+  cut < timeline.next_cut(from)
+    and has_reached(known, cut)
+    and @times.size == known.size
+    and every camera, track in known {
+      if timeline.is_on(camera, from) {
+        any time in @times[camera] { cut - max_spread <= time < max(cut, track.horizon) }
+      }
+    }
+}
+
+// So two runs of the same frames and pauses have the same sets, however those were interleaved.
 pub proof fn frames_decide_sets(streams: Streams, max_spread: Int, one: [Choice], other: [Choice]) {
   require streams.give(max_spread, one) and streams.give(max_spread, other)
   claim one == other

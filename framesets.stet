@@ -18,13 +18,14 @@ part state
 import ./closest {
   Streams, arrival_keeps_course, course_ends_with_all_sets, is_on_course,
   losing_beaten_keeps_course, losing_dead_keeps_course, sending_best_keeps_course,
-  stopping_keeps_course,
+  stopping_keeps_course, switch_keeps_course,
 }
 import ./lanes { DeadZone, FarTime, Lane, Window, end_of_time, lie_in, tracks_of }
 import ./stretches { Stretches }
 import ./timeline { Timeline }
 import ./tracks {
-  Choice, Track, all_have_chances, arrival_strands_only_neighbors, can_forget_before, can_improve,
+  Choice, Track, all_have_chances, are_past_switches, arrival_is_after_set, losses_add_up,
+  switch_is_after_set, were_on, arrival_strands_only_neighbors, can_forget_before, can_improve,
   can_switch, dead_frames_cost_no_chance, dead_frames_end_no_wait, front_ends_first, has_chance,
   has_kept_chances, has_lost_oldest, has_same_oldest, have_lost_zone, held_count, holds_frame_in,
   holds_set_in, is_beaten, is_dead, is_front, is_open, is_worth_waiting,
@@ -278,6 +279,7 @@ pub fn Matcher.expire(edit self, now: Int, edit receiver: any Receiver<Buffer>) 
       and has_lost_oldest(old @state.tracks(), @state.tracks(), @state.timeline())
     decreases held_count(@state.tracks())
 
+    spec held = @state.tracks()
     @state.was_rushed = proof_only(true)
     if window.is_complete {
       @state.emit(window, true, edit receiver)
@@ -285,7 +287,10 @@ pub fn Matcher.expire(edit self, now: Int, edit receiver: any Receiver<Buffer>) 
       @state.give_back_before(window.start + 1, :timed_out, edit receiver)
     }
 
+    spec left = @state.tracks()
     @state.settle(edit receiver)
+    proof losses_add_up(held, left, @state.tracks(), @state.timeline())
+    proof losses_add_up(old @state.tracks(), held, @state.tracks(), @state.timeline())
   }
 
   proof old_frames_cost_no_chance(

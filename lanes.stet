@@ -2,7 +2,7 @@
 import hint
 import ./framesets { RingEnd, Time, max_time }
 import ./ring { Ring }
-import ./stretches { Stretches }
+import ./stretches { Stretches, steady_time_is_plain }
 import ./timeline { Timeline }
 import ./tracks {
   Track, all_have_chances, are_in_order, can_improve, front_ends_first, has_chance, holds_frame_in,
@@ -225,7 +225,11 @@ inline fn window_of<Buffer: Any + Owned>(
   proved require lie_in(tracks_of(lanes), stretches)
 
   window = try window_of_all(lanes, position_in)
-  if stretches.is_steady(window.start) { return window }
+  if stretches.is_steady(window.start) {
+    proof steady_time_is_plain(stretches, window.start)
+    return window
+  }
+
   hint.cold_path()
   in_stretch(lanes, stretches, window, position_in)
 }
@@ -499,12 +503,20 @@ fn latest_open_start<Buffer: Any + Owned>(
   while start >= time - max_spread and stretches.next_cut(start) == cut {
     invariant stretches.known_from <= start <= time
     invariant every later in start + 1..=time {
-      not is_open(known, stretches.timeline, later, later + max_spread)
+      if time < stretches.timeline.next_cut(later) {
+        not is_open(known, stretches.timeline, later, later + max_spread)
+      }
     }
 
     tried = start
     for camera, lane in lanes {
       invariant stretches.known_from <= start <= tried
+      invariant every later in start + 1..=time {
+        if time < stretches.timeline.next_cut(later) {
+          not is_open(known, stretches.timeline, later, later + max_spread)
+        }
+      }
+
       invariant start < tried
         or is_open(known[..camera], stretches.timeline, start, start + max_spread)
 

@@ -17,20 +17,21 @@ type State<Buffer: Any + Owned> {
   // Whether a ring has ever overflowed, or a deadline has passed.
   was_rushed: ProofOnly<Bool> = proof_only(false),
 }
-  // Each set has a frame from every camera, and its true spread, which is within the allowed one.
+  // Each set has its true spread, which is within the allowed one.
   claim every set in @sent {
     set.times.size == @lanes.size and set.has_true_spread() and set.spread <= @max_spread
   }
+  // It lies in one stretch, and has exactly the cameras that are on in it, whatever is paused
+  // later.
+  claim every set in @sent { set.suits(@stretches.timeline) }
   // Sets come out in time order, and no frame is in two.
   claim every later in 0..@sent.size, earlier in 0..later { @sent[earlier].is_before(@sent[later]) }
   claim every set in @sent { set.is_behind(tracks_of(@lanes)) }
   // Unless it was rushed, the sets are the closest ones, whatever arrives from now on.
-  claim @was_rushed or is_on_course(tracks_of(@lanes), @max_spread, @sent)
+  claim @was_rushed or is_on_course(tracks_of(@lanes), @stretches.timeline, @max_spread, @sent)
   claim @set.members.size == @lanes.size
   claim lie_in(tracks_of(@lanes), @stretches)
-  claim every camera, track in tracks_of(@lanes) {
-    @stretches.timeline.latest(camera).time <= track.horizon
-  }
+  claim are_past_switches(tracks_of(@lanes), @stretches.timeline)
   // No stretch is forgotten while a camera could still send a frame from it.
   claim can_forget_before(tracks_of(@lanes), @stretches.timeline, @stretches.known_from)
   claim every track in tracks_of(@lanes) { track.horizon <= @latest_horizon }
@@ -85,6 +86,10 @@ fn State.add(edit self, take frame: Frame<Buffer>, edit receiver: any Receiver<B
   @lanes[camera].push(time, buffer)
   @latest_horizon = max(@latest_horizon, @lanes[camera].horizon)
   spec gained = @tracks()
+  prove every set in @sent { set.is_behind(gained) } by {
+    arrival_is_after_set(old @tracks(), gained, @timeline(), camera, time, set)
+  }
+
   proof arrival_strands_only_neighbors(
     old @tracks(),
     gained,
@@ -94,7 +99,7 @@ fn State.add(edit self, take frame: Frame<Buffer>, edit receiver: any Receiver<B
     time,
   )
   proof if not @was_rushed {
-    arrival_keeps_course(old @tracks(), gained, @max_spread, @sent, camera, time)
+    arrival_keeps_course(old @tracks(), gained, @timeline(), @max_spread, @sent, camera, time)
   }
 
   @settle(edit receiver)
@@ -140,6 +145,10 @@ fn State.switch(edit self, camera: Size, time: FarTime, edit receiver: any Recei
   @stretches.switch(camera, time)
   @latest_horizon = max(@latest_horizon, time)
   spec skipped = @tracks()
+  prove every set in @sent { set.suits(@timeline()) } by {
+    switch_is_after_set(old @tracks(), old @timeline(), @timeline(), @max_spread, camera, time, set)
+  }
+
   proof switch_strands_only_neighbors(
     old @tracks(),
     skipped,
@@ -149,6 +158,19 @@ fn State.switch(edit self, camera: Size, time: FarTime, edit receiver: any Recei
     camera,
     time,
   )
+
+  proof if not @was_rushed {
+    switch_keeps_course(
+      old @tracks(),
+      skipped,
+      old @timeline(),
+      @timeline(),
+      @max_spread,
+      @sent,
+      camera,
+      time,
+    )
+  }
 
   @settle(edit receiver)
   proof {
@@ -213,11 +235,13 @@ fn State.stop(edit self) {
   }
 
   @latest_horizon = end_of_time
-  proof if not @was_rushed { stopping_keeps_course(before, @tracks(), @max_spread, @sent) }
+  proof if not @was_rushed {
+    stopping_keeps_course(before, @tracks(), @timeline(), @max_spread, @sent)
+  }
 }
 
 fn State.finish(take self, edit receiver: any Receiver<Buffer>) {
-  spec streams = Streams.of(@tracks())
+  spec streams = Streams.of(@tracks(), @timeline())
 
   var state = take self
   state.stop()
@@ -227,7 +251,13 @@ fn State.finish(take self, edit receiver: any Receiver<Buffer>) {
   }
 
   proof if not state.was_rushed {
-    course_ends_with_all_sets(streams, state.tracks(), state.max_spread, state.sent)
+    course_ends_with_all_sets(
+      streams,
+      state.tracks(),
+      state.timeline(),
+      state.max_spread,
+      state.sent,
+    )
   }
 
   state.close(proof_only(streams))
@@ -350,7 +380,7 @@ fn State.give_back_zone(edit self, zone: DeadZone, edit receiver: any Receiver<B
 
   proof dead_frames_cost_no_chance(before, @tracks(), @timeline(), @max_spread, zone)
   proof if not @was_rushed {
-    losing_dead_keeps_course(before, @tracks(), @max_spread, @sent, zone.from, zone.to)
+    losing_dead_keeps_course(before, @tracks(), @timeline(), @max_spread, @sent, zone.from, zone.to)
   }
 
   proof if @front is some(front) {
@@ -448,16 +478,27 @@ inline fn State.emit(
   proved require window.fits(@max_spread) and is_forced == can_improve(before, @timeline(), window)
   proved require @was_rushed or not is_forced
   claim has_lost_oldest(before, @tracks(), @timeline())
-  claim every camera, track in @tracks() { track == before[camera].without_oldest(1) }
+  claim every camera, track in @tracks() {
+    track == before[camera].without_oldest(Int(@timeline().is_on(camera, window.start)))
+  }
+
   claim held_count(@tracks()) < held_count(before)
 
   @set.fill(edit @lanes, @stretches.timeline, window, is_forced)
   prove every set in @sent { set.is_before(@set.choice()) } by {
-    sets_stay_in_order(before, set, @set.choice())
+    sets_stay_in_order(before, @timeline(), set, @set.choice())
   }
 
   proof if not @was_rushed {
-    sending_best_keeps_course(before, @tracks(), @max_spread, @sent, window, @set.choice())
+    sending_best_keeps_course(
+      before,
+      @tracks(),
+      @timeline(),
+      @max_spread,
+      @sent,
+      window,
+      @set.choice(),
+    )
   }
 
   @set.lend(edit @sent, edit receiver)
@@ -473,26 +514,30 @@ fn FrameSet.fill(
   spec before = tracks_of(old all_lanes)
 
   proved require @members.size == all_lanes.size and @is_empty()
-  proved require is_front(before, timeline, window)
-    and window.is_complete
-    and window.spread() <= max_time
+  proved require is_front(before, timeline, window) and window.is_complete and window.fits(max_time)
+  proved require were_on(before, timeline)
   claim @members.size == all_lanes.size and @is_full() and @is_forced == is_forced
   claim @start == window.start and @spread == window.spread()
-  claim @choice().is_oldest_of(before) and @choice().has_true_spread()
+  claim @choice().is_oldest_of(before) and @choice().has_true_spread() and @choice().suits(timeline)
   claim @choice().is_behind(tracks_of(all_lanes))
-  claim every camera, track in tracks_of(all_lanes) { track == before[camera].without_oldest(1) }
+  claim every camera, track in tracks_of(all_lanes) {
+    track == before[camera].without_oldest(Int(timeline.is_on(camera, window.start)))
+  }
 
   @start = window.start
   @spread = window.spread()
   @is_forced = is_forced
   for camera in 0..all_lanes.size {
     invariant every at in 0..all_lanes.size {
-      if at < camera {
+      if at < camera and timeline.is_on(at, window.start) {
         all_lanes[at].track() == before[at].without_oldest(1)
+          and @members[at].is_present
           and @members[at].time == before[at].times[0]
           and @members[at].buffer is not none
       } else {
-        all_lanes[at].track() == before[at] and @members[at].buffer is none
+        all_lanes[at].track() == before[at]
+          and @members[at].buffer is none
+          and (at >= camera or not @members[at].is_present)
       }
     }
 
@@ -537,11 +582,15 @@ spec fn FrameSet.is_empty(self) -> Bool {
 }
 
 spec fn FrameSet.is_full(self) -> Bool {
-  every member in @members { member.buffer is not none }
+  every member in @members { (member.buffer is not none) == member.is_present }
 }
 
 spec fn FrameSet.choice(self) -> Choice {
-  Choice { times: @members.map(member => member.time), start: @start, spread: @spread }
+  Choice {
+    times: @members.map(member => if member.is_present { some(Int(member.time)) } else { none }),
+    start: @start,
+    spread: @spread,
+  }
 }
 
 fn State.give_back_before(
@@ -559,6 +608,7 @@ fn State.give_back_before(
       and is_dead(before, @timeline(), @max_spread, front.start, limit)
     :beaten => @front is some(front)
       and is_front(before, @timeline(), front)
+      and front.end < front.cut
       and is_beaten(before, @timeline(), front, limit)
     else => @was_rushed
   }
@@ -581,11 +631,19 @@ fn State.give_back_before(
     })
   }
 
-  proof if not @was_rushed {
-    if reason is :beaten and @front is some(front) {
-      losing_beaten_keeps_course(before, @tracks(), @max_spread, @sent, front, limit)
+  proof if not @was_rushed and @front is some(front) {
+    if reason is :beaten {
+      losing_beaten_keeps_course(before, @tracks(), @timeline(), @max_spread, @sent, front, limit)
     } else {
-      losing_dead_keeps_course(before, @tracks(), @max_spread, @sent, 0, limit)
+      losing_dead_keeps_course(
+        before,
+        @tracks(),
+        @timeline(),
+        @max_spread,
+        @sent,
+        front.start,
+        limit,
+      )
     }
   }
 }

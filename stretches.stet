@@ -43,14 +43,16 @@ internal fn Stretches.new(camera_count: Size) -> Stretches {
   Stretches { cameras: List.filled(camera_count, Pauses.new()) }
 }
 
-internal fn Stretches.is_steady(self, time: Time) -> Bool {
-  claim if result { @timeline.next_cut(time) == end_of_time }
-  claim if result {
-    every camera in 0..@cameras.size { @timeline.is_on(camera, time) }
-  }
+internal fn Stretches.is_steady(self, time: Time) -> Bool { time >= @steady_from }
 
-  proof next_cut_is_first(@timeline, time)
-  time >= @steady_from
+pub proof fn steady_time_is_plain(stretches: Stretches, time: Time) {
+  require stretches.is_steady(time)
+  claim stretches.timeline.next_cut(time) == end_of_time
+  claim every camera in 0..stretches.cameras.size { stretches.timeline.is_on(camera, time) }
+
+  prove every camera in 0..stretches.cameras.size { stretches.timeline.is_on(camera, time) } by {
+    prove not stretches.cameras[camera].is_paused
+  }
 }
 
 internal fn Stretches.is_paused(self, camera: Size) -> Bool {

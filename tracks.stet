@@ -84,6 +84,11 @@ pub spec fn were_on(tracks: [Track], timeline: Timeline) -> Bool {
   every camera, track in tracks, time in track.times { timeline.is_on(camera, time) }
 }
 
+// No camera can send a frame from before its latest switch.
+pub spec fn are_past_switches(tracks: [Track], timeline: Timeline) -> Bool {
+  every camera, track in tracks { timeline.latest(camera).time <= track.horizon }
+}
+
 pub spec fn held_count(tracks: [Track]) -> Int { tracks.sum(track => track.times.size) }
 
 pub spec fn holds_frame_in(tracks: [Track], from: Int, to: Int) -> Bool {
@@ -290,29 +295,49 @@ pub spec fn have_lost_zone(before: [Track], after: [Track], from: Int, to: Int) 
     and every camera, track in after { track.has_lost_zone(before[camera], from, to) }
 }
 
-// The time of one frame from each camera, as a receiver sees them in a set.
-pub spec data Choice { times: List<Int>, start: Int, spread: Int }
+// The time of each camera's frame, as a receiver sees them in a set. An absent camera's is none.
+pub spec data Choice { times: List<Int?>, start: Int, spread: Int }
 
 pub spec fn Choice.end(self) -> Int { @start + @spread }
 
 pub spec fn Choice.has_true_spread(self) -> Bool {
-  @times.has(@start) and @times.has(@end()) and every time in @times { @start <= time <= @end() }
+  (any entry in @times { entry is some(time) and time == @start })
+    and (any entry in @times { entry is some(time) and time == @end() })
+    and every entry in @times {
+      if entry is some(time) { @start <= time <= @end() }
+    }
+}
+
+// It has exactly the cameras that are on at this time.
+pub spec fn Choice.has_cameras_at(self, timeline: Timeline, time: Int) -> Bool {
+  every camera, entry in @times { (entry is not none) == timeline.is_on(camera, time) }
+}
+
+// It lies in one stretch, and has that stretch's cameras.
+pub spec fn Choice.suits(self, timeline: Timeline) -> Bool {
+  @end() < timeline.next_cut(@start) and @has_cameras_at(timeline, @start)
 }
 
 pub spec fn Choice.has_earlier_frames(self, later: Choice) -> Bool {
-  @times.size == later.times.size and every camera, time in @times { time < later.times[camera] }
+  @times.size == later.times.size and every camera, entry in @times {
+    if entry is some(time) and later.times[camera] is some(later_time) { time < later_time }
+  }
 }
 
 pub spec fn Choice.is_before(self, later: Choice) -> Bool {
   @start < later.start and @end() < later.end() and @has_earlier_frames(later)
 }
 
-// Each of its frames is earlier than any that's held or yet to come from that camera.
+// Its frames were accepted. A camera only holds later ones, or if it's absent, ones after the end.
 pub spec fn Choice.is_behind(self, tracks: [Track]) -> Bool {
-  @times.size == tracks.size and every camera, track in tracks { @times[camera] < track.earliest() }
+  @times.size == tracks.size and every camera, track in tracks {
+    (if @times[camera] is some(time) { track.accepted.has(time) })
+      and every held in track.times { (@times[camera] else @end()) < held }
+  }
 }
 
 pub spec fn Choice.is_oldest_of(self, tracks: [Track]) -> Bool {
-  @times.size == tracks.size
-    and every camera, track in tracks { track.times.first() == @times[camera] }
+  @times.size == tracks.size and every camera, track in tracks {
+    if @times[camera] is some(time) { track.times.size > 0 and track.times[0] == time }
+  }
 }

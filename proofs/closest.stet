@@ -20,20 +20,25 @@ proof fn first_sets_agree(
 
 // Each of its frames is held, or is yet to come.
 spec fn is_live(known: [Track], choice: Choice) -> Bool {
-  choice.times.size == known.size and every camera, time in choice.times {
-    known[camera].times.has(time) or time >= known[camera].horizon
+  choice.times.size == known.size and every camera, entry in choice.times {
+    if entry is some(time) {
+      known[camera].times.has(time) or time >= known[camera].horizon
+    }
   }
 }
 
 // It has a frame from before that camera's earliest.
 spec fn is_passed(known: [Track], choice: Choice) -> Bool {
-  choice.times.size == known.size
-    and any camera, time in choice.times { time < known[camera].earliest() }
+  choice.times.size == known.size and any camera, entry in choice.times {
+    entry is some(time) and time < known[camera].earliest()
+  }
 }
 
 // It starts no later than the front window ends.
 spec fn reaches_front(known: [Track], choice: Choice) -> Bool {
-  any track in known { choice.start <= track.earliest() }
+  choice.times.size == known.size and any camera, entry in choice.times {
+    entry is not none and choice.start <= known[camera].earliest()
+  }
 }
 
 // A set that's no longer live was beaten, so it can't be the next. And if it would beat the front
@@ -52,11 +57,16 @@ spec fn Streams.accounts_for_all(self, known: [Track], max_spread: Int, sent: [C
 }
 
 // Whatever arrives from now on, the sets so far are right, and no frame that's needed has gone.
-pub spec fn is_on_course(known: [Track], max_spread: Int, sent: [Choice]) -> Bool {
+pub spec fn is_on_course(
+  known: [Track],
+  timeline: Timeline,
+  max_spread: Int,
+  sent: [Choice],
+) -> Bool {
   opaque
 
   every streams: Streams {
-    if streams.fit(known) {
+    if streams.fit(known, timeline, max_spread) {
       streams.begin_with(max_spread, sent) and streams.accounts_for_all(known, max_spread, sent)
     }
   }
@@ -68,14 +78,21 @@ spec fn has_moved_on(before: [Track], after: [Track]) -> Bool {
 }
 
 // A step that sends no set only has to account for the sets that were live.
-proof fn step_keeps_course(before: [Track], after: [Track], max_spread: Int, sent: [Choice]) {
-  require is_on_course(before, max_spread, sent) and has_moved_on(before, after)
+proof fn step_keeps_course(
+  before: [Track],
+  after: [Track],
+  was: Timeline,
+  timeline: Timeline,
+  max_spread: Int,
+  sent: [Choice],
+) {
+  require is_on_course(before, was, max_spread, sent) and has_moved_on(before, after)
   require every streams: Streams {
-    if streams.fit(after) { streams.fit(before) }
+    if streams.fit(after, timeline, max_spread) { streams.fit(before, was, max_spread) }
   }
 
   require every streams: Streams, choice: Choice {
-    if streams.fit(after)
+    if streams.fit(after, timeline, max_spread)
         and streams.offers(sent, choice)
         and choice.spread <= max_spread
         and is_live(before, choice) {
@@ -83,160 +100,393 @@ proof fn step_keeps_course(before: [Track], after: [Track], max_spread: Int, sen
     }
   }
 
-  claim is_on_course(after, max_spread, sent)
+  claim is_on_course(after, timeline, max_spread, sent)
+}
+
+// Whatever fits what's known now also fitted when less was known.
+proof fn fitted_before(
+  streams: Streams,
+  before: [Track],
+  after: [Track],
+  timeline: Timeline,
+  max_spread: Int,
+) {
+  require streams.fit(after, timeline, max_spread) and streams.fit_frames(before)
+  require every camera, track in before {
+    track.horizon <= after[camera].horizon
+      and every time in track.accepted { after[camera].accepted.has(time) }
+  }
+
+  claim streams.fit(before, timeline, max_spread)
+
+  prove every from in 0..=max_time {
+    not streams.pin(before, timeline, max_spread, from, streams.timeline.next_cut(from))
+  } by {
+    prove not streams.pin(after, timeline, max_spread, from, streams.timeline.next_cut(from))
+  }
+}
+
+proof fn all_fitted_before(before: [Track], after: [Track], timeline: Timeline, max_spread: Int) {
+  require after.size == before.size and every camera, track in before {
+    track.horizon <= after[camera].horizon
+      and (every time in track.accepted { after[camera].accepted.has(time) })
+      and every time in after[camera].accepted { track.accepted.has(time) or time >= track.horizon }
+  }
+
+  claim every streams: Streams {
+    if streams.fit(after, timeline, max_spread) { streams.fit(before, timeline, max_spread) }
+  } by {
+    fitted_before(streams, before, after, timeline, max_spread)
+  }
 }
 
 pub proof fn arrival_keeps_course(
   before: [Track],
   after: [Track],
+  timeline: Timeline,
   max_spread: Int,
   sent: [Choice],
   camera: Int,
   time: Int,
 ) {
   require has_gained(before, after, camera, time) and are_in_order(before)
-  require is_on_course(before, max_spread, sent)
-  claim is_on_course(after, max_spread, sent)
+  require is_on_course(before, timeline, max_spread, sent)
+  claim is_on_course(after, timeline, max_spread, sent)
 
-  step_keeps_course(before, after, max_spread, sent)
+  all_fitted_before(before, after, timeline, max_spread)
+  step_keeps_course(before, after, timeline, timeline, max_spread, sent)
+}
+
+proof fn fitted_before_switch(
+  streams: Streams,
+  before: [Track],
+  after: [Track],
+  was: Timeline,
+  timeline: Timeline,
+  max_spread: Int,
+  camera: Int,
+  time: Int,
+) {
+  require has_skipped(before, after, camera, time) and timeline.has_switched(was, camera, time)
+  require can_switch(before, was, max_spread, camera, time)
+    and streams.fit(after, timeline, max_spread)
+  claim streams.fit(before, was, max_spread)
+
+  prove every from in 0..=max_time {
+    not streams.pin(before, was, max_spread, from, streams.timeline.next_cut(from))
+  } by {
+    cut = streams.timeline.next_cut(from)
+    prove not streams.pin(after, timeline, max_spread, from, cut)
+    prove was.is_on(camera, time) != was.is_paused(camera)
+    prove if streams.pin(before, was, max_spread, from, cut) { cut != time }
+  }
+}
+
+pub proof fn switch_keeps_course(
+  before: [Track],
+  after: [Track],
+  was: Timeline,
+  timeline: Timeline,
+  max_spread: Int,
+  sent: [Choice],
+  camera: Int,
+  time: Int,
+) {
+  require has_skipped(before, after, camera, time) and timeline.has_switched(was, camera, time)
+  require can_switch(before, was, max_spread, camera, time)
+    and is_on_course(before, was, max_spread, sent)
+  require are_in_order(before)
+  claim is_on_course(after, timeline, max_spread, sent)
+
+  prove every streams: Streams {
+    if streams.fit(after, timeline, max_spread) { streams.fit(before, was, max_spread) }
+  } by {
+    fitted_before_switch(streams, before, after, was, timeline, max_spread, camera, time)
+  }
+
+  step_keeps_course(before, after, was, timeline, max_spread, sent)
 }
 
 pub proof fn stopping_keeps_course(
   before: [Track],
   after: [Track],
+  timeline: Timeline,
   max_spread: Int,
   sent: [Choice],
 ) {
   require after == before.map(track => Track { ..track, horizon: end_of_time })
-  require are_in_order(before) and is_on_course(before, max_spread, sent)
-  claim is_on_course(after, max_spread, sent)
+  require are_in_order(before) and is_on_course(before, timeline, max_spread, sent)
+  claim is_on_course(after, timeline, max_spread, sent)
 
-  step_keeps_course(before, after, max_spread, sent)
+  all_fitted_before(before, after, timeline, max_spread)
+  step_keeps_course(before, after, timeline, timeline, max_spread, sent)
 }
 
-proof fn live_set_is_open(known: [Track], choice: Choice, to: Int) {
-  require choice.has_true_spread() and is_live(known, choice) and choice.end() <= to
-  claim is_open(known, Timeline {}, choice.start, to)
+proof fn live_set_is_open(
+  streams: Streams,
+  known: [Track],
+  timeline: Timeline,
+  sent: [Choice],
+  choice: Choice,
+  to: Int,
+) {
+  require streams.fit_frames(known) and streams.fit_pauses(known, timeline)
+  require streams.offers(sent, choice) and is_live(known, choice) and choice.end() <= to
+  claim is_open(known, timeline, choice.start, to)
+    and choice.end() < timeline.next_cut(choice.start)
+
+  prove 0 <= choice.start <= max_time
+}
+
+spec fn have_same_cameras(one: Choice, other: Choice) -> Bool {
+  one.times.size == other.times.size
+    and every camera, entry in one.times { (entry is none) == (other.times[camera] is none) }
+}
+
+proof fn rivals_have_same_cameras(streams: Streams, sent: [Choice], rival: Choice, choice: Choice) {
+  require streams.offers(sent, rival) and streams.offers(sent, choice) and beats(rival, choice)
+  claim have_same_cameras(rival, choice)
+}
+
+// No pause can spoil a set whose cameras have all passed `from`, and whose frames have either been
+// accepted or will be in the stretch that has `from`.
+proof fn pinned_set_suits(
+  streams: Streams,
+  known: [Track],
+  timeline: Timeline,
+  max_spread: Int,
+  from: Int,
+  set: Choice,
+) {
+  require streams.fit(known, timeline, max_spread)
+    and 0 <= from <= set.start
+    and has_reached(known, from)
+  require set.has_true_spread() and set.spread <= max_spread and set.end() < timeline.next_cut(from)
+  require set.times.size == known.size and set.has_cameras_at(timeline, from)
+  require every camera, entry in set.times {
+    if entry is some(time) {
+      streams.times[camera].has(time)
+        and from < known[camera].horizon
+        and time < max(known[camera].horizon, streams.timeline.next_cut(from))
+    }
+  }
+
+  claim set.suits(streams.timeline)
+
+  prove from <= max_time
+  prove not streams.pin(known, timeline, max_spread, from, streams.timeline.next_cut(from))
+  prove set.end() < streams.timeline.next_cut(from)
+  prove set.has_cameras_at(streams.timeline, from)
 }
 
 pub proof fn losing_dead_keeps_course(
   before: [Track],
   after: [Track],
+  timeline: Timeline,
   max_spread: Int,
   sent: [Choice],
   from: Int,
   to: Int,
 ) {
-  require is_dead(before, Timeline {}, max_spread, from, to)
+  require is_dead(before, timeline, max_spread, from, to)
     and have_lost_zone(before, after, from, to)
-  require are_in_order(before) and is_on_course(before, max_spread, sent)
-  claim is_on_course(after, max_spread, sent)
+  require are_in_order(before) and is_on_course(before, timeline, max_spread, sent)
+  claim is_on_course(after, timeline, max_spread, sent)
 
-  prove every choice: Choice {
-    if choice.has_true_spread() and choice.spread <= max_spread and is_live(before, choice) {
+  prove every streams: Streams, choice: Choice {
+    if streams.fit(after, timeline, max_spread)
+        and streams.offers(sent, choice)
+        and choice.spread <= max_spread
+        and is_live(before, choice) {
       is_live(after, choice)
     }
   } by {
-    live_set_is_open(before, choice, choice.start + max_spread)
+    fitted_before(streams, before, after, timeline, max_spread)
+    live_set_is_open(streams, before, timeline, sent, choice, choice.start + max_spread)
   }
 
-  step_keeps_course(before, after, max_spread, sent)
+  all_fitted_before(before, after, timeline, max_spread)
+  step_keeps_course(before, after, timeline, timeline, max_spread, sent)
 }
 
-// Each camera's oldest frame, or this set's where there's none.
+// The oldest frame of each of this set's cameras, or the set's own where there's none.
 spec fn rival_of(known: [Track], choice: Choice) -> Choice {
-  require choice.times.size == known.size and known.size > 0
+  require choice.times.size == known.size and choice.has_true_spread()
   claim result.has_true_spread() and result.times.size == known.size
   claim every camera, track in known {
-    result.times[camera] == (track.times.first() else choice.times[camera])
+    result.times[camera] == oldest_or(track, choice.times[camera])
   }
 
   cameras = range_list(0, known.size)
-  choice_of(cameras.map(camera => known[camera].times.first() else choice.times[camera]))
+  choice_of(cameras.map(camera => oldest_or(known[camera], choice.times[camera])))
 }
 
-spec fn choice_of(times: [Int]) -> Choice {
-  require times.size > 0
-  claim result.times == times and result.has_true_spread()
+spec fn oldest_or(track: Track, entry: Int?) -> Int? {
+  if entry is not none and track.times.size > 0 { track.times[0] } else { entry }
+}
 
-  if times.size == 1 { return Choice { times, start: times[0], spread: 0 } }
+spec fn choice_of(times: [Int?]) -> Choice {
+  claim result.times == times
+  claim result.has_true_spread() or every entry in times { entry is none }
+
+  if times.size == 0 { return Choice { times, start: 0, spread: 0 } }
   rest = choice_of(times[1..])
-  start = min(times[0], rest.start)
-  Choice { times, start, spread: max(times[0], rest.end()) - start }
+  time = times[0] else return Choice { ..rest, times }
+  if not rest.has_true_spread() { return Choice { times, start: time, spread: 0 } }
+  start = min(time, rest.start)
+  Choice { times, start, spread: max(time, rest.end()) - start }
+}
+
+// A set that loses a beaten frame has the front window's cameras, and is at least as wide.
+proof fn passed_set_is_in_front(
+  streams: Streams,
+  known: [Track],
+  timeline: Timeline,
+  sent: [Choice],
+  front: Window,
+  limit: Int,
+  choice: Choice,
+) {
+  require are_in_order(known) and is_front(known, timeline, front) and front.end < front.cut
+  require is_beaten(known, timeline, front, limit)
+  require streams.fit_frames(known) and streams.fit_pauses(known, timeline)
+  require streams.offers(sent, choice) and is_live(known, choice)
+  require holds_frame_in(known, choice.start, min(choice.end(), limit - 1))
+  claim choice.has_cameras_at(timeline, front.start) and has_reached(known, choice.start)
+  claim front.start <= choice.start < limit and choice.end() < front.cut
+  claim choice.spread >= front.spread()
+
+  inside = max(front.start, choice.start)
+  prove inside < limit
+    and inside <= choice.end()
+    and has_reached(known, inside)
+    and inside <= max_time
+  prove every camera, track in known {
+    if timeline.is_on(camera, inside) { inside < track.horizon }
+  }
+
+  prove choice.has_cameras_at(streams.timeline, inside)
+  prove choice.has_cameras_at(timeline, inside)
+  prove choice.has_cameras_at(timeline, front.start)
+  prove front.start <= choice.start
+  live_set_is_open(
+    streams,
+    known,
+    timeline,
+    sent,
+    choice,
+    max(choice.end(), choice.start + front.spread() - 1),
+  )
 }
 
 proof fn passed_set_is_beaten(
   before: [Track],
   after: [Track],
+  timeline: Timeline,
   front: Window,
   limit: Int,
   choice: Choice,
 ) {
   require are_in_order(before)
-    and is_front(before, Timeline {}, front)
-    and is_beaten(before, Timeline {}, front, limit)
-  require are_in_order(after) and have_lost_zone(before, after, 0, limit)
-  require choice.has_true_spread() and is_live(before, choice) and not is_live(after, choice)
-  claim is_passed(after, choice)
-  claim is_live(after, rival_of(after, choice)) and reaches_front(after, rival_of(after, choice))
-  claim beats(rival_of(after, choice), choice)
+    and is_front(before, timeline, front)
+    and is_beaten(before, timeline, front, limit)
+  require are_in_order(after)
+    and have_lost_zone(before, after, 0, limit)
+    and were_on(before, timeline)
+  require choice.has_true_spread() and is_live(before, choice)
+  require choice.has_cameras_at(timeline, front.start) and choice.spread >= front.spread()
+  require front.start <= choice.start < limit and choice.end() < front.cut
 
-  rival = rival_of(after, choice)
-  prove holds_frame_in(before, choice.start, limit - 1) and front.start <= choice.start < limit
-  live_set_is_open(before, choice, choice.end())
-  prove every camera, track in after {
-    if before[camera].times.size > 0 {
-      track.times.size > 0 and limit <= track.times[0] < limit + front.spread()
-    } else {
-      track.times.size == 0
-    }
+  spec rival = rival_of(after, choice)
+  claim is_passed(after, choice) and reaches_front(after, rival) and beats(rival, choice)
+  claim limit <= rival.start and rival.end() < front.cut
+  claim every camera, track in after {
+    if timeline.is_on(camera, front.start) { limit <= track.horizon }
   }
 
-  prove every time in rival.times { limit <= time < limit + choice.spread }
-  prove any time in rival.times { time <= choice.end() }
+  prove every camera, track in after {
+    not timeline.is_on(camera, front.start)
+      or if before[camera].times.size > 0 {
+        track.times.size > 0 and limit <= track.times[0] < min(limit + front.spread(), front.cut)
+      } else {
+        track.times.size == 0 and limit <= track.horizon
+      }
+  }
+
+  prove every entry in rival.times {
+    if entry is some(time) { limit <= time < min(limit + choice.spread, front.cut) }
+  }
+
+  prove rival.start <= choice.end()
 }
 
-proof fn rival_is_offered(streams: Streams, known: [Track], sent: [Choice], choice: Choice) {
-  require known.size > 0
-    and are_in_order(known)
-    and streams.fit(known)
+proof fn rival_is_offered(
+  streams: Streams,
+  known: [Track],
+  timeline: Timeline,
+  max_spread: Int,
+  sent: [Choice],
+  choice: Choice,
+) {
+  require are_in_order(known)
+    and streams.fit(known, timeline, max_spread)
     and streams.offers(sent, choice)
   require every set in sent { set.is_behind(known) }
-  claim streams.offers(sent, rival_of(known, choice))
+  require has_reached(known, choice.start) and choice.has_cameras_at(timeline, choice.start)
+  require every camera, track in known {
+    if timeline.is_on(camera, choice.start) { choice.start < track.horizon }
+  }
+
+  spec rival = rival_of(known, choice)
+
+  require choice.start <= rival.start
+    and rival.end() < timeline.next_cut(choice.start)
+    and rival.spread <= max_spread
+
+  claim streams.offers(sent, rival)
+
+  pinned_set_suits(streams, known, timeline, max_spread, choice.start, rival)
 }
 
 pub proof fn losing_beaten_keeps_course(
   before: [Track],
   after: [Track],
+  timeline: Timeline,
   max_spread: Int,
   sent: [Choice],
   front: Window,
   limit: Int,
 ) {
   require are_in_order(before)
-    and is_front(before, Timeline {}, front)
-    and is_beaten(before, Timeline {}, front, limit)
+    and is_front(before, timeline, front)
+    and is_beaten(before, timeline, front, limit)
+  require were_on(before, timeline) and front.end < front.cut
   require are_in_order(after) and have_lost_zone(before, after, 0, limit)
-  require is_on_course(before, max_spread, sent) and every set in sent { set.is_behind(before) }
-  claim is_on_course(after, max_spread, sent)
+  require is_on_course(before, timeline, max_spread, sent)
+    and every set in sent { set.is_behind(before) }
+  claim is_on_course(after, timeline, max_spread, sent)
 
   prove has_moved_on(before, after)
   prove every streams: Streams, choice: Choice {
-    if streams.fit(after)
+    if streams.fit(after, timeline, max_spread)
         and streams.offers(sent, choice)
+        and choice.spread <= max_spread
         and is_live(before, choice)
         and not is_live(after, choice) {
       streams.accounts_for(after, sent, choice)
     }
   } by {
-    passed_set_is_beaten(before, after, front, limit, choice)
-    rival_is_offered(streams, after, sent, choice)
+    fitted_before(streams, before, after, timeline, max_spread)
+    passed_set_is_in_front(streams, before, timeline, sent, front, limit, choice)
+    passed_set_is_beaten(before, after, timeline, front, limit, choice)
+    rival_is_offered(streams, after, timeline, max_spread, sent, choice)
   }
 
-  step_keeps_course(before, after, max_spread, sent)
+  all_fitted_before(before, after, timeline, max_spread)
+  step_keeps_course(before, after, timeline, timeline, max_spread, sent)
 }
 
-// For any set that starts by `end`, a live one that's at least as tight does too.
+// For any set that starts by `end`, a live one with its cameras that's at least as tight does too.
 proof fn rivals_lead_to_live_set(
   streams: Streams,
   known: [Track],
@@ -246,12 +496,14 @@ proof fn rivals_lead_to_live_set(
   choice: Choice,
 ) {
   require streams.accounts_for_all(known, max_spread, sent)
-    and every track in known { track.earliest() <= end }
+  require choice.times.size == known.size
+    and every camera, entry in choice.times { entry is none or known[camera].earliest() <= end }
   require streams.offers(sent, choice) and choice.spread <= max_spread and choice.start <= end
   decreases choice.spread
   claim any live: Choice {
     streams.offers(sent, live)
       and is_live(known, live)
+      and have_same_cameras(live, choice)
       and live.spread <= choice.spread
       and live.start <= end
   }
@@ -261,44 +513,121 @@ proof fn rivals_lead_to_live_set(
       any live: Choice {
         streams.offers(sent, live)
           and is_live(known, live)
+          and have_same_cameras(live, choice)
           and live.spread <= rival.spread
           and live.start <= end
       }
     }
   } by {
+    rivals_have_same_cameras(streams, sent, rival, choice)
     rivals_lead_to_live_set(streams, known, max_spread, sent, end, rival)
+  }
+}
+
+// Once a stretch has a set, every camera has either passed the earlier stretches or is off in them.
+proof fn oldest_set_is_earliest(
+  streams: Streams,
+  known: [Track],
+  timeline: Timeline,
+  sent: [Choice],
+  front: Window,
+  best: Choice,
+  live: Choice,
+) {
+  require are_in_order(known)
+    and is_front(known, timeline, front)
+    and are_past_switches(known, timeline)
+  require best.is_oldest_of(known) and best.start == front.start and best.suits(timeline)
+  require streams.fit_frames(known) and streams.fit_pauses(known, timeline)
+  require streams.offers(sent, live) and is_live(known, live)
+  claim is_as_early(best, live)
+
+  prove has_reached(known, front.start) and 0 <= live.start <= max_time
+}
+
+// A set that was passed, and can still follow this one, is in a later stretch along with its rival.
+proof fn sending_accounts_for_set(
+  streams: Streams,
+  before: [Track],
+  after: [Track],
+  sent: [Choice],
+  best: Choice,
+  choice: Choice,
+) {
+  require are_in_order(before)
+    and best.is_oldest_of(before)
+    and best.has_true_spread()
+    and best.suits(streams.timeline)
+  require after.size == before.size and every camera, track in after {
+    track == before[camera].without_oldest(Int(best.times[camera] is not none))
+  }
+
+  require streams.offers(sent, choice)
+    and best.has_earlier_frames(choice)
+    and streams.accounts_for(before, sent, choice)
+  claim streams.accounts_for(after, sent + [best], choice)
+
+  if is_live(before, choice) {
+    prove is_live(after, choice)
+  } else {
+    prove has_moved_on(before, after) and not have_same_cameras(best, choice)
+    prove is_passed(after, choice)
+    prove every rival: Choice {
+      if streams.offers(sent, rival) and beats(rival, choice) and reaches_front(before, rival) {
+        streams.offers(sent + [best], rival) and reaches_front(after, rival)
+      }
+    } by {
+      rivals_have_same_cameras(streams, sent, rival, choice)
+      prove best.has_earlier_frames(rival)
+    }
   }
 }
 
 proof fn best_set_is_next(
   streams: Streams,
   known: [Track],
+  timeline: Timeline,
   max_spread: Int,
   sent: [Choice],
   front: Window,
   best: Choice,
 ) {
   require are_in_order(known)
-    and is_front(known, Timeline {}, front)
-    and not can_improve(known, Timeline {}, front)
-  require best.is_oldest_of(known) and best.has_true_spread()
+    and is_front(known, timeline, front)
+    and not can_improve(known, timeline, front)
+  require best.is_oldest_of(known) and best.has_true_spread() and best.suits(timeline)
+  require are_past_switches(known, timeline)
   require best.start == front.start and best.spread == front.spread() <= max_spread
-  require streams.fit(known) and streams.accounts_for_all(known, max_spread, sent)
+  require streams.fit(known, timeline, max_spread)
+    and streams.accounts_for_all(known, max_spread, sent)
   require every set in sent { set.is_behind(known) }
-  claim streams.is_next(max_spread, sent, best)
+  claim streams.is_next(max_spread, sent, best) and best.suits(streams.timeline)
 
+  pinned_set_suits(streams, known, timeline, max_spread, best.start, best)
+  prove streams.offers(sent, best)
   prove every live: Choice {
-    if live.has_true_spread() and is_live(known, live) and live.spread < best.spread {
+    if streams.offers(sent, live)
+        and is_live(known, live)
+        and have_same_cameras(live, best)
+        and live.spread < best.spread {
       live.start > front.end
     }
   } by {
-    live_set_is_open(known, live, live.start + front.spread() - 1)
+    prove live.start >= front.start
+    live_set_is_open(streams, known, timeline, sent, live, live.start + front.spread() - 1)
   }
 
   prove every rival: Choice {
-    if streams.offers(sent, rival) and rival.start <= front.end { rival.spread >= best.spread }
+    if streams.offers(sent, rival) and beats(rival, best) { false }
   } by {
+    rivals_have_same_cameras(streams, sent, rival, best)
     rivals_lead_to_live_set(streams, known, max_spread, sent, front.end, rival)
+  }
+
+  prove every live: Choice {
+    if streams.offers(sent, live) and is_live(known, live) { is_as_early(best, live) }
+  } by {
+    oldest_set_is_earliest(streams, known, timeline, sent, front, best, live)
   }
 
   // Any other unbeaten set is live, so it has no frame that's earlier than these.
@@ -310,45 +639,54 @@ proof fn best_set_is_next(
 pub proof fn sending_best_keeps_course(
   before: [Track],
   after: [Track],
+  timeline: Timeline,
   max_spread: Int,
   sent: [Choice],
   front: Window,
   best: Choice,
 ) {
   require are_in_order(before)
-    and is_front(before, Timeline {}, front)
-    and not can_improve(before, Timeline {}, front)
-  require best.is_oldest_of(before) and best.has_true_spread()
+    and is_front(before, timeline, front)
+    and not can_improve(before, timeline, front)
+  require best.is_oldest_of(before) and best.has_true_spread() and best.suits(timeline)
+  require are_past_switches(before, timeline)
   require best.start == front.start and best.spread == front.spread() <= max_spread
-  require after.size == before.size
-    and every camera, track in after { track == before[camera].without_oldest(1) }
-  require is_on_course(before, max_spread, sent) and every set in sent { set.is_behind(before) }
-  claim is_on_course(after, max_spread, sent + [best])
-
-  prove every choice: Choice {
-    if best.has_earlier_frames(choice) {
-      not is_passed(before, choice) and if is_live(before, choice) { is_live(after, choice) }
-    }
+  require after.size == before.size and every camera, track in after {
+    track == before[camera].without_oldest(Int(best.times[camera] is not none))
   }
 
+  require is_on_course(before, timeline, max_spread, sent)
+    and every set in sent { set.is_behind(before) }
+  claim is_on_course(after, timeline, max_spread, sent + [best])
+
   prove every streams: Streams {
-    if streams.fit(after) {
+    if streams.fit(after, timeline, max_spread) {
       streams.begin_with(max_spread, sent + [best])
         and streams.accounts_for_all(after, max_spread, sent + [best])
     }
   } by {
-    best_set_is_next(streams, before, max_spread, sent, front, best)
+    fitted_before(streams, before, after, timeline, max_spread)
+    best_set_is_next(streams, before, timeline, max_spread, sent, front, best)
+    prove every choice: Choice {
+      if streams.offers(sent + [best], choice) and choice.spread <= max_spread {
+        streams.accounts_for(after, sent + [best], choice)
+      }
+    } by {
+      sending_accounts_for_set(streams, before, after, sent, best, choice)
+    }
   }
 }
 
 pub proof fn course_ends_with_all_sets(
   streams: Streams,
   known: [Track],
+  timeline: Timeline,
   max_spread: Int,
   sent: [Choice],
 ) {
   require every track in known { track.times.size == 0 and track.horizon == end_of_time }
-  require streams.fit(known) and is_on_course(known, max_spread, sent)
+  require streams.fit(known, timeline, max_spread)
+    and is_on_course(known, timeline, max_spread, sent)
   claim streams.give(max_spread, sent)
 
   prove every choice: Choice {

@@ -2,10 +2,60 @@
 
 part of tracks
 
-pub proof fn sets_stay_in_order(tracks: [Track], earlier: Choice, later: Choice) {
-  require earlier.has_true_spread() and earlier.is_behind(tracks)
-  require later.has_true_spread() and later.is_oldest_of(tracks)
+pub proof fn sets_stay_in_order(
+  tracks: [Track],
+  timeline: Timeline,
+  earlier: Choice,
+  later: Choice,
+) {
+  require earlier.has_true_spread() and earlier.suits(timeline) and earlier.is_behind(tracks)
+  require later.has_true_spread() and later.suits(timeline) and later.is_oldest_of(tracks)
   claim earlier.is_before(later)
+
+  prove earlier.start < later.start
+}
+
+pub proof fn arrival_is_after_set(
+  before: [Track],
+  after: [Track],
+  timeline: Timeline,
+  camera: Int,
+  time: Int,
+  set: Choice,
+) {
+  require has_gained(before, after, camera, time) and not timeline.refuses(camera, time)
+  require set.has_true_spread() and set.suits(timeline) and set.is_behind(before)
+  require are_in_order(before)
+  claim set.is_behind(after)
+
+  prove timeline.is_on(camera, set.end()) == timeline.is_on(camera, set.start)
+}
+
+// A set that has come out is never cut, and never gains or loses a camera.
+pub proof fn switch_is_after_set(
+  tracks: [Track],
+  was: Timeline,
+  timeline: Timeline,
+  max_spread: Int,
+  camera: Int,
+  time: Int,
+  set: Choice,
+) {
+  require can_switch(tracks, was, max_spread, camera, time)
+    and timeline.has_switched(was, camera, time)
+  require set.has_true_spread()
+    and set.spread <= max_spread
+    and set.suits(was)
+    and set.is_behind(tracks)
+  claim set.suits(timeline)
+
+  prove was.is_on(camera, set.end()) == was.is_on(camera, set.start)
+  prove set.end() < time
+}
+
+pub proof fn losses_add_up(first: [Track], second: [Track], third: [Track], timeline: Timeline) {
+  require has_lost_oldest(first, second, timeline) and has_lost_oldest(second, third, timeline)
+  claim has_lost_oldest(first, third, timeline)
 }
 
 // The front window is open, and nothing in its stretch that ends sooner is.
