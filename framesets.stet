@@ -26,11 +26,12 @@ import ./timeline { Timeline }
 import ./tracks {
   Choice, Track, all_have_chances, are_past_switches, arrival_is_after_set, losses_add_up,
   switch_is_after_set, were_on, arrival_strands_only_neighbors, can_forget_before, can_improve,
-  can_switch, dead_frames_cost_no_chance, dead_frames_end_no_wait, front_ends_first, has_chance,
-  has_kept_chances, has_lost_oldest, has_same_oldest, have_lost_zone, held_count, holds_frame_in,
-  holds_set_in, is_beaten, is_dead, is_front, is_open, is_worth_waiting,
-  loss_strands_only_neighbors, nothing_waits_at_end, old_frames_cost_no_chance,
-  recent_frames_have_chances, sets_stay_in_order, switch_strands_only_neighbors,
+  can_switch, dead_frames_cost_no_chance, dead_frames_end_no_wait, front_ends_first,
+  front_frame_is_oldest, has_chance, has_kept_chances, has_lost_oldest, has_same_oldest,
+  have_lost_zone, held_count, holds_frame_in, holds_set_in, is_beaten, is_dead, is_front, is_open,
+  is_worth_waiting, loss_strands_only_neighbors, nothing_waits_at_end, old_frames_cost_no_chance,
+  other_frames_keep_chances, is_first_switch, recent_frames_have_chances, sets_stay_in_order,
+  switch_strands_only_neighbors,
 }
 
 // In nanoseconds since 1970, this is in the year 2116. The sum of two times still fits in an Int.
@@ -130,7 +131,7 @@ pub unique type Matcher<Buffer: Any + Owned> { max_wait: Time, state: State<Buff
   claim @state.have_chances(0, max_time)
   // No camera has more frames held than its capacity.
   claim every track in @state.tracks() { track.times.size <= track.capacity }
-  // Only those two calls cut time, or switch a camera.
+  // Only pausing and resuming cut time, or change which cameras are on.
   claim every method except [pause, resume] { @state.timeline() == old @state.timeline() }
   // No call changes the settings.
   claim every method {
@@ -228,7 +229,7 @@ pub fn Matcher.pause(edit self, camera: Size, edit receiver: any Receiver<Buffer
   claim if (old @state.timeline()).is_paused(camera) {
     identical(self, old self)
   } else {
-    @state.has_switched(old @state, camera)
+    @state.has_switched(old @state, camera, 0)
   }
 
   if @state.stretches.is_paused(camera) { return }
@@ -241,7 +242,7 @@ pub fn Matcher.pause(edit self, camera: Size, edit receiver: any Receiver<Buffer
 pub fn Matcher.resume(edit self, camera: Size, time: Time, edit receiver: any Receiver<Buffer>) {
   require camera < @camera_count()
   claim if (old @state.timeline()).is_paused(camera) {
-    @state.has_switched(old @state, camera)
+    @state.has_switched(old @state, camera, time)
   } else {
     identical(self, old self)
   }

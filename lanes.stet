@@ -88,6 +88,8 @@ fn horizon_at(time: FarTime) -> FarTime {
 internal fn Lane.pause_start(self, max_spread: Time) -> FarTime {
   claim result >= @horizon and (result <= max_time or result == end_of_time)
   claim every time in @track().accepted { time + max_spread < result }
+  claim result == @horizon
+    or any time in @track().accepted { min(result - 1, max_time) <= time + max_spread }
 
   if @accepted_until == 0 {
     @horizon
@@ -223,6 +225,18 @@ inline fn window_of<Buffer: Any + Owned>(
 ) -> Window? {
   proved require every lane in lanes { position_in(lane.ring) <= lane.ring.size }
   proved require lie_in(tracks_of(lanes), stretches)
+  claim if result is some(window) {
+    window.first_camera < lanes.size
+      and lanes[window.first_camera].time_at(position_in) == window.start
+      and (every lane in lanes { window.start <= (lane.time_at(position_in) else max_time) })
+      and window.cut == stretches.timeline.next_cut(window.start)
+      and covers(
+        lanes, stretches.timeline, position_in, lanes.size, window.start, window.end,
+        window.is_complete,
+      )
+  } else {
+    every lane in lanes { lane.time_at(position_in) is none }
+  }
 
   window = try window_of_all(lanes, position_in)
   if stretches.is_steady(window.start) {

@@ -5,7 +5,7 @@
 must only panic explicitly
 must terminate
 
-import ./framesets { Frame, FrameSet, Matcher, Reason, Receiver }
+import ./framesets { Frame, FrameSet, Matcher, Reason, Receiver, Time }
 
 // What a call does with memory depends on its receiver too, so those claims are made for one that
 // doesn't use the heap itself.
@@ -14,13 +14,13 @@ pub data Latest { spread: Int = 0, buffer: u64 = 0 }
 pub Latest is Receiver<u64> {
   fn matched(edit self, edit set: FrameSet<u64>) {
     @spread = set.spread
-    @buffer = set.keep(0).buffer
+    if set.has(0) { @buffer = set.keep(0).buffer }
   }
 
   fn give_back(edit self, take frame: Frame<u64>, _reason: Reason) { @buffer = frame.buffer }
 }
 
-// Every call that's made between creating a matcher and finishing it.
+// Every call that's made between creating a matcher and finishing it, apart from the two below.
 pub fn handle_arrival(
   edit matcher: Matcher<u64>,
   take frame: Frame<u64>,
@@ -33,4 +33,12 @@ pub fn handle_arrival(
 
   matcher.push(frame, edit latest, now)
   if matcher.deadline() is some(deadline) { matcher.expire(deadline, edit latest) }
+}
+
+// These may allocate. They're called here so that this file's proofs cover them too.
+pub fn pause_until(edit matcher: Matcher<u64>, camera: Size, time: Time, edit latest: Latest) {
+  require camera < matcher.camera_count()
+
+  matcher.pause(camera, edit latest)
+  matcher.resume(camera, time, edit latest)
 }

@@ -56,13 +56,16 @@ spec fn State.have_chances(self, from: Int, to: Int) -> Bool {
   all_have_chances(@tracks(), @timeline(), @max_spread, from, to)
 }
 
-// This camera's pause has begun or ended, and that has rushed nothing and accepted no frame.
-spec fn State.has_switched(self, before: State<Buffer>, camera: Int) -> Bool {
-  @timeline().has_switched(before.timeline(), camera, @timeline().latest(camera).time)
+// This camera's pause has begun or ended as soon as it could from this time on, and that has
+// rushed nothing and accepted no frame.
+spec fn State.has_switched(self, before: State<Buffer>, camera: Int, from: Int) -> Bool {
+  cut = @timeline().latest(camera).time
+  @timeline().has_switched(before.timeline(), camera, cut)
+    and is_first_switch(before.tracks(), before.timeline(), @max_spread, camera, from, cut)
     and @was_rushed == before.was_rushed
     and @tracks().size == before.tracks().size
     and every at, was in before.tracks() {
-      horizon = if at == camera { @timeline().latest(camera).time } else { was.horizon }
+      horizon = if at == camera { cut } else { was.horizon }
       @tracks()[at].intake() == Track { ..was.intake(), horizon }
     }
 }
@@ -137,7 +140,7 @@ fn State.switch(edit self, camera: Size, time: FarTime, edit receiver: any Recei
   proved require can_switch(@tracks(), @timeline(), @max_spread, camera, time)
   proved require @have_chances(0, max_time)
   claim @lanes.size == old @lanes.size and @is_settled() and @have_chances(0, max_time)
-  claim @has_switched(old self, camera) and @timeline().latest(camera).time == time
+  claim @has_switched(old self, camera, time) and @timeline().latest(camera).time == time
   claim every at, track in @tracks() { track.times.size <= (old @tracks())[at].times.size }
 
   horizon = @lanes[camera].horizon
@@ -345,7 +348,9 @@ inline fn State.give_back_unmatched(
 
     decreases last - unchecked
 
+    spec held = @tracks()
     @give_back_zone(zone, edit receiver)
+    proof other_frames_keep_chances(held, @tracks(), @timeline(), @max_spread, zone, last + 1)
     unchecked = zone.to
   }
 }
@@ -425,9 +430,14 @@ fn State.make_room(edit self, camera: Size, edit receiver: any Receiver<Buffer>)
     return
   } else {
     receiver.give_back(pop(edit @lanes, camera), :overflow)
+    prove @tracks()[camera] == before[camera].without_oldest(1)
+    proof front_frame_is_oldest(before, @tracks(), @timeline(), front, camera)
   }
 
+  spec left = @tracks()
+  prove has_lost_oldest(before, left, @timeline())
   @settle(edit receiver)
+  proof losses_add_up(before, left, @tracks(), @timeline())
   proof old_frames_cost_no_chance(before, @tracks(), @timeline(), @max_spread, @front, 0, max_time)
 }
 

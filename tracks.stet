@@ -117,6 +117,23 @@ pub spec fn can_switch(
     }
 }
 
+// Whether `cut` is the first time at which the camera can switch, and that isn't before `from`
+// or its horizon. It's end_of_time if no frame could be that late.
+pub spec fn is_first_switch(
+  tracks: [Track],
+  timeline: Timeline,
+  max_spread: Int,
+  camera: Int,
+  from: Int,
+  cut: Int,
+) -> Bool {
+  sooner = min(cut - 1, max_time)
+  can_switch(tracks, timeline, max_spread, camera, cut)
+    and cut >= max(from, tracks[camera].horizon)
+    and (sooner < max(from, tracks[camera].horizon)
+      or not can_switch(tracks, timeline, max_spread, camera, sooner))
+}
+
 // Whether no frame from before this time can be accepted any more, even after a resume.
 pub spec fn can_forget_before(tracks: [Track], timeline: Timeline, time: Int) -> Bool {
   every camera, track in tracks {

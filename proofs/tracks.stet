@@ -58,6 +58,20 @@ pub proof fn losses_add_up(first: [Track], second: [Track], third: [Track], time
   claim has_lost_oldest(first, third, timeline)
 }
 
+pub proof fn front_frame_is_oldest(
+  before: [Track],
+  after: [Track],
+  timeline: Timeline,
+  front: Window,
+  camera: Int,
+) {
+  require are_in_order(before) and is_front(before, timeline, front) and front.end < front.cut
+  require after.size == before.size and 0 <= camera < before.size and before[camera].times.size > 0
+  require timeline.is_on(camera, front.start) and after[camera] == before[camera].without_oldest(1)
+  require every other, track in after { other == camera or track == before[other] }
+  claim has_lost_oldest(before, after, timeline)
+}
+
 // The front window is open, and nothing in its stretch that ends sooner is.
 pub proof fn front_ends_first(
   tracks: [Track],
@@ -100,6 +114,24 @@ pub proof fn dead_frames_cost_no_chance(
       has_chance(after, timeline, max_spread, time)
     }
   }
+}
+
+pub proof fn other_frames_keep_chances(
+  before: [Track],
+  after: [Track],
+  timeline: Timeline,
+  max_spread: Int,
+  zone: DeadZone,
+  recent: Int,
+) {
+  require is_dead(before, timeline, max_spread, zone.from, zone.to)
+  require have_lost_zone(before, after, zone.from, zone.to) and are_in_order(before)
+  require all_have_chances(before, timeline, max_spread, 0, zone.from - 1)
+  require all_have_chances(before, timeline, max_spread, recent, max_time)
+  claim all_have_chances(after, timeline, max_spread, 0, zone.to - 1)
+  claim all_have_chances(after, timeline, max_spread, recent, max_time)
+
+  dead_frames_cost_no_chance(before, after, timeline, max_spread, zone)
 }
 
 pub proof fn dead_frames_end_no_wait(
