@@ -2,7 +2,7 @@
 import hint
 import ./framesets { RingEnd, Time, max_time }
 import ./ring { Ring }
-import ./stretches { Stretches, steady_time_is_plain }
+import ./stretches { Stretches }
 import ./timeline { Timeline }
 import ./tracks {
   Track, all_have_chances, are_in_order, can_improve, front_ends_first, has_chance, holds_frame_in,
@@ -239,10 +239,7 @@ inline fn window_of<Buffer: Any + Owned>(
   }
 
   window = try window_of_all(lanes, position_in)
-  if stretches.is_steady(window.start) {
-    proof steady_time_is_plain(stretches, window.start)
-    return window
-  }
+  if stretches.is_steady(window.start) { return window }
 
   hint.cold_path()
   in_stretch(lanes, stretches, window, position_in)
@@ -324,9 +321,6 @@ fn window_of_all<Buffer: Any + Owned>(
   var start = end_of_time, end = 0, is_complete = true, first_camera = 0
   for camera, lane in lanes {
     invariant every at in 0..camera { start <= (lanes[at].time_at(position_in) else end_of_time) }
-    invariant every at in 0..camera {
-      (lanes[at].time_at(position_in) else lanes[at].horizon) <= end
-    }
 
     invariant if camera == 0 {
       end == 0
@@ -516,11 +510,6 @@ fn latest_open_start<Buffer: Any + Owned>(
   var start = time
   while start >= time - max_spread and stretches.next_cut(start) == cut {
     invariant stretches.known_from <= start <= time
-    invariant every later in start + 1..=time {
-      if time < stretches.timeline.next_cut(later) {
-        not is_open(known, stretches.timeline, later, later + max_spread)
-      }
-    }
 
     tried = start
     for camera, lane in lanes {

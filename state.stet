@@ -322,14 +322,12 @@ inline fn State.give_back_unmatched(
 
   front = @front else return
 
-  // A frame has a chance if it's near the front window, which is within the allowed spread, or so
-  // recent that every camera may yet send it a partner.
+  // A frame has a chance if it's near the front window and in its stretch, or so recent that every
+  // camera may yet send it a partner, with no cut between them.
   recent = max(@latest_horizon - @max_spread, @stretches.latest_cut)
   last = min(to, recent - 1)
   var unchecked = max(from, min(front.start + @max_spread + 1, front.cut))
-  prove @have_chances(0, min(front.start + @max_spread, front.cut - 1)) by {
-    front_ends_first(@tracks(), @timeline(), front, front.start, front.start + @max_spread)
-  }
+  prove @have_chances(0, min(front.start + @max_spread, front.cut - 1))
 
   proof recent_frames_have_chances(@tracks(), @timeline(), @max_spread, recent)
 
@@ -338,6 +336,8 @@ inline fn State.give_back_unmatched(
     invariant @is_settled()
       and unchecked > front.end
       and has_same_oldest(old @tracks(), @tracks(), front.end)
+
+    // Only the frames in unchecked..=last are still in doubt.
     invariant @have_chances(0, unchecked - 1) and @have_chances(last + 1, max_time)
     invariant has_kept_chances(old @tracks(), @tracks(), @timeline(), @max_spread)
     invariant every time in 0..=max_time {

@@ -45,16 +45,6 @@ internal fn Stretches.new(camera_count: Size) -> Stretches {
 
 internal fn Stretches.is_steady(self, time: Time) -> Bool { time >= @steady_from }
 
-pub proof fn steady_time_is_plain(stretches: Stretches, time: Time) {
-  require stretches.is_steady(time)
-  claim stretches.timeline.next_cut(time) == end_of_time
-  claim every camera in 0..stretches.cameras.size { stretches.timeline.is_on(camera, time) }
-
-  prove every camera in 0..stretches.cameras.size { stretches.timeline.is_on(camera, time) } by {
-    prove not stretches.cameras[camera].is_paused
-  }
-}
-
 internal fn Stretches.is_paused(self, camera: Size) -> Bool {
   proved require camera < @cameras.size
   claim result == @timeline.is_paused(camera)
@@ -92,15 +82,12 @@ internal fn Stretches.next_cut(self, time: Time) -> FarTime {
 
   var cut = end_of_time
   for camera, own in @cameras {
-    invariant cut >= @timeline.next_cut(time)
     invariant every switch in @timeline.switches {
       switch.camera >= camera or not (time < switch.time < cut)
     }
 
     prove every switch in @timeline.switches {
       if switch.camera == camera and switch.time > time { own.has_cut(switch.time) }
-    } by {
-      prove @timeline.has_cut(camera, switch.time)
     }
 
     cut = min(cut, own.next(time).cut_after(time))
@@ -117,7 +104,6 @@ internal fn Stretches.switch(edit self, camera: Size, time: FarTime) {
 
   spec switch = Switch { camera, time, is_on: @timeline.is_paused(camera) }
   @timeline = proof_only(Timeline { switches: @timeline.switches + [switch] })
-  prove @timeline.has_switched(old @timeline, camera, time)
   @cameras[camera].switch(time)
   @latest_cut = max(@latest_cut, time)
   @steady_from = if @cameras.any(own => own.is_paused) { end_of_time } else { @latest_cut }
@@ -129,9 +115,5 @@ internal fn Stretches.forget_before(edit self, time: FarTime) {
   claim @timeline == old @timeline and @cameras.size == old @cameras.size
 
   @known_from = proof_only(max(@known_from, time))
-  for edit own in @cameras {
-    invariant every camera, each in @cameras { agrees(each, @timeline, camera, @known_from) }
-
-    own.forget_before(time)
-  }
+  for edit own in @cameras { own.forget_before(time) }
 }

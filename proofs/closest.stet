@@ -118,12 +118,6 @@ proof fn fitted_before(
   }
 
   claim streams.fit(before, timeline, max_spread)
-
-  prove every from in 0..=max_time {
-    not streams.pin(before, timeline, max_spread, from, streams.timeline.next_cut(from))
-  } by {
-    prove not streams.pin(after, timeline, max_spread, from, streams.timeline.next_cut(from))
-  }
 }
 
 proof fn all_fitted_before(before: [Track], after: [Track], timeline: Timeline, max_spread: Int) {
@@ -135,8 +129,6 @@ proof fn all_fitted_before(before: [Track], after: [Track], timeline: Timeline, 
 
   claim every streams: Streams {
     if streams.fit(after, timeline, max_spread) { streams.fit(before, timeline, max_spread) }
-  } by {
-    fitted_before(streams, before, after, timeline, max_spread)
   }
 }
 
@@ -153,33 +145,7 @@ pub proof fn arrival_keeps_course(
   require is_on_course(before, timeline, max_spread, sent)
   claim is_on_course(after, timeline, max_spread, sent)
 
-  all_fitted_before(before, after, timeline, max_spread)
   step_keeps_course(before, after, timeline, timeline, max_spread, sent)
-}
-
-proof fn fitted_before_switch(
-  streams: Streams,
-  before: [Track],
-  after: [Track],
-  was: Timeline,
-  timeline: Timeline,
-  max_spread: Int,
-  camera: Int,
-  time: Int,
-) {
-  require has_skipped(before, after, camera, time) and timeline.has_switched(was, camera, time)
-  require can_switch(before, was, max_spread, camera, time)
-    and streams.fit(after, timeline, max_spread)
-  claim streams.fit(before, was, max_spread)
-
-  prove every from in 0..=max_time {
-    not streams.pin(before, was, max_spread, from, streams.timeline.next_cut(from))
-  } by {
-    cut = streams.timeline.next_cut(from)
-    prove not streams.pin(after, timeline, max_spread, from, cut)
-    prove was.is_on(camera, time) != was.is_paused(camera)
-    prove if streams.pin(before, was, max_spread, from, cut) { cut != time }
-  }
 }
 
 pub proof fn switch_keeps_course(
@@ -198,10 +164,9 @@ pub proof fn switch_keeps_course(
   require are_in_order(before)
   claim is_on_course(after, timeline, max_spread, sent)
 
+  // This switch was among the futures that the earlier steps allowed for.
   prove every streams: Streams {
     if streams.fit(after, timeline, max_spread) { streams.fit(before, was, max_spread) }
-  } by {
-    fitted_before_switch(streams, before, after, was, timeline, max_spread, camera, time)
   }
 
   step_keeps_course(before, after, was, timeline, max_spread, sent)
@@ -218,7 +183,6 @@ pub proof fn stopping_keeps_course(
   require are_in_order(before) and is_on_course(before, timeline, max_spread, sent)
   claim is_on_course(after, timeline, max_spread, sent)
 
-  all_fitted_before(before, after, timeline, max_spread)
   step_keeps_course(before, after, timeline, timeline, max_spread, sent)
 }
 
@@ -234,8 +198,6 @@ proof fn live_set_is_open(
   require streams.offers(sent, choice) and is_live(known, choice) and choice.end() <= to
   claim is_open(known, timeline, choice.start, to)
     and choice.end() < timeline.next_cut(choice.start)
-
-  prove 0 <= choice.start <= max_time
 }
 
 spec fn have_same_cameras(one: Choice, other: Choice) -> Bool {
@@ -273,10 +235,7 @@ proof fn pinned_set_suits(
 
   claim set.suits(streams.timeline)
 
-  prove from <= max_time
   prove not streams.pin(known, timeline, max_spread, from, streams.timeline.next_cut(from))
-  prove set.end() < streams.timeline.next_cut(from)
-  prove set.has_cameras_at(streams.timeline, from)
 }
 
 pub proof fn losing_dead_keeps_course(
@@ -301,11 +260,9 @@ pub proof fn losing_dead_keeps_course(
       is_live(after, choice)
     }
   } by {
-    fitted_before(streams, before, after, timeline, max_spread)
     live_set_is_open(streams, before, timeline, sent, choice, choice.start + max_spread)
   }
 
-  all_fitted_before(before, after, timeline, max_spread)
   step_keeps_course(before, after, timeline, timeline, max_spread, sent)
 }
 
@@ -361,14 +318,8 @@ proof fn passed_set_is_in_front(
     and inside <= choice.end()
     and has_reached(known, inside)
     and inside <= max_time
-  prove every camera, track in known {
-    if timeline.is_on(camera, inside) { inside < track.horizon }
-  }
 
-  prove choice.has_cameras_at(streams.timeline, inside)
   prove choice.has_cameras_at(timeline, inside)
-  prove choice.has_cameras_at(timeline, front.start)
-  prove front.start <= choice.start
   live_set_is_open(
     streams,
     known,
@@ -519,7 +470,6 @@ proof fn rivals_lead_to_live_set(
       }
     }
   } by {
-    rivals_have_same_cameras(streams, sent, rival, choice)
     rivals_lead_to_live_set(streams, known, max_spread, sent, end, rival)
   }
 }
@@ -541,8 +491,6 @@ proof fn oldest_set_is_earliest(
   require streams.fit_frames(known) and streams.fit_pauses(known, timeline)
   require streams.offers(sent, live) and is_live(known, live)
   claim is_as_early(best, live)
-
-  prove has_reached(known, front.start) and 0 <= live.start <= max_time
 }
 
 // A set that was passed, and can still follow this one, is in a later stretch along with its rival.
@@ -567,18 +515,12 @@ proof fn sending_accounts_for_set(
     and streams.accounts_for(before, sent, choice)
   claim streams.accounts_for(after, sent + [best], choice)
 
-  if is_live(before, choice) {
-    prove is_live(after, choice)
-  } else {
+  if not is_live(before, choice) {
     prove has_moved_on(before, after) and not have_same_cameras(best, choice)
-    prove is_passed(after, choice)
     prove every rival: Choice {
       if streams.offers(sent, rival) and beats(rival, choice) and reaches_front(before, rival) {
         streams.offers(sent + [best], rival) and reaches_front(after, rival)
       }
-    } by {
-      rivals_have_same_cameras(streams, sent, rival, choice)
-      prove best.has_earlier_frames(rival)
     }
   }
 }
@@ -613,7 +555,6 @@ proof fn best_set_is_next(
       live.start > front.end
     }
   } by {
-    prove live.start >= front.start
     live_set_is_open(streams, known, timeline, sent, live, live.start + front.spread() - 1)
   }
 

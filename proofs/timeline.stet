@@ -51,8 +51,6 @@ pub proof fn switch_is_latest(
     switch = Switch { camera, time: cut, is_on: before.is_paused(camera) }
     after.latest(other) == if other == camera { switch } else { before.latest(other) }
   }
-
-  if after.has_switched(before, camera, cut) { prove after.without_last() == before }
 }
 
 pub proof fn switch_makes_cut(before: Timeline, after: Timeline, camera: Int, cut: Int, time: Int) {
@@ -61,8 +59,6 @@ pub proof fn switch_makes_cut(before: Timeline, after: Timeline, camera: Int, cu
     after.next_cut(time)
       == if time < cut < before.next_cut(time) { cut } else { before.next_cut(time) }
   }
-
-  if after.has_switched(before, camera, cut) { prove after.without_last() == before }
 }
 
 pub proof fn switch_holds_from_cut(
@@ -82,6 +78,4 @@ pub proof fn switch_holds_from_cut(
         before.is_on(other, time)
       }
   }
-
-  if after.has_switched(before, camera, cut) { prove after.without_last() == before }
 }

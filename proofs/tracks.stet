@@ -11,8 +11,6 @@ pub proof fn sets_stay_in_order(
   require earlier.has_true_spread() and earlier.suits(timeline) and earlier.is_behind(tracks)
   require later.has_true_spread() and later.suits(timeline) and later.is_oldest_of(tracks)
   claim earlier.is_before(later)
-
-  prove earlier.start < later.start
 }
 
 pub proof fn arrival_is_after_set(
@@ -50,7 +48,6 @@ pub proof fn switch_is_after_set(
   claim set.suits(timeline)
 
   prove was.is_on(camera, set.end()) == was.is_on(camera, set.start)
-  prove set.end() < time
 }
 
 pub proof fn losses_add_up(first: [Track], second: [Track], third: [Track], timeline: Timeline) {
@@ -203,14 +200,6 @@ pub proof fn switch_strands_only_neighbors(
   require all_have_chances(before, was, max_spread, 0, max_time) and are_in_order(before)
   claim all_have_chances(after, timeline, max_spread, 0, before[camera].horizon - max_spread - 1)
   claim all_have_chances(after, timeline, max_spread, time + max_spread, max_time)
-
-  prove every start in -max_spread..=max_time {
-    if (start >= time or start + max_spread < before[camera].horizon)
-        and max_spread >= 0
-        and is_open(before, was, start, start + max_spread) {
-      is_open(after, timeline, start, start + max_spread)
-    }
-  }
 }
 
 // Only other cameras' frames within the allowed spread can have been counting on a frame.
