@@ -1,5 +1,5 @@
 // Worked examples of pausing a camera while the others go on.
-import framesets { Camera, Matcher, max_time }
+import framesets { Camera, Matcher, RingEnd, max_time }
 import ./rig { Buffer, Matched, Returned, Rig, absent, cameras }
 
 fn matcher_of(settings: [Camera]) -> Matcher<Buffer> {
@@ -117,6 +117,37 @@ test "a full ring doesn't force out a set that lacks its camera" {
   matcher.expire(150, edit rig)
   expect rig.sets == [Matched { times: [100, 104, absent], is_forced: true }]
   expect matcher.deadline() == 170
+  matcher.finish(edit rig)
+}
+
+test "a cut gives back the frames on both its sides, while an earlier set waits for a late camera" {
+  var rig = Rig {}, matcher = matcher_of(cameras(4, min_interval: 10))
+  rig.send(edit matcher, 0, [98, 109])
+  rig.send(edit matcher, 1, [99, 112])
+  rig.send(edit matcher, 2, [100])
+  expect rig.returned == []
+  matcher.pause(2, edit rig)
+  expect rig.returned_as(:unmatched) == [(0, 109), (1, 112)]
+  rig.send(edit matcher, 3, [100])
+  expect rig.sets == unforced([[98, 99, 100, 100]])
+  matcher.finish(edit rig)
+}
+
+test "an overflow in a later stretch gives back the frame that it strands there" {
+  (loses, lost) = each((RingEnd.oldest, 110), (RingEnd.newest, 120))
+  settings = cameras(3, min_interval: 10) + [Camera { capacity: 1, min_interval: 10, loses }]
+  var rig = Rig {}, matcher = matcher_of(settings)
+  for camera in 2..4 {
+    matcher.pause(camera, edit rig)
+    matcher.resume(camera, 110, edit rig)
+  }
+
+  rig.send(edit matcher, 0, [100])
+  for camera in 2..4 { rig.send(edit matcher, camera, [110, 120]) }
+  expect rig.returned == [
+    Returned { camera: 3, time: lost, reason: :overflow },
+    Returned { camera: 2, time: lost, reason: :unmatched },
+  ]
   matcher.finish(edit rig)
 }
 
