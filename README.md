@@ -1,5 +1,5 @@
 # framesets
-A Stet package that groups the frames of unsynchronized cameras by time. The cameras may run at different rates, drop frames and deliver them late. It holds their buffer handles in short rings, forms sets with one frame from each camera, and gives the other buffers back as early as it can. It never sees a pixel, reads a clock or waits.
+A Stet package that groups the frames of unsynchronized cameras by time. The cameras may run at different rates, drop frames and deliver them late. It holds their buffer handles in short rings, forms sets with one frame from each camera, and gives the other buffers back as early as it can. A camera can be paused while the others go on. It never sees a pixel, reads a clock or waits.
 
 Add it with `stet add PATH_TO_THIS_FOLDER lab/framesets`.
 
@@ -11,7 +11,11 @@ data Microscope {}
 
 Microscope is Receiver<Int> {
   fn matched(edit self, edit set: FrameSet<Int>) {
-    Console.print("buffers {set.buffer(0)} and {set.buffer(1)} are {set.spread} ms apart")
+    if set.has(1) {
+      Console.print("buffers {set.buffer(0)} and {set.buffer(1)} are {set.spread} ms apart")
+    } else {
+      Console.print("buffer {set.buffer(0)} was taken while camera 1 was off")
+    }
   }
 
   fn give_back(edit self, take frame: Frame<Int>, reason: Reason) {
@@ -28,6 +32,11 @@ fn main() {
   matcher.push(Frame { camera: 1, time: 108, buffer: 3 }, edit microscope, now: 115)
   matcher.push(Frame { camera: 0, time: 140, buffer: 4 }, edit microscope, now: 141)
   matcher.expire(190, edit microscope)
+
+  // Camera 1 has been switched off, and will be on again at 300.
+  matcher.pause(1, edit microscope)
+  matcher.push(Frame { camera: 0, time: 200, buffer: 5 }, edit microscope, now: 201)
+  matcher.resume(1, 300, edit microscope)
   matcher.finish(edit microscope)
 }
 ```
@@ -37,8 +46,10 @@ buffers 2 and 3 are 2 ms apart
 buffer 2 goes back to camera 0: used
 buffer 3 goes back to camera 1: used
 buffer 4 goes back to camera 0: timed_out
+buffer 5 was taken while camera 1 was off
+buffer 5 goes back to camera 0: used
 ```
-demo/main.stet runs a simulated microscope, with a loop that keeps to the deadlines. Build it with `stet build demo/main.stet -o tmp/demo`, and run `tmp/demo`.
+demo/main.stet runs a simulated microscope, with a loop that keeps to the deadlines and a channel that's paused for a while. Build it with `stet build demo/main.stet -o tmp/demo`, and run `tmp/demo`.
 
 ## The calls
 | Call | What it does |
@@ -48,9 +59,11 @@ demo/main.stet runs a simulated microscope, with a loop that keeps to the deadli
 | `push(frame, receiver, now)` | Takes a frame, and tells the receiver of every set and buffer that this decides. `now` can be left out. |
 | `deadline()` | Says when to call `expire`, or none if nothing is held. |
 | `expire(now, receiver)` | Stops waiting for frames that were taken `max_wait` or more before `now`. |
+| `pause(camera, receiver)` | Lets the others go on without a camera, once its last frame has been pushed. |
+| `resume(camera, time, receiver)` | Ends its pause, from `time` if it can. |
 | `finish(receiver)` | Sends out the waiting sets and gives back the rest. Code that could skip it doesn't compile. |
 
-A set has a `start`, a `spread`, and each camera's `time` and `buffer`. Its buffers go back when `matched` returns. To work on one for longer, take it with `set.keep(camera)`, and return it to its camera yourself. If you assign to `set.buffer(camera)`, the new handle goes back, and the old one is yours to return.
+A set has a `start`, a `spread`, and the `time` and `buffer` of each camera that it `has`. Its buffers go back when `matched` returns. To work on one for longer, take it with `set.keep(camera)`, and return it to its camera yourself. If you assign to `set.buffer(camera)`, the new handle goes back, and the old one is yours to return.
 
 Times are whole numbers from 0 to 2^62 - 1, in any unit, and all on one clock. A matcher has one owner, so if each camera has a thread, send their frames to it through a queue. std's queue drops a frame that it refuses, so return that buffer yourself. It can't carry a `must finish` handle like the demo's.
 
@@ -64,33 +77,51 @@ A set's spread is the time from its first frame to its last. Among the frames th
 
 Closeness comes before the number of sets, even where the tighter set is passed over too. With frames at 0, 19, 34, 45 and at 10, 27, 40, 49, and a `max_spread` of 10, only (45, 49) comes out, where four sets could. Two jittering cameras at one rate, half a period apart, lose about a quarter of their sets that way.
 
-A buffer goes back in the call that leaves it no possible set or, if it's its camera's oldest, no chance of being chosen. A frame further back, whose possible sets would all lose, may be held until it's its camera's oldest. It takes up a slot until then, and so can cost a full ring a closer frame.
+A buffer goes back in the call that leaves it no possible set or, if it's its camera's oldest, no chance of being chosen. A frame further back, whose possible sets would all lose, may be held until it's its camera's oldest, and any earlier stretches (see "Pausing a camera") hold nothing. It takes up a slot until then, and so can cost a full ring a closer frame.
 
 Three settings need care:
 - **`min_interval`** is the shortest time between two of a camera's frames, allowing for jitter. With it, a set seldom has to wait for the next frame. A frame that comes sooner goes back as `too_soon`.
-- **`capacity`** is always enough if it covers the frames that a camera takes in this time: the longest delay of any camera, plus the longest gap between any camera's frames, plus twice `max_spread`. If a camera starts after the others or stops before them, that counts as a gap. If you keep to the deadlines, it's also enough to cover `max_wait`. Far fewer will often do, since frames with no possible set don't stay. A ring that's much too short can lose every set, so watch for the reason `overflow`, and see the next section.
+- **`capacity`** is always enough if it covers the frames that a camera takes in this time: the longest delay of any camera, plus the longest gap between any camera's frames, plus twice `max_spread`. If a camera starts after the others or stops before them, that counts as a gap. So does the time from a camera's last frame until you pause it. If you keep to the deadlines, it's also enough to cover `max_wait`. Far fewer will often do, since frames with no possible set don't stay. A ring that's much too short can lose every set, so watch for the reason `overflow`, and see the next section.
 - **`max_wait`** should be more than the longest delay plus twice `max_spread`, since a tighter set can start as a waiting one ends. Then deadlines never change the sets, though they may still send one out as forced.
 
 ## Which frame a full ring loses
-An arrival first decides all that it can. If its ring is then still over capacity, a waiting set comes out, forced. If no set is waiting, one frame goes back as `overflow`, and its `Camera` says which, as in `Camera { capacity: 8, loses: :newest }`. Any frame that's then left with no possible set goes back in the same call.
+An arrival first decides all that it can. If its ring is then still over capacity, a waiting set that has its camera comes out, forced. If there's none, one frame goes back as `overflow`, and its `Camera` says which, as in `Camera { capacity: 8, loses: :newest }`. Any frame that's then left with no possible set goes back in the same call.
 
 - **`loses: :oldest`,** the default, suits a camera whose partners haven't been *taken* yet, as when it's much faster than another. But it can lose every set to a camera that's late, since the oldest frame is the one that's needed next.
 - **`loses: :newest`** gives back the frame that just arrived, though `min_interval` still counts from it. Choose it when the partners have been taken but *arrive* late, and the ring can't be made long enough to cover the delay. It can cost every set too, as when a fast camera's ring fills up long before a slow camera takes its frame, and that frame arrives `max_spread` or more late.
 
 Say that two cameras each take 1,000 frames, 1 ms apart, with rings of 8 and a `max_spread` of 5 ms, and one is 15 ms late. If the prompt one loses its oldest, there are 8 sets. If it loses its newest, there are 725, of which 709 are forced.
 
+## Pausing a camera
+When a camera is switched off or dies, call `pause` once you've pushed its last frame, however long afterward. Call `resume` before you push its next one, as in the example at the top. Both tell the receiver of every set and buffer that they decide, and force nothing. Pausing a paused camera, or resuming one that isn't, does nothing, and every camera may be paused at once.
+
+- **The pause begins** `min_interval` or `max_spread` + 1 after the camera's last accepted frame, whichever is longer, so its frames can still be matched. If it has had no frame since an earlier pause, the new one begins where that ended. If it has had neither, it begins at 0.
+- **The pause ends** at the latest of `resume`'s `time`, its own beginning, and one past the latest stamp accepted from any camera. `time` may lie ahead. Resume before you push any frame that's stamped at or after it, or the end will depend on the order of arrival.
+- **A frame goes straight back as `paused`** if it's pushed between the two calls, or is stamped before its camera's latest pause ended. `from_future` comes before this reason, and `too_soon` after it.
+
+Each beginning and end cuts time into *stretches*, even if the pause is empty. A frame that's stamped exactly at a cut is in the later one. Each stretch is matched as a run of its own, among the cameras that are on in it, and a lone camera's frames are sets of spread 0. Cameras keep their numbers, so check `set.has(camera)` before you ask for a time or a buffer, or keep one.
+
+Pausing has these limits:
+- **A cut loses the sets that would cross it.**
+- **The others' frames before a pause begins still need the paused camera.** So a huge `max_spread` or `min_interval` delays the pause, and with `max_time` the others never go on without a camera that has sent a frame.
+- **`resume` may allocate and free memory.** A late camera can be any number of stretches behind, and the pauses are remembered until every camera has passed them. A paused camera passes them as the others' frames do.
+
 ## Speed
-bench/main.stet times runs of four million frames. On one core of a server, a frame took about 15 ns with two cameras, 20 to 30 ns with four and 140 ns with sixteen. With 4,000 frames waiting for a late camera, it took 100 ns, and no more if shorter rings were losing their newest. It took 700 ns if another camera was half as late. Frames then leave from the middle of a ring, which takes time in proportion to its length.
+bench/main.stet times runs of four million frames. On one core of a server, a frame took about 15 ns with two cameras, 20 to 35 ns with four and 170 ns with sixteen. With 4,000 frames waiting for a late camera, it took 80 ns, and no more if shorter rings were losing their newest. It took 600 ns if another camera was half as late. Frames then leave from the middle of a ring, which takes time in proportion to its length.
+
+In test/many_pauses.stet, one of three cameras is paused and resumed after each of its frames. With those calls, a frame took about 160 ns, or 470 ns when another camera was 200,000 stretches behind.
 
 ## What's proved and what's tested
 **Proved,** for any cameras, settings and sequence of calls:
-- Every set has one frame from each camera, and its true spread, which is within `max_spread`. Sets come out in time order, and no frame is in two (state.stet).
-- In a run where no frame finds its ring full and `expire` finds no deadline passed, the sets are exactly those described above, and by `finish` none is missing. They depend only on the frames' times, so the order of arrival can't change them (closest.stet).
-- A frame that's stamped later than `now` leaves the matcher exactly as it was, so it changes no set, no deadline and no other frame's fate.
+- Every set lies in one stretch, and has one frame from exactly the cameras that are on in it. No later pause or resume changes that. It has its true spread, which is within `max_spread`. Sets come out in time order, and no frame is in two (state.stet).
+- In a run where no frame finds its ring full and `expire` finds no deadline passed, each stretch's sets are exactly those described above, and by `finish` none is missing. They depend only on the accepted frames' times and on when the pauses begin and end, so no order of calls that leaves those alone can change them (closest.stet).
+- A pause begins and ends just when described above. Pausing and resuming never force a set in such a run, and do nothing if the camera is already paused, or already resumed.
+- A frame that's stamped later than `now`, or is refused for its camera's pause, leaves the matcher exactly as it was, so it changes no set, no deadline and no other frame's fate.
 - Any other frame is accepted exactly when it's at least `min_interval` after the last one that was accepted from its camera.
 - A set is kept waiting only while a future frame could improve it. It's marked as forced exactly when a tighter one was still possible.
-- Between calls, no camera holds more than its `capacity`, and every frame that's held could still be in a set within `max_spread`.
-- When a ring that loses its newest is over capacity and no set is waiting, it loses that frame and keeps all its others.
+- Between calls, no camera holds more than its `capacity`, and every frame that's held could still be in a set within `max_spread` and its stretch.
+- When a ring that loses its newest is over capacity and no waiting set has its camera, it loses that frame and keeps all its others.
+- A full ring forces no set out if its camera is off in the oldest held frame's stretch.
 - `deadline` is the oldest held frame's. `expire` does nothing before then, and leaves nothing whose deadline has passed.
 - `finish` leaves no buffer behind. The compiler doesn't let the package copy or drop a handle, so each one is given back or kept exactly once.
 - No index, sum or other check inside the package can fail, and every loop ends (proved.stet).
@@ -102,18 +133,21 @@ bench/main.stet times runs of four million frames. On one core of a server, a fr
 - They follow frames by their camera and time. That each handle stays with its own camera and time, and so goes back to the right one, is only tested.
 - The rules on sets are about a record that's made just before `matched` is called. That a receiver sees those sets and no others is only tested.
 
-**Checked at run time:** a matcher with no cameras, a camera number that's out of range, a buffer that's used after it's kept, and a receiver that swaps its set for one with another number of cameras. Each is the caller's bug, and panics. `Matcher.new` can also run out of memory.
+**Checked at run time:** a matcher with no cameras, a camera number that's out of range, an absent camera's time or buffer, a buffer that's used after it's kept, and a receiver that swaps its set for one with another number of cameras. Each is the caller's bug, and panics. `Matcher.new` can also run out of memory.
 
-`stet add` reports 3 calls of `panic`, which are among those checks. It also reports 18 unproved guards and 4 loops that may not end, because it doesn't run the proofs. `stet prove deps` runs them.
+`stet add` reports 4 calls of `panic`, which are among those checks. It also reports 24 unproved guards and 4 loops that may not end, because it doesn't run the proofs. `stet prove deps` runs them.
 
 **Tested:**
 - The sets equal those of a plain model that tries every combination, in every order of arrival for small cases, and in random orders for longer ones.
-- Through overflows, deadlines, bad timestamps and `finish`, each buffer is kept or goes back once, with its own camera and time. None times out early, or overflows from a ring that has room.
+- With pauses, they equal that model's for each stretch, in random orders in which no resume follows a frame from its time or later.
+- Through overflows, deadlines, bad timestamps, pauses and `finish`, each buffer is kept or goes back once, with its own camera and time. None times out early, or overflows from a ring that has room.
 - A frame from the future goes back in its own `push`, as `from_future`, and the receiver is told nothing else. For other frames, `now` changes nothing.
+- A frame from a pause goes back in its own `push`, as `paused`. Pausing and resuming force nothing, even after an overflow or a deadline.
+- Memory doesn't grow with the stretches that every camera has passed, and a camera that's 200,000 stretches behind loses no set.
 - An overflow or a deadline never costs a set whose frames are all held, whichever frame each ring loses.
 - With two cameras at one rate, a ring that loses its newest keeps the sets coming, for drawn capacities and delays.
-- After every call, each camera's oldest frame could still be chosen.
-- With the advice on `capacity` and `max_wait` above, no ring overflows and the sets are the model's, in random runs with delays and dropped frames.
+- After every call, each camera's oldest frame could still be chosen, if no earlier stretch holds a frame.
+- With the advice on `capacity` and `max_wait` above, no ring overflows and the sets are the model's, in random runs with delays and dropped frames, but no pauses.
 - An hour of four cameras gives the same sets when their delays are reversed.
 - A fast camera's frame costs at most ten times as much when a hundred times as many are waiting for slow cameras.
 - A new project can add the package, and release and run the example above.
