@@ -1,5 +1,4 @@
 // What's known of each camera, and the searches over it that decide which frames belong together.
-import hint
 import ./framesets { RingEnd, Time, max_time }
 import ./ring { Ring }
 import ./stretches { Stretches }
@@ -240,13 +239,11 @@ inline fn window_of<Buffer: Any + Owned>(
 
   window = try window_of_all(lanes, position_in)
   if stretches.is_steady(window.start) { return window }
-
-  hint.cold_path()
   in_stretch(lanes, stretches, window, position_in)
 }
 
 // Leaves out the cameras that are off. That takes a second pass, since it depends on the start.
-fn in_stretch<Buffer: Any + Owned>(
+inline fn in_stretch<Buffer: Any + Owned>(
   lanes: [Lane<Buffer>],
   stretches: Stretches,
   window: Window,
@@ -360,12 +357,7 @@ pub type Verdict =
   | beaten(Int)  // Whatever arrives, an overlapping set that starts at this time is tighter.
   | undecided
 
-// Looks for a tighter set that overlaps the front window. A rival that's too wide rules out every
-// start that's as far from its end, so the search makes about one pass for each camera at most,
-// however many frames are waiting.
-//
-// A camera with no frame is supposed to send the one that suits the front window best. If the
-// window is beaten even then, it's beaten whenever that frame is really taken.
+// Says whether a tighter set overlaps the front window, or could.
 internal inline fn judge<Buffer: Any + Owned>(
   lanes: [Lane<Buffer>],
   stretches: Stretches,
@@ -390,6 +382,33 @@ internal inline fn judge<Buffer: Any + Owned>(
     if not window.is_complete { return :undecided }
     if first.horizon - window.end >= window.spread() { return :best }
   }
+
+  seek_rival(lanes, stretches, window)
+}
+
+// Looks for a tighter set that overlaps the front window. A rival that's too wide rules out every
+// start that's as far from its end, so the search makes about one pass for each camera at most,
+// however many frames are waiting.
+//
+// A camera with no frame is supposed to send the one that suits the front window best. If the
+// window is beaten even then, it's beaten whenever that frame is really taken.
+fn seek_rival<Buffer: Any + Owned>(
+  lanes: [Lane<Buffer>],
+  stretches: Stretches,
+  window: Window,
+) -> Verdict {
+  spec known = tracks_of(lanes)
+
+  proved require is_front(known, stretches.timeline, window) and window.fits(max_time)
+  proved require lie_in(known, stretches)
+  claim match result {
+    :best => window.is_complete and not can_improve(known, stretches.timeline, window)
+    :beaten(rival_start) => is_beaten(known, stretches.timeline, window, rival_start)
+    :undecided => not window.is_complete or is_worth_waiting(known, stretches.timeline, window)
+  }
+
+  // A tighter set has to start later than the window does.
+  prove not is_open(known, stretches.timeline, window.start, window.end - 1)
 
   var from = window.start + 1
   while from <= window.end

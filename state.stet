@@ -71,7 +71,7 @@ spec fn State.has_switched(self, before: State<Buffer>, camera: Int, from: Int) 
 }
 
 // Holds a new frame, even if its ring is then overfull, and deals with all that it decides.
-fn State.add(edit self, take frame: Frame<Buffer>, edit receiver: any Receiver<Buffer>) {
+inline fn State.add(edit self, take frame: Frame<Buffer>, edit receiver: any Receiver<Buffer>) {
   require frame.camera < @lanes.size
   proved require frame.time >= @lanes[frame.camera].horizon
     and not @timeline().is_paused(frame.camera)
@@ -279,8 +279,8 @@ fn State.close(take self, streams: ProofOnly<Streams>) {
 
 // Deals with the oldest frames, until nothing more can be decided without a new one.
 //
-// It's inline, along with `emit` and the searches that it calls. As calls they cost an arrival up
-// to 20%.
+// It's inline, as are `add` and most of what it calls. As calls they cost an arrival up to 20%.
+// `push` isn't, since a caller's build would then take half a second for each place that calls it.
 inline fn State.settle(edit self, edit receiver: any Receiver<Buffer>) {
   claim @is_settled() and has_lost_oldest(old @tracks(), @tracks(), @timeline())
   claim held_count(@tracks()) <= held_count(old @tracks())
@@ -514,7 +514,7 @@ inline fn State.emit(
   @set.lend(edit @sent, edit receiver)
 }
 
-fn FrameSet.fill(
+inline fn FrameSet.fill(
   edit self,
   edit all_lanes: [Lane<Buffer>],
   timeline: ProofOnly<Timeline>,
@@ -537,6 +537,7 @@ fn FrameSet.fill(
   @start = window.start
   @spread = window.spread()
   @is_forced = is_forced
+  has_later_stretch = window.cut != end_of_time
   for camera in 0..all_lanes.size {
     invariant every at in 0..all_lanes.size {
       if at < camera and timeline.is_on(at, window.start) {
@@ -553,7 +554,8 @@ fn FrameSet.fill(
 
     // A camera that's off may hold frames, but only from later stretches.
     edit member = @members[camera]
-    if all_lanes[camera].ring.size == 0 or all_lanes[camera].ring.time(0) > window.end {
+    if all_lanes[camera].ring.size == 0
+        or (has_later_stretch and all_lanes[camera].ring.time(0) > window.end) {
       member.is_present = false
       continue
     }
@@ -566,7 +568,7 @@ fn FrameSet.fill(
 }
 
 // Every set has to reach its receiver through here, or the claims on `sent` won't cover it.
-fn FrameSet.lend(
+inline fn FrameSet.lend(
   edit self,
   edit sent: ProofOnly<List<Choice>>,
   edit receiver: any Receiver<Buffer>,
@@ -603,7 +605,7 @@ spec fn FrameSet.choice(self) -> Choice {
   }
 }
 
-fn State.give_back_before(
+inline fn State.give_back_before(
   edit self,
   limit: Int,
   reason: Reason,

@@ -2,7 +2,6 @@
 //
 // Each camera has its own list, so a late camera's pause doesn't have to be inserted among the
 // others' later ones.
-import hint
 import ./framesets { Time, max_time }
 import ./lanes { FarTime, end_of_time }
 import ./pauses { Pauses }
@@ -58,7 +57,6 @@ internal fn Stretches.refuses(self, camera: Size, time: Time) -> Bool {
   claim result == @timeline.refuses(camera, time)
 
   if @is_steady(time) { return false }
-  hint.cold_path()
   @is_paused(camera) or time < @cameras[camera].switched_at
 }
 
@@ -67,7 +65,6 @@ internal fn Stretches.is_on(self, camera: Size, time: Time) -> Bool {
   claim result == @timeline.is_on(camera, time)
 
   if @is_steady(time) { return true }
-  hint.cold_path()
   time < @cameras[camera].next(time).from
 }
 
@@ -78,7 +75,6 @@ internal fn Stretches.next_cut(self, time: Time) -> FarTime {
 
   proof next_cut_is_first(@timeline, time)
   if time >= @latest_cut { return end_of_time }
-  hint.cold_path()
 
   var cut = end_of_time
   for camera, own in @cameras {
