@@ -109,7 +109,7 @@ Pausing has these limits:
 ## Speed
 bench/main.stet times runs of four million frames. On one core of a server, a frame took about 15 ns with two cameras, 20 to 35 ns with four and 170 ns with sixteen. With 4,000 frames waiting for a late camera, it took 80 ns, and no more if shorter rings were losing their newest. It took 600 ns if another camera was half as late. Frames then leave from the middle of a ring, which takes time in proportion to its length.
 
-In test/many_pauses.stet, one of three cameras is paused and resumed after each of its frames. With those calls, a frame took about 160 ns, or 470 ns when another camera was 200,000 stretches behind.
+In test/many_pauses.stet, one of three cameras is paused and resumed after each of its frames. With those calls, a frame took about 110 ns, or 350 ns when another camera was 200,000 stretches behind.
 
 ## What's proved and what's tested
 **Proved,** for any cameras, settings and sequence of calls:

@@ -528,8 +528,6 @@ fn latest_open_start<Buffer: Any + Owned>(
   cut = stretches.next_cut(time)
   var start = time
   while start >= time - max_spread and stretches.next_cut(start) == cut {
-    invariant stretches.known_from <= start <= time
-
     tried = start
     for camera, lane in lanes {
       invariant stretches.known_from <= start <= tried

@@ -68,7 +68,6 @@ internal fn Ring.count_before(self, time: Int) -> Size {
 
   var low = 2, high = @size - 1
   while low < high {
-    invariant 1 <= low <= high < @size
     invariant @times[low - 1] < time <= @times[high]
 
     middle = (low + high) >> 1  // Dividing a signed number made long rings 10% slower.

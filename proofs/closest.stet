@@ -319,7 +319,6 @@ proof fn passed_set_is_in_front(
     and has_reached(known, inside)
     and inside <= max_time
 
-  prove choice.has_cameras_at(timeline, inside)
   live_set_is_open(
     streams,
     known,
