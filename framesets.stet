@@ -60,7 +60,7 @@ pub type Reason =
   | used  // It was in a set.
   | unmatched  // No set within the allowed spread can have it.
   | beaten  // A tighter set overlaps any that it could be in.
-  | too_soon  // It wasn't at least min_interval later than its camera's previous frame.
+  | too_soon  // It followed its camera's last frame by less than the longest min_interval since.
   | overflow  // Its camera's ring was full, no waiting set had that camera, and it's the one lost.
   | timed_out  // Its deadline passed, and it had no set yet.
   | from_future  // It was stamped later than the `now` that it was pushed with.
@@ -133,7 +133,7 @@ pub unique type Matcher<Buffer: Any + Owned> { max_wait: Time, state: State<Buff
   claim every track in @state.tracks() { track.times.size <= track.capacity }
   // Only pausing and resuming cut time, or change which cameras are on.
   claim every method except [pause, resume] { @state.timeline() == old @state.timeline() }
-  // No call changes the settings.
+  // No call changes the settings that the cameras share.
   claim every method {
     @camera_count() == old @camera_count()
       and @max_wait == old @max_wait
@@ -221,9 +221,9 @@ pub fn Matcher.push(
 // Lets the other cameras go on without this one. Call it at any time after pushing the camera's
 // last frame, which can still be matched. It does nothing if the camera is already paused.
 //
-// The pause begins min_interval or max_spread + 1 after the last accepted frame, whichever is
-// longer. With no frame since an earlier pause, it begins where that ended, and with neither it
-// begins at 0.
+// The pause begins when the camera's next frame would no longer be too soon, or max_spread + 1
+// after its last accepted one, whichever is later. With no frame since an earlier pause, it begins
+// where that ended, and with neither it begins at 0.
 pub fn Matcher.pause(edit self, camera: Size, edit receiver: any Receiver<Buffer>) {
   require camera < @camera_count()
   claim if (old @state.timeline()).is_paused(camera) {
@@ -253,6 +253,24 @@ pub fn Matcher.resume(edit self, camera: Size, time: Time, edit receiver: any Re
 
   // Only this call uses more memory, so only this one has to let any go.
   @state.stretches.forget_before(@state.earliest_needed())
+}
+
+// Gives a camera a new min_interval. A longer one counts from its last accepted frame, so first
+// push all that it took at the faster rate. A shorter one counts from its next accepted frame,
+// since a time that was too soon stays so. Make that call before pushing its last frame at the
+// slower rate.
+//
+// It moves no pause that has been called for, and never makes a camera's first frame too soon, or
+// its first after a pause.
+pub fn Matcher.set_min_interval(
+  edit self,
+  camera: Size,
+  min_interval: Time,
+  edit receiver: any Receiver<Buffer>,
+) {
+  require camera < @camera_count() and min_interval >= 1
+
+  @state.set_min_interval(camera, min_interval, edit receiver)
 }
 
 // When `expire` will next have something to do, or none if no frame is held.

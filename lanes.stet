@@ -83,6 +83,17 @@ fn horizon_at(time: FarTime) -> FarTime {
   if time <= max_time { time } else { end_of_time }
 }
 
+// The new interval counts from its last frame, unless that's from before `since`. The horizon never
+// moves back, since sets and buffers may already have gone out on the strength of it.
+internal fn Lane.set_min_interval(edit self, min_interval: Time, since: FarTime) {
+  proved require min_interval >= 1
+
+  @min_interval = min_interval
+  if @accepted_until > since {
+    @horizon = max(@horizon, horizon_at(@accepted_until - 1 + min_interval))
+  }
+}
+
 // When a pause would begin. That's too late to cut any set that has one of its frames.
 internal fn Lane.pause_start(self, max_spread: Time) -> FarTime {
   claim result >= @horizon and (result <= max_time or result == end_of_time)

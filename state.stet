@@ -201,6 +201,26 @@ fn State.switch(edit self, camera: Size, time: FarTime, edit receiver: any Recei
   @give_back_unmatched(horizon - @max_spread, min(time, max_time) + @max_spread, edit receiver)
 }
 
+// Gives a camera a new min_interval, and deals with all that this decides.
+fn State.set_min_interval(
+  edit self,
+  camera: Size,
+  min_interval: Time,
+  edit receiver: any Receiver<Buffer>,
+) {
+  proved require camera < @lanes.size and min_interval >= 1
+
+  horizon = @lanes[camera].horizon
+  @lanes[camera].set_min_interval(min_interval, since: @stretches.cameras[camera].switched_at)
+  if @lanes[camera].horizon == horizon { return }
+
+  @latest_horizon = max(@latest_horizon, @lanes[camera].horizon)
+  @settle(edit receiver)
+
+  // Frames may have been counting on one from this camera, at a time that's now too soon.
+  @give_back_unmatched(horizon - @max_spread, @lanes[camera].horizon - 1, edit receiver)
+}
+
 // The earliest time of any frame that's held, or that could yet be accepted.
 fn State.earliest_needed(self) -> FarTime {
   proved require @is_settled()
