@@ -94,13 +94,23 @@ test "longer streams at different rates, in many orders" (seed: u32) {
   }
 }
 
-type Call = push(Int) | pause | resume(Int)
+type Call = push(Int) | pause | resume(Int) | set_min_interval(Int)
 
-// One camera's calls, in order. Some of its pauses are empty, and its last may never end.
-fn random_calls(edit rng: random.Rng, min_interval: Int, max_spread: Int) -> List<Call> {
-  var calls = List<Call>(), time = rng.below(10)
+// One camera's calls, in order. Some of its pauses are empty, and its last may never end. A new
+// interval comes with no regard for the frames around it, so some of those are too soon.
+fn random_calls(
+  edit rng: random.Rng,
+  camera: Camera,
+  max_spread: Int,
+  has_changes: Bool,
+) -> List<Call> {
+  var calls = List<Call>(), time = rng.below(10), min_interval = camera.min_interval
   while time < 80 {
-    if rng.chance(0.15) {
+    if has_changes and rng.chance(0.3) {
+      min_interval = 1 + rng.below(12)
+      if calls.last() is some(:push(taken)) and rng.chance(0.5) { time = taken + min_interval }
+      calls.push(:set_min_interval(min_interval))
+    } else if rng.chance(0.15) {
       calls.push(:pause)
       if rng.chance(0.1) { break }
       time += rng.below(20)
@@ -133,31 +143,36 @@ fn interleave(edit rng: random.Rng, take calls: List<List<Call>>) -> List<(Int, 
   order
 }
 
-test "frames, pauses and resumes, in many orders" (seed: u32) {
+fn check_calls_in_many_orders(seed: Int, has_changes: Bool) {
   var rng = random.new(seed)
   max_spread = rng.below(12)
   cameras =
     List.filled_by(1 + rng.below(4), _ => Camera { capacity: 80, min_interval: 1 + rng.below(8) })
-  calls = cameras.map(camera => random_calls(edit rng, camera.min_interval, max_spread))
+  calls = cameras.map(camera => random_calls(edit rng, camera, max_spread, has_changes))
   var outcomes = Set<List<Choice>>()
   for _ in 0..8 {
     var rig = Rig {}, matcher = Matcher<Buffer>.new(cameras, max_spread)
-    var history = History {}, streams = List.filled(cameras.size, List<Int>())
+    var history = History.new(cameras.map(camera => Int(camera.min_interval)))
+    var streams = List.filled(cameras.size, List<Int>())
     for (camera, call) in interleave(edit rng, calls) {
       match call {
         :push(time) => {
           rig.send(edit matcher, camera, [time])
-          if time < history.latest_end(camera) { continue }
-          history.frames.push((camera, time))
+          if time < history.horizon(camera) { continue }
+          history.accept(camera, time)
           streams[camera].push(time)
         }
         :pause => {
           matcher.pause(camera, edit rig)
-          history.pause(camera, cameras[camera].min_interval, max_spread)
+          history.pause(camera, max_spread)
         }
         :resume(time) => {
           matcher.resume(camera, time, edit rig)
           history.resume(camera, time)
+        }
+        :set_min_interval(interval) => {
+          matcher.set_min_interval(camera, interval, edit rig)
+          history.set_min_interval(camera, interval)
         }
       }
     }
@@ -169,4 +184,12 @@ test "frames, pauses and resumes, in many orders" (seed: u32) {
   }
 
   expect outcomes.size == 1
+}
+
+test "frames, pauses and resumes, in many orders" (seed: u32) {
+  check_calls_in_many_orders(seed, has_changes: false)
+}
+
+test "frames, pauses, resumes and new intervals, in many orders" (seed: u32) {
+  check_calls_in_many_orders(seed, has_changes: true)
 }

@@ -59,7 +59,42 @@ expect all_sets([[0], [6]], 5) == []
 data Pause { camera: Int, from: Int, to: Int = Int.max_value(), is_resumed: Bool = false }
 
 // The pauses that a run's calls have made, and the accepted frames that their times depend on.
-pub data History { pauses: List<Pause> = [], frames: List<(Int, Int)> = [] }
+pub data History {
+  pauses: List<Pause> = [],
+  frames: List<(Int, Int)> = [],
+  // Every min_interval that each camera has had since its last accepted frame, in order.
+  intervals: List<List<Int>>,
+}
+
+pub fn History.new(min_intervals: [Int]) -> History {
+  History { intervals: min_intervals.map(interval => List.filled(1, interval)) }
+}
+
+pub fn History.set_min_interval(edit self, camera: Int, min_interval: Int) {
+  @intervals[camera].push(min_interval)
+}
+
+pub fn History.accept(edit self, camera: Int, time: Int) {
+  @frames.push((camera, time))
+  @intervals[camera] = @intervals[camera].last_items(1)
+}
+
+fn History.longest_interval(self, camera: Int) -> Int {
+  @intervals[camera].max() else panic("a camera always has a min_interval")
+}
+
+// The camera's last accepted frame, unless it has been paused since.
+fn History.last_frame(self, camera: Int) -> Int? {
+  end = @latest_end(camera)
+  @frames.last_where(((owner, time)) => owner == camera and time >= end).map(frame => frame.1)
+}
+
+// The earliest time that the camera's next frame may have. If it's paused, that takes a resume.
+pub fn History.horizon(self, camera: Int) -> Int {
+  if @last_frame(camera) is some(time) { return time + @longest_interval(camera) }
+  pause = @latest_pause(camera) else return 0
+  if pause.is_resumed { pause.to } else { pause.from }
+}
 
 fn History.latest_pause(self, camera: Int) -> edit Pause? {
   @pauses.last_where(pause => pause.camera == camera)
@@ -69,12 +104,11 @@ pub fn History.is_paused(self, camera: Int) -> Bool { @latest_pause(camera)?.is_
 
 pub fn History.latest_end(self, camera: Int) -> Int { @latest_pause(camera)?.to else 0 }
 
-pub fn History.pause(edit self, camera: Int, min_interval: Int, max_spread: Int) {
+pub fn History.pause(edit self, camera: Int, max_spread: Int) {
   if @is_paused(camera) { return }
-  end = @latest_end(camera)
-  from = match @frames.last_where(((owner, time)) => owner == camera and time >= end) {
-    some((_, time)) => time + max(min_interval, max_spread + 1)
-    none => end
+  from = match @last_frame(camera) {
+    some(time) => time + max(@longest_interval(camera), max_spread + 1)
+    none => @latest_end(camera)
   }
 
   @pauses.push(Pause { camera, from })

@@ -1,5 +1,6 @@
-// Random runs with small rings, deadlines, bad timestamps, kept buffers and pauses. After every
-// call, the rules are checked from outside, on the frames that were pushed and haven't come back.
+// Random runs with small rings, deadlines, bad timestamps, kept buffers, pauses and new intervals.
+// After every call, the rules are checked from outside, on the frames that were pushed and haven't
+// come back.
 import framesets { Camera, Matcher, Reason, RingEnd, Time, max_time }
 import random
 import ./model { Choice, History, Streams, first_of, last_of, spread_of }
@@ -10,9 +11,7 @@ data World {
   max_spread: Int,
   max_wait: Int,
   held: Streams,
-  // The earliest time that each camera's next frame may have.
-  horizons: List<Int>,
-  history: History = History {},
+  history: History,
   previous_set: Choice? = none,
   // Which of the frames that a call lends are kept.
   keeps: List<Bool> = [],
@@ -20,16 +19,16 @@ data World {
 
 fn World.new(cameras: [Camera], max_spread: Int, max_wait: Int) -> World {
   held = List.filled(cameras.size, List<Int>())
-  World { cameras, max_spread, max_wait, held, horizons: List.filled(cameras.size, 0) }
+  history = History.new(cameras.map(camera => Int(camera.min_interval)))
+  World { cameras, max_spread, max_wait, held, history }
 }
 
 // Returns the reason if the frame has to be refused.
 fn World.arrive(edit self, camera: Size, time: Int) -> Reason? {
   if @history.is_paused(camera) or time < @history.latest_end(camera) { return :paused }
-  if time < @horizons[camera] { return :too_soon }
+  if time < @history.horizon(camera) { return :too_soon }
   @held[camera].push(time)
-  @history.frames.push((camera, time))
-  @horizons[camera] = time + @cameras[camera].min_interval
+  @history.accept(camera, time)
   none
 }
 
@@ -74,11 +73,12 @@ fn World.account_for(edit self, rig: Rig) {
 // Some of the things that could happen next: each camera in a group sends one more frame, as near
 // to a common time as it can, and then all of them stop. The checks below only need one that suits.
 fn World.futures(self) -> List<Streams> {
+  horizons = List.filled_by(@cameras.size, camera => @history.horizon(camera))
   var futures = List<Streams>()
   for time in Set.of(@held.flat_map(stream => stream)) {
     for group in 0..1 << @cameras.size {
       var future = copy @held
-      for camera, horizon in @horizons {
+      for camera, horizon in horizons {
         is_in_group = ((group >> camera) & 1) == 1
         earliest = max(horizon, @history.latest_end(camera))
         if is_in_group and earliest <= max_time { future[camera].push(max(earliest, time)) }
@@ -154,7 +154,7 @@ fn World.expire(edit self, edit matcher: Matcher<Buffer>, now: Int) {
 fn World.pause(edit self, edit matcher: Matcher<Buffer>, camera: Size) {
   var rig = Rig { keeps: @keeps }
   matcher.pause(camera, edit rig)
-  @history.pause(camera, @cameras[camera].min_interval, @max_spread)
+  @history.pause(camera, @max_spread)
   @account_for_unforced(rig)
 }
 
@@ -162,6 +162,14 @@ fn World.resume(edit self, edit matcher: Matcher<Buffer>, camera: Size, time: In
   var rig = Rig { keeps: @keeps }
   matcher.resume(camera, time, edit rig)
   @history.resume(camera, time)
+  @account_for_unforced(rig)
+}
+
+fn World.set_min_interval(edit self, edit matcher: Matcher<Buffer>, camera: Size, interval: Int) {
+  var rig = Rig { keeps: @keeps }
+  matcher.set_min_interval(camera, interval, edit rig)
+  if @history.intervals[camera].last() == interval { expect rig == Rig { keeps: @keeps } }
+  @history.set_min_interval(camera, interval)
   @account_for_unforced(rig)
 }
 
@@ -179,7 +187,7 @@ fn World.finish(edit self, take matcher: Matcher<Buffer>) {
 }
 
 // Each camera's full ring loses one of these ends.
-fn random_run(seed: Int, ends: [RingEnd], has_pauses: Bool = false) {
+fn random_run(seed: Int, ends: [RingEnd], has_pauses: Bool = false, has_changes: Bool = false) {
   var rng = random.new(seed), cameras = List<Camera>()
   for _ in 0..2 + rng.below(3) {
     loses = ends[rng.below(ends.size)]
@@ -191,14 +199,14 @@ fn random_run(seed: Int, ends: [RingEnd], has_pauses: Bool = false) {
   jitters = List.filled_by(cameras.size, _ => 1 + rng.below(12))
   for _ in 0..if has_pauses { 80 } else { 40 } {
     camera = rng.below(cameras.size)
-    is_paused = world.history.is_paused(camera)
-    horizon =
-      max(world.horizons[camera], if is_paused { 0 } else { world.history.latest_end(camera) })
+    horizon = world.history.horizon(camera)
     world.keeps = List.filled_by(rng.below(20), _ => rng.chance(0.5))
     match rng.below(if has_pauses { 26 } else { 16 }) {
       0 => world.expire(edit matcher, horizon + rng.below(20))
       1 => world.push(edit matcher, camera, rng.below(horizon + 1))
       2 => world.push(edit matcher, camera, horizon + rng.below(30))
+      3..=5 if has_changes => world.set_min_interval(edit matcher, camera, 1 + rng.below(6))
+      6 if has_changes => world.set_min_interval(edit matcher, camera, 1 + rng.below(30))
       16..=18 => world.pause(edit matcher, camera)
       19..=25 => world.resume(edit matcher, camera, horizon + rng.below(30))
       else => world.push(edit matcher, camera, horizon + rng.below(jitters[camera]))
@@ -227,25 +235,35 @@ test "the rules hold while cameras are paused and resumed" (seed: u32) {
   random_run(seed, RingEnd.all, has_pauses: true)
 }
 
+test "the rules hold while intervals change" (seed: u32) {
+  random_run(seed, RingEnd.all, has_changes: true)
+}
+
+test "the rules hold while intervals change and cameras are paused" (seed: u32) {
+  random_run(seed, RingEnd.all, has_pauses: true, has_changes: true)
+}
+
 type Capacity = Int where 1 <= it <= 4
 type Interval = Time where it >= 1
 type CameraIndex = Int where 0 <= it < 3
 type Step = push(CameraIndex, Time) | expire(Int) | keep(List<Bool>)
 type PausingStep = plain(Step) | pause(CameraIndex) | resume(CameraIndex, Time)
+type ChangingStep = other(PausingStep) | set_min_interval(CameraIndex, Interval)
 type Settings = [(Capacity, Interval, RingEnd); 3]
 
-fn run_steps(settings: Settings, max_spread: Time, max_wait: Time, steps: [PausingStep]) {
+fn run_steps(settings: Settings, max_spread: Time, max_wait: Time, steps: [ChangingStep]) {
   cameras =
     settings.map(((capacity, min_interval, loses)) => Camera { capacity, min_interval, loses })
   var world = World.new(cameras, max_spread, max_wait)
   var matcher = Matcher<Buffer>.new(cameras, max_spread, max_wait)
   for step in steps {
     match step {
-      :plain(:push(camera, time)) => world.push(edit matcher, camera, time)
-      :plain(:expire(now)) => world.expire(edit matcher, now)
-      :plain(:keep(keeps)) => world.keeps = keeps
-      :pause(camera) => world.pause(edit matcher, camera)
-      :resume(camera, time) => world.resume(edit matcher, camera, time)
+      :other(:plain(:push(camera, time))) => world.push(edit matcher, camera, time)
+      :other(:plain(:expire(now))) => world.expire(edit matcher, now)
+      :other(:plain(:keep(keeps))) => world.keeps = keeps
+      :other(:pause(camera)) => world.pause(edit matcher, camera)
+      :other(:resume(camera, time)) => world.resume(edit matcher, camera, time)
+      :set_min_interval(camera, interval) => world.set_min_interval(edit matcher, camera, interval)
     }
 
     world.expect_nothing_held_in_vain()
@@ -261,7 +279,7 @@ test "the rules hold for times of any size" (
   max_wait: Time,
   steps: List<Step>,
 ) {
-  run_steps(settings, max_spread, max_wait, steps.map(step => PausingStep.plain(step)))
+  run_steps(settings, max_spread, max_wait, steps.map(step => ChangingStep.other(:plain(step))))
 }
 
 test "the rules hold for pauses at times of any size" (
@@ -269,6 +287,15 @@ test "the rules hold for pauses at times of any size" (
   max_spread: Time,
   max_wait: Time,
   steps: List<PausingStep>,
+) {
+  run_steps(settings, max_spread, max_wait, steps.map(step => ChangingStep.other(step)))
+}
+
+test "the rules hold for new intervals of any size" (
+  settings: Settings,
+  max_spread: Time,
+  max_wait: Time,
+  steps: List<ChangingStep>,
 ) {
   run_steps(settings, max_spread, max_wait, steps)
 }
