@@ -16,7 +16,7 @@ pub module
 part state
 
 import ./closest {
-  Streams, arrival_keeps_course, course_ends_with_all_sets, is_on_course,
+  Streams, arrival_keeps_course, course_ends_with_all_sets, interval_keeps_course, is_on_course,
   losing_beaten_keeps_course, losing_dead_keeps_course, sending_best_keeps_course,
   stopping_keeps_course, switch_keeps_course,
 }
@@ -31,7 +31,7 @@ import ./tracks {
   have_lost_zone, held_count, holds_frame_in, holds_set_in, is_beaten, is_dead, is_front, is_open,
   is_worth_waiting, loss_strands_only_neighbors, nothing_waits_at_end, old_frames_cost_no_chance,
   other_frames_keep_chances, is_first_switch, recent_frames_have_chances, sets_stay_in_order,
-  switch_strands_only_neighbors,
+  switch_strands_only_neighbors, interval_strands_only_neighbors, keep_intervals,
 }
 
 // In nanoseconds since 1970, this is in the year 2116. The sum of two times still fits in an Int.
@@ -131,6 +131,12 @@ pub unique type Matcher<Buffer: Any + Owned> { max_wait: Time, state: State<Buff
   claim @state.have_chances(0, max_time)
   // No camera has more frames held than its capacity.
   claim every track in @state.tracks() { track.times.size <= track.capacity }
+  // Each camera's min_interval judges its next frame, unless that's its first or follows a pause.
+  claim keep_intervals(@state.tracks(), @state.timeline())
+  // A time that was too soon stays so, or a set or a buffer might have gone out in error.
+  claim every method {
+    every camera, was in old @state.tracks() { was.horizon <= @state.tracks()[camera].horizon }
+  }
   // Only pausing and resuming cut time, or change which cameras are on.
   claim every method except [pause, resume] { @state.timeline() == old @state.timeline() }
   // No call changes the settings that the cameras share.
@@ -187,7 +193,7 @@ pub fn Matcher.push(
   spec is_refused = old (frame.time > now or @state.timeline().refuses(frame.camera, frame.time))
   claim if is_refused { identical(self, old self) }
 
-  // Any other is accepted exactly when it's at least min_interval after its camera's previous one.
+  // Any other is accepted exactly when it isn't too soon after its camera's previous one.
   claim every camera, track in old @state.tracks() {
     is_accepted = camera == frame.camera and not is_refused and track.horizon <= frame.time
     @state.tracks()[camera].intake()
@@ -269,6 +275,11 @@ pub fn Matcher.set_min_interval(
   edit receiver: any Receiver<Buffer>,
 ) {
   require camera < @camera_count() and min_interval >= 1
+  claim @state.has_set_interval(old @state, camera, min_interval)
+  claim if min_interval == old @state.tracks()[camera].min_interval { identical(self, old self) }
+
+  // It forces no set, even in a run that has been rushed.
+  claim @state.forced == old @state.forced
 
   @state.set_min_interval(camera, min_interval, edit receiver)
 }

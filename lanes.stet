@@ -30,6 +30,7 @@ pub type Lane<Buffer: Any + Owned> {
   claim every time in @accepted { time < @horizon }
   claim every time in @accepted { time < @accepted_until }
   claim @accepted_until == 0 or any time in @accepted { time + 1 == @accepted_until }
+  claim @accepted_until == if @accepted.last() is some(time) { time + 1 } else { 0 }
   // Nothing waits for a frame that can't be pushed.
   claim @horizon <= max_time or @horizon == end_of_time
 
@@ -87,6 +88,7 @@ fn horizon_at(time: FarTime) -> FarTime {
 // moves back, since sets and buffers may already have gone out on the strength of it.
 internal fn Lane.set_min_interval(edit self, min_interval: Time, since: FarTime) {
   proved require min_interval >= 1
+  claim @track() == (old @track()).with_min_interval(min_interval, since)
 
   @min_interval = min_interval
   if @accepted_until > since {

@@ -20,7 +20,7 @@ pub Latest is Receiver<u64> {
   fn give_back(edit self, take frame: Frame<u64>, _reason: Reason) { @buffer = frame.buffer }
 }
 
-// Every call that's made between creating a matcher and finishing it, apart from the two below.
+// Every call that's made between creating a matcher and finishing it, apart from those below.
 pub fn handle_arrival(
   edit matcher: Matcher<u64>,
   take frame: Frame<u64>,
@@ -33,6 +33,14 @@ pub fn handle_arrival(
 
   matcher.push(frame, edit latest, now)
   if matcher.deadline() is some(deadline) { matcher.expire(deadline, edit latest) }
+}
+
+pub fn change_rate(edit matcher: Matcher<u64>, camera: Size, interval: Time, edit latest: Latest) {
+  require camera < matcher.camera_count() and interval >= 1
+  claim never allocates
+  claim never frees
+
+  matcher.set_min_interval(camera, interval, edit latest)
 }
 
 // These may allocate. They're called here so that this file's proofs cover them too.

@@ -14,6 +14,8 @@ type State<Buffer: Any + Owned> {
   latest_horizon: FarTime = 0,
   // Every set that a receiver has been lent.
   sent: ProofOnly<List<Choice>> = proof_only([]),
+  // Those of them that were marked as forced.
+  forced: ProofOnly<List<Choice>> = proof_only([]),
   // Whether a ring has ever overflowed, or a deadline has passed.
   was_rushed: ProofOnly<Bool> = proof_only(false),
 }
@@ -67,6 +69,22 @@ spec fn State.has_switched(self, before: State<Buffer>, camera: Int, from: Int) 
     and every at, was in before.tracks() {
       horizon = if at == camera { cut } else { was.horizon }
       @tracks()[at].intake() == Track { ..was.intake(), horizon }
+    }
+}
+
+// This camera has a new min_interval, and that has rushed nothing and changed no other camera's.
+spec fn State.has_set_interval(
+  self,
+  before: State<Buffer>,
+  camera: Int,
+  min_interval: Int,
+) -> Bool {
+  since = before.timeline().latest(camera).time
+  @was_rushed == before.was_rushed
+    and @tracks().size == before.tracks().size
+    and every at, was in before.tracks() {
+      changed = if at == camera { was.with_min_interval(min_interval, since) } else { was }
+      @tracks()[at].intake() == changed.intake() and @tracks()[at].times.size <= was.times.size
     }
 }
 
@@ -209,13 +227,44 @@ fn State.set_min_interval(
   edit receiver: any Receiver<Buffer>,
 ) {
   proved require camera < @lanes.size and min_interval >= 1
+  proved require @is_settled() and @have_chances(0, max_time)
+  proved require keep_intervals(@tracks(), @timeline())
+  claim @lanes.size == old @lanes.size and @is_settled() and @have_chances(0, max_time)
+  claim @has_set_interval(old self, camera, min_interval) and @forced == old @forced
+  claim if min_interval == old @tracks()[camera].min_interval { identical(self, old self) }
 
   horizon = @lanes[camera].horizon
   @lanes[camera].set_min_interval(min_interval, since: @stretches.cameras[camera].switched_at)
+  @latest_horizon = max(@latest_horizon, @lanes[camera].horizon)
+  spec changed = @tracks()
+  proof interval_strands_only_neighbors(old @tracks(), changed, @timeline(), @max_spread, camera)
+  proof if not @was_rushed {
+    interval_keeps_course(old @tracks(), changed, @timeline(), @max_spread, @sent, camera)
+  }
+
   if @lanes[camera].horizon == horizon { return }
 
-  @latest_horizon = max(@latest_horizon, @lanes[camera].horizon)
   @settle(edit receiver)
+  proof {
+    old_frames_cost_no_chance(
+      changed,
+      @tracks(),
+      @timeline(),
+      @max_spread,
+      @front,
+      0,
+      horizon - @max_spread - 1,
+    )
+    old_frames_cost_no_chance(
+      changed,
+      @tracks(),
+      @timeline(),
+      @max_spread,
+      @front,
+      changed[camera].horizon,
+      max_time,
+    )
+  }
 
   // Frames may have been counting on one from this camera, at a time that's now too soon.
   @give_back_unmatched(horizon - @max_spread, @lanes[camera].horizon - 1, edit receiver)
@@ -304,6 +353,7 @@ fn State.close(take self, streams: ProofOnly<Streams>) {
 inline fn State.settle(edit self, edit receiver: any Receiver<Buffer>) {
   claim @is_settled() and has_lost_oldest(old @tracks(), @tracks(), @timeline())
   claim held_count(@tracks()) <= held_count(old @tracks())
+  claim @forced == old @forced
 
   loop {
     invariant has_lost_oldest(old @tracks(), @tracks(), @timeline())
@@ -513,6 +563,7 @@ inline fn State.emit(
   }
 
   claim held_count(@tracks()) < held_count(before)
+  claim is_forced or @forced == old @forced
 
   @set.fill(edit @lanes, @stretches.timeline, window, is_forced)
   prove every set in @sent { set.is_before(@set.choice()) } by {
@@ -531,6 +582,7 @@ inline fn State.emit(
     )
   }
 
+  @forced = proof_only(if @set.is_forced { @forced + [@set.choice()] } else { @forced })
   @set.lend(edit @sent, edit receiver)
 }
 

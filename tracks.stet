@@ -44,9 +44,28 @@ pub spec fn Track.with_frame(self, time: Int) -> Track {
     ..self,
     times: @times + [time],
     accepted: @accepted + [time],
-    horizon: if time + @min_interval <= max_time { time + @min_interval } else { end_of_time },
+    horizon: horizon_after(time, @min_interval),
   }
 }
+
+spec fn horizon_after(time: Int, min_interval: Int) -> Int {
+  if time + min_interval <= max_time { time + min_interval } else { end_of_time }
+}
+
+// A new interval counts from the last accepted frame, if that's from `since` or later. But a time
+// that was too soon stays so.
+pub spec fn Track.with_min_interval(self, min_interval: Int, since: Int) -> Track {
+  horizon = if @last_accepted() >= since {
+    max(@horizon, horizon_after(@last_accepted(), min_interval))
+  } else {
+    @horizon
+  }
+
+  Track { ..self, min_interval, horizon }
+}
+
+// This is -1 if it has had no frame.
+spec fn Track.last_accepted(self) -> Int { @accepted.last() else -1 }
 
 pub spec fn Track.without_oldest(self, count: Int) -> Track {
   require 0 <= count <= @times.size
@@ -87,6 +106,19 @@ pub spec fn were_on(tracks: [Track], timeline: Timeline) -> Bool {
 // No camera can send a frame from before its latest switch.
 pub spec fn are_past_switches(tracks: [Track], timeline: Timeline) -> Bool {
   every camera, track in tracks { timeline.latest(camera).time <= track.horizon }
+}
+
+// A camera's first frame, or its first after a pause, is never too soon. Any other has to keep to
+// the present min_interval.
+pub spec fn keep_intervals(tracks: [Track], timeline: Timeline) -> Bool {
+  every camera, track in tracks {
+    latest = timeline.latest(camera)
+    if track.last_accepted() >= latest.time {
+      latest.is_on and track.horizon >= horizon_after(track.last_accepted(), track.min_interval)
+    } else {
+      track.horizon == latest.time
+    }
+  }
 }
 
 pub spec fn held_count(tracks: [Track]) -> Int { tracks.sum(track => track.times.size) }
@@ -268,6 +300,19 @@ pub spec fn has_skipped(before: [Track], after: [Track], camera: Int, time: Int)
     and 0 <= camera < after.size
     and before[camera].horizon <= time
     and after[camera] == Track { ..before[camera], horizon: time }
+    and every other, track in after { other == camera or track == before[other] }
+}
+
+// All that has changed is this camera's min_interval, and that its horizon may be later.
+pub spec fn has_new_interval(before: [Track], after: [Track], camera: Int) -> Bool {
+  after.size == before.size
+    and 0 <= camera < after.size
+    and before[camera].horizon <= after[camera].horizon
+    and after[camera] == Track {
+      ..before[camera],
+      min_interval: after[camera].min_interval,
+      horizon: after[camera].horizon,
+    }
     and every other, track in after { other == camera or track == before[other] }
 }
 

@@ -172,6 +172,24 @@ pub proof fn switch_keeps_course(
   step_keeps_course(before, after, was, timeline, max_spread, sent)
 }
 
+// This would be false if a shorter interval could move a horizon back, since that adds futures
+// which the earlier steps didn't allow for.
+pub proof fn interval_keeps_course(
+  before: [Track],
+  after: [Track],
+  timeline: Timeline,
+  max_spread: Int,
+  sent: [Choice],
+  camera: Int,
+) {
+  require has_new_interval(before, after, camera) and are_in_order(before)
+  require is_on_course(before, timeline, max_spread, sent)
+  claim is_on_course(after, timeline, max_spread, sent)
+
+  all_fitted_before(before, after, timeline, max_spread)
+  step_keeps_course(before, after, timeline, timeline, max_spread, sent)
+}
+
 pub proof fn stopping_keeps_course(
   before: [Track],
   after: [Track],

@@ -186,6 +186,19 @@ pub proof fn arrival_strands_only_neighbors(
   claim all_have_chances(after, timeline, max_spread, after[camera].horizon, max_time)
 }
 
+pub proof fn interval_strands_only_neighbors(
+  before: [Track],
+  after: [Track],
+  timeline: Timeline,
+  max_spread: Int,
+  camera: Int,
+) {
+  require has_new_interval(before, after, camera) and are_in_order(before) and max_spread >= 0
+  require all_have_chances(before, timeline, max_spread, 0, max_time)
+  claim all_have_chances(after, timeline, max_spread, 0, before[camera].horizon - max_spread - 1)
+  claim all_have_chances(after, timeline, max_spread, after[camera].horizon, max_time)
+}
+
 // Likewise, or near the new cut.
 pub proof fn switch_strands_only_neighbors(
   before: [Track],
