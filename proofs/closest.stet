@@ -186,7 +186,6 @@ pub proof fn interval_keeps_course(
   require is_on_course(before, timeline, max_spread, sent)
   claim is_on_course(after, timeline, max_spread, sent)
 
-  all_fitted_before(before, after, timeline, max_spread)
   step_keeps_course(before, after, timeline, timeline, max_spread, sent)
 }
 
