@@ -1,5 +1,5 @@
 # framesets
-A Stet package that groups the frames of unsynchronized cameras by time. The cameras may run at different rates, drop frames and deliver them late. It holds their buffer handles in short rings, forms sets with one frame from each camera, and gives the other buffers back as early as it can. A camera can be paused while the others go on. It never sees a pixel, reads a clock or waits.
+A Stet package that groups the frames of unsynchronized cameras by time. The cameras may run at different rates, drop frames and deliver them late. It holds their buffer handles in short rings, forms sets with one frame from each camera, and gives the other buffers back as early as it can. A camera can change its rate, or be paused while the others go on. It never sees a pixel, reads a clock or waits.
 
 Add it with `stet add PATH_TO_THIS_FOLDER lab/framesets`.
 
@@ -37,6 +37,11 @@ fn main() {
   matcher.pause(1, edit microscope)
   matcher.push(Frame { camera: 0, time: 200, buffer: 5 }, edit microscope, now: 201)
   matcher.resume(1, 300, edit microscope)
+
+  // Camera 0 is about to speed up. The matcher is told before its last slow frame is pushed.
+  matcher.set_min_interval(0, 4, edit microscope)
+  matcher.push(Frame { camera: 0, time: 210, buffer: 6 }, edit microscope, now: 211)
+  matcher.push(Frame { camera: 0, time: 215, buffer: 7 }, edit microscope, now: 216)
   matcher.finish(edit microscope)
 }
 ```
@@ -48,6 +53,10 @@ buffer 3 goes back to camera 1: used
 buffer 4 goes back to camera 0: timed_out
 buffer 5 was taken while camera 1 was off
 buffer 5 goes back to camera 0: used
+buffer 6 was taken while camera 1 was off
+buffer 6 goes back to camera 0: used
+buffer 7 was taken while camera 1 was off
+buffer 7 goes back to camera 0: used
 ```
 demo/main.stet runs a simulated microscope, with a loop that keeps to the deadlines and a channel that's paused for a while. Build it with `stet build demo/main.stet -o tmp/demo`, and run `tmp/demo`.
 
@@ -61,6 +70,7 @@ demo/main.stet runs a simulated microscope, with a loop that keeps to the deadli
 | `expire(now, receiver)` | Stops waiting for frames that were taken `max_wait` or more before `now`. |
 | `pause(camera, receiver)` | Lets the others go on without a camera, once its last frame has been pushed. |
 | `resume(camera, time, receiver)` | Ends its pause, from `time` if it can. |
+| `set_min_interval(camera, min_interval, receiver)` | Gives a camera a new `min_interval`, when its rate changes. |
 | `finish(receiver)` | Sends out the waiting sets and gives back the rest. Code that could skip it doesn't compile. |
 
 A set has a `start`, a `spread`, and the `time` and `buffer` of each camera that it `has`. Its buffers go back when `matched` returns. To work on one for longer, take it with `set.keep(camera)`, and return it to its camera yourself. If you assign to `set.buffer(camera)`, the new handle goes back, and the old one is yours to return.
@@ -80,7 +90,7 @@ Closeness comes before the number of sets, even where the tighter set is passed 
 A buffer goes back in the call that leaves it no possible set or, if it's its camera's oldest, no chance of being chosen. A frame further back, whose possible sets would all lose, may be held until it's its camera's oldest, and any earlier stretches (see "Pausing a camera") hold nothing. It takes up a slot until then, and so can cost a full ring a closer frame.
 
 Three settings need care:
-- **`min_interval`** is the shortest time between two of a camera's frames, allowing for jitter. With it, a set seldom has to wait for the next frame. A frame that comes sooner goes back as `too_soon`.
+- **`min_interval`** is the shortest time between two of a camera's frames, allowing for jitter. With it, a set seldom has to wait for the next frame. A frame that comes sooner goes back as `too_soon`. To change it in a run, see "Changing a camera's rate".
 - **`capacity`** is always enough if it covers the frames that a camera takes in this time: the longest delay of any camera, plus the longest gap between any camera's frames, plus twice `max_spread`. If a camera starts after the others or stops before them, that counts as a gap. So does the time from a camera's last frame until you pause it. If you keep to the deadlines, it's also enough to cover `max_wait`. Far fewer will often do, since frames with no possible set don't stay. A ring that's much too short can lose every set, so watch for the reason `overflow`, and see the next section.
 - **`max_wait`** should be more than the longest delay plus twice `max_spread`, since a tighter set can start as a waiting one ends. Then deadlines never change the sets, though they may still send one out as forced.
 
@@ -95,7 +105,7 @@ Say that two cameras each take 1,000 frames, 1 ms apart, with rings of 8 and a `
 ## Pausing a camera
 When a camera is switched off or dies, call `pause` once you've pushed its last frame, however long afterward. Call `resume` before you push its next one, as in the example at the top. Both tell the receiver of every set and buffer that they decide, and force nothing. Pausing a paused camera, or resuming one that isn't, does nothing, and every camera may be paused at once.
 
-- **The pause begins** `min_interval` or `max_spread` + 1 after the camera's last accepted frame, whichever is longer, so its frames can still be matched. If it has had no frame since an earlier pause, the new one begins where that ended. If it has had neither, it begins at 0.
+- **The pause begins** `min_interval` or `max_spread` + 1 after the camera's last accepted frame, whichever is longer, so its frames can still be matched. That's the longest `min_interval` that it has had since that frame. If it has had no frame since an earlier pause, the new one begins where that ended. If it has had neither, it begins at 0.
 - **The pause ends** at the latest of `resume`'s `time`, its own beginning, and one past the latest stamp accepted from any camera. `time` may lie ahead. Resume before you push any frame that's stamped at or after it, or the end will depend on the order of arrival.
 - **A frame goes straight back as `paused`** if it's pushed between the two calls, or is stamped before its camera's latest pause ended. `from_future` comes before this reason, and `too_soon` after it.
 
@@ -105,6 +115,20 @@ Pausing has these limits:
 - **A cut loses the sets that would cross it.**
 - **The others' frames before a pause begins still need the paused camera.** So a huge `max_spread` or `min_interval` delays the pause, and with `max_time` the others never go on without a camera that has sent a frame.
 - **`resume` may allocate and free memory.** A late camera can be any number of stretches behind, and the pauses are remembered until every camera has passed them. A paused camera passes them as the others' frames do.
+
+## Changing a camera's rate
+`set_min_interval` gives one camera a new `min_interval`, from 1 to `max_time`, between any two calls and as often as you like. It tells the receiver of every set and buffer that it decides, forces nothing and cuts no stretch. Frames that were accepted stay accepted, and giving a camera the value that it has does nothing.
+
+- **To speed a camera up, call early:** before you push its last frame at the slower rate, as in the example at the top. A shorter value counts from the camera's *next* accepted frame. So make the call, push one more of its frames, and then change the camera. If you only hear of the change afterward, call at once. Its frames go back as `too_soon` until the old interval has passed once more.
+- **To slow a camera down, call late:** once you've pushed its last frame at the faster rate, allowing for its delay. A longer value counts at once, from the camera's *last* accepted frame, so faster frames that are still on their way could go back as `too_soon`.
+
+If in doubt, keep the shorter value in force for longer. It refuses no good frame, though sets and buffers may wait longer.
+
+A paused camera can be given a new value too, which moves neither end of its pause. A camera's first frame, and its first after a pause, are never `too_soon`.
+
+The call has these limits:
+- **A time that was too soon stays so,** because sets and buffers may already have gone out on the promise that no frame would come then. A camera's next frame, or its next pause, waits for the longest `min_interval` that it has had since its last frame. So check an operator's value before you pass it on. A huge one shuts the camera out for that long even if you correct it, and no later set can form until then, unless you make a new matcher.
+- **`capacity` stays as it is,** so choose it for the camera's fastest rate.
 
 ## Speed
 bench/main.stet times runs of four million frames. On one core of a server, a frame took about 15 ns with two cameras, 20 to 35 ns with four and 170 ns with sixteen. With 4,000 frames waiting for a late camera, it took 80 ns, and no more if shorter rings were losing their newest. It took 600 ns if another camera was half as late. Frames then leave from the middle of a ring, which takes time in proportion to its length.
@@ -117,7 +141,8 @@ In test/many_pauses.stet, one of three cameras is paused and resumed after each 
 - In a run where no frame finds its ring full and `expire` finds no deadline passed, each stretch's sets are exactly those described above, and by `finish` none is missing. They depend only on the accepted frames' times and on when the pauses begin and end, so no order of calls that leaves those alone can change them (closest.stet).
 - A pause begins and ends just when described above. Pausing and resuming never force a set in such a run, and do nothing if the camera is already paused, or already resumed.
 - A frame that's stamped later than `now`, or is refused for its camera's pause, leaves the matcher exactly as it was, so it changes no set, no deadline and no other frame's fate.
-- Any other frame is accepted exactly when it's at least `min_interval` after the last one that was accepted from its camera.
+- Any other frame is accepted if it's its camera's first, or its first after a pause. Otherwise it's accepted exactly when it follows that camera's last accepted frame by at least the longest `min_interval` that the camera has had since.
+- `set_min_interval` forces no set in any run, cuts no stretch, moves no pause that has been called for, and leaves accepted frames accepted. With the value that the camera already has, it leaves the matcher exactly as it was.
 - A set is kept waiting only while a future frame could improve it. It's marked as forced exactly when a tighter one was still possible.
 - Between calls, no camera holds more than its `capacity`, and every frame that's held could still be in a set within `max_spread` and its stretch.
 - When a ring that loses its newest is over capacity and no waiting set has its camera, it loses that frame and keeps all its others.
@@ -125,7 +150,7 @@ In test/many_pauses.stet, one of three cameras is paused and resumed after each 
 - `deadline` is the oldest held frame's. `expire` does nothing before then, and leaves nothing whose deadline has passed.
 - `finish` leaves no buffer behind. The compiler doesn't let the package copy or drop a handle, so each one is given back or kept exactly once.
 - No index, sum or other check inside the package can fail, and every loop ends (proved.stet).
-- `push`, `deadline` and `expire` never allocate or free memory. That's for `u64` handles and a receiver that doesn't allocate.
+- `push`, `deadline`, `expire` and `set_min_interval` never allocate or free memory. That's for `u64` handles and a receiver that doesn't allocate.
 
 **Where the proofs stop:**
 - They're checked for the handle types and receivers in this repository. Your own build doesn't repeat them, and your receiver can still panic or hang.
@@ -133,21 +158,22 @@ In test/many_pauses.stet, one of three cameras is paused and resumed after each 
 - They follow frames by their camera and time. That each handle stays with its own camera and time, and so goes back to the right one, is only tested.
 - The rules on sets are about a record that's made just before `matched` is called. That a receiver sees those sets and no others is only tested.
 
-**Checked at run time:** a matcher with no cameras, a camera number that's out of range, an absent camera's time or buffer, a buffer that's used after it's kept, and a receiver that swaps its set for one with another number of cameras. Each is the caller's bug, and panics. `Matcher.new` can also run out of memory.
+**Checked at run time:** a matcher with no cameras, a camera number or a `min_interval` that's out of range, an absent camera's time or buffer, a buffer that's used after it's kept, and a receiver that swaps its set for one with another number of cameras. Each is the caller's bug, and panics. `Matcher.new` can also run out of memory.
 
-`stet add` reports 4 calls of `panic`, which are among those checks. It also reports 24 unproved guards and 4 loops that may not end, because it doesn't run the proofs. `stet prove deps` runs them.
+`stet add` reports 4 calls of `panic`, which are among those checks. It also reports 27 unproved guards and 4 loops that may not end, because it doesn't run the proofs. `stet prove deps` runs them.
 
 **Tested:**
 - The sets equal those of a plain model that tries every combination, in every order of arrival for small cases, and in random orders for longer ones.
-- With pauses, they equal that model's for each stretch, in random orders in which no resume follows a frame from its time or later.
-- Through overflows, deadlines, bad timestamps, pauses and `finish`, each buffer is kept or goes back once, with its own camera and time. None times out early, or overflows from a ring that has room.
+- With pauses and changes of `min_interval`, they equal that model's for each stretch, in random orders in which no resume follows a frame from its time or later.
+- Through overflows, deadlines, bad timestamps, pauses, changes of `min_interval` and `finish`, each buffer is kept or goes back once, with its own camera and time. None times out early, or overflows from a ring that has room.
 - A frame from the future goes back in its own `push`, as `from_future`, and the receiver is told nothing else. For other frames, `now` changes nothing.
 - A frame from a pause goes back in its own `push`, as `paused`. Pausing and resuming force nothing, even after an overflow or a deadline.
 - Memory doesn't grow with the stretches that every camera has passed, and a camera that's 200,000 stretches behind loses no set.
 - An overflow or a deadline never costs a set whose frames are all held, whichever frame each ring loses.
 - With two cameras at one rate, a ring that loses its newest keeps the sets coming, for drawn capacities and delays.
 - After every call, each camera's oldest frame could still be chosen, if no earlier stretch holds a frame.
-- With the advice on `capacity` and `max_wait` above, no ring overflows and the sets are the model's, in random runs with delays and dropped frames, but no pauses.
+- With the advice on `capacity` and `max_wait` above, no ring overflows and the sets are the model's, in random runs with delays and dropped frames, but no pauses or changes of `min_interval`.
+- With the advice on changing a rate, a camera that goes from 30 to 50 frames a second and back has no frame refused, and loses no set.
 - An hour of four cameras gives the same sets when their delays are reversed.
 - A fast camera's frame costs at most ten times as much when a hundred times as many are waiting for slow cameras.
 - A new project can add the package, and release and run the example above.

@@ -167,3 +167,47 @@ test "an interval or a camera that's out of range panics" {
     matcher.finish(edit rig)
   }) fails
 }
+
+// In microseconds, for 30 and 50 frames a second.
+const slow = 33_333
+const fast = 20_000
+
+// Camera 2 goes fast for half a minute, from its frame 30 to its frame 1,530, and its frames arrive
+// 45 ms late. `changes` has the interval that it's given just before a frame's push.
+fn run_with_burst(changes: [(Int, Int)]) -> Rig {
+  var frames = List<(Int, Int, Int)>()
+  for camera in 0..3 {
+    var time = 1_000 * camera, number = 0
+    while time < 32_000_000 {
+      frames.push((camera, number, time))
+      time += if camera == 2 and 30 <= number < 1_530 { fast } else { slow }
+      number += 1
+    }
+  }
+
+  frames.sort_by(((camera, _, time)) => time + if camera == 2 { 45_000 } else { 0 })
+  var rig = Rig {}
+  var matcher = Matcher<Buffer>.new(cameras(3, min_interval: slow), max_spread: 12_000)
+  for (camera, number, time) in frames {
+    for (at, min_interval) in changes {
+      if camera == 2 and number == at { matcher.set_min_interval(2, min_interval, edit rig) }
+    }
+
+    rig.send(edit matcher, camera, [time])
+  }
+
+  matcher.finish(edit rig)
+  rig
+}
+
+test "calls at the times that the README advises lose no frame and no set" {
+  rig = run_with_burst([(30, fast), (1_531, slow)])
+  expect rig.returned_as(:too_soon) == [] and rig.sets.size == 960
+  expect rig.sets == run_with_burst([(0, 1)]).sets
+  expect run_with_burst([]).returned_as(:too_soon).size == 750
+}
+
+test "a shorter interval that's a frame late, or a longer one that's a frame early, costs a frame" {
+  (shorter_at, longer_at) = each((31, 1_531), (30, 1_530))
+  expect run_with_burst([(shorter_at, fast), (longer_at, slow)]).returned_as(:too_soon).size == 1
+}
