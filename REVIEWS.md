@@ -1,0 +1,30 @@
+# Reviews
+
+## 2027-01-08, at 590250c
+I found no fault in the matching, and one promise in README.md that the package doesn't keep.
+
+Unless a case says otherwise, there are two cameras, each with capacity 8 and `min_interval` 10, `max_spread` is 5 and `max_wait` is 50. Each case begins after 0:100 and 1:100 have given (100, 100), where 0:100 is a push of camera 0's frame stamped 100.
+
+### Bug: the advised `max_wait` loses sets when a camera is paused late
+- **Input:** Camera 1 is switched off. For each t in 110, 120, … 180, call `expire(t)` and push 0:t. Then pause camera 1, and finish.
+- **Right answer, by README.md:** eight more sets, (110, -) to (180, -), as there are without `expire`. No frame is delayed, so `max_wait` is "more than the longest delay plus twice `max_spread`", and "then deadlines never change the sets". It also says to call `pause` "however long afterward".
+- **What it did:** 0:110, 0:120 and 0:130 went back as `timed_out`, and only five more sets came out. At the least advised `max_wait`, deadlines changed the sets in 2,174 of 3,000 random runs where each `pause` came 30 after its camera's last push, and in none where it came at once.
+
+Case 2 of the ticket on pausing asks for such a timeout, so it and the README's promise can't both stand.
+
+### Gaps for the owner to decide
+These follow the written rules, but could hurt a user.
+1. **A resume's time can't be brought forward.** Pause camera 1, and resume it with 1,000,000. Resuming it with 200 then does nothing, nor does pausing it and resuming it with 200. 1:200 goes back as `paused`, and 0:200 gives (200, -). So a mistyped time or a change of plan needs a new matcher, and README.md doesn't list that among the limits.
+2. **A long `min_interval` can't be taken back, and stops every camera's sets** (the open question in NOTES.md). Give camera 1 the value 1,000,000, and then 10. 1:110 is `too_soon`, and camera 0's frames are `unmatched`, even once camera 1 is paused. It needn't be a mistake. Start camera 1 at 10,000, give it 10, and run both cameras every 10 from 110: 999 sets are lost. Pausing it for the change, and resuming it with 110, loses the same 999.
+3. **Without `now`, one camera's wild stamp shuts out another that's resumed.** In a new matcher with three cameras, pause camera 2, and push 0:100, 1:100 and 1:1,000,000. Pause the faulty camera 1, and resume camera 2 with 110. 2:110 is `paused`, and 0:110 is `unmatched`.
+
+The other named gaps behave as described, and earlier tickets accepted them: a chain of ever tighter sets, frames further back that cost a full ring a closer one, a short ring with a late camera, a clock that's set back, and a `max_spread` that puts a pause off for good.
+
+### What I tried
+All of it went through `stet add`, from projects that aren't committed.
+- 100,000 random runs against a model written from README.md, with 1 to 5 cameras, many ties, times at both ends of their range, pauses, new intervals, both kinds of overflow, deadlines and kept buffers. Every set, refusal and deadline agreed, and each handle came back once, to its own camera.
+- For 31,000 frames that were their camera's oldest, in runs with no pauses, a search for a future in which the frame is used. There always was one.
+- The advice on `capacity`, `max_wait` and changing a rate, in 6,000 runs with delays, pauses and new intervals together. Only the bug above showed.
+- Drifting and staggered cameras, 256 cameras, and a backlog of a million frames.
+- Handles that are text, lists, tuples, `none`, empty records, `Frozen` values and 4 KB arrays.
+- Slips in a copy, to see what the proofs catch. They caught a bad index in `finish` and in `FrameSet.time`, and an endless loop in `Matcher.new`. They passed a `push` that empties every ring after an overflow, though README.md called two rules on full rings proved. Ten tests failed on that one.
