@@ -138,24 +138,23 @@ In test/many_pauses.stet, one of three cameras is paused and resumed after each 
 ## What's proved and what's tested
 **Proved,** for any cameras, settings and sequence of calls:
 - Every set lies in one stretch, and has one frame from exactly the cameras that are on in it. No later pause or resume changes that. It has its true spread, which is within `max_spread`. Sets come out in time order, and no frame is in two (state.stet).
-- In a run where no frame finds its ring full and `expire` finds no deadline passed, each stretch's sets are exactly those described above, and by `finish` none is missing. They depend only on the accepted frames' times and on when the pauses begin and end, so no order of calls that leaves those alone can change them (closest.stet).
-- A pause begins and ends just when described above. Pausing and resuming never force a set in such a run, and do nothing if the camera is already paused, or already resumed.
+- As long as no frame finds its ring full and `expire` finds no deadline passed, the sets are exactly those in "Which sets come out". None is forced, and after `finish` none is missing. So the order of calls can't change the sets, unless it changes which frames are accepted, or when a pause begins or ends (closest.stet).
+- A pause begins and ends just when "Pausing a camera" says. Pausing a paused camera, or resuming one that isn't paused, does nothing.
 - A frame that's stamped later than `now`, or is refused for its camera's pause, leaves the matcher exactly as it was, so it changes no set, no deadline and no other frame's fate.
 - Any other frame is accepted if it's its camera's first, or its first after a pause. Otherwise it's accepted exactly when it follows that camera's last accepted frame by at least the longest `min_interval` that the camera has had since.
-- `set_min_interval` forces no set in any run, cuts no stretch, moves no pause that has been called for, and leaves accepted frames accepted. With the value that the camera already has, it leaves the matcher exactly as it was.
-- A set is kept waiting only while a future frame could improve it. It's marked as forced exactly when a tighter one was still possible.
+- `set_min_interval` forces no set in any run, cuts no stretch, moves no pause that you've already asked for, and leaves accepted frames accepted. With the value that the camera already has, it leaves the matcher exactly as it was.
+- The next set is kept waiting only while a future frame could improve it. A set is marked as forced exactly when a tighter one was still possible.
 - Between calls, no camera holds more than its `capacity`, and every frame that's held could still be in a set within `max_spread` and its stretch.
-- When a ring that loses its newest is over capacity and no waiting set has its camera, it loses that frame and keeps all its others.
-- A full ring forces no set out if its camera is off in the oldest held frame's stretch.
-- `deadline` is the oldest held frame's. `expire` does nothing before then, and leaves nothing whose deadline has passed.
-- `finish` leaves no buffer behind. The compiler doesn't let the package copy or drop a handle, so each one is given back or kept exactly once.
-- No index, sum or other check inside the package can fail, and every loop ends (proved.stet).
+- `deadline` is `max_wait` after the oldest held frame's time. `expire` does nothing before then, and leaves nothing whose deadline has passed.
+- `finish` leaves no buffer behind. The compiler doesn't let the package copy or drop a handle, so each one goes back exactly once, unless your receiver keeps or replaces it.
+- Apart from what's under "Checked at run time", no index, sum or other check inside the package can fail. Every loop ends (proved.stet).
 - `push`, `deadline`, `expire` and `set_min_interval` never allocate or free memory. That's for `u64` handles and a receiver that doesn't allocate.
 
 **Where the proofs stop:**
 - They're checked for the handle types and receivers in this repository. Your own build doesn't repeat them, and your receiver can still panic or hang.
-- After one full ring or passed deadline, it's only tested that the later sets are the closest, and that none is missing. So is which frames time out, that a ring which loses its oldest gives back just one as `overflow`, and that a lost newest frame is the one that just arrived.
-- They follow frames by their camera and time. That each handle stays with its own camera and time, and so goes back to the right one, is only tested.
+- Once a frame has found its ring full, or `expire` has found a deadline passed, it's only tested that the later sets are the closest, and that none is missing. Which frames overflow or time out is only tested too.
+- Two rules on a full ring are proved for the step of `push` that makes room, but only tested for the whole call. A ring with `loses: :newest` keeps its older frames, unless a waiting set has its camera. A full ring forces no set out if its camera is off in the earliest stretch that holds a frame.
+- The proofs follow frames by their camera and time. That each handle stays with its own camera and time, and so goes back to the right one, is only tested.
 - The rules on sets are about a record that's made just before `matched` is called. That a receiver sees those sets and no others is only tested.
 
 **Checked at run time:** a matcher with no cameras, a camera number or a `min_interval` that's out of range, an absent camera's time or buffer, a buffer that's used after it's kept, and a receiver that swaps its set for one with another number of cameras. Each is the caller's bug, and panics. `Matcher.new` can also run out of memory.
