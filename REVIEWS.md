@@ -28,3 +28,28 @@ All of it went through `stet add`, from projects that aren't committed.
 - Drifting and staggered cameras, 256 cameras, and a backlog of a million frames.
 - Handles that are text, lists, tuples, `none`, empty records, `Frozen` values and 4 KB arrays.
 - Slips in a copy, to see what the proofs catch. They caught a bad index in `finish` and in `FrameSet.time`, and an endless loop in `Matcher.new`. They passed a `push` that empties every ring after an overflow, though README.md called two rules on full rings proved. Ten tests failed on that one.
+
+## 2027-01-08, at aea5a7a
+I found no new bug. The bug and the three gaps above are still open. The settings and the notation are as above, but these cases begin with a new matcher.
+
+### Gaps for the owner to decide
+These follow the written rules, but could hurt a user. The worst is first.
+1. **A camera that's off for less time than its delay can't be paused as README.md says.** `pause` has to follow its last frame's arrival, and `resume` has to come before any frame from the resume's time is pushed. For such a camera that puts `resume` first, unless the caller holds back the other cameras' frames. README.md doesn't list this limit, and either order loses frames.
+   - **Pausing first.** Camera 0 takes a frame every 10 from 0, with no delay. Camera 1 takes one every 20, and they arrive 25 late. After pushing each 1:t, pause camera 1 and resume it with t + 20. Of its 1,000 frames, 999 go back as `paused`, and one is in a set. With a delay of 19, or without the two calls, all 1,000 are in sets.
+   - **Resuming on time,** as the demo's loop does. After (100, 100), push 0:110 and 0:120, resume camera 1 with 130, push 0:130 and the late 1:110, and pause camera 1. The resume did nothing, so the camera stays paused. 1:130 and all its later frames go back as `paused`.
+2. **Replaying a recording one camera at a time can take minutes.** Three cameras take frames every 10, 20 and 20 from 0, with those values as `min_interval`, `max_spread` 4 and capacity 720,000. The first takes 720,000 frames, an hour's worth at 200 a second. Pushing all of camera 0's, then camera 1's and then camera 2's took 162 s. The same 360,000 sets took 0.3 s with the cameras reversed, and 0.1 s in time order. Four times the frames take about sixteen times as long. README.md names this cost under "Speed", but its worst figure is 600 ns a frame, and this was 110,000 ns. The spec does ask only for short rings.
+3. **A wide `max_spread` makes a camera that's many stretches behind slow.** Take three cameras with capacity 10,000 and a `max_spread` of `max_time`, and pause camera 2. For each t in 0, 10, … 99,990, push 0:t, resume camera 2 with t + 5 and pause it again, as a watchdog might. Then push camera 1's frames at the same times. Those 20,000 frames took 36 s, against 17 ms with a `max_spread` of 5. Twice the frames take about four times as long.
+4. **A Python caller can't keep a matcher between calls,** since it's `must finish`. A wrapper that exports a handle with a `Matcher<Int>` in it doesn't build for Python. It builds for C inside a copy of this package, but not in a project that used `stet add`. README.md only promises a Stet package, so this matters if the spec's "other programs" include those in other languages.
+
+Three more named gaps behave as described:
+- With a dead camera that's never paused, 10 million pauses of another took 154 MB. With it paused, memory didn't grow.
+- With a `max_spread` of `max_time`, a camera that's paused after a frame never comes back, and the sets stop.
+- When `matched` panicked inside `tasks.isolated`, none of the four buffers that were held went back.
+
+### What I tried
+The callers aren't committed.
+- 30,000 random runs with overflows, deadlines, refused frames, pauses and new intervals. No call's sets, reasons or deadline changed when the cameras were renumbered, when a camera that's always paused was added, or in a `--dev` build.
+- 5,000 runs with known sets planted among stray and missing frames, with 2 to 8 cameras, shuffled or camera by camera, and times up to nearly `max_time`. Each gave just those sets.
+- Timings with 200,000 pauses or frames in the backlog, cleared by one `expire`, one `pause` or one frame, and with a new interval after every frame. All grew about in proportion, apart from gaps 2 and 3.
+- Three tasks sending frames through std's queue to a matcher whose receiver sleeps, which lost nothing.
+- The demo, and what README.md says of `stet add` and `stet prove deps`, which holds.
