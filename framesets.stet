@@ -138,7 +138,9 @@ pub unique type Matcher<Buffer: Any + Owned> { max_wait: Time, state: State<Buff
     every camera, was in old @state.tracks() { was.horizon <= @state.tracks()[camera].horizon }
   }
   // Only pausing and resuming cut time, or change which cameras are on.
-  claim every method except [pause, resume] { @state.timeline() == old @state.timeline() }
+  claim every method except [pause, resume, pause_until] {
+    @state.timeline() == old @state.timeline()
+  }
   // No call changes the settings that the cameras share.
   claim every method {
     @camera_count() == old @camera_count()
@@ -257,7 +259,30 @@ pub fn Matcher.resume(edit self, camera: Size, time: Time, edit receiver: any Re
   earliest_end = max(@state.lanes[camera].horizon, lanes.past_all_frames(@state.lanes))
   @state.switch(camera, max(time, earliest_end), edit receiver)
 
-  // Only this call uses more memory, so only this one has to let any go.
+  // Only the end of a pause uses more memory, so only that has to let any go.
+  @state.stretches.forget_before(@state.earliest_needed())
+}
+
+// Pauses a camera, and gives that pause its end. It begins as `pause` says, and ends at `time` or
+// its own beginning, whichever is later. Unlike a resume's, that end can lie behind the other
+// cameras' frames, since they've been waiting for this camera until now.
+//
+// For a camera that's already paused, this is just `resume`.
+pub fn Matcher.pause_until(
+  edit self,
+  camera: Size,
+  time: Time,
+  edit receiver: any Receiver<Buffer>,
+) {
+  require camera < @camera_count()
+
+  if @state.stretches.is_paused(camera) {
+    @resume(camera, time, edit receiver)
+    return
+  }
+
+  start = @state.lanes[camera].pause_start(@state.max_spread)
+  @state.pause_between(camera, start, max(time, start), edit receiver)
   @state.stretches.forget_before(@state.earliest_needed())
 }
 

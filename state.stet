@@ -193,10 +193,39 @@ fn State.switch(edit self, camera: Size, time: FarTime, edit receiver: any Recei
     )
   }
 
+  @settle_skip(horizon, time, edit receiver)
+}
+
+// Makes both of a pause's cuts, and only then deals with all that they decide. Settling between the
+// two would send out sets from after its end without this camera.
+fn State.pause_between(
+  edit self,
+  camera: Size,
+  from: FarTime,
+  to: FarTime,
+  edit receiver: any Receiver<Buffer>,
+) {
+  require camera < @lanes.size
+
+  horizon = @lanes[camera].horizon
+  @lanes[camera].skip_to(to)
+  @stretches.switch(camera, from)
+  @stretches.switch(camera, to)
+  @latest_horizon = max(@latest_horizon, to)
+  @settle_skip(horizon, to, edit receiver)
+}
+
+// Deals with all that's decided now that a camera has skipped from `horizon` to a cut at `time`.
+inline fn State.settle_skip(
+  edit self,
+  horizon: FarTime,
+  time: FarTime,
+  edit receiver: any Receiver<Buffer>,
+) {
   @settle(edit receiver)
   proof {
     old_frames_cost_no_chance(
-      skipped,
+      old @tracks(),
       @tracks(),
       @timeline(),
       @max_spread,
@@ -205,7 +234,7 @@ fn State.switch(edit self, camera: Size, time: FarTime, edit receiver: any Recei
       horizon - @max_spread - 1,
     )
     old_frames_cost_no_chance(
-      skipped,
+      old @tracks(),
       @tracks(),
       @timeline(),
       @max_spread,

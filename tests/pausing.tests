@@ -194,3 +194,118 @@ test "a huge max_spread or min_interval puts a pause off for good" {
   expect rig.returned_as(:paused) == [(1, max_time)]
   matcher.finish(edit rig)
 }
+
+// Every camera has sent 100, and that set has come out.
+fn matcher_after_first_set(camera_count: Size = 2) -> Matcher<Buffer> {
+  var rig = Rig {}, matcher = matcher_of(cameras(camera_count, min_interval: 10))
+  for camera in 0..camera_count { rig.send(edit matcher, camera, [100]) }
+  expect rig.sets == unforced([List.filled(camera_count, 100)])
+  matcher
+}
+
+test "a pause can be given an end that another camera has already reached" {
+  var rig = Rig {}, matcher = matcher_after_first_set()
+  rig.send(edit matcher, 0, [110, 120, 130])
+  rig.send(edit matcher, 1, [110])
+  expect rig.sets == unforced([[110, 110]])
+  matcher.pause_until(1, 130, edit rig)
+  expect rig.sets == unforced([[110, 110], [120, absent]]) and matcher.deadline() == 180
+  rig.send(edit matcher, 1, [130])
+  expect rig.sets == unforced([[110, 110], [120, absent], [130, 130]])
+  matcher.finish(edit rig)
+}
+
+test "the sets are the same if that end still lies ahead" {
+  var rig = Rig {}, matcher = matcher_after_first_set()
+  rig.send(edit matcher, 1, [110])
+  matcher.pause_until(1, 130, edit rig)
+  rig.send(edit matcher, 1, [130])
+  rig.send(edit matcher, 0, [110, 120, 130])
+  expect rig.sets == unforced([[110, 110], [120, absent], [130, 130]])
+  matcher.finish(edit rig)
+}
+
+test "a strobed camera that's off for less time than its delay loses no frame" {
+  var rig = Rig {}, matcher = matcher_of(cameras(2, min_interval: 10))
+  for now in 0..20_025 by 5 {
+    for camera, (period, delay) in [(10, 0), (20, 25)] {
+      time = now - delay
+      if not (0 <= time < 20_000 and time % period == 0) { continue }
+
+      matcher.expire(now, edit rig)
+      rig.send_at(edit matcher, camera, time, now)
+      if camera == 1 { matcher.pause_until(1, time + period, edit rig) }
+    }
+  }
+
+  expect rig.sets
+    == unforced(List.filled_by(2_000, at => [10 * at, if at % 2 == 0 { 10 * at } else { absent }]))
+  expect rig.returned_as(:used).size == 3_000
+  matcher.finish(edit rig)
+}
+
+test "a pause whose end is before its beginning is empty" {
+  var rig = Rig {}, matcher = matcher_after_first_set()
+  rig.send(edit matcher, 0, [110, 120])
+  matcher.pause_until(1, 50, edit rig)
+  rig.send(edit matcher, 1, [109])
+  expect rig == Rig { returned: [Returned { camera: 1, time: 109, reason: :paused }] }
+  rig.send(edit matcher, 1, [110, 120])
+  expect rig.sets == unforced([[110, 110], [120, 120]])
+  matcher.finish(edit rig)
+}
+
+test "an end in the past cuts between frames that are already held" {
+  var rig = Rig {}, matcher = matcher_after_first_set(3)
+  for (camera, time) in [(0, 110), (1, 111), (0, 129), (1, 131)] {
+    rig.send(edit matcher, camera, [time])
+  }
+
+  expect rig == Rig {}
+  matcher.pause_until(2, 130, edit rig)
+  expect rig.sets == unforced([[110, 111, absent]])
+  expect rig.returned_as(:unmatched) == [(0, 129), (1, 131)]
+  rig.send(edit matcher, 2, [129, 131])
+  expect rig.returned_as(:paused) == [(2, 129)]
+  expect rig.returned_as(:unmatched) == [(0, 129), (1, 131), (2, 131)]
+  for camera in 0..3 { rig.send(edit matcher, camera, [140 + camera]) }
+  expect rig.sets == unforced([[110, 111, absent], [140, 141, 142]])
+  matcher.finish(edit rig)
+}
+
+test "for a paused camera, a pause with an end is just a resume" {
+  var rig = Rig {}, matcher = matcher_after_first_set()
+  matcher.pause(1, edit rig)
+  rig.send(edit matcher, 0, [110, 120])
+  expect rig.sets == unforced([[110, absent], [120, absent]])
+  matcher.pause_until(1, 115, edit rig)
+  next = each(121, 130)
+  rig.send(edit matcher, 1, [120, next])
+  expect rig.returned_as(:paused) == [(1, 120)]
+  rig.send(edit matcher, 0, [130])
+  expect rig.sets[2..] == unforced(if next == 130 { [[130, 130]] } else { [] })
+  matcher.finish(edit rig)
+}
+
+test "a pause's end is final, whichever call gave it" {
+  var rig = Rig {}, matcher = matcher_after_first_set()
+  is_one_call = each(false, true)
+  if is_one_call {
+    matcher.pause_until(1, 1_000_000, edit rig)
+  } else {
+    matcher.pause(1, edit rig)
+    matcher.resume(1, 1_000_000, edit rig)
+  }
+
+  matcher.resume(1, 200, edit rig)
+  rig.send(edit matcher, 1, [200])
+  rig.send(edit matcher, 0, [200])
+  expect rig.returned_as(:paused) == [(1, 200)] and rig.sets == unforced([[200, absent]])
+
+  matcher.pause(1, edit rig)
+  matcher.resume(1, 210, edit rig)
+  matcher.pause_until(1, 210, edit rig)
+  rig.send(edit matcher, 1, [210])
+  expect rig.returned_as(:paused) == [(1, 200), (1, 210)]
+  matcher.finish(edit rig)
+}
