@@ -94,7 +94,7 @@ test "longer streams at different rates, in many orders" (seed: u32) {
   }
 }
 
-type Call = push(Int) | pause | resume(Int) | set_min_interval(Int)
+type Call = push(Int) | pause | resume(Int) | pause_until(Int) | set_min_interval(Int)
 
 // One camera's calls, in order. Some of its pauses are empty, and its last may never end. A new
 // interval comes with no regard for the frames around it, so some of those are too soon.
@@ -103,6 +103,7 @@ fn random_calls(
   camera: Camera,
   max_spread: Int,
   has_changes: Bool,
+  has_ends: Bool,
 ) -> List<Call> {
   var calls = List<Call>(), time = rng.below(10), min_interval = camera.min_interval
   while time < 80 {
@@ -110,7 +111,11 @@ fn random_calls(
       min_interval = 1 + rng.below(12)
       if calls.last() is some(:push(taken)) and rng.chance(0.5) { time = taken + min_interval }
       calls.push(:set_min_interval(min_interval))
-    } else if rng.chance(0.15) {
+    } else if has_ends and rng.chance(0.25) {
+      time += rng.below(20)
+      calls.push(:pause_until(if rng.chance(0.2) { rng.below(time + 1) } else { time }))
+      time += rng.below(max_spread + 1)
+    } else if rng.chance(if has_ends { 0.05 } else { 0.15 }) {
       calls.push(:pause)
       if rng.chance(0.1) { break }
       time += rng.below(20)
@@ -126,7 +131,7 @@ fn random_calls(
 }
 
 // A random order of the cameras' calls, in which some cameras lag far behind. No resume follows a
-// frame that's stamped at or after its time.
+// frame that's stamped at or after its time, but a pause with an end can fall anywhere.
 fn interleave(edit rng: random.Rng, take calls: List<List<Call>>) -> List<(Int, Call)> {
   speeds = calls.map(_ => 0.02 + rng.float())
   var order = List<(Int, Call)>()
@@ -143,12 +148,12 @@ fn interleave(edit rng: random.Rng, take calls: List<List<Call>>) -> List<(Int, 
   order
 }
 
-fn check_calls_in_many_orders(seed: Int, has_changes: Bool) {
+fn check_calls_in_many_orders(seed: Int, has_changes: Bool, has_ends: Bool = false) {
   var rng = random.new(seed)
   max_spread = rng.below(12)
   cameras =
     List.filled_by(1 + rng.below(4), _ => Camera { capacity: 80, min_interval: 1 + rng.below(8) })
-  calls = cameras.map(camera => random_calls(edit rng, camera, max_spread, has_changes))
+  calls = cameras.map(camera => random_calls(edit rng, camera, max_spread, has_changes, has_ends))
   var outcomes = Set<List<Choice>>()
   for _ in 0..8 {
     var rig = Rig {}, matcher = Matcher<Buffer>.new(cameras, max_spread)
@@ -169,6 +174,10 @@ fn check_calls_in_many_orders(seed: Int, has_changes: Bool) {
         :resume(time) => {
           matcher.resume(camera, time, edit rig)
           history.resume(camera, time)
+        }
+        :pause_until(time) => {
+          matcher.pause_until(camera, time, edit rig)
+          history.pause_until(camera, time, max_spread)
         }
         :set_min_interval(interval) => {
           matcher.set_min_interval(camera, interval, edit rig)
@@ -192,4 +201,10 @@ test "frames, pauses and resumes, in many orders" (seed: u32) {
 
 test "frames, pauses, resumes and new intervals, in many orders" (seed: u32) {
   check_calls_in_many_orders(seed, has_changes: true)
+}
+
+test "pauses with an end, wherever they fall among the other cameras' calls" (seed: u32) {
+  for has_changes in [false, true] {
+    check_calls_in_many_orders(seed, has_changes, has_ends: true)
+  }
 }

@@ -117,8 +117,21 @@ pub fn History.pause(edit self, camera: Int, max_spread: Int) {
 pub fn History.resume(edit self, camera: Int, time: Int) {
   if not @is_paused(camera) { return }
   latest_stamp = @frames.map(frame => frame.1).max() else -1
+  @end_pause(camera, max(time, latest_stamp + 1))
+}
+
+pub fn History.pause_until(edit self, camera: Int, time: Int, max_spread: Int) {
+  if @is_paused(camera) {
+    @resume(camera, time)
+  } else {
+    @pause(camera, max_spread)
+    @end_pause(camera, time)
+  }
+}
+
+fn History.end_pause(edit self, camera: Int, time: Int) {
   edit pause = @latest_pause(camera) else panic("a paused camera has a pause")
-  pause.to = max(time, max(pause.from, latest_stamp + 1))
+  pause.to = max(time, pause.from)
   pause.is_resumed = true
 }
 

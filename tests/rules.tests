@@ -165,6 +165,13 @@ fn World.resume(edit self, edit matcher: Matcher<Buffer>, camera: Size, time: In
   @account_for_unforced(rig)
 }
 
+fn World.pause_until(edit self, edit matcher: Matcher<Buffer>, camera: Size, time: Int) {
+  var rig = Rig { keeps: @keeps }
+  matcher.pause_until(camera, time, edit rig)
+  @history.pause_until(camera, time, @max_spread)
+  @account_for_unforced(rig)
+}
+
 fn World.set_min_interval(edit self, edit matcher: Matcher<Buffer>, camera: Size, interval: Int) {
   var rig = Rig { keeps: @keeps }
   matcher.set_min_interval(camera, interval, edit rig)
@@ -187,7 +194,13 @@ fn World.finish(edit self, take matcher: Matcher<Buffer>) {
 }
 
 // Each camera's full ring loses one of these ends.
-fn random_run(seed: Int, ends: [RingEnd], has_pauses: Bool = false, has_changes: Bool = false) {
+fn random_run(
+  seed: Int,
+  ends: [RingEnd],
+  has_pauses: Bool = false,
+  has_changes: Bool = false,
+  has_ends: Bool = false,
+) {
   var rng = random.new(seed), cameras = List<Camera>()
   for _ in 0..2 + rng.below(3) {
     loses = ends[rng.below(ends.size)]
@@ -207,6 +220,8 @@ fn random_run(seed: Int, ends: [RingEnd], has_pauses: Bool = false, has_changes:
       2 => world.push(edit matcher, camera, horizon + rng.below(30))
       3..=5 if has_changes => world.set_min_interval(edit matcher, camera, 1 + rng.below(6))
       6 if has_changes => world.set_min_interval(edit matcher, camera, 1 + rng.below(30))
+      18..=22 if has_ends =>
+        world.pause_until(edit matcher, camera, max(0, horizon - 5) + rng.below(30))
       16..=18 => world.pause(edit matcher, camera)
       19..=25 => world.resume(edit matcher, camera, horizon + rng.below(30))
       else => world.push(edit matcher, camera, horizon + rng.below(jitters[camera]))
@@ -243,11 +258,21 @@ test "the rules hold while intervals change and cameras are paused" (seed: u32) 
   random_run(seed, RingEnd.all, has_pauses: true, has_changes: true)
 }
 
+test "the rules hold when pauses are given their ends" (seed: u32, has_changes: Bool) {
+  random_run(seed, RingEnd.all, has_pauses: true, has_changes: has_changes, has_ends: true)
+}
+
 type Capacity = Int where 1 <= it <= 4
 type Interval = Time where it >= 1
 type CameraIndex = Int where 0 <= it < 3
 type Step = push(CameraIndex, Time) | expire(Int) | keep(List<Bool>)
-type PausingStep = plain(Step) | pause(CameraIndex) | resume(CameraIndex, Time)
+
+type PausingStep =
+  | plain(Step)
+  | pause(CameraIndex)
+  | resume(CameraIndex, Time)
+  | pause_until(CameraIndex, Time)
+
 type ChangingStep = other(PausingStep) | set_min_interval(CameraIndex, Interval)
 type Settings = [(Capacity, Interval, RingEnd); 3]
 
@@ -263,6 +288,7 @@ fn run_steps(settings: Settings, max_spread: Time, max_wait: Time, steps: [Chang
       :other(:plain(:keep(keeps))) => world.keeps = keeps
       :other(:pause(camera)) => world.pause(edit matcher, camera)
       :other(:resume(camera, time)) => world.resume(edit matcher, camera, time)
+      :other(:pause_until(camera, time)) => world.pause_until(edit matcher, camera, time)
       :set_min_interval(camera, interval) => world.set_min_interval(edit matcher, camera, interval)
     }
 
