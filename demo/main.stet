@@ -40,10 +40,11 @@ Microscope is Receiver<Buffer> {
   }
 }
 
-fn main() {
+fn main() { run(simulated_events(red_off, red_on)) }
+
+fn run(events: [Event]) {
   cameras =
     Channel.all.map(channel => Camera { capacity: 8, min_interval: channel.period - jitter })
-  events = simulated_events()
   var microscope = Microscope {}
   var matcher = Matcher<Buffer>.new(cameras, max_spread: 10_000, max_wait: 40_000)
 
@@ -83,13 +84,13 @@ type Action = arrival(Int) | pause | resume
 data Event { at: Int, channel: Channel, action: Action }
 
 // Each camera starts at a time of its own, and drops one frame in ten.
-fn simulated_events() -> List<Event> {
+fn simulated_events(off_at: Int, on_at: Int) -> List<Event> {
   var rng = random.new(1), events = List<Event>()
   for channel in Channel.all {
     var due = rng.below(channel.period)
     while due < run_time {
       taken = due + rng.below(jitter)
-      is_off = channel == :red and red_off <= taken < red_on
+      is_off = channel == :red and off_at <= taken < on_at
       if not rng.chance(0.1) and not is_off {
         events.push(Event { at: taken + channel.delay, channel, action: :arrival(taken) })
       }
@@ -99,8 +100,8 @@ fn simulated_events() -> List<Event> {
   }
 
   // The pause has to wait until the last frame has had time to arrive.
-  events.push(Event { at: red_off + Channel.red.delay, channel: :red, action: :pause })
-  events.push(Event { at: red_on, channel: :red, action: :resume })
+  events.push(Event { at: off_at + Channel.red.delay, channel: :red, action: :pause })
+  events.push(Event { at: on_at, channel: :red, action: :resume })
   events.sorted_by(event => event.at)
 }
 

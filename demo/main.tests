@@ -16,3 +16,16 @@ test "the demo prints its sets, and gets every buffer back" {
     "0 buffers are still out",
   ]
 }
+
+// The line that counts the frames by the reason that they went back for.
+fn summary_of(events: [Event]) -> Text {
+  var stdout = FakeStdout.new()
+  with Console = edit stdout, Log = FakeLog.new() { run(events) }
+  printed = stdout.out.utf8_lossy()
+  [.., summary, "0 buffers are still out"] = printed.lines() else panic("a buffer was lost")
+  summary
+}
+
+test "the red channel comes back after it's off for less time than its delay" {
+  expect not summary_of(simulated_events(100_000, 105_000)).contains("paused")
+}
