@@ -29,3 +29,12 @@ fn summary_of(events: [Event]) -> Text {
 test "the red channel comes back after it's off for less time than its delay" {
   expect not summary_of(simulated_events(100_000, 105_000)).contains("paused")
 }
+
+type Millisecond = Int where 0 <= it <= run_time / 1_000
+
+test "no frame goes back as paused, whenever the red channel is off" (off_at: Millisecond) {
+  for length in [0, 1, Channel.red.delay - 1, Channel.red.delay, Channel.red.delay + 1, 50_000] {
+    events = simulated_events(1_000 * off_at, 1_000 * off_at + length)
+    expect not summary_of(events).contains("paused")
+  }
+}
