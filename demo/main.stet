@@ -71,6 +71,10 @@ fn run(events: [Event]) {
         Console.print("at {ms(event.at)} ms: {event.channel.name} is resumed")
         matcher.resume(camera, event.at, edit microscope)
       }
+      :pause_until(end) => {
+        Console.print("at {ms(event.at)} ms: {event.channel.name} was off until {ms(end)} ms")
+        matcher.pause_until(camera, end, edit microscope)
+      }
     }
   }
 
@@ -80,7 +84,7 @@ fn run(events: [Event]) {
   Console.print("{microscope.buffers_out.size} buffers are still out")
 }
 
-type Action = arrival(Int) | pause | resume
+type Action = arrival(Int) | pause | resume | pause_until(Int)
 data Event { at: Int, channel: Channel, action: Action }
 
 // Each camera starts at a time of its own, and drops one frame in ten.
@@ -99,9 +103,16 @@ fn simulated_events(off_at: Int, on_at: Int) -> List<Event> {
     }
   }
 
-  // The pause has to wait until the last frame has had time to arrive.
-  events.push(Event { at: off_at + Channel.red.delay, channel: :red, action: :pause })
-  events.push(Event { at: on_at, channel: :red, action: :resume })
+  // The pause has to wait until the last frame has had time to arrive. If the channel is on
+  // again by then, it's too late to resume it, so the pause is given its end.
+  pause_at = off_at + Channel.red.delay
+  if on_at <= pause_at {
+    events.push(Event { at: pause_at, channel: :red, action: :pause_until(on_at) })
+  } else {
+    events.push(Event { at: pause_at, channel: :red, action: :pause })
+    events.push(Event { at: on_at, channel: :red, action: :resume })
+  }
+
   events.sorted_by(event => event.at)
 }
 
