@@ -2,27 +2,49 @@
 // time after it's taken, and the caller keeps to the deadlines.
 import framesets { Camera, Matcher, max_time }
 import random
-import ./model { Streams }
-import ./rig { Buffer, Rig }
+import ./model { History, Streams }
+import ./rig { Buffer, Rig, absent }
 
-data Arrival { camera: Size, taken: Int, at: Int }
+type Action = push(Int) | pause | resume(Int) | pause_until(Int)
+data Call { camera: Size, at: Int, action: Action }
 
-// Each camera's arrivals are listed in the order that it took them.
-data Run { min_intervals: List<Int>, max_spread: Int, arrivals: List<Arrival> }
+// Each camera's calls are listed in the order that they're made.
+data Run { min_intervals: List<Int>, max_spread: Int, calls: List<Call> }
+
+fn Call.taken(self) -> Int? {
+  if @action is :push(taken) { taken } else { none }
+}
 
 fn Run.streams(self) -> Streams {
   var streams = List.filled(@min_intervals.size, List<Int>())
-  for arrival in @arrivals { streams[arrival.camera].push(arrival.taken) }
+  for call in @calls {
+    if call.taken() is some(taken) { streams[call.camera].push(taken) }
+  }
+
   streams
 }
 
-fn Run.closest_sets(self) -> List<List<Int>> { model.all_sets(@streams(), @max_spread) }
+fn Run.closest_sets(self) -> List<List<Int>> {
+  var history = History.new(@min_intervals)
+  for call in @calls.sorted_by(each => each.at) {
+    match call.action {
+      :push(taken) => history.accept(call.camera, taken)
+      :pause => history.pause(call.camera, @max_spread)
+      :resume(end) => history.resume(call.camera, end)
+      :pause_until(end) => history.pause_until(call.camera, end, @max_spread)
+    }
+  }
 
-fn Run.longest_delay(self) -> Int { @arrivals.map(each => each.at - each.taken).max() else 0 }
+  history.all_sets(@streams(), @max_spread)
+}
+
+fn Run.longest_delay(self) -> Int {
+  @calls.filter_map(call => call.taken().map(taken => call.at - taken)).max() else 0
+}
 
 // A camera that starts after the others, or stops before them, has a gap there too.
 fn Run.longest_gap(self) -> Int {
-  times = @arrivals.map(each => each.taken).sorted()
+  times = @calls.filter_map(call => call.taken()).sorted()
   var longest = 0
   for stream in @streams() {
     marks = [times[0]] + stream + [times[times.size - 1]]
@@ -46,16 +68,21 @@ fn Run.advised_capacities(self) -> List<Int> {
   @capacities_for(@longest_delay() + @longest_gap() + 2 * @max_spread)
 }
 
-// A deadline that falls just as a frame arrives goes first, which is the worse order for the sets.
+// A deadline that falls just as a call is made goes first, which is the worse order for the sets.
 fn Run.play(self, capacities: [Int], max_wait: Int) -> Rig {
   cameras = List.filled_by(capacities.size, camera => {
     Camera { capacity: capacities[camera], min_interval: @min_intervals[camera] }
   })
 
   var rig = Rig {}, matcher = Matcher<Buffer>.new(cameras, @max_spread, max_wait)
-  for arrival in @arrivals.sorted_by(each => each.at) {
-    matcher.expire(arrival.at, edit rig)
-    rig.send(edit matcher, arrival.camera, [arrival.taken])
+  for call in @calls.sorted_by(each => each.at) {
+    matcher.expire(call.at, edit rig)
+    match call.action {
+      :push(taken) => rig.send(edit matcher, call.camera, [taken])
+      :pause => matcher.pause(call.camera, edit rig)
+      :resume(end) => matcher.resume(call.camera, end, edit rig)
+      :pause_until(end) => matcher.pause_until(call.camera, end, edit rig)
+    }
   }
 
   matcher.finish(edit rig)
@@ -65,7 +92,7 @@ fn Run.play(self, capacities: [Int], max_wait: Int) -> Rig {
 // Cameras start and stop at times of their own, and drop frames. Some are always as late as they
 // can be, since that's what tests a limit.
 fn random_run(edit rng: random.Rng) -> Run {
-  var run = Run { min_intervals: [], max_spread: rng.below(12), arrivals: [] }
+  var run = Run { min_intervals: [], max_spread: rng.below(12), calls: [] }
   for camera in 0..2 + rng.below(3) {
     min_interval = 1 + rng.below(14)
     jitter = 1 + rng.below(8)
@@ -75,7 +102,7 @@ fn random_run(edit rng: random.Rng) -> Run {
     var taken = rng.below(30), at = 0
     while taken < stop {
       at = max(at, taken + if is_steady { delay } else { rng.below(delay + 1) })
-      run.arrivals.push(Arrival { camera, taken, at })
+      run.calls.push(Call { camera, at, action: :push(taken) })
       taken += min_interval * (if rng.chance(0.1) { 2 } else { 1 }) + rng.below(jitter)
     }
 
@@ -90,13 +117,13 @@ fn random_runs(seed: Int) -> List<Run> {
   List.filled_by(4, _ => random_run(edit rng))
 }
 
-fn without_delay(streams: Streams) -> List<Arrival> {
-  var arrivals = List<Arrival>()
+fn without_delay(streams: Streams) -> List<Call> {
+  var calls = List<Call>()
   for camera, stream in streams {
-    for taken in stream { arrivals.push(Arrival { camera, taken, at: taken }) }
+    for taken in stream { calls.push(Call { camera, at: taken, action: :push(taken) }) }
   }
 
-  arrivals
+  calls
 }
 
 test "deadlines at the advised wait don't change the sets, in rings that cover it" (seed: u32) {
@@ -115,23 +142,38 @@ test "rings of the advised capacity never overflow, even with no deadline" (seed
 }
 
 test "a wait that covers only one spread can force out a set just before a closer one" {
-  arrivals = without_delay([[100, 112], [110]])
-  run = Run { min_intervals: [12, 12], max_spread: 10, arrivals }
+  calls = without_delay([[100, 112], [110]])
+  run = Run { min_intervals: [12, 12], max_spread: 10, calls }
   expect run.play([8, 8], 11).set_times() == [[100, 110]]
   expect run.play([8, 8], run.advised_wait()).set_times() == [[112, 110]]
 }
 
 test "the closest set can end almost two spreads after a waiting one starts" {
-  arrivals = without_delay([[100, 119], [110]])
-  run = Run { min_intervals: [1, 1], max_spread: 10, arrivals }
+  calls = without_delay([[100, 119], [110]])
+  run = Run { min_intervals: [1, 1], max_spread: 10, calls }
   expect run.play([8, 8], 19).set_times() == [[100, 110]]
   expect run.play([8, 8], run.advised_wait()).set_times() == [[119, 110]]
 }
 
 test "the time before a camera's first frame counts as a gap" {
   // No two frames are more than 10 apart, but camera 0's pile up until camera 1 starts.
-  arrivals = without_delay([[0, 10, 20, 30, 40, 50], [40, 50]])
-  run = Run { min_intervals: [10, 10], max_spread: 0, arrivals }
+  calls = without_delay([[0, 10, 20, 30, 40, 50], [40, 50]])
+  run = Run { min_intervals: [10, 10], max_spread: 0, calls }
   expect run.play(run.capacities_for(10), max_time).returned_as(:overflow).size == 3
   expect run.play(run.advised_capacities(), max_time).returned_as(:overflow) == []
+}
+
+test "the advised wait loses no set to a camera that's paused long after its last frame" {
+  times = List.filled_by(9, at => 100 + 10 * at)
+  calls = without_delay([times, [100]]) + [Call { camera: 1, at: 180, action: :pause }]
+  run = Run { min_intervals: [10, 10], max_spread: 5, calls }
+  sets: List<List<Int>> = times.map(time => [time, if time == 100 { time } else { absent }])
+
+  hasty = run.play([8, 8], 50)
+  expect hasty.returned_as(:timed_out) == [(0, 110), (0, 120), (0, 130)]
+  expect hasty.set_times() == sets[..1] + sets[4..]
+
+  patient = run.play([8, 8], run.advised_wait())
+  expect patient.set_times() == sets and patient.returned_as(:timed_out) == []
+  expect run.advised_wait() == 81 and (hasty.sets + patient.sets).all(set => not set.is_forced)
 }
