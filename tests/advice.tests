@@ -45,6 +45,8 @@ fn Run.longest_delay(self) -> Int {
 // A camera that starts after the others, or stops before them, has a gap there too.
 fn Run.longest_gap(self) -> Int {
   times = @calls.filter_map(call => call.taken()).sorted()
+  if times.is_empty() { return 0 }
+
   var longest = 0
   for stream in @streams() {
     marks = [times[0]] + stream + [times[times.size - 1]]
@@ -90,19 +92,40 @@ fn Run.play(self, capacities: [Int], max_wait: Int) -> Rig {
 }
 
 // Cameras start and stop at times of their own, and drop frames. Some are always as late as they
-// can be, since that's what tests a limit.
-fn random_run(edit rng: random.Rng) -> Run {
+// can be, since that's what tests a limit. A pause can come at once or long after the last frame,
+// before a camera's first, or straight after another, and may never end.
+fn random_run(edit rng: random.Rng, has_pauses: Bool) -> Run {
   var run = Run { min_intervals: [], max_spread: rng.below(12), calls: [] }
+  lateness = if has_pauses and rng.chance(0.7) { rng.below(60) } else { 0 }
   for camera in 0..2 + rng.below(3) {
     min_interval = 1 + rng.below(14)
     jitter = 1 + rng.below(8)
     delay = if rng.chance(0.4) { 0 } else { rng.below(25) }
     is_steady = rng.chance(0.5)
     stop = 50 + rng.below(30)
-    var taken = rng.below(30), at = 0
+    var taken = rng.below(30), at = 0, pause_start = 0
     while taken < stop {
+      if has_pauses and rng.chance(0.2) {
+        at += rng.below(lateness + 1)
+        end = pause_start + rng.below(25)
+        is_for_good = rng.chance(0.1)
+        if is_for_good or (at < end and rng.chance(0.5)) {
+          run.calls.push(Call { camera, at, action: :pause })
+          if is_for_good { break }
+          at += rng.below(end - at)
+          run.calls.push(Call { camera, at, action: :resume(end) })
+        } else {
+          run.calls.push(Call { camera, at, action: :pause_until(end) })
+        }
+
+        pause_start = end
+        taken = end + rng.below(jitter)
+        continue
+      }
+
       at = max(at, taken + if is_steady { delay } else { rng.below(delay + 1) })
       run.calls.push(Call { camera, at, action: :push(taken) })
+      pause_start = taken + max(min_interval, run.max_spread + 1)
       taken += min_interval * (if rng.chance(0.1) { 2 } else { 1 }) + rng.below(jitter)
     }
 
@@ -114,7 +137,7 @@ fn random_run(edit rng: random.Rng) -> Run {
 
 fn random_runs(seed: Int) -> List<Run> {
   var rng = random.new(seed)
-  List.filled_by(4, _ => random_run(edit rng))
+  List.filled_by(8, at => random_run(edit rng, has_pauses: at >= 4))
 }
 
 fn without_delay(streams: Streams) -> List<Call> {
