@@ -91,8 +91,8 @@ A buffer goes back in the call that leaves it no possible set or, if it's its ca
 
 Three settings need care:
 - **`min_interval`** is the shortest time between two of a camera's frames, allowing for jitter. With it, a set seldom has to wait for the next frame. A frame that comes sooner goes back as `too_soon`. To change it in a run, see "Changing a camera's rate".
-- **`capacity`** is always enough if it covers the frames that a camera takes in this time: the longest delay of any camera, plus the longest gap between any camera's frames, plus twice `max_spread`. If a camera starts after the others or stops before them, that counts as a gap. So does the time from a camera's last frame until you pause it. If you keep to the deadlines, it's also enough to cover `max_wait`. Far fewer will often do, since frames with no possible set don't stay. A ring that's much too short can lose every set, so watch for the reason `overflow`, and see the next section.
-- **`max_wait`** should be more than the longest delay plus twice `max_spread`, since a tighter set can start as a waiting one ends. Then deadlines never change the sets, though they may still send one out as forced.
+- **`capacity`** is always enough if it covers the frames that a camera takes in this time: the longest delay of any camera, plus the longest gap between any camera's frames, plus twice `max_spread`. If a camera starts after the others or stops before them, that counts as a gap. A pause doesn't, but the time from a camera's last frame until you pause it does, counted as for `max_wait` below. So does the time from a pause's end to its camera's next frame. If you keep to the deadlines, it's also enough to cover `max_wait`. Far fewer will often do, since frames with no possible set don't stay. A ring that's much too short can lose every set, so watch for the reason `overflow`, and see the next section.
+- **`max_wait`** should be more than the longest delay plus twice `max_spread`, since a tighter set can start as a waiting one ends. It should also be more than the time from when a camera took its last frame until you pause it, since the others' frames wait for it until then. If it has sent none since an earlier pause, count from that pause's end. If it has had neither a frame nor a pause, count from the earliest frame of any camera, or just pause it before you push any. Then deadlines never change the sets, though they may still send one out as forced.
 
 ## Which frame a full ring loses
 An arrival first decides all that it can. If its ring is then still over capacity, a waiting set that has its camera comes out, forced. If there's none, one frame goes back as `overflow`, and its `Camera` says which, as in `Camera { capacity: 8, loses: :newest }`. Any frame that's then left with no possible set goes back in the same call.
@@ -103,7 +103,7 @@ An arrival first decides all that it can. If its ring is then still over capacit
 Say that two cameras each take 1,000 frames, 1 ms apart, with rings of 8 and a `max_spread` of 5 ms, and one is 15 ms late. If the prompt one loses its oldest, there are 8 sets. If it loses its newest, there are 725, of which 709 are forced.
 
 ## Pausing a camera
-When a camera is switched off or dies, call `pause` once you've pushed its last frame, however long afterward. Call `resume` before you push its next one, as in the example at the top. Both tell the receiver of every set and buffer that they decide, and force nothing. Pausing a paused camera, or resuming one that isn't, does nothing, and every camera may be paused at once.
+When a camera is switched off or dies, call `pause` once you've pushed its last frame, and less than `max_wait` after that was taken. A later call still pauses it, but the others' frames may have timed out by then, as buffer 4 does in the example at the top. Call `resume` before you push its next frame. Both tell the receiver of every set and buffer that they decide, and force nothing. Pausing a paused camera, or resuming one that isn't, does nothing, and every camera may be paused at once.
 
 - **The pause begins** `min_interval` or `max_spread` + 1 after the camera's last accepted frame, whichever is longer, so its frames can still be matched. That's the longest `min_interval` that it has had since that frame. If it has had no frame since an earlier pause, the new one begins where that ended. If it has had neither, it begins at 0.
 - **The pause ends** at the latest of `resume`'s `time`, its own beginning, and one past the latest stamp accepted from any camera. `time` may lie ahead. Resume before you push any frame that's stamped at or after it, or the end will depend on the order of arrival.
@@ -171,7 +171,7 @@ In test/many_pauses.stet, one of three cameras is paused and resumed after each 
 - An overflow or a deadline never costs a set whose frames are all held, whichever frame each ring loses.
 - With two cameras at one rate, a ring that loses its newest keeps the sets coming, for drawn capacities and delays.
 - After every call, each camera's oldest frame could still be chosen, if no earlier stretch holds a frame.
-- With the advice on `capacity` and `max_wait` above, no ring overflows and the sets are the model's, in random runs with delays and dropped frames, but no pauses or changes of `min_interval`.
+- With the advice on `capacity` and `max_wait` above, no ring overflows and the sets are the model's, in random runs with delays, dropped frames and pauses, but no changes of `min_interval`.
 - With the advice on changing a rate, a camera that goes from 30 to 50 frames a second and back has no frame refused, and loses no set.
 - An hour of four cameras gives the same sets when their delays are reversed.
 - A fast camera's frame costs at most ten times as much when a hundred times as many are waiting for slow cameras.

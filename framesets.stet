@@ -150,6 +150,10 @@ pub unique type Matcher<Buffer: Any + Owned> { max_wait: Time, state: State<Buff
 
 // A frame's deadline is max_wait after it was taken. That should be more than the longest delay of
 // any camera plus twice max_spread, or a set may be forced out before a tighter one can arrive.
+//
+// It should also be more than the time from a camera's last frame until it's paused, or the others'
+// frames may time out waiting for it. With no frame since an earlier pause, count from where that
+// ended, and with neither, from the earliest frame of any camera.
 pub fn Matcher.new(
   cameras: [Camera],
   max_spread: Time,
@@ -226,8 +230,9 @@ pub fn Matcher.push(
   if @state.lanes[camera].is_overfull() { @state.make_room(camera, edit receiver) }
 }
 
-// Lets the other cameras go on without this one. Call it at any time after pushing the camera's
-// last frame, which can still be matched. It does nothing if the camera is already paused.
+// Lets the other cameras go on without this one. Call it after pushing the camera's last frame,
+// which can still be matched, and less than max_wait after that was taken, or the others' frames
+// may time out. It does nothing if the camera is already paused.
 //
 // The pause begins when the camera's next frame would no longer be too soon, or max_spread + 1
 // after its last accepted one, whichever is later. With no frame since an earlier pause, it begins

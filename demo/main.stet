@@ -46,6 +46,9 @@ fn run(events: [Event]) {
   cameras =
     Channel.all.map(channel => Camera { capacity: 8, min_interval: channel.period - jitter })
   var microscope = Microscope {}
+
+  // max_wait is more than red's delay plus twice max_spread, and more than the time from its last
+  // frame until it's paused.
   var matcher = Matcher<Buffer>.new(cameras, max_spread: 10_000, max_wait: 40_000)
 
   for number, event in events {

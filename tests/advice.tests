@@ -42,19 +42,34 @@ fn Run.longest_delay(self) -> Int {
   @calls.filter_map(call => call.taken().map(taken => call.at - taken)).max() else 0
 }
 
-// A camera that starts after the others, or stops before them, has a gap there too.
-fn Run.longest_gap(self) -> Int {
-  times = @calls.filter_map(call => call.taken()).sorted()
-  if times.is_empty() { return 0 }
+// A time in which a camera takes no frame, though the matcher counts it as on.
+data Gap { length: Int, ends_in_pause: Bool = false }
 
-  var longest = 0
-  for stream in @streams() {
-    marks = [times[0]] + stream + [times[times.size - 1]]
-    for at in 1..marks.size { longest = max(longest, marks[at] - marks[at - 1]) }
+// A camera that starts after the others, or stops before them, has a gap there too.
+fn Run.gaps(self) -> List<Gap> {
+  times = @calls.filter_map(call => call.taken()).sorted()
+  first = times.first() else return []
+  var gaps = List<Gap>()
+  for camera in 0..@min_intervals.size {
+    var since = first
+    own = @calls.filter(call => call.camera == camera)
+    for call in own {
+      match call.action {
+        :push(taken) => gaps.push(Gap { length: taken - since })
+        :pause | :pause_until(_) => gaps.push(Gap { length: call.at - since, ends_in_pause: true })
+        :resume(_) => {}
+      }
+
+      if call.action is :push(time) | :resume(time) | :pause_until(time) { since = time }
+    }
+
+    if own.last()?.action != :pause { gaps.push(Gap { length: times[times.size - 1] - since }) }
   }
 
-  longest
+  gaps
 }
+
+fn longest_of(gaps: [Gap]) -> Int { gaps.map(gap => gap.length).max() else 0 }
 
 // The most frames that each camera takes in any stretch of this length.
 fn Run.capacities_for(self, length: Int) -> List<Int> {
@@ -64,10 +79,13 @@ fn Run.capacities_for(self, length: Int) -> List<Int> {
 }
 
 // The least that the README allows.
-fn Run.advised_wait(self) -> Int { @longest_delay() + 2 * @max_spread + 1 }
+fn Run.advised_wait(self) -> Int {
+  until_paused = longest_of(@gaps().filter(gap => gap.ends_in_pause))
+  max(@longest_delay() + 2 * @max_spread, until_paused) + 1
+}
 
 fn Run.advised_capacities(self) -> List<Int> {
-  @capacities_for(@longest_delay() + @longest_gap() + 2 * @max_spread)
+  @capacities_for(@longest_delay() + longest_of(@gaps()) + 2 * @max_spread)
 }
 
 // A deadline that falls just as a call is made goes first, which is the worse order for the sets.
@@ -199,4 +217,18 @@ test "the advised wait loses no set to a camera that's paused long after its las
   patient = run.play([8, 8], run.advised_wait())
   expect patient.set_times() == sets and patient.returned_as(:timed_out) == []
   expect run.advised_wait() == 81 and (hasty.sets + patient.sets).all(set => not set.is_forced)
+}
+
+test "for a camera that has sent nothing, the wait counts from the first frame or its pause's end" {
+  (has_earlier_pause, since) = each((false, 100), (true, 120))
+  var calls = without_delay([[100, 120]])
+  if has_earlier_pause {
+    calls.push(Call { camera: 1, at: 0, action: :pause_until(since) })
+  }
+
+  calls.push(Call { camera: 1, at: 150, action: :pause })
+  run = Run { min_intervals: [10, 10], max_spread: 5, calls }
+  expect run.play([8, 8], 150 - since).returned_as(:timed_out) == [(0, since)]
+  expect run.advised_wait() == 150 - since + 1
+  expect run.play([8, 8], run.advised_wait()).set_times() == [[100, absent], [120, absent]]
 }
