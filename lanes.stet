@@ -480,13 +480,14 @@ pub data DeadZone { from: Int, to: Int }
 
 // Finds the first dead zone that begins with a frame in from..=to. A span lasts for max_spread or
 // until a cut. It's open if every camera that's on has a frame in it or may yet send one, and the
-// search steps over such spans.
+// search steps over such spans. No stretch that ends before `changed_at` has a dead frame.
 internal fn first_dead_zone<Buffer: Any + Owned>(
   lanes: [Lane<Buffer>],
   stretches: Stretches,
   from: Int,
   to: Int,
   max_spread: Time,
+  changed_at: FarTime,
 ) -> DeadZone? {
   spec known = tracks_of(lanes)
 
@@ -507,6 +508,13 @@ internal fn first_dead_zone<Buffer: Any + Owned>(
 
     window = try window_from(lanes, stretches, unchecked)
     if window.start > to { break }
+
+    // A wide max_spread can reach back over any number of stretches, so they're passed in one step.
+    // Looking for that cut before every search made runs with many pauses 8% slower.
+    if window.cut < changed_at {
+      unchecked = stretches.previous_cut(changed_at)
+      continue
+    }
 
     open_start = if window.fits(max_spread) {
       window.start

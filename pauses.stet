@@ -72,4 +72,11 @@ internal fn Pauses.next(self, time: Time) -> Pause {
     else Pause { from: if @is_paused { @switched_at } else { end_of_time }, to: end_of_time }
 }
 
+// The last cut before this time, or 0 if it remembers none.
+internal fn Pauses.previous_cut(self, time: FarTime) -> FarTime {
+  if @is_paused and @switched_at < time { return @switched_at }
+  pause = @ended[..@ended.partition_point(each => each.from < time)].last() else return 0
+  if pause.to < time { pause.to } else { pause.from }
+}
+
 fn Pauses.count_over(self, time: Int) -> Size { @ended.partition_point(pause => pause.to <= time) }

@@ -148,7 +148,7 @@ inline fn State.add(edit self, take frame: Frame<Buffer>, edit receiver: any Rec
   // Other frames may have been counting on one from this camera, at a time that it has now passed.
   // Only an arrival can strand a frame like this. When a ring's oldest frame leaves, the next one
   // is an even nearer partner for all that lies beyond the front window.
-  @give_back_unmatched(horizon - @max_spread, @lanes[camera].horizon - 1, edit receiver)
+  @give_back_unmatched(horizon, @lanes[camera].horizon - 1, edit receiver)
 }
 
 // Begins or ends a camera's pause at this time, and deals with all that this decides.
@@ -245,7 +245,7 @@ inline fn State.settle_skip(
   }
 
   // Frames may have been counting on one from this camera, or on one from across the new cut.
-  @give_back_unmatched(horizon - @max_spread, min(time, max_time) + @max_spread, edit receiver)
+  @give_back_unmatched(horizon, @stretches.latest_partner(time, @max_spread), edit receiver)
 }
 
 // Gives a camera a new min_interval, and deals with all that this decides.
@@ -296,7 +296,7 @@ fn State.set_min_interval(
   }
 
   // Frames may have been counting on one from this camera, at a time that's now too soon.
-  @give_back_unmatched(horizon - @max_spread, @lanes[camera].horizon - 1, edit receiver)
+  @give_back_unmatched(horizon, @lanes[camera].horizon - 1, edit receiver)
 }
 
 // The earliest time of any frame that's held, or that could yet be accepted.
@@ -404,8 +404,9 @@ inline fn State.settle(edit self, edit receiver: any Receiver<Buffer>) {
   }
 }
 
-// Gives back the frames in from..=to that can't be in any set, wherever they are in their rings.
-// That changes no other frame's chances, so there's nothing to settle afterward.
+// Gives back the frames that can't be in any set, wherever they are in their rings. The only ones
+// in doubt are no later than `to`, and could have shared a set with a frame at `from` or later.
+// Losing them changes no other frame's chances, so there's nothing to settle afterward.
 //
 // It's inline since every arrival comes here, and most have nothing to search. A call cost them 5%.
 inline fn State.give_back_unmatched(
@@ -425,13 +426,14 @@ inline fn State.give_back_unmatched(
   // camera may yet send it a partner, with no cut between them.
   recent = max(@latest_horizon - @max_spread, @stretches.latest_cut)
   last = min(to, recent - 1)
-  var unchecked = max(from, min(front.start + @max_spread + 1, front.cut))
+  var unchecked = max(from - @max_spread, min(front.start + @max_spread + 1, front.cut))
   prove @have_chances(0, min(front.start + @max_spread, front.cut - 1))
 
   proof recent_frames_have_chances(@tracks(), @timeline(), @max_spread, recent)
 
   if unchecked > last { return }
-  while lanes.first_dead_zone(@lanes, @stretches, unchecked, last, @max_spread) is some(zone) {
+  while lanes.first_dead_zone(@lanes, @stretches, unchecked, last, @max_spread, from)
+      is some(zone) {
     invariant @is_settled()
       and unchecked > front.end
       and has_same_oldest(old @tracks(), @tracks(), front.end)
@@ -571,7 +573,7 @@ fn State.overflow_behind_front(edit self, camera: Size, edit receiver: any Recei
 
   receiver.give_back(Frame { camera, time, buffer }, :overflow)
   proof loss_strands_only_neighbors(before, @tracks(), @timeline(), @max_spread, camera, time)
-  @give_back_unmatched(time - @max_spread, time + @max_spread, edit receiver)
+  @give_back_unmatched(time, @stretches.latest_partner(time, @max_spread), edit receiver)
 }
 
 // Makes a set of the oldest frame of each camera that's on.

@@ -92,6 +92,19 @@ internal fn Stretches.next_cut(self, time: Time) -> FarTime {
   cut
 }
 
+// The last cut before this time, or 0 if it remembers none.
+internal fn Stretches.previous_cut(self, time: FarTime) -> FarTime {
+  var cut: FarTime = 0
+  for own in @cameras { cut = max(cut, own.previous_cut(time)) }
+  cut
+}
+
+// No later frame can share a set with one from this time or earlier.
+internal fn Stretches.latest_partner(self, time: FarTime, max_spread: Time) -> FarTime {
+  if time > max_time { return end_of_time }
+  min(time + max_spread, @next_cut(time) - 1)
+}
+
 // Begins a pause of this camera, or ends the one that has begun.
 internal fn Stretches.switch(edit self, camera: Size, time: FarTime) {
   proved require camera < @cameras.size and time >= @timeline.latest(camera).time
