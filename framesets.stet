@@ -18,7 +18,7 @@ part state
 import ./closest {
   Streams, arrival_keeps_course, course_ends_with_all_sets, interval_keeps_course, is_on_course,
   losing_beaten_keeps_course, losing_dead_keeps_course, sending_best_keeps_course,
-  stopping_keeps_course, switch_keeps_course,
+  stopping_keeps_course, switch_keeps_course, pause_keeps_course,
 }
 import ./lanes { DeadZone, FarTime, Lane, Window, end_of_time, lie_in, tracks_of }
 import ./stretches { Stretches }
@@ -32,6 +32,7 @@ import ./tracks {
   is_worth_waiting, loss_strands_only_neighbors, nothing_waits_at_end, old_frames_cost_no_chance,
   other_frames_keep_chances, is_first_switch, recent_frames_have_chances, sets_stay_in_order,
   switch_strands_only_neighbors, interval_strands_only_neighbors, keep_intervals,
+  pause_is_after_set, pause_strands_only_neighbors,
 }
 
 // In nanoseconds since 1970, this is in the year 2116. The sum of two times still fits in an Int.
@@ -280,6 +281,14 @@ pub fn Matcher.pause_until(
   edit receiver: any Receiver<Buffer>,
 ) {
   require camera < @camera_count()
+  claim if (old @state.timeline()).is_paused(camera) {
+    @state.has_switched(old @state, camera, time)
+  } else {
+    @state.has_paused_until(old @state, camera, time)
+  }
+
+  claim not @state.timeline().is_paused(camera)
+  claim @state.forced == old @state.forced
 
   if @state.stretches.is_paused(camera) {
     @resume(camera, time, edit receiver)

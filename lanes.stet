@@ -492,6 +492,13 @@ internal fn first_dead_zone<Buffer: Any + Owned>(
   spec known = tracks_of(lanes)
 
   proved require lie_in(known, stretches)
+  proved require all_have_chances(
+    known,
+    stretches.timeline,
+    max_spread,
+    0,
+    stretches.timeline.previous_cut(changed_at) - 1,
+  )
   claim if result is some(zone) { from <= zone.from <= to and zone.from < zone.to }
   claim if result is some(zone) {
     is_dead(known, stretches.timeline, max_spread, zone.from, zone.to)

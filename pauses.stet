@@ -74,6 +74,9 @@ internal fn Pauses.next(self, time: Time) -> Pause {
 
 // The last cut before this time, or 0 if it remembers none.
 internal fn Pauses.previous_cut(self, time: FarTime) -> FarTime {
+  claim result == 0 or (result < time and @has_cut(result))
+  claim not any at in result + 1..time { @has_cut(at) }
+
   if @is_paused and @switched_at < time { return @switched_at }
   pause = @ended[..@ended.partition_point(each => each.from < time)].last() else return 0
   if pause.to < time { pause.to } else { pause.from }

@@ -64,7 +64,22 @@ spec fn State.has_switched(self, before: State<Buffer>, camera: Int, from: Int) 
   cut = @timeline().latest(camera).time
   @timeline().has_switched(before.timeline(), camera, cut)
     and is_first_switch(before.tracks(), before.timeline(), @max_spread, camera, from, cut)
-    and @was_rushed == before.was_rushed
+    and @has_skipped_to(before, camera, cut)
+}
+
+// Likewise, but its pause has begun as soon as it could, and has ended then or at this time,
+// whichever is later.
+spec fn State.has_paused_until(self, before: State<Buffer>, camera: Int, time: Int) -> Bool {
+  end = @timeline().latest(camera).time
+  @has_skipped_to(before, camera, end) and any start: Int {
+    @timeline().has_paused(before.timeline(), camera, start, end)
+      and is_first_switch(before.tracks(), before.timeline(), @max_spread, camera, 0, start)
+      and end == max(time, start)
+  }
+}
+
+spec fn State.has_skipped_to(self, before: State<Buffer>, camera: Int, cut: Int) -> Bool {
+  @was_rushed == before.was_rushed
     and @tracks().size == before.tracks().size
     and every at, was in before.tracks() {
       horizon = if at == camera { cut } else { was.horizon }
@@ -132,7 +147,7 @@ inline fn State.add(edit self, take frame: Frame<Buffer>, edit receiver: any Rec
       @max_spread,
       @front,
       0,
-      horizon - @max_spread - 1,
+      @timeline().earliest_partner(horizon, @max_spread) - 1,
     )
     old_frames_cost_no_chance(
       gained,
@@ -206,12 +221,56 @@ fn State.pause_between(
   edit receiver: any Receiver<Buffer>,
 ) {
   require camera < @lanes.size
+  proved require @lanes[camera].horizon <= from <= to and (to <= max_time or to == end_of_time)
+  proved require can_switch(@tracks(), @timeline(), @max_spread, camera, from)
+  proved require not @timeline().is_paused(camera) and @have_chances(0, max_time)
+  claim @lanes.size == old @lanes.size and @is_settled() and @have_chances(0, max_time)
+  claim @timeline().has_paused(old @timeline(), camera, from, to)
+  claim @has_skipped_to(old self, camera, to) and @forced == old @forced
+  claim every at, track in @tracks() { track.times.size <= (old @tracks())[at].times.size }
 
   horizon = @lanes[camera].horizon
   @lanes[camera].skip_to(to)
   @stretches.switch(camera, from)
   @stretches.switch(camera, to)
   @latest_horizon = max(@latest_horizon, to)
+  prove every set in @sent { set.suits(@timeline()) } by {
+    pause_is_after_set(
+      old @tracks(),
+      old @timeline(),
+      @timeline(),
+      @max_spread,
+      camera,
+      from,
+      to,
+      set,
+    )
+  }
+
+  proof pause_strands_only_neighbors(
+    old @tracks(),
+    @tracks(),
+    old @timeline(),
+    @timeline(),
+    @max_spread,
+    camera,
+    from,
+    to,
+  )
+  proof if not @was_rushed {
+    pause_keeps_course(
+      old @tracks(),
+      @tracks(),
+      old @timeline(),
+      @timeline(),
+      @max_spread,
+      @sent,
+      camera,
+      from,
+      to,
+    )
+  }
+
   @settle_skip(horizon, to, edit receiver)
 }
 
@@ -222,6 +281,16 @@ inline fn State.settle_skip(
   time: FarTime,
   edit receiver: any Receiver<Buffer>,
 ) {
+  spec first = old @timeline().earliest_partner(horizon, @max_spread)
+  spec last = old @timeline().clip(time, time + @max_spread)
+
+  proved require @have_chances(0, first - 1) and @have_chances(last + 1, max_time)
+  proved require time >= @stretches.known_from
+  claim @is_settled() and @have_chances(0, max_time) and @forced == old @forced
+  claim @lanes.size == old @lanes.size and every at, was in old @tracks() {
+    @tracks()[at].intake() == was.intake() and @tracks()[at].times.size <= was.times.size
+  }
+
   @settle(edit receiver)
   proof {
     old_frames_cost_no_chance(
@@ -231,7 +300,7 @@ inline fn State.settle_skip(
       @max_spread,
       @front,
       0,
-      horizon - @max_spread - 1,
+      first - 1,
     )
     old_frames_cost_no_chance(
       old @tracks(),
@@ -239,7 +308,7 @@ inline fn State.settle_skip(
       @timeline(),
       @max_spread,
       @front,
-      time + @max_spread,
+      last + 1,
       max_time,
     )
   }
@@ -282,7 +351,7 @@ fn State.set_min_interval(
       @max_spread,
       @front,
       0,
-      horizon - @max_spread - 1,
+      @timeline().earliest_partner(horizon, @max_spread) - 1,
     )
     old_frames_cost_no_chance(
       changed,
@@ -415,7 +484,9 @@ inline fn State.give_back_unmatched(
   to: Int,
   edit receiver: any Receiver<Buffer>,
 ) {
-  proved require @is_settled() and @have_chances(0, from - 1) and @have_chances(to + 1, max_time)
+  proved require @is_settled()
+    and @have_chances(0, @timeline().earliest_partner(from, @max_spread) - 1)
+    and @have_chances(to + 1, max_time)
   claim @have_chances(0, max_time)
   claim has_kept_chances(old @tracks(), @tracks(), @timeline(), @max_spread)
   claim @is_settled() and has_same_oldest(old @tracks(), @tracks(), @front?.end else max_time)

@@ -5,7 +5,7 @@
 import ./framesets { Time, max_time }
 import ./lanes { FarTime, end_of_time }
 import ./pauses { Pauses }
-import ./timeline { Switch, Timeline, next_cut_is_first }
+import ./timeline { Switch, Timeline, next_cut_is_first, previous_cut_is_last }
 
 pub type Stretches {
   pub readonly cameras: List<Pauses>,
@@ -92,15 +92,34 @@ internal fn Stretches.next_cut(self, time: Time) -> FarTime {
   cut
 }
 
-// The last cut before this time, or 0 if it remembers none.
+// The last cut before this time.
 internal fn Stretches.previous_cut(self, time: FarTime) -> FarTime {
+  proved require @timeline.previous_cut(time) > @known_from
+  claim result == @timeline.previous_cut(time)
+
+  proof previous_cut_is_last(@timeline, time)
   var cut: FarTime = 0
-  for own in @cameras { cut = max(cut, own.previous_cut(time)) }
+  for camera, own in @cameras {
+    invariant cut <= @timeline.previous_cut(time)
+    invariant every switch in @timeline.switches {
+      switch.camera >= camera or not (max(cut, @known_from) < switch.time < time)
+    }
+
+    prove every switch in @timeline.switches {
+      if switch.camera == camera and switch.time > @known_from { own.has_cut(switch.time) }
+    }
+
+    cut = max(cut, own.previous_cut(time))
+  }
+
   cut
 }
 
 // No later frame can share a set with one from this time or earlier.
 internal fn Stretches.latest_partner(self, time: FarTime, max_spread: Time) -> FarTime {
+  proved require time >= @known_from
+  claim result >= @timeline.clip(time, time + max_spread)
+
   if time > max_time { return end_of_time }
   min(time + max_spread, @next_cut(time) - 1)
 }

@@ -59,6 +59,23 @@ pub spec fn Timeline.next_cut(self, time: Int) -> Int {
   if time < last.time < cut { last.time } else { cut }
 }
 
+// The last cut before this time, or 0 if there's none.
+pub spec fn Timeline.previous_cut(self, time: Int) -> Int {
+  opaque
+
+  decreases @switches.size
+  claim 0 <= result <= max(time - 1, 0)
+
+  last = @switches.last() else return 0
+  cut = @without_last().previous_cut(time)
+  if cut < last.time < time { last.time } else { cut }
+}
+
+// No earlier frame can share a set with one from this time or later.
+pub spec fn Timeline.earliest_partner(self, time: Int, max_spread: Int) -> Int {
+  max(time - max_spread, @previous_cut(time))
+}
+
 // The end of from..=to, once it's cut short to lie in one stretch.
 pub spec fn Timeline.clip(self, from: Int, to: Int) -> Int { min(to, @next_cut(from) - 1) }
 
@@ -71,4 +88,11 @@ pub spec fn Timeline.has_switched(self, before: Timeline, camera: Int, time: Int
   opaque
 
   @switches == before.switches + [Switch { camera, time, is_on: before.is_paused(camera) }]
+}
+
+// All that has changed is that this camera, which wasn't paused, now has a pause in from..to.
+pub spec fn Timeline.has_paused(self, before: Timeline, camera: Int, from: Int, to: Int) -> Bool {
+  not before.is_paused(camera) and from <= to and any begun: Timeline {
+    begun.has_switched(before, camera, from) and @has_switched(begun, camera, to)
+  }
 }

@@ -172,6 +172,31 @@ pub proof fn switch_keeps_course(
   step_keeps_course(before, after, was, timeline, max_spread, sent)
 }
 
+pub proof fn pause_keeps_course(
+  before: [Track],
+  after: [Track],
+  was: Timeline,
+  timeline: Timeline,
+  max_spread: Int,
+  sent: [Choice],
+  camera: Int,
+  from: Int,
+  to: Int,
+) {
+  require has_skipped(before, after, camera, to) and timeline.has_paused(was, camera, from, to)
+  require can_switch(before, was, max_spread, camera, from) and before[camera].horizon <= from
+  require is_on_course(before, was, max_spread, sent) and are_in_order(before)
+  claim is_on_course(after, timeline, max_spread, sent)
+
+  // The earlier steps allowed for this end even if it's past, since this camera had no frame near
+  // it.
+  prove every streams: Streams {
+    if streams.fit(after, timeline, max_spread) { streams.fit(before, was, max_spread) }
+  }
+
+  step_keeps_course(before, after, was, timeline, max_spread, sent)
+}
+
 // This would be false if a shorter interval could move a horizon back, since that adds futures
 // which the earlier steps didn't allow for.
 pub proof fn interval_keeps_course(

@@ -13,6 +13,31 @@ pub proof fn next_cut_is_first(timeline: Timeline, time: Int) {
   if timeline.switches.size > 0 { next_cut_is_first(timeline.without_last(), time) }
 }
 
+pub proof fn previous_cut_is_last(timeline: Timeline, time: Int) {
+  decreases timeline.switches.size
+
+  spec cut = timeline.previous_cut(time)
+
+  claim every switch in timeline.switches { not (cut < switch.time < time) }
+  claim cut == 0 or any switch in timeline.switches { switch.time == cut }
+
+  if timeline.switches.size > 0 { previous_cut_is_last(timeline.without_last(), time) }
+}
+
+pub proof fn earlier_stretches_end_sooner(timeline: Timeline, earlier: Int, time: Int) {
+  about timeline.next_cut(earlier), timeline.previous_cut(time)
+  claim if 0 <= earlier < end_of_time and time <= end_of_time {
+    if earlier < timeline.previous_cut(time) {
+      timeline.next_cut(earlier) <= timeline.previous_cut(time)
+    } else {
+      time <= timeline.next_cut(earlier)
+    }
+  }
+
+  next_cut_is_first(timeline, earlier)
+  previous_cut_is_last(timeline, time)
+}
+
 pub proof fn stretch_has_one_end(timeline: Timeline, earlier: Int, later: Int) {
   about timeline.next_cut(earlier), timeline.next_cut(later)
 

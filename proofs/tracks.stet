@@ -50,6 +50,28 @@ pub proof fn switch_is_after_set(
   prove was.is_on(camera, set.end()) == was.is_on(camera, set.start)
 }
 
+// Nor by a pause that ends in the past, since the set was over before that pause began.
+pub proof fn pause_is_after_set(
+  tracks: [Track],
+  was: Timeline,
+  timeline: Timeline,
+  max_spread: Int,
+  camera: Int,
+  from: Int,
+  to: Int,
+  set: Choice,
+) {
+  require can_switch(tracks, was, max_spread, camera, from)
+    and timeline.has_paused(was, camera, from, to)
+  require set.has_true_spread()
+    and set.spread <= max_spread
+    and set.suits(was)
+    and set.is_behind(tracks)
+  claim set.suits(timeline)
+
+  prove was.is_on(camera, set.end()) == was.is_on(camera, set.start)
+}
+
 pub proof fn losses_add_up(first: [Track], second: [Track], third: [Track], timeline: Timeline) {
   require has_lost_oldest(first, second, timeline) and has_lost_oldest(second, third, timeline)
   claim has_lost_oldest(first, third, timeline)
@@ -182,7 +204,9 @@ pub proof fn arrival_strands_only_neighbors(
 ) {
   require has_gained(before, after, camera, time) and are_in_order(before) and max_spread >= 0
   require all_have_chances(before, timeline, max_spread, 0, max_time)
-  claim all_have_chances(after, timeline, max_spread, 0, before[camera].horizon - max_spread - 1)
+
+  spec first = timeline.earliest_partner(before[camera].horizon, max_spread)
+  claim all_have_chances(after, timeline, max_spread, 0, first - 1)
   claim all_have_chances(after, timeline, max_spread, after[camera].horizon, max_time)
 }
 
@@ -195,7 +219,9 @@ pub proof fn interval_strands_only_neighbors(
 ) {
   require has_new_interval(before, after, camera) and are_in_order(before) and max_spread >= 0
   require all_have_chances(before, timeline, max_spread, 0, max_time)
-  claim all_have_chances(after, timeline, max_spread, 0, before[camera].horizon - max_spread - 1)
+
+  spec first = timeline.earliest_partner(before[camera].horizon, max_spread)
+  claim all_have_chances(after, timeline, max_spread, 0, first - 1)
   claim all_have_chances(after, timeline, max_spread, after[camera].horizon, max_time)
 }
 
@@ -211,8 +237,42 @@ pub proof fn switch_strands_only_neighbors(
 ) {
   require has_skipped(before, after, camera, time) and timeline.has_switched(was, camera, time)
   require all_have_chances(before, was, max_spread, 0, max_time) and are_in_order(before)
-  claim all_have_chances(after, timeline, max_spread, 0, before[camera].horizon - max_spread - 1)
-  claim all_have_chances(after, timeline, max_spread, time + max_spread, max_time)
+
+  spec first = timeline.earliest_partner(before[camera].horizon, max_spread)
+  claim all_have_chances(after, timeline, max_spread, 0, first - 1)
+  claim all_have_chances(
+    after,
+    timeline,
+    max_spread,
+    timeline.clip(time, time + max_spread) + 1,
+    max_time,
+  )
+}
+
+// Likewise for a pause with an end, whose first cut lies between those two times.
+pub proof fn pause_strands_only_neighbors(
+  before: [Track],
+  after: [Track],
+  was: Timeline,
+  timeline: Timeline,
+  max_spread: Int,
+  camera: Int,
+  from: Int,
+  to: Int,
+) {
+  require has_skipped(before, after, camera, to) and timeline.has_paused(was, camera, from, to)
+  require before[camera].horizon <= from
+  require all_have_chances(before, was, max_spread, 0, max_time) and are_in_order(before)
+
+  spec first = timeline.earliest_partner(before[camera].horizon, max_spread)
+  claim all_have_chances(after, timeline, max_spread, 0, first - 1)
+  claim all_have_chances(
+    after,
+    timeline,
+    max_spread,
+    timeline.clip(to, to + max_spread) + 1,
+    max_time,
+  )
 }
 
 // Only other cameras' frames within the allowed spread can have been counting on a frame.
@@ -225,12 +285,20 @@ pub proof fn loss_strands_only_neighbors(
   lost: Int,
 ) {
   require after.size == before.size and 0 <= camera < before.size
-  require after[camera].has_lost_zone(before[camera], lost, lost + 1)
+  require after[camera].has_lost_zone(before[camera], lost, lost + 1) and lost <= max_time
   require every other, track in after { other == camera or track == before[other] }
   require all_have_chances(before, timeline, max_spread, 0, max_time) and are_in_order(before)
   claim every time in after[camera].times { has_chance(after, timeline, max_spread, time) }
-  claim all_have_chances(after, timeline, max_spread, 0, lost - max_spread - 1)
-  claim all_have_chances(after, timeline, max_spread, lost + max_spread + 1, max_time)
+
+  spec first = timeline.earliest_partner(lost, max_spread)
+  claim all_have_chances(after, timeline, max_spread, 0, first - 1)
+  claim all_have_chances(
+    after,
+    timeline,
+    max_spread,
+    timeline.clip(lost, lost + max_spread) + 1,
+    max_time,
+  )
 }
 
 pub proof fn nothing_waits_at_end(tracks: [Track], timeline: Timeline, front: Window) {
