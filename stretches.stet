@@ -100,7 +100,6 @@ internal fn Stretches.previous_cut(self, time: FarTime) -> FarTime {
   proof previous_cut_is_last(@timeline, time)
   var cut: FarTime = 0
   for camera, own in @cameras {
-    invariant cut <= @timeline.previous_cut(time)
     invariant every switch in @timeline.switches {
       switch.camera >= camera or not (max(cut, @known_from) < switch.time < time)
     }

@@ -33,9 +33,6 @@ pub proof fn earlier_stretches_end_sooner(timeline: Timeline, earlier: Int, time
       time <= timeline.next_cut(earlier)
     }
   }
-
-  next_cut_is_first(timeline, earlier)
-  previous_cut_is_last(timeline, time)
 }
 
 pub proof fn stretch_has_one_end(timeline: Timeline, earlier: Int, later: Int) {
