@@ -26,6 +26,5 @@
 - A frame that arrives after its deadline is still matched if it can be. Only `expire` times frames out.
 - A paused camera has passed a stretch once no resume could put it there: its pause began at or after the stretch's end, or a frame has been accepted from the stretch's last moment or later.
 - A pause that would begin after the last possible time cuts nothing. Its camera's frames go back as `paused` from then on, even after a resume.
-- However many stretches hold frames, a wide `max_spread` makes a run at most ten times as slow as a narrow one that gives the same sets.
 - A set's `camera_count` includes the cameras that are absent from it.
 - A camera number that's out of range, a `min_interval` outside 1 to `max_time`, use of an absent camera's time or buffer, use of a buffer that was kept from its set, or swapping a set for one with another number of cameras is the caller's bug, and panics.

@@ -70,6 +70,7 @@ demo/main.stet runs a simulated microscope, with a loop that keeps to the deadli
 | `expire(now, receiver)` | Stops waiting for frames that were taken `max_wait` or more before `now`. |
 | `pause(camera, receiver)` | Lets the others go on without a camera, once its last frame has been pushed. |
 | `resume(camera, time, receiver)` | Ends its pause, from `time` if it can. |
+| `pause_until(camera, time, receiver)` | Pauses a camera and gives that pause its end, which may be past or ahead. |
 | `set_min_interval(camera, min_interval, receiver)` | Gives a camera a new `min_interval`, when its rate changes. |
 | `finish(receiver)` | Sends out the waiting sets and gives back the rest. Code that could skip it doesn't compile. |
 
@@ -103,18 +104,21 @@ An arrival first decides all that it can. If its ring is then still over capacit
 Say that two cameras each take 1,000 frames, 1 ms apart, with rings of 8 and a `max_spread` of 5 ms, and one is 15 ms late. If the prompt one loses its oldest, there are 8 sets. If it loses its newest, there are 725, of which 709 are forced.
 
 ## Pausing a camera
-When a camera is switched off or dies, call `pause` once you've pushed its last frame, and less than `max_wait` after that was taken. A later call still pauses it, but the others' frames may have timed out by then, as buffer 4 does in the example at the top. Call `resume` before you push its next frame. Both tell the receiver of every set and buffer that they decide, and force nothing. Pausing a paused camera, or resuming one that isn't, does nothing, and every camera may be paused at once.
+When a camera is switched off or dies, call `pause` once you've pushed its last frame, and less than `max_wait` after that was taken. A later call still pauses it, but the others' frames may have timed out by then, as buffer 4 does in the example at the top. Call `resume` before you push its next frame. Both tell the receiver of every set and buffer that they decide, and force nothing. Calling `pause` for a paused camera, or `resume` for one that isn't, does nothing, and every camera may be paused at once.
+
+**Use `pause_until` if the camera may be on again before its last frame arrives,** as a strobed one is when it's off for less time than its delay. A `resume` would then come either before the pause, and do nothing, or after the others' later frames, and lose this camera's. Call it when you'd call `pause`, with the time that the camera comes back on. The camera doesn't then count as paused, and needs no `resume`. All else is as after those two calls, except that without overflow or timeouts, the sets are the same wherever the call falls among the other cameras' frames. For a camera that's already paused, it's just a `resume`.
 
 - **The pause begins** `min_interval` or `max_spread` + 1 after the camera's last accepted frame, whichever is longer, so its frames can still be matched. That's the longest `min_interval` that it has had since that frame. If it has had no frame since an earlier pause, the new one begins where that ended. If it has had neither, it begins at 0.
-- **The pause ends** at the latest of `resume`'s `time`, its own beginning, and one past the latest stamp accepted from any camera. `time` may lie ahead. Resume before you push any frame that's stamped at or after it, or the end will depend on the order of arrival.
-- **A frame goes straight back as `paused`** if it's pushed between the two calls, or is stamped before its camera's latest pause ended. `from_future` comes before this reason, and `too_soon` after it.
+- **The pause ends** at the latest of `resume`'s `time`, its own beginning, and one past the latest stamp accepted from any camera. `time` may lie ahead. Resume before you push any frame that's stamped at or after it, or the end will depend on the order of arrival. With `pause_until`, it ends at `time` or its own beginning, whichever is later, whatever the others have sent.
+- **A frame goes straight back as `paused`** if it's pushed between `pause` and `resume`, or is stamped before its camera's latest pause ended. `from_future` comes before this reason, and `too_soon` after it.
 
 Each beginning and end cuts time into *stretches*, even if the pause is empty. A frame that's stamped exactly at a cut is in the later one. Each stretch is matched as a run of its own, among the cameras that are on in it, and a lone camera's frames are sets of spread 0. Cameras keep their numbers, so check `set.has(camera)` before you ask for a time or a buffer, or keep one.
 
 Pausing has these limits:
+- **A pause's end is final,** whether `resume` or `pause_until` gave it. If it's far ahead by mistake, the camera's frames go back as `paused` until then, even after another pause and resume, unless you make a new matcher. So check an operator's time before you pass it on, and only give one that lies ahead if you're sure of it. Otherwise use `pause`, and `resume` with the clock's time just as you switch the camera on.
 - **A cut loses the sets that would cross it.**
 - **The others' frames before a pause begins still need the paused camera.** So a huge `max_spread` or `min_interval` delays the pause, and with `max_time` the others never go on without a camera that has sent a frame.
-- **`resume` may allocate and free memory.** A late camera can be any number of stretches behind, and the pauses are remembered until every camera has passed them. A paused camera passes them as the others' frames do.
+- **`resume` and `pause_until` may allocate and free memory.** A late camera can be any number of stretches behind, and the pauses are remembered until every camera has passed them. A paused camera passes them as the others' frames do.
 
 ## Changing a camera's rate
 `set_min_interval` gives one camera a new `min_interval`, from 1 to `max_time`, between any two calls and as often as you like. It tells the receiver of every set and buffer that it decides, forces nothing and cuts no stretch. Frames that were accepted stay accepted, and giving a camera the value that it has does nothing.
@@ -133,13 +137,15 @@ The call has these limits:
 ## Speed
 bench/main.stet times runs of four million frames. On one core of a server, a frame took about 15 ns with two cameras, 20 to 35 ns with four and 170 ns with sixteen. With 4,000 frames waiting for a late camera, it took 80 ns, and no more if shorter rings were losing their newest. It took 600 ns if another camera was half as late. Frames then leave from the middle of a ring, which takes time in proportion to its length.
 
-In test/many_pauses.stet, one of three cameras is paused and resumed after each of its frames. With those calls, a frame took about 110 ns, or 350 ns when another camera was 200,000 stretches behind.
+In test/many_pauses.stet, one of three cameras is paused and resumed after each of its frames. With those calls, a frame took about 110 ns, or 350 ns when another camera was 200,000 stretches behind. A wide `max_spread` adds little to that. In test/wide_spread.stet, 20,000 frames in 10,000 stretches took under 10 ms, whether it was 5 or `max_time`.
+
+**Replay a recording in time order,** merging the cameras' frames by their stamps. The package is made for short rings. If you push one camera's frames after another's, into rings that hold them all, the time can grow with the square of the frames. Three cameras' 1,440,000 frames took 99 s that way, and under a second in time order with rings of 8.
 
 ## What's proved and what's tested
 **Proved,** for any cameras, settings and sequence of calls:
 - Every set lies in one stretch, and has one frame from exactly the cameras that are on in it. No later pause or resume changes that. It has its true spread, which is within `max_spread`. Sets come out in time order, and no frame is in two (state.stet).
 - As long as no frame finds its ring full and `expire` finds no deadline passed, the sets are exactly those in "Which sets come out". None is forced, and after `finish` none is missing. So the order of calls can't change the sets, unless it changes which frames are accepted, or when a pause begins or ends (closest.stet).
-- A pause begins and ends just when "Pausing a camera" says. Pausing a paused camera, or resuming one that isn't paused, does nothing.
+- A pause begins and ends just when "Pausing a camera" says. Calling `pause` for a paused camera, or `resume` for one that isn't paused, does nothing. `pause_until` never leaves its camera paused, and forces no set in any run.
 - A frame that's stamped later than `now`, or is refused for its camera's pause, leaves the matcher exactly as it was, so it changes no set, no deadline and no other frame's fate.
 - Any other frame is accepted if it's its camera's first, or its first after a pause. Otherwise it's accepted exactly when it follows that camera's last accepted frame by at least the longest `min_interval` that the camera has had since.
 - `set_min_interval` forces no set in any run, cuts no stretch, moves no pause that you've already asked for, and leaves accepted frames accepted. With the value that the camera already has, it leaves the matcher exactly as it was.
@@ -159,15 +165,16 @@ In test/many_pauses.stet, one of three cameras is paused and resumed after each 
 
 **Checked at run time:** a matcher with no cameras, a camera number or a `min_interval` that's out of range, an absent camera's time or buffer, a buffer that's used after it's kept, and a receiver that swaps its set for one with another number of cameras. Each is the caller's bug, and panics. `Matcher.new` can also run out of memory.
 
-`stet add` reports 4 calls of `panic`, which are among those checks. It also reports 27 unproved guards and 4 loops that may not end, because it doesn't run the proofs. `stet prove deps` runs them.
+`stet add` reports 4 calls of `panic`, which are among those checks. It also reports 28 unproved guards and 4 loops that may not end, because it doesn't run the proofs. `stet prove deps` runs them.
 
 **Tested:**
 - The sets equal those of a plain model that tries every combination, in every order of arrival for small cases, and in random orders for longer ones.
-- With pauses and changes of `min_interval`, they equal that model's for each stretch, in random orders in which no resume follows a frame from its time or later.
+- With pauses and changes of `min_interval`, they equal that model's for each stretch, in random orders in which no resume follows a frame from its time or later. A `pause_until` falls anywhere among the other cameras' calls.
 - Through overflows, deadlines, bad timestamps, pauses, changes of `min_interval` and `finish`, each buffer is kept or goes back once, with its own camera and time. None times out early, or overflows from a ring that has room.
 - A frame from the future goes back in its own `push`, as `from_future`, and the receiver is told nothing else. For other frames, `now` changes nothing.
 - A frame from a pause goes back in its own `push`, as `paused`. Pausing and resuming force nothing, even after an overflow or a deadline.
 - Memory doesn't grow with the stretches that every camera has passed, and a camera that's 200,000 stretches behind loses no set.
+- With `pause_until`, a strobed camera that's off for less time than its delay loses no frame, and the demo's loop has none refused as `paused`.
 - An overflow or a deadline never costs a set whose frames are all held, whichever frame each ring loses.
 - With two cameras at one rate, a ring that loses its newest keeps the sets coming, for drawn capacities and delays.
 - After every call, each camera's oldest frame could still be chosen, if no earlier stretch holds a frame.
@@ -175,4 +182,5 @@ In test/many_pauses.stet, one of three cameras is paused and resumed after each 
 - With the advice on changing a rate, a camera that goes from 30 to 50 frames a second and back has no frame refused, and loses no set.
 - An hour of four cameras gives the same sets when their delays are reversed.
 - A fast camera's frame costs at most ten times as much when a hundred times as many are waiting for slow cameras.
+- With frames waiting in thousands of stretches, a run takes at most ten times as long with a `max_spread` of `max_time` as with 5. For one such pattern of calls, in two orders, the time grows about in proportion to the frames.
 - A new project can add the package, and release and run the example above.
