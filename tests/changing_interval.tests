@@ -2,26 +2,12 @@
 import framesets { Camera, Matcher, max_time }
 import sim
 import tasks
-import ./rig { Buffer, Matched, Returned, Rig, absent, cameras }
-
-fn matcher_of(settings: [Camera]) -> Matcher<Buffer> {
-  Matcher<Buffer>.new(settings, max_spread: 5, max_wait: 50)
-}
-
-// Cameras with a min_interval of 10, whose frames at 100 have come out as a set.
-fn running(camera_count: Size = 2) -> Matcher<Buffer> {
-  var rig = Rig {}, matcher = matcher_of(cameras(camera_count, min_interval: 10))
-  for camera in 0..camera_count { rig.send(edit matcher, camera, [100]) }
-  expect rig.sets == unforced([List.filled(camera_count, 100)])
-  matcher
-}
-
-fn unforced(sets: List<List<Int>>) -> List<Matched> {
-  sets.map(times => Matched { times, is_forced: false })
+import ./rig {
+  Buffer, Returned, Rig, absent, cameras, matcher_after_first_set, matcher_of, unforced,
 }
 
 test "a shorter interval lets the cameras speed up" {
-  var rig = Rig {}, matcher = running()
+  var rig = Rig {}, matcher = matcher_after_first_set()
   for camera in 0..2 { matcher.set_min_interval(camera, 4, edit rig) }
   for camera in 0..2 { rig.send(edit matcher, camera, [110]) }
   for camera in 0..2 { rig.send(edit matcher, camera, [114 + camera]) }
@@ -32,7 +18,7 @@ test "a shorter interval lets the cameras speed up" {
 }
 
 test "a longer interval counts from the last accepted frame" {
-  var rig = Rig {}, matcher = running()
+  var rig = Rig {}, matcher = matcher_after_first_set()
   matcher.set_min_interval(0, 30, edit rig)
   rig.send(edit matcher, 0, [129, 130])
   expect rig.returned_as(:too_soon) == [(0, 129)]
@@ -44,7 +30,7 @@ test "a longer interval counts from the last accepted frame" {
 }
 
 test "a longer interval gives back the frames that it leaves with no possible set" {
-  var rig = Rig {}, matcher = running()
+  var rig = Rig {}, matcher = matcher_after_first_set()
   rig.send(edit matcher, 1, [110, 120, 130])
   expect rig == Rig {} and matcher.deadline() == 160
   matcher.set_min_interval(0, 35, edit rig)
@@ -55,7 +41,7 @@ test "a longer interval gives back the frames that it leaves with no possible se
 }
 
 test "a longer interval puts off a later pause" {
-  var rig = Rig {}, matcher = running()
+  var rig = Rig {}, matcher = matcher_after_first_set()
   matcher.set_min_interval(1, 30, edit rig)
   matcher.pause(1, edit rig)
   rig.send(edit matcher, 0, [120, 130])
@@ -65,7 +51,7 @@ test "a longer interval puts off a later pause" {
 
 test "a new interval moves neither end of a pause, and doesn't judge the first frame after it" {
   is_after_resume = each(false, true)
-  var rig = Rig {}, matcher = running()
+  var rig = Rig {}, matcher = matcher_after_first_set()
   matcher.pause(1, edit rig)
   if not is_after_resume { matcher.set_min_interval(1, 50, edit rig) }
   rig.send(edit matcher, 0, [110])
@@ -101,7 +87,7 @@ test "before a camera's first frame, only its latest interval matters" {
 // If 0:110 were accepted, it would have a set only where 1:110 hadn't already gone back.
 test "a time that was too soon stays so, whenever the other camera's frame arrives" {
   arrival = each(0..3)
-  var rig = Rig {}, matcher = running()
+  var rig = Rig {}, matcher = matcher_after_first_set()
   for step, min_interval in [10, 30, 10] {
     matcher.set_min_interval(0, min_interval, edit rig)
     if step == arrival { rig.send(edit matcher, 1, [110]) }
@@ -115,7 +101,7 @@ test "a time that was too soon stays so, whenever the other camera's frame arriv
 }
 
 test "a shorter interval brings a pause forward only once its camera has sent a frame" {
-  var rig = Rig {}, matcher = running()
+  var rig = Rig {}, matcher = matcher_after_first_set()
   for camera in 0..2 { matcher.set_min_interval(camera, 1, edit rig) }
   for min_interval in [30, 4] { matcher.set_min_interval(1, min_interval, edit rig) }
   (frames, start) = each((List<Int>(), 130), ([130], 136))
@@ -127,7 +113,7 @@ test "a shorter interval brings a pause forward only once its camera has sent a 
 }
 
 test "a longer interval strands frames behind a set that waits for a late camera" {
-  var rig = Rig {}, matcher = running(camera_count: 3)
+  var rig = Rig {}, matcher = matcher_after_first_set(camera_count: 3)
   rig.send(edit matcher, 0, [110])
   rig.send(edit matcher, 1, [110, 120, 130, 140])
   matcher.set_min_interval(0, 35, edit rig)
@@ -148,7 +134,7 @@ test "a longer interval counts from a newest frame that overflowed" {
 }
 
 test "an interval that reaches past the last possible time can't be taken back" {
-  var rig = Rig {}, matcher = running()
+  var rig = Rig {}, matcher = matcher_after_first_set()
   rig.send(edit matcher, 1, [110, max_time])
   matcher.set_min_interval(0, max_time, edit rig)
   expect rig.returned_as(:unmatched) == [(1, 110), (1, max_time)]

@@ -1,13 +1,7 @@
 // Worked examples of pausing a camera while the others go on.
 import framesets { Camera, Matcher, RingEnd, max_time }
-import ./rig { Buffer, Matched, Returned, Rig, absent, cameras }
-
-fn matcher_of(settings: [Camera]) -> Matcher<Buffer> {
-  Matcher<Buffer>.new(settings, max_spread: 5, max_wait: 50)
-}
-
-fn unforced(sets: List<List<Int>>) -> List<Matched> {
-  sets.map(times => Matched { times, is_forced: false })
+import ./rig {
+  Buffer, Matched, Returned, Rig, absent, cameras, matcher_after_first_set, matcher_of, unforced,
 }
 
 test "a paused camera's last frame is still matched, however late the pause is called" {
@@ -193,14 +187,6 @@ test "a huge max_spread or min_interval puts a pause off for good" {
   rig.send(edit matcher, 1, [max_time])
   expect rig.returned_as(:paused) == [(1, max_time)]
   matcher.finish(edit rig)
-}
-
-// Every camera has sent 100, and that set has come out.
-fn matcher_after_first_set(camera_count: Size = 2) -> Matcher<Buffer> {
-  var rig = Rig {}, matcher = matcher_of(cameras(camera_count, min_interval: 10))
-  for camera in 0..camera_count { rig.send(edit matcher, camera, [100]) }
-  expect rig.sets == unforced([List.filled(camera_count, 100)])
-  matcher
 }
 
 test "a pause can be given an end that another camera has already reached" {

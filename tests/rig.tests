@@ -71,3 +71,20 @@ pub fn Rig.returned_as(self, reason: Reason) -> List<(Int, Int)> {
 pub fn cameras(count: Size, capacity: Size = 8, min_interval: Time = 1) -> List<Camera> {
   List.filled(count, Camera { capacity, min_interval })
 }
+
+pub fn unforced(sets: List<List<Int>>) -> List<Matched> {
+  sets.map(times => Matched { times, is_forced: false })
+}
+
+// Most of the worked examples use these limits.
+pub fn matcher_of(settings: [Camera]) -> Matcher<Buffer> {
+  Matcher<Buffer>.new(settings, max_spread: 5, max_wait: 50)
+}
+
+// Its cameras have a min_interval of 10, and their frames at 100 have come out as a set.
+pub fn matcher_after_first_set(camera_count: Size = 2) -> Matcher<Buffer> {
+  var rig = Rig {}, matcher = matcher_of(cameras(camera_count, min_interval: 10))
+  for camera in 0..camera_count { rig.send(edit matcher, camera, [100]) }
+  expect rig.sets == unforced([List.filled(camera_count, 100)])
+  matcher
+}
