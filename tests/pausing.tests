@@ -295,3 +295,122 @@ test "a pause's end is final, whichever call gave it" {
   expect rig.returned_as(:paused) == [(1, 200), (1, 210)]
   matcher.finish(edit rig)
 }
+
+test "a pause with an end can follow another that isn't over" {
+  var rig = Rig {}, matcher = matcher_after_first_set()
+  for end in [130, 150] { matcher.pause_until(1, end, edit rig) }
+  rig.send(edit matcher, 0, [110, 130])
+  expect rig.sets == unforced([[110, absent], [130, absent]])
+  rig.send(edit matcher, 1, [140])
+  expect rig.returned_as(:paused) == [(1, 140)]
+  for camera in 0..2 { rig.send(edit matcher, camera, [150]) }
+  expect rig.sets[2..] == unforced([[150, 150]])
+  matcher.finish(edit rig)
+}
+
+test "a pause with no end can follow one that isn't over" {
+  var rig = Rig {}, matcher = matcher_after_first_set()
+  matcher.pause_until(1, 130, edit rig)
+  matcher.pause(1, edit rig)
+  rig.send(edit matcher, 0, [120, 140])
+  expect rig.sets == unforced([[120, absent], [140, absent]])
+  matcher.resume(1, 135, edit rig)
+  rig.send(edit matcher, 1, [140])
+  expect rig.returned_as(:paused) == [(1, 140)]
+  for camera in 0..2 { rig.send(edit matcher, camera, [150 + camera]) }
+  expect rig.sets[2..] == unforced([[150, 151]])
+  matcher.finish(edit rig)
+}
+
+test "a longer interval can put a pause's beginning after the end that it's given" {
+  var rig = Rig {}, matcher = matcher_after_first_set()
+  matcher.set_min_interval(1, 30, edit rig)
+  matcher.pause_until(1, 120, edit rig)
+  rig.send(edit matcher, 0, [120])
+  expect rig.returned_as(:unmatched) == [(0, 120)]
+  rig.send(edit matcher, 1, [129, 130])
+  expect rig.returned_as(:paused) == [(1, 129)]
+  rig.send(edit matcher, 0, [130])
+  expect rig.sets == unforced([[130, 130]])
+  rig.send(edit matcher, 1, [159])
+  expect rig.returned_as(:too_soon) == [(1, 159)]
+  matcher.finish(edit rig)
+}
+
+test "two cameras' pauses can overlap" {
+  var rig = Rig {}, matcher = matcher_after_first_set(3)
+  matcher.pause_until(1, 140, edit rig)
+  rig.send(edit matcher, 2, [110])
+  matcher.pause_until(2, 150, edit rig)
+  rig.send(edit matcher, 0, [110, 120])
+  expect rig.sets == unforced([[110, absent, 110], [120, absent, absent]])
+  for camera in 0..2 { rig.send(edit matcher, camera, [140 + camera]) }
+  expect rig.sets[2..] == unforced([[140, 141, absent]])
+  for camera in 0..3 { rig.send(edit matcher, camera, [150 + camera]) }
+  expect rig.sets[3..] == unforced([[150, 151, 152]])
+  matcher.finish(edit rig)
+}
+
+test "frames time out before a late pause, and after its end" {
+  var rig = Rig {}, matcher = matcher_after_first_set()
+  rig.send(edit matcher, 0, [120, 130, 140])
+  matcher.expire(170, edit rig)
+  expect rig.returned_as(:timed_out) == [(0, 120)]
+  matcher.pause_until(1, 140, edit rig)
+  expect rig.sets == unforced([[130, absent]]) and matcher.deadline() == 190
+  matcher.expire(190, edit rig)
+  expect rig.returned_as(:timed_out) == [(0, 120), (0, 140)]
+  rig.send(edit matcher, 1, [140])
+  expect rig.returned_as(:unmatched) == [(1, 140)]
+  matcher.finish(edit rig)
+}
+
+test "a pause sends out the frames that a full ring kept" {
+  settings = [Camera { capacity: 2, min_interval: 10, loses: :newest }] + cameras(1, 8, 10)
+  var rig = Rig {}, matcher = matcher_of(settings)
+  for camera in 0..2 { rig.send(edit matcher, camera, [100]) }
+  rig.send(edit matcher, 0, [110, 120, 130])
+  expect rig.returned_as(:overflow) == [(0, 130)]
+  matcher.pause_until(1, 130, edit rig)
+  expect rig.sets == unforced([[100, 100], [110, absent], [120, absent]])
+  rig.send(edit matcher, 1, [130])
+  expect rig.returned_as(:unmatched) == [(1, 130)]
+  for camera in 0..2 { rig.send(edit matcher, camera, [140]) }
+  expect rig.sets[3..] == unforced([[140, 140]])
+  matcher.finish(edit rig)
+}
+
+test "a pause can end at the last possible time" {
+  var rig = Rig {}, matcher = matcher_after_first_set()
+  matcher.pause_until(1, max_time, edit rig)
+  rig.send(edit matcher, 0, [max_time - 10])
+  expect rig.sets == unforced([[max_time - 10, absent]])
+  rig.send(edit matcher, 1, [max_time - 1, max_time])
+  expect rig.returned_as(:paused) == [(1, max_time - 1)] and matcher.deadline() == max_time + 50
+  rig.send(edit matcher, 0, [max_time])
+  expect rig.sets[1..] == unforced([[max_time, max_time]])
+  matcher.finish(edit rig)
+}
+
+test "a camera that has sent nothing can be paused until a time in the past" {
+  var rig = Rig {}, matcher = matcher_of(cameras(2, min_interval: 10))
+  rig.send(edit matcher, 0, [100, 110])
+  expect rig == Rig {}
+  matcher.pause_until(1, 108, edit rig)
+  expect rig.sets == unforced([[100, absent]]) and matcher.deadline() == 160
+  rig.send(edit matcher, 1, [107, 108])
+  expect rig.returned_as(:paused) == [(1, 107)] and rig.sets[1..] == unforced([[110, 108]])
+  matcher.finish(edit rig)
+}
+
+test "without the present time, one camera's wild stamp shuts out another that's then resumed" {
+  var rig = Rig {}, matcher = matcher_of(cameras(3, min_interval: 10))
+  matcher.pause(2, edit rig)
+  rig.send(edit matcher, 0, [100])
+  rig.send(edit matcher, 1, [100, 1_000_000])
+  matcher.pause(1, edit rig)
+  matcher.resume(2, 110, edit rig)
+  for camera in [2, 0] { rig.send(edit matcher, camera, [110]) }
+  expect rig.returned_as(:paused) == [(2, 110)] and rig.returned_as(:unmatched) == [(0, 110)]
+  matcher.finish(edit rig)
+}
