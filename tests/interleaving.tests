@@ -2,7 +2,7 @@
 import framesets { Camera, Matcher }
 import random
 import ./model { Choice, History, Streams }
-import ./rig { Buffer, Rig }
+import ./rig { Buffer, Call, Rig }
 
 // `order` names the camera of each arrival.
 fn matched_sets(
@@ -94,36 +94,47 @@ test "longer streams at different rates, in many orders" (seed: u32) {
   }
 }
 
-type Call = push(Int) | pause | resume(Int) | pause_until(Int) | set_min_interval(Int)
+// How many in a hundred of a camera's steps are of each kind, in each mix of calls.
+table Step          | pausing: F64 | changing: F64 | ending: F64 | everything: F64 {
+  frame             | 85.0         | 60.0          | 71.0        | 50.0
+  pause_then_resume | 15.0         | 10.0          | 4.0         | 3.0
+  pause_until       | 0.0          | 0.0           | 25.0        | 17.0
+  new_interval      | 0.0          | 30.0          | 0.0         | 30.0
+}
 
 // One camera's calls, in order. Some of its pauses are empty, and its last may never end. A new
 // interval comes with no regard for the frames around it, so some of those are too soon.
 fn random_calls(
   edit rng: random.Rng,
-  camera: Camera,
+  camera: Size,
+  first_interval: Int,
   max_spread: Int,
-  has_changes: Bool,
-  has_ends: Bool,
+  weights: [F64],
 ) -> List<Call> {
-  var calls = List<Call>(), time = rng.below(10), min_interval = camera.min_interval
+  var calls = List<Call>(), time = rng.below(10), min_interval = first_interval
   while time < 80 {
-    if has_changes and rng.chance(0.3) {
-      min_interval = 1 + rng.below(12)
-      if calls.last() is some(:push(taken)) and rng.chance(0.5) { time = taken + min_interval }
-      calls.push(:set_min_interval(min_interval))
-    } else if has_ends and rng.chance(0.25) {
-      time += rng.below(20)
-      calls.push(:pause_until(if rng.chance(0.2) { rng.below(time + 1) } else { time }))
-      time += rng.below(max_spread + 1)
-    } else if rng.chance(if has_ends { 0.05 } else { 0.15 }) {
-      calls.push(:pause)
-      if rng.chance(0.1) { break }
-      time += rng.below(20)
-      calls.push(:resume(time))
-      time += rng.below(max_spread + 1)
-    } else {
-      calls.push(:push(time))
-      time += min_interval + rng.below(6)
+    match Step.all[rng.weighted(weights) else panic("a mix has no steps")] {
+      :frame => {
+        calls.push(:push(camera, time))
+        time += min_interval + rng.below(6)
+      }
+      :pause_then_resume => {
+        calls.push(:pause(camera))
+        if rng.chance(0.1) { break }
+        time += rng.below(20)
+        calls.push(:resume(camera, time))
+        time += rng.below(max_spread + 1)
+      }
+      :pause_until => {
+        time += rng.below(20)
+        calls.push(:pause_until(camera, if rng.chance(0.2) { rng.below(time + 1) } else { time }))
+        time += rng.below(max_spread + 1)
+      }
+      :new_interval => {
+        min_interval = 1 + rng.below(12)
+        if calls.last() is some(:push(_, taken)) and rng.chance(0.5) { time = taken + min_interval }
+        calls.push(:set_min_interval(camera, min_interval))
+      }
     }
   }
 
@@ -132,62 +143,41 @@ fn random_calls(
 
 // A random order of the cameras' calls, in which some cameras lag far behind. No resume follows a
 // frame that's stamped at or after its time, but a pause with an end can fall anywhere.
-fn interleave(edit rng: random.Rng, take calls: List<List<Call>>) -> List<(Int, Call)> {
+fn interleave(edit rng: random.Rng, take calls: List<List<Call>>) -> List<Call> {
   speeds = calls.map(_ => 0.02 + rng.float())
-  var order = List<(Int, Call)>()
+  var order = List<Call>()
   while calls.any(own => not own.is_empty()) {
     camera = rng.below(calls.size)
     call = calls[camera].first() else continue
-    is_early = call is :push(stamp)
-      and calls.any(own => own.any(later => later is :resume(time) and time <= stamp))
-    if not is_early and rng.float() < speeds[camera] {
-      order.push((camera, calls[camera].remove(0)))
-    }
+    is_early = call is :push(_, stamp)
+      and calls.any(own => own.any(later => later is :resume(_, time) and time <= stamp))
+    if not is_early and rng.float() < speeds[camera] { order.push(calls[camera].remove(0)) }
   }
 
   order
 }
 
-fn check_calls_in_many_orders(seed: Int, has_changes: Bool, has_ends: Bool = false) {
+// `mix` is one of Step's columns.
+fn check_calls_in_many_orders(seed: Int, mix: fn(Step) -> F64) {
   var rng = random.new(seed)
   max_spread = rng.below(12)
-  cameras =
-    List.filled_by(1 + rng.below(4), _ => Camera { capacity: 80, min_interval: 1 + rng.below(8) })
-  calls = cameras.map(camera => random_calls(edit rng, camera, max_spread, has_changes, has_ends))
+  intervals = List.filled_by(1 + rng.below(4), _ => 1 + rng.below(8))
+  cameras = intervals.map(min_interval => Camera { capacity: 80, min_interval })
+  calls = List.filled_by(cameras.size, camera => {
+    random_calls(edit rng, camera, intervals[camera], max_spread, Step.all.map(mix))
+  })
+
   var outcomes = Set<List<Choice>>()
   for _ in 0..8 {
     var rig = Rig {}, matcher = Matcher<Buffer>.new(cameras, max_spread)
-    var history = History.new(cameras.map(camera => Int(camera.min_interval)))
-    var streams = List.filled(cameras.size, List<Int>())
-    for (camera, call) in interleave(edit rng, calls) {
-      match call {
-        :push(time) => {
-          rig.send(edit matcher, camera, [time])
-          if time < history.horizon(camera) { continue }
-          history.accept(camera, time)
-          streams[camera].push(time)
-        }
-        :pause => {
-          matcher.pause(camera, edit rig)
-          history.pause(camera, max_spread)
-        }
-        :resume(time) => {
-          matcher.resume(camera, time, edit rig)
-          history.resume(camera, time)
-        }
-        :pause_until(time) => {
-          matcher.pause_until(camera, time, edit rig)
-          history.pause_until(camera, time, max_spread)
-        }
-        :set_min_interval(interval) => {
-          matcher.set_min_interval(camera, interval, edit rig)
-          history.set_min_interval(camera, interval)
-        }
-      }
+    var history = History.new(intervals)
+    for call in interleave(edit rng, calls) {
+      rig.make(edit matcher, call)
+      _ = history.record(call, max_spread)
     }
 
     matcher.finish(edit rig)
-    expect rig.set_times() == history.all_sets(streams, max_spread)
+    expect rig.set_times() == history.all_sets(history.streams(), max_spread)
     expect rig.sets.all(set => not set.is_forced)
     outcomes.add(rig.set_times())
   }
@@ -196,15 +186,14 @@ fn check_calls_in_many_orders(seed: Int, has_changes: Bool, has_ends: Bool = fal
 }
 
 test "frames, pauses and resumes, in many orders" (seed: u32) {
-  check_calls_in_many_orders(seed, has_changes: false)
+  check_calls_in_many_orders(seed, step => step.pausing)
 }
 
 test "frames, pauses, resumes and new intervals, in many orders" (seed: u32) {
-  check_calls_in_many_orders(seed, has_changes: true)
+  check_calls_in_many_orders(seed, step => step.changing)
 }
 
 test "pauses with an end, wherever they fall among the other cameras' calls" (seed: u32) {
-  for has_changes in [false, true] {
-    check_calls_in_many_orders(seed, has_changes, has_ends: true)
-  }
+  check_calls_in_many_orders(seed, step => step.ending)
+  check_calls_in_many_orders(seed, step => step.everything)
 }

@@ -1,6 +1,6 @@
 // The rules for choosing sets, in the plainest form: it sees all the frames at once, and tries
 // every combination. It shares no code with the package.
-import ./rig { absent }
+import ./rig { Call, absent }
 
 // The times of each camera's frames, in order.
 pub type Streams = List<List<Int>>
@@ -68,6 +68,30 @@ pub data History {
 
 pub fn History.new(min_intervals: [Int]) -> History {
   History { intervals: min_intervals.map(interval => List.filled(1, interval)) }
+}
+
+// Takes note of a call, and returns false if it pushes a frame that has to be refused.
+pub fn History.record(edit self, call: Call, max_spread: Int) -> Bool {
+  match call {
+    :push(camera, time) => {
+      if @is_paused(camera) or time < @horizon(camera) { return false }
+      @accept(camera, time)
+    }
+    :expire(_) => {}
+    :pause(camera) => @pause(camera, max_spread)
+    :resume(camera, time) => @resume(camera, time)
+    :pause_until(camera, time) => @pause_until(camera, time, max_spread)
+    :set_min_interval(camera, interval) => @set_min_interval(camera, interval)
+  }
+
+  true
+}
+
+// The frames that have been accepted.
+pub fn History.streams(self) -> Streams {
+  var streams = List.filled(@intervals.size, List<Int>())
+  for (camera, time) in @frames { streams[camera].push(time) }
+  streams
 }
 
 pub fn History.set_min_interval(edit self, camera: Int, min_interval: Int) {

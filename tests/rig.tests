@@ -7,6 +7,27 @@ pub unique type Buffer { camera: Size, time: Time } must finish
 // Stands for the time of a camera that isn't in a set.
 pub const absent = -1
 
+// The ranges keep a generated call valid. No run that's made of calls has more than four cameras.
+pub type CameraIndex = Int where 0 <= it < 4
+pub type Interval = Time where it >= 1
+
+// A call to a matcher. `Rig.make` makes it, and the model's `History.record` takes note of it.
+pub type Call =
+  | push(CameraIndex, Time)
+  | expire(Int)
+  | pause(CameraIndex)
+  | resume(CameraIndex, Time)
+  | pause_until(CameraIndex, Time)
+  | set_min_interval(CameraIndex, Interval)
+
+pub fn Call.camera(self) -> Int? {
+  match self {
+    :push(camera, _) | :pause(camera) | :resume(camera, _) | :pause_until(camera, _) => camera
+    :set_min_interval(camera, _) => camera
+    :expire(_) => none
+  }
+}
+
 pub data Returned { camera: Size, time: Time, reason: Reason }
 pub data Matched { times: List<Int>, is_forced: Bool }
 
@@ -59,6 +80,17 @@ pub fn Rig.send(edit self, edit matcher: Matcher<Buffer>, camera: Size, times: [
 
 pub fn Rig.send_at(edit self, edit matcher: Matcher<Buffer>, camera: Size, time: Int, now: Int) {
   matcher.push(Frame { camera, time, buffer: Buffer { camera, time } }, edit self, now)
+}
+
+pub fn Rig.make(edit self, edit matcher: Matcher<Buffer>, call: Call) {
+  match call {
+    :push(camera, time) => @send(edit matcher, camera, [time])
+    :expire(now) => matcher.expire(now, edit self)
+    :pause(camera) => matcher.pause(camera, edit self)
+    :resume(camera, time) => matcher.resume(camera, time, edit self)
+    :pause_until(camera, time) => matcher.pause_until(camera, time, edit self)
+    :set_min_interval(camera, interval) => matcher.set_min_interval(camera, interval, edit self)
+  }
 }
 
 pub fn Rig.set_times(self) -> List<List<Int>> { @sets.map(set => set.times) }
