@@ -95,7 +95,7 @@ test "longer streams at different rates, in many orders" (seed: u32) {
 }
 
 // How many in a hundred of a camera's steps are of each kind, in each mix of calls.
-table Step          | pausing: F64 | changing: F64 | ending: F64 | everything: F64 {
+table Step          | pausing: F64 | changing: F64 | ending: F64 | full: F64 {
   frame             | 85.0         | 60.0          | 71.0        | 50.0
   pause_then_resume | 15.0         | 10.0          | 4.0         | 3.0
   pause_until       | 0.0          | 0.0           | 25.0        | 17.0
@@ -195,5 +195,5 @@ test "frames, pauses, resumes and new intervals, in many orders" (seed: u32) {
 
 test "pauses with an end, wherever they fall among the other cameras' calls" (seed: u32) {
   check_calls_in_many_orders(seed, step => step.ending)
-  check_calls_in_many_orders(seed, step => step.everything)
+  check_calls_in_many_orders(seed, step => step.full)
 }

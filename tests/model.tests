@@ -94,11 +94,11 @@ pub fn History.streams(self) -> Streams {
   streams
 }
 
-pub fn History.set_min_interval(edit self, camera: Int, min_interval: Int) {
+fn History.set_min_interval(edit self, camera: Int, min_interval: Int) {
   @intervals[camera].push(min_interval)
 }
 
-pub fn History.accept(edit self, camera: Int, time: Int) {
+fn History.accept(edit self, camera: Int, time: Int) {
   @frames.push((camera, time))
   @intervals[camera] = @intervals[camera].last_items(1)
 }
@@ -128,7 +128,7 @@ pub fn History.is_paused(self, camera: Int) -> Bool { @latest_pause(camera)?.is_
 
 pub fn History.latest_end(self, camera: Int) -> Int { @latest_pause(camera)?.to else 0 }
 
-pub fn History.pause(edit self, camera: Int, max_spread: Int) {
+fn History.pause(edit self, camera: Int, max_spread: Int) {
   if @is_paused(camera) { return }
   from = match @last_frame(camera) {
     some(time) => time + max(@longest_interval(camera), max_spread + 1)
@@ -138,13 +138,13 @@ pub fn History.pause(edit self, camera: Int, max_spread: Int) {
   @pauses.push(Pause { camera, from })
 }
 
-pub fn History.resume(edit self, camera: Int, time: Int) {
+fn History.resume(edit self, camera: Int, time: Int) {
   if not @is_paused(camera) { return }
   latest_stamp = @frames.map(frame => frame.1).max() else -1
   @end_pause(camera, max(time, latest_stamp + 1))
 }
 
-pub fn History.pause_until(edit self, camera: Int, time: Int, max_spread: Int) {
+fn History.pause_until(edit self, camera: Int, time: Int, max_spread: Int) {
   if @is_paused(camera) {
     @resume(camera, time)
   } else {

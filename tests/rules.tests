@@ -1,10 +1,10 @@
 // Random runs with small rings, deadlines, bad timestamps, kept buffers, pauses and new intervals.
 // After every call, the rules are checked from outside, on the frames that were pushed and haven't
 // come back.
-import framesets { Camera, Matcher, Reason, RingEnd, Time, max_time }
+import framesets { Camera, Matcher, RingEnd, Time, max_time }
 import random
 import ./model { Choice, History, Streams, first_of, last_of, spread_of }
-import ./rig { Buffer, Returned, Rig, absent }
+import ./rig { Buffer, Call, Interval, Returned, Rig, absent }
 
 data World {
   cameras: List<Camera>,
@@ -21,15 +21,6 @@ fn World.new(cameras: [Camera], max_spread: Int, max_wait: Int) -> World {
   held = List.filled(cameras.size, List<Int>())
   history = History.new(cameras.map(camera => Int(camera.min_interval)))
   World { cameras, max_spread, max_wait, held, history }
-}
-
-// Returns the reason if the frame has to be refused.
-fn World.arrive(edit self, camera: Size, time: Int) -> Reason? {
-  if @history.is_paused(camera) or time < @history.latest_end(camera) { return :paused }
-  if time < @history.horizon(camera) { return :too_soon }
-  @held[camera].push(time)
-  @history.accept(camera, time)
-  none
 }
 
 fn World.all_sets(self, streams: Streams) -> List<Choice> {
@@ -113,16 +104,36 @@ fn World.expect_nothing_held_in_vain(self) {
 
 fn World.oldest(self) -> Int? { @held.flat_map(stream => stream).min() }
 
-fn World.push(edit self, edit matcher: Matcher<Buffer>, camera: Size, time: Int) {
-  was_held = @held[camera]
-  was_full = was_held.size == @cameras[camera].capacity
+// Makes a call, and checks what it reports and what it leaves held.
+fn World.make(edit self, edit matcher: Matcher<Buffer>, call: Call) {
   var rig = Rig { keeps: @keeps }
-  rig.send(edit matcher, camera, [time])
-  if @arrive(camera, time) is some(reason) {
-    expect rig.returned == [Returned { camera, time, reason }] and rig.sets == []
-    return
+  rig.make(edit matcher, call)
+  if call is :set_min_interval(camera, interval) and @history.intervals[camera].last() == interval {
+    expect rig == Rig { keeps: @keeps }
   }
 
+  is_accepted = @history.record(call, @max_spread)
+  match call {
+    :push(camera, time) if is_accepted => @check_arrival(rig, camera, time)
+    :push(camera, time) => @check_refusal(rig, camera, time)
+    :expire(now) => @check_expiry(rig, now)
+    :pause(_) | :resume(_, _) | :pause_until(_, _) | :set_min_interval(_, _) => @check_unforced(rig)
+  }
+
+  @expect_nothing_held_in_vain()
+  expect matcher.deadline() == @oldest().map(time => time + @max_wait)
+}
+
+fn World.check_refusal(self, rig: Rig, camera: Size, time: Int) {
+  is_paused = @history.is_paused(camera) or time < @history.latest_end(camera)
+  refused = Returned { camera, time, reason: if is_paused { :paused } else { :too_soon } }
+  expect rig.returned == [refused] and rig.sets == []
+}
+
+fn World.check_arrival(edit self, rig: Rig, camera: Size, time: Int) {
+  was_held = @held[camera]
+  was_full = was_held.size == @cameras[camera].capacity
+  @held[camera].push(time)
   @account_for(rig)
   expect rig.returned.all(frame => frame.reason is :used | :unmatched | :beaten | :overflow)
   expect rig.sets.all(set => not set.is_forced or set.times[camera] != absent)
@@ -139,9 +150,7 @@ fn World.push(edit self, edit matcher: Matcher<Buffer>, camera: Size, time: Int)
   }
 }
 
-fn World.expire(edit self, edit matcher: Matcher<Buffer>, now: Int) {
-  var rig = Rig { keeps: @keeps }
-  matcher.expire(now, edit rig)
+fn World.check_expiry(edit self, rig: Rig, now: Int) {
   @account_for(rig)
   for (_, time) in rig.returned_as(:timed_out) { expect time + @max_wait <= now }
   for set in rig.sets {
@@ -151,36 +160,7 @@ fn World.expire(edit self, edit matcher: Matcher<Buffer>, now: Int) {
   for stream in @held { expect stream.all(time => now < time + @max_wait) }
 }
 
-fn World.pause(edit self, edit matcher: Matcher<Buffer>, camera: Size) {
-  var rig = Rig { keeps: @keeps }
-  matcher.pause(camera, edit rig)
-  @history.pause(camera, @max_spread)
-  @account_for_unforced(rig)
-}
-
-fn World.resume(edit self, edit matcher: Matcher<Buffer>, camera: Size, time: Int) {
-  var rig = Rig { keeps: @keeps }
-  matcher.resume(camera, time, edit rig)
-  @history.resume(camera, time)
-  @account_for_unforced(rig)
-}
-
-fn World.pause_until(edit self, edit matcher: Matcher<Buffer>, camera: Size, time: Int) {
-  var rig = Rig { keeps: @keeps }
-  matcher.pause_until(camera, time, edit rig)
-  @history.pause_until(camera, time, @max_spread)
-  @account_for_unforced(rig)
-}
-
-fn World.set_min_interval(edit self, edit matcher: Matcher<Buffer>, camera: Size, interval: Int) {
-  var rig = Rig { keeps: @keeps }
-  matcher.set_min_interval(camera, interval, edit rig)
-  if @history.intervals[camera].last() == interval { expect rig == Rig { keeps: @keeps } }
-  @history.set_min_interval(camera, interval)
-  @account_for_unforced(rig)
-}
-
-fn World.account_for_unforced(edit self, rig: Rig) {
+fn World.check_unforced(edit self, rig: Rig) {
   @account_for(rig)
   expect rig.returned.all(frame => frame.reason is :used | :unmatched | :beaten)
   expect rig.sets.all(set => not set.is_forced)
@@ -193,14 +173,22 @@ fn World.finish(edit self, take matcher: Matcher<Buffer>) {
   expect @held.all(stream => stream.is_empty())
 }
 
-// Each camera's full ring loses one of these ends.
-fn random_run(
-  seed: Int,
-  ends: [RingEnd],
-  has_pauses: Bool = false,
-  has_changes: Bool = false,
-  has_ends: Bool = false,
-) {
+// The weight of each kind of call in a random run. Each column is a mix: `both` changes intervals
+// and pauses cameras, `ending` gives some pauses their ends, and `full` has every kind.
+table Draw       | plain: Int | changing: Int | pausing: Int | both: Int | ending: Int | full: Int {
+  expire         | 1          | 1             | 1            | 1         | 1           | 1
+  old_frame      | 1          | 1             | 1            | 1         | 1           | 1
+  far_frame      | 1          | 1             | 1            | 1         | 1           | 1
+  next_frame     | 13         | 9             | 13           | 9         | 13          | 9
+  short_interval | 0          | 3             | 0            | 3         | 0           | 3
+  any_interval   | 0          | 1             | 0            | 1         | 0           | 1
+  pause          | 0          | 0             | 3            | 3         | 2           | 2
+  resume         | 0          | 0             | 7            | 7         | 3           | 3
+  pause_until    | 0          | 0             | 0            | 0         | 5           | 5
+}
+
+// Each camera's full ring loses one of these ends. `mix` is one of Draw's columns.
+fn random_run(seed: Int, ends: [RingEnd], call_count: Size, mix: fn(Draw) -> Int) {
   var rng = random.new(seed), cameras = List<Camera>()
   for _ in 0..2 + rng.below(3) {
     loses = ends[rng.below(ends.size)]
@@ -210,118 +198,95 @@ fn random_run(
   var world = World.new(cameras, rng.below(9), rng.below(30))
   var matcher = Matcher<Buffer>.new(cameras, world.max_spread, world.max_wait)
   jitters = List.filled_by(cameras.size, _ => 1 + rng.below(12))
-  for _ in 0..if has_pauses { 80 } else { 40 } {
+  weights = Draw.all.map(draw => F64(mix(draw)))
+  for _ in 0..call_count {
     camera = rng.below(cameras.size)
     horizon = world.history.horizon(camera)
-    world.keeps = List.filled_by(rng.below(20), _ => rng.chance(0.5))
-    match rng.below(if has_pauses { 26 } else { 16 }) {
-      0 => world.expire(edit matcher, horizon + rng.below(20))
-      1 => world.push(edit matcher, camera, rng.below(horizon + 1))
-      2 => world.push(edit matcher, camera, horizon + rng.below(30))
-      3..=5 if has_changes => world.set_min_interval(edit matcher, camera, 1 + rng.below(6))
-      6 if has_changes => world.set_min_interval(edit matcher, camera, 1 + rng.below(30))
-      18..=22 if has_ends =>
-        world.pause_until(edit matcher, camera, max(0, horizon - 5) + rng.below(30))
-      16..=18 => world.pause(edit matcher, camera)
-      19..=25 => world.resume(edit matcher, camera, horizon + rng.below(30))
-      else => world.push(edit matcher, camera, horizon + rng.below(jitters[camera]))
+    call: Call = match Draw.all[rng.weighted(weights) else panic("a mix has no calls")] {
+      :expire => :expire(horizon + rng.below(20))
+      :old_frame => :push(camera, rng.below(horizon + 1))
+      :far_frame => :push(camera, horizon + rng.below(30))
+      :next_frame => :push(camera, horizon + rng.below(jitters[camera]))
+      :short_interval => :set_min_interval(camera, 1 + rng.below(6))
+      :any_interval => :set_min_interval(camera, 1 + rng.below(30))
+      :pause => :pause(camera)
+      :resume => :resume(camera, horizon + rng.below(30))
+      :pause_until => :pause_until(camera, max(0, horizon - 5) + rng.below(30))
     }
 
-    world.expect_nothing_held_in_vain()
-    expect matcher.deadline() == world.oldest().map(time => time + world.max_wait)
+    world.keeps = List.filled_by(rng.below(20), _ => rng.chance(0.5))
+    world.make(edit matcher, call)
   }
 
   world.finish(matcher)
 }
 
 test "the rules hold through overflows, deadlines, bad timestamps and kept buffers" (seed: u32) {
-  random_run(seed, [:oldest])
+  random_run(seed, [:oldest], 40, draw => draw.plain)
 }
 
 test "the rules hold when every full ring loses its newest frame" (seed: u32) {
-  random_run(seed, [:newest])
+  random_run(seed, [:newest], 40, draw => draw.plain)
 }
 
 test "the rules hold when the cameras differ in which frame they lose" (seed: u32) {
-  random_run(seed, RingEnd.all)
+  random_run(seed, RingEnd.all, 40, draw => draw.plain)
 }
 
 test "the rules hold while cameras are paused and resumed" (seed: u32) {
-  random_run(seed, RingEnd.all, has_pauses: true)
+  random_run(seed, RingEnd.all, 80, draw => draw.pausing)
 }
 
 test "the rules hold while intervals change" (seed: u32) {
-  random_run(seed, RingEnd.all, has_changes: true)
+  random_run(seed, RingEnd.all, 40, draw => draw.changing)
 }
 
 test "the rules hold while intervals change and cameras are paused" (seed: u32) {
-  random_run(seed, RingEnd.all, has_pauses: true, has_changes: true)
+  random_run(seed, RingEnd.all, 80, draw => draw.both)
 }
 
-test "the rules hold when pauses are given their ends" (seed: u32, has_changes: Bool) {
-  random_run(seed, RingEnd.all, has_pauses: true, has_changes: has_changes, has_ends: true)
+test "the rules hold when pauses are given their ends" (seed: u32) {
+  random_run(seed, RingEnd.all, 80, draw => draw.ending)
+  random_run(seed, RingEnd.all, 80, draw => draw.full)
 }
 
 type Capacity = Int where 1 <= it <= 4
-type Interval = Time where it >= 1
-type CameraIndex = Int where 0 <= it < 3
-type Step = push(CameraIndex, Time) | expire(Int) | keep(List<Bool>)
 
-type PausingStep =
-  | plain(Step)
-  | pause(CameraIndex)
-  | resume(CameraIndex, Time)
-  | pause_until(CameraIndex, Time)
+// Generated numbers lean toward the ends of their ranges, where a sum could overflow.
+data Trial {
+  settings: [(Capacity, Interval, RingEnd); 3],
+  max_spread: Time,
+  max_wait: Time,
+  // Which frames each call keeps. Any later calls keep none.
+  keeps: List<List<Bool>>,
+}
 
-type ChangingStep = other(PausingStep) | set_min_interval(CameraIndex, Interval)
-type Settings = [(Capacity, Interval, RingEnd); 3]
+// One generated list is too short once the unwanted calls are left out, as are those in a record.
+type Batches = [List<Call>; 4]
 
-fn run_steps(settings: Settings, max_spread: Time, max_wait: Time, steps: [ChangingStep]) {
+// Makes the wanted calls, apart from any for a camera that it doesn't have.
+fn Trial.run(self, batches: Batches, is_wanted: fn(Call) -> Bool) {
   cameras =
-    settings.map(((capacity, min_interval, loses)) => Camera { capacity, min_interval, loses })
-  var world = World.new(cameras, max_spread, max_wait)
-  var matcher = Matcher<Buffer>.new(cameras, max_spread, max_wait)
-  for step in steps {
-    match step {
-      :other(:plain(:push(camera, time))) => world.push(edit matcher, camera, time)
-      :other(:plain(:expire(now))) => world.expire(edit matcher, now)
-      :other(:plain(:keep(keeps))) => world.keeps = keeps
-      :other(:pause(camera)) => world.pause(edit matcher, camera)
-      :other(:resume(camera, time)) => world.resume(edit matcher, camera, time)
-      :other(:pause_until(camera, time)) => world.pause_until(edit matcher, camera, time)
-      :set_min_interval(camera, interval) => world.set_min_interval(edit matcher, camera, interval)
-    }
-
-    world.expect_nothing_held_in_vain()
+    @settings.map(((capacity, min_interval, loses)) => Camera { capacity, min_interval, loses })
+  calls = batches.flat_map(batch => batch).filter(call => (call.camera() else 0) < cameras.size)
+  var world = World.new(cameras, @max_spread, @max_wait)
+  var matcher = Matcher<Buffer>.new(cameras, @max_spread, @max_wait)
+  for at, call in calls.filter(is_wanted) {
+    world.keeps = @keeps.get(at) else []
+    world.make(edit matcher, call)
   }
 
   world.finish(matcher)
 }
 
-// Generated numbers lean toward the ends of their ranges, where a sum could overflow.
-test "the rules hold for times of any size" (
-  settings: Settings,
-  max_spread: Time,
-  max_wait: Time,
-  steps: List<Step>,
-) {
-  run_steps(settings, max_spread, max_wait, steps.map(step => ChangingStep.other(:plain(step))))
+test "the rules hold for times of any size" (trial: Trial, batches: Batches) {
+  trial.run(batches, call => call is :push(_, _) | :expire(_))
 }
 
-test "the rules hold for pauses at times of any size" (
-  settings: Settings,
-  max_spread: Time,
-  max_wait: Time,
-  steps: List<PausingStep>,
-) {
-  run_steps(settings, max_spread, max_wait, steps.map(step => ChangingStep.other(step)))
+test "the rules hold for pauses at times of any size" (trial: Trial, batches: Batches) {
+  trial.run(batches, call => call is not :set_min_interval(_, _))
 }
 
-test "the rules hold for new intervals of any size" (
-  settings: Settings,
-  max_spread: Time,
-  max_wait: Time,
-  steps: List<ChangingStep>,
-) {
-  run_steps(settings, max_spread, max_wait, steps)
+test "the rules hold for new intervals of any size" (trial: Trial, batches: Batches) {
+  trial.run(batches, _ => true)
 }
