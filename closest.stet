@@ -4,14 +4,15 @@
 
 part proofs/closest
 
+import ./far_time { end_of_time }
 import ./framesets { max_time }
-import ./lanes { Window, end_of_time }
 import ./timeline { Timeline }
 import ./tracks {
   Choice, Track, are_in_order, are_past_switches, can_improve, can_switch, has_gained,
   has_new_interval, has_reached, has_skipped, have_lost_zone, holds_frame_in, is_beaten, is_dead,
   is_front, is_open, were_on,
 }
+import ./windows { Window }
 
 // The times of all the frames that each camera takes in a run, and of all its pauses.
 pub spec data Streams { times: List<List<Int>>, timeline: Timeline }

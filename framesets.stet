@@ -17,23 +17,27 @@ part state
 
 import ./closest {
   Streams, arrival_keeps_course, course_ends_with_all_sets, interval_keeps_course, is_on_course,
-  losing_beaten_keeps_course, losing_dead_keeps_course, sending_best_keeps_course,
-  stopping_keeps_course, switch_keeps_course, pause_keeps_course,
+  losing_beaten_keeps_course, losing_dead_keeps_course, pause_keeps_course,
+  sending_best_keeps_course, stopping_keeps_course, switch_keeps_course,
 }
-import ./lanes { DeadZone, FarTime, Lane, Window, end_of_time, lie_in, tracks_of }
+import ./dead_zones { DeadZone, first_dead_zone }
+import ./far_time { FarTime, end_of_time }
+import ./lanes { Lane, lie_in, tracks_of }
+import ./rivals { judge }
 import ./stretches { Stretches }
 import ./timeline { Timeline }
 import ./tracks {
-  Choice, Track, all_have_chances, are_past_switches, arrival_is_after_set, losses_add_up,
-  switch_is_after_set, were_on, arrival_strands_only_neighbors, can_forget_before, can_improve,
-  can_switch, dead_frames_cost_no_chance, dead_frames_end_no_wait, front_ends_first,
-  front_frame_is_oldest, has_chance, has_kept_chances, has_lost_oldest, has_same_oldest,
-  have_lost_zone, held_count, holds_frame_in, holds_set_in, is_beaten, is_dead, is_front, is_open,
-  is_worth_waiting, loss_strands_only_neighbors, nothing_waits_at_end, old_frames_cost_no_chance,
-  other_frames_keep_chances, is_first_switch, recent_frames_have_chances, sets_stay_in_order,
-  switch_strands_only_neighbors, interval_strands_only_neighbors, keep_intervals,
-  pause_is_after_set, pause_strands_only_neighbors,
+  Choice, Track, all_have_chances, are_past_switches, arrival_is_after_set,
+  arrival_strands_only_neighbors, can_forget_before, can_improve, can_switch,
+  dead_frames_cost_no_chance, dead_frames_end_no_wait, front_frame_is_oldest, has_chance,
+  has_kept_chances, has_lost_oldest, has_same_oldest, have_lost_zone, held_count, holds_frame_in,
+  holds_set_in, interval_strands_only_neighbors, is_beaten, is_dead, is_first_switch, is_front,
+  is_worth_waiting, keep_intervals, loss_strands_only_neighbors, losses_add_up,
+  nothing_waits_at_end, old_frames_cost_no_chance, other_frames_keep_chances, pause_is_after_set,
+  pause_strands_only_neighbors, recent_frames_have_chances, sets_stay_in_order, switch_is_after_set,
+  switch_strands_only_neighbors, were_on,
 }
+import ./windows { Window, front_window }
 
 // In nanoseconds since 1970, this is in the year 2116. The sum of two times still fits in an Int.
 pub const max_time = (1 << 62) - 1

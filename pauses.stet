@@ -1,6 +1,6 @@
 // The times at which one camera is off.
+import ./far_time { FarTime, end_of_time }
 import ./framesets { Time, max_time }
-import ./lanes { FarTime, end_of_time }
 
 // The camera is off in from..to. Both ends are cuts, even if they're the same.
 pub data Pause { from: FarTime, to: FarTime }

@@ -458,14 +458,14 @@ inline fn State.settle(edit self, edit receiver: any Receiver<Buffer>) {
     invariant held_count(@tracks()) <= held_count(old @tracks())
     decreases held_count(@tracks())
 
-    @front = lanes.front_window(@lanes, @stretches)
+    @front = front_window(@lanes, @stretches)
     window = @front else return
     if not window.fits(@max_spread) {
       @give_back_before(window.next_start(@max_spread), :unmatched, edit receiver)
       continue
     }
 
-    match lanes.judge(@lanes, @stretches, window) {
+    match judge(@lanes, @stretches, window) {
       :best => @emit(window, false, edit receiver)
       :beaten(rival_start) => @give_back_before(rival_start, :beaten, edit receiver)
       :undecided => return
@@ -503,8 +503,7 @@ inline fn State.give_back_unmatched(
   proof recent_frames_have_chances(@tracks(), @timeline(), @max_spread, recent)
 
   if unchecked > last { return }
-  while lanes.first_dead_zone(@lanes, @stretches, unchecked, last, @max_spread, from)
-      is some(zone) {
+  while first_dead_zone(@lanes, @stretches, unchecked, last, @max_spread, from) is some(zone) {
     invariant @is_settled()
       and unchecked > front.end
       and has_same_oldest(old @tracks(), @tracks(), front.end)

@@ -2,8 +2,8 @@
 //
 // Each camera has its own list, so a late camera's pause doesn't have to be inserted among the
 // others' later ones.
+import ./far_time { FarTime, end_of_time }
 import ./framesets { Time, max_time }
-import ./lanes { FarTime, end_of_time }
 import ./pauses { Pauses }
 import ./timeline { Switch, Timeline, next_cut_is_first, previous_cut_is_last }
 

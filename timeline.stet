@@ -2,7 +2,7 @@
 
 part proofs/timeline
 
-import ./lanes { end_of_time }
+import ./far_time { end_of_time }
 
 // The beginning or the end of a pause.
 pub spec data Switch { camera: Int, time: Int, is_on: Bool }

@@ -2,9 +2,11 @@
 
 part proofs/tracks
 
+import ./dead_zones { DeadZone }
+import ./far_time { end_of_time }
 import ./framesets { RingEnd, max_time }
-import ./lanes { DeadZone, Window, end_of_time }
 import ./timeline { Timeline }
+import ./windows { Window }
 
 // What's known of one camera.
 pub spec data Track {
