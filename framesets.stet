@@ -13,7 +13,7 @@
 
 pub module
 
-part state
+part state, advancing, stranded, overflow, lending
 
 import ./closest {
   Streams, arrival_keeps_course, course_ends_with_all_sets, interval_keeps_course, is_on_course,

@@ -1,0 +1,313 @@
+// The steps that move a camera's horizon on: a frame, a pause or its end, and a new min_interval.
+
+part of framesets
+
+// This camera's pause has begun or ended as soon as it could from this time on, and that has
+// rushed nothing and accepted no frame.
+spec fn State.has_switched(self, before: State<Buffer>, camera: Int, from: Int) -> Bool {
+  cut = @timeline().latest(camera).time
+  @timeline().has_switched(before.timeline(), camera, cut)
+    and is_first_switch(before.tracks(), before.timeline(), @max_spread, camera, from, cut)
+    and @has_skipped_to(before, camera, cut)
+}
+
+// Likewise, but its pause has begun as soon as it could, and has ended then or at this time,
+// whichever is later.
+spec fn State.has_paused_until(self, before: State<Buffer>, camera: Int, time: Int) -> Bool {
+  end = @timeline().latest(camera).time
+  @has_skipped_to(before, camera, end) and any start: Int {
+    @timeline().has_paused(before.timeline(), camera, start, end)
+      and is_first_switch(before.tracks(), before.timeline(), @max_spread, camera, 0, start)
+      and end == max(time, start)
+  }
+}
+
+spec fn State.has_skipped_to(self, before: State<Buffer>, camera: Int, cut: Int) -> Bool {
+  @was_rushed == before.was_rushed
+    and @tracks().size == before.tracks().size
+    and every at, was in before.tracks() {
+      horizon = if at == camera { cut } else { was.horizon }
+      @tracks()[at].intake() == Track { ..was.intake(), horizon }
+    }
+}
+
+// This camera has a new min_interval, and that has rushed nothing and changed no other camera's.
+spec fn State.has_set_interval(
+  self,
+  before: State<Buffer>,
+  camera: Int,
+  min_interval: Int,
+) -> Bool {
+  since = before.timeline().latest(camera).time
+  @was_rushed == before.was_rushed
+    and @tracks().size == before.tracks().size
+    and every at, was in before.tracks() {
+      changed = if at == camera { was.with_min_interval(min_interval, since) } else { was }
+      @tracks()[at].intake() == changed.intake() and @tracks()[at].times.size <= was.times.size
+    }
+}
+
+// Holds a new frame, even if its ring is then overfull, and deals with all that it decides.
+inline fn State.add(edit self, take frame: Frame<Buffer>, edit receiver: any Receiver<Buffer>) {
+  require frame.camera < @lanes.size
+  proved require frame.time >= @lanes[frame.camera].horizon
+    and not @timeline().is_paused(frame.camera)
+  proved require every track in @tracks() { track.times.size <= track.capacity }
+  proved require @have_chances(0, max_time)
+  claim @lanes.size == old @lanes.size and @is_settled() and @have_chances(0, max_time)
+  claim every camera, track in @tracks() {
+    was = (old @tracks())[camera]
+    gained = if camera == frame.camera { was.with_frame(frame.time) } else { was }
+    track.intake() == gained.intake() and track.times.size <= gained.times.size
+  }
+
+  Frame { camera, time, buffer } = take frame
+  horizon = @lanes[camera].horizon
+  @lanes[camera].push(time, buffer)
+  @latest_horizon = max(@latest_horizon, @lanes[camera].horizon)
+  spec gained = @tracks()
+  prove every set in @sent { set.is_behind(gained) } by {
+    arrival_is_after_set(old @tracks(), gained, @timeline(), camera, time, set)
+  }
+
+  proof arrival_strands_only_neighbors(
+    old @tracks(),
+    gained,
+    @timeline(),
+    @max_spread,
+    camera,
+    time,
+  )
+  proof if not @was_rushed {
+    arrival_keeps_course(old @tracks(), gained, @timeline(), @max_spread, @sent, camera, time)
+  }
+
+  @settle(edit receiver)
+  proof {
+    old_frames_cost_no_chance(
+      gained,
+      @tracks(),
+      @timeline(),
+      @max_spread,
+      @front,
+      0,
+      @timeline().earliest_partner(horizon, @max_spread) - 1,
+    )
+    old_frames_cost_no_chance(
+      gained,
+      @tracks(),
+      @timeline(),
+      @max_spread,
+      @front,
+      gained[camera].horizon,
+      max_time,
+    )
+  }
+
+  // Other frames may have been counting on one from this camera, at a time that it has now passed.
+  // Only an arrival can strand a frame like this. When a ring's oldest frame leaves, the next one
+  // is an even nearer partner for all that lies beyond the front window.
+  @give_back_unmatched(horizon, @lanes[camera].horizon - 1, edit receiver)
+}
+
+// Begins or ends a camera's pause at this time, and deals with all that this decides.
+fn State.switch(edit self, camera: Size, time: FarTime, edit receiver: any Receiver<Buffer>) {
+  require camera < @lanes.size
+  proved require time >= @lanes[camera].horizon and (time <= max_time or time == end_of_time)
+  proved require can_switch(@tracks(), @timeline(), @max_spread, camera, time)
+  proved require @have_chances(0, max_time)
+  claim @lanes.size == old @lanes.size and @is_settled() and @have_chances(0, max_time)
+  claim @has_switched(old self, camera, time) and @timeline().latest(camera).time == time
+  claim every at, track in @tracks() { track.times.size <= (old @tracks())[at].times.size }
+
+  horizon = @lanes[camera].horizon
+  @lanes[camera].skip_to(time)
+  @stretches.switch(camera, time)
+  @latest_horizon = max(@latest_horizon, time)
+  spec skipped = @tracks()
+  prove every set in @sent { set.suits(@timeline()) } by {
+    switch_is_after_set(old @tracks(), old @timeline(), @timeline(), @max_spread, camera, time, set)
+  }
+
+  proof switch_strands_only_neighbors(
+    old @tracks(),
+    skipped,
+    old @timeline(),
+    @timeline(),
+    @max_spread,
+    camera,
+    time,
+  )
+
+  proof if not @was_rushed {
+    switch_keeps_course(
+      old @tracks(),
+      skipped,
+      old @timeline(),
+      @timeline(),
+      @max_spread,
+      @sent,
+      camera,
+      time,
+    )
+  }
+
+  @settle_skip(horizon, time, edit receiver)
+}
+
+// Makes both of a pause's cuts, and only then deals with all that they decide. Settling between the
+// two would send out sets from after its end without this camera.
+fn State.pause_between(
+  edit self,
+  camera: Size,
+  from: FarTime,
+  to: FarTime,
+  edit receiver: any Receiver<Buffer>,
+) {
+  require camera < @lanes.size
+  proved require @lanes[camera].horizon <= from <= to and (to <= max_time or to == end_of_time)
+  proved require can_switch(@tracks(), @timeline(), @max_spread, camera, from)
+  proved require not @timeline().is_paused(camera) and @have_chances(0, max_time)
+  claim @lanes.size == old @lanes.size and @is_settled() and @have_chances(0, max_time)
+  claim @timeline().has_paused(old @timeline(), camera, from, to)
+  claim @has_skipped_to(old self, camera, to) and @forced == old @forced
+  claim every at, track in @tracks() { track.times.size <= (old @tracks())[at].times.size }
+
+  horizon = @lanes[camera].horizon
+  @lanes[camera].skip_to(to)
+  @stretches.switch(camera, from)
+  @stretches.switch(camera, to)
+  @latest_horizon = max(@latest_horizon, to)
+  prove every set in @sent { set.suits(@timeline()) } by {
+    pause_is_after_set(
+      old @tracks(),
+      old @timeline(),
+      @timeline(),
+      @max_spread,
+      camera,
+      from,
+      to,
+      set,
+    )
+  }
+
+  proof pause_strands_only_neighbors(
+    old @tracks(),
+    @tracks(),
+    old @timeline(),
+    @timeline(),
+    @max_spread,
+    camera,
+    from,
+    to,
+  )
+  proof if not @was_rushed {
+    pause_keeps_course(
+      old @tracks(),
+      @tracks(),
+      old @timeline(),
+      @timeline(),
+      @max_spread,
+      @sent,
+      camera,
+      from,
+      to,
+    )
+  }
+
+  @settle_skip(horizon, to, edit receiver)
+}
+
+// Deals with all that's decided now that a camera has skipped from `horizon` to a cut at `time`.
+inline fn State.settle_skip(
+  edit self,
+  horizon: FarTime,
+  time: FarTime,
+  edit receiver: any Receiver<Buffer>,
+) {
+  spec first = old @timeline().earliest_partner(horizon, @max_spread)
+  spec last = old @timeline().clip(time, time + @max_spread)
+
+  proved require @have_chances(0, first - 1) and @have_chances(last + 1, max_time)
+  proved require time >= @stretches.known_from
+  claim @is_settled() and @have_chances(0, max_time) and @forced == old @forced
+  claim @lanes.size == old @lanes.size and every at, was in old @tracks() {
+    @tracks()[at].intake() == was.intake() and @tracks()[at].times.size <= was.times.size
+  }
+
+  @settle(edit receiver)
+  proof {
+    old_frames_cost_no_chance(
+      old @tracks(),
+      @tracks(),
+      @timeline(),
+      @max_spread,
+      @front,
+      0,
+      first - 1,
+    )
+    old_frames_cost_no_chance(
+      old @tracks(),
+      @tracks(),
+      @timeline(),
+      @max_spread,
+      @front,
+      last + 1,
+      max_time,
+    )
+  }
+
+  // Frames may have been counting on one from this camera, or on one from across the new cut.
+  @give_back_unmatched(horizon, @stretches.latest_partner(time, @max_spread), edit receiver)
+}
+
+// Gives a camera a new min_interval, and deals with all that this decides.
+fn State.set_min_interval(
+  edit self,
+  camera: Size,
+  min_interval: Time,
+  edit receiver: any Receiver<Buffer>,
+) {
+  proved require camera < @lanes.size and min_interval >= 1
+  proved require @is_settled() and @have_chances(0, max_time)
+  proved require keep_intervals(@tracks(), @timeline())
+  claim @lanes.size == old @lanes.size and @is_settled() and @have_chances(0, max_time)
+  claim @has_set_interval(old self, camera, min_interval) and @forced == old @forced
+  claim if min_interval == old @tracks()[camera].min_interval { identical(self, old self) }
+
+  horizon = @lanes[camera].horizon
+  @lanes[camera].set_min_interval(min_interval, since: @stretches.cameras[camera].switched_at)
+  @latest_horizon = max(@latest_horizon, @lanes[camera].horizon)
+  spec changed = @tracks()
+  proof interval_strands_only_neighbors(old @tracks(), changed, @timeline(), @max_spread, camera)
+  proof if not @was_rushed {
+    interval_keeps_course(old @tracks(), changed, @timeline(), @max_spread, @sent, camera)
+  }
+
+  if @lanes[camera].horizon == horizon { return }
+
+  @settle(edit receiver)
+  proof {
+    old_frames_cost_no_chance(
+      changed,
+      @tracks(),
+      @timeline(),
+      @max_spread,
+      @front,
+      0,
+      @timeline().earliest_partner(horizon, @max_spread) - 1,
+    )
+    old_frames_cost_no_chance(
+      changed,
+      @tracks(),
+      @timeline(),
+      @max_spread,
+      @front,
+      changed[camera].horizon,
+      max_time,
+    )
+  }
+
+  // Frames may have been counting on one from this camera, at a time that's now too soon.
+  @give_back_unmatched(horizon, @lanes[camera].horizon - 1, edit receiver)
+}
