@@ -161,23 +161,24 @@ fn State.pause_between(
   edit self,
   camera: Size,
   from: FarTime,
-  to: FarTime,
+  until: FarTime,
   edit receiver: any Receiver<Buffer>,
 ) {
   require camera < @lanes.size
-  proved require @lanes[camera].horizon <= from <= to and (to <= max_time or to == end_of_time)
+  proved require @lanes[camera].horizon <= from <= until
+    and (until <= max_time or until == end_of_time)
   proved require can_switch(@tracks(), @timeline(), @max_spread, camera, from)
   proved require not @timeline().is_paused(camera) and @have_chances(0, max_time)
   claim @lanes.size == old @lanes.size and @is_settled() and @have_chances(0, max_time)
-  claim @timeline().has_paused(old @timeline(), camera, from, to)
-  claim @has_skipped_to(old self, camera, to) and @forced == old @forced
+  claim @timeline().has_paused(old @timeline(), camera, from, until)
+  claim @has_skipped_to(old self, camera, until) and @forced == old @forced
   claim every at, track in @tracks() { track.times.size <= (old @tracks())[at].times.size }
 
   horizon = @lanes[camera].horizon
-  @lanes[camera].skip_to(to)
+  @lanes[camera].skip_to(until)
   @stretches.switch(camera, from)
-  @stretches.switch(camera, to)
-  @latest_horizon = max(@latest_horizon, to)
+  @stretches.switch(camera, until)
+  @latest_horizon = max(@latest_horizon, until)
   prove every set in @sent { set.suits(@timeline()) } by {
     pause_is_after_set(
       old @tracks(),
@@ -186,7 +187,7 @@ fn State.pause_between(
       @max_spread,
       camera,
       from,
-      to,
+      until,
       set,
     )
   }
@@ -199,7 +200,7 @@ fn State.pause_between(
     @max_spread,
     camera,
     from,
-    to,
+    until,
   )
   proof if not @was_rushed {
     pause_keeps_course(
@@ -211,11 +212,11 @@ fn State.pause_between(
       @sent,
       camera,
       from,
-      to,
+      until,
     )
   }
 
-  @settle_skip(horizon, to, edit receiver)
+  @settle_skip(horizon, until, edit receiver)
 }
 
 // Deals with all that's decided now that a camera has skipped from `horizon` to a cut at `time`.

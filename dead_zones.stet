@@ -6,17 +6,17 @@ import ./stretches { Stretches }
 import ./tracks { all_have_chances, has_chance, is_dead, is_open }
 import ./windows { window_from }
 
-// The times from..to, in which no frame can be in a set within the allowed spread.
-pub data DeadZone { from: Int, to: Int }
+// The times from..until, in which no frame can be in a set within the allowed spread.
+pub data DeadZone { from: Int, until: Int }
 
-// Finds the first dead zone that begins with a frame in from..=to. A span lasts for max_spread or
-// until a cut. It's open if every camera that's on has a frame in it or may yet send one, and the
-// search steps over such spans. No stretch that ends before `changed_at` has a dead frame.
+// Finds the first dead zone that begins with a frame in first..=last. A span lasts for max_spread
+// or until a cut. It's open if every camera that's on has a frame in it or may yet send one, and
+// the search steps over such spans. No stretch that ends before `changed_at` has a dead frame.
 internal fn first_dead_zone<Buffer: Any + Owned>(
   lanes: [Lane<Buffer>],
   stretches: Stretches,
-  from: Int,
-  to: Int,
+  first: Int,
+  last: Int,
   max_spread: Time,
   changed_at: FarTime,
 ) -> DeadZone? {
@@ -30,22 +30,22 @@ internal fn first_dead_zone<Buffer: Any + Owned>(
     0,
     stretches.timeline.previous_cut(changed_at) - 1,
   )
-  claim if result is some(zone) { from <= zone.from <= to and zone.from < zone.to }
+  claim if result is some(zone) { first <= zone.from <= last and zone.from < zone.until }
   claim if result is some(zone) {
-    is_dead(known, stretches.timeline, max_spread, zone.from, zone.to)
-      and all_have_chances(known, stretches.timeline, max_spread, from, zone.from - 1)
+    is_dead(known, stretches.timeline, max_spread, zone.from, zone.until)
+      and all_have_chances(known, stretches.timeline, max_spread, first, zone.from - 1)
   } else {
-    all_have_chances(known, stretches.timeline, max_spread, from, to)
+    all_have_chances(known, stretches.timeline, max_spread, first, last)
   }
 
-  var unchecked = from
-  while unchecked <= to {
-    invariant unchecked >= from
-      and all_have_chances(known, stretches.timeline, max_spread, from, unchecked - 1)
-    decreases to - unchecked
+  var unchecked = first
+  while unchecked <= last {
+    invariant unchecked >= first
+      and all_have_chances(known, stretches.timeline, max_spread, first, unchecked - 1)
+    decreases last - unchecked
 
     window = try window_from(lanes, stretches, unchecked)
-    if window.start > to { break }
+    if window.start > last { break }
 
     // A wide max_spread can reach back over any number of stretches, so they're passed in one step.
     // Looking for that cut before every search made runs with many pauses 8% slower.
@@ -58,7 +58,7 @@ internal fn first_dead_zone<Buffer: Any + Owned>(
       window.start
     } else {
       latest_open_start(lanes, stretches, window.start, max_spread)
-        else return DeadZone { from: window.start, to: window.next_start(max_spread) }
+        else return DeadZone { from: window.start, until: window.next_start(max_spread) }
     }
 
     unchecked = min(open_start + max_spread + 1, window.cut)

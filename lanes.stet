@@ -139,12 +139,12 @@ internal fn Lane.remove_before(edit self, limit: Int, removed: fn(Time, take Buf
   }
 }
 
-// Hands over the frames that were taken in from..to.
-internal fn Lane.remove(edit self, from: Int, to: Int, removed: fn(Time, take Buffer)) {
-  proved require from <= to
-  claim @track().has_lost_zone(old @track(), from, to)
+// Hands over the frames that were taken in from..until.
+internal fn Lane.remove(edit self, from: Int, until: Int, removed: fn(Time, take Buffer)) {
+  proved require from <= until
+  claim @track().has_lost_zone(old @track(), from, until)
 
-  @ring.remove(@ring.count_before(from), @ring.count_before(to), removed)
+  @ring.remove(@ring.count_before(from), @ring.count_before(until), removed)
 }
 
 internal fn Lane.is_overfull(self) -> Bool { @ring.size > @capacity }

@@ -2,11 +2,11 @@
 import ./far_time { FarTime, end_of_time }
 import ./framesets { Time, max_time }
 
-// The camera is off in from..to. Both ends are cuts, even if they're the same.
-pub data Pause { from: FarTime, to: FarTime }
+// The camera is off in from..until. Both ends are cuts, even if they're the same.
+pub data Pause { from: FarTime, until: FarTime }
 
 internal fn Pause.cut_after(self, time: Time) -> FarTime {
-  if time < @from { @from } else { @to }
+  if time < @from { @from } else { @until }
 }
 
 pub type Pauses {
@@ -16,19 +16,19 @@ pub type Pauses {
   // When its pause began if it's paused, and otherwise when its latest one ended.
   pub readonly switched_at: FarTime = 0,
 }
-  claim every pause in @ended { pause.from <= pause.to <= @switched_at }
+  claim every pause in @ended { pause.from <= pause.until <= @switched_at }
   claim every later in 0..@ended.size, earlier in 0..later {
-    @ended[earlier].to <= @ended[later].from
+    @ended[earlier].until <= @ended[later].from
   }
 
 pub spec fn Pauses.is_on(self, time: Int) -> Bool {
   not (@is_paused and @switched_at <= time)
-    and not any pause in @ended { pause.from <= time < pause.to }
+    and not any pause in @ended { pause.from <= time < pause.until }
 }
 
 pub spec fn Pauses.has_cut(self, time: Int) -> Bool {
   (@is_paused and @switched_at == time)
-    or any pause in @ended { pause.from == time or pause.to == time }
+    or any pause in @ended { pause.from == time or pause.until == time }
 }
 
 internal fn Pauses.new() -> Pauses { Pauses {} }
@@ -44,8 +44,8 @@ internal fn Pauses.switch(edit self, time: FarTime) {
   claim every at: FarTime { @has_cut(at) == (at == time or (old self).has_cut(at)) }
 
   // An empty pause at the end of another cuts nothing new, and could be repeated without limit.
-  if @is_paused and @ended.last()?.to != time {
-    @ended.push(Pause { from: @switched_at, to: time })
+  if @is_paused and @ended.last()?.until != time {
+    @ended.push(Pause { from: @switched_at, until: time })
   }
 
   @is_paused = not @is_paused
@@ -69,7 +69,7 @@ internal fn Pauses.next(self, time: Time) -> Pause {
   claim result.cut_after(time) == end_of_time or @has_cut(result.cut_after(time))
 
   @ended.get(@count_over(time))
-    else Pause { from: if @is_paused { @switched_at } else { end_of_time }, to: end_of_time }
+    else Pause { from: if @is_paused { @switched_at } else { end_of_time }, until: end_of_time }
 }
 
 // The last cut before this time, or 0 if it remembers none.
@@ -79,7 +79,9 @@ internal fn Pauses.previous_cut(self, time: FarTime) -> FarTime {
 
   if @is_paused and @switched_at < time { return @switched_at }
   pause = @ended[..@ended.partition_point(each => each.from < time)].last() else return 0
-  if pause.to < time { pause.to } else { pause.from }
+  if pause.until < time { pause.until } else { pause.from }
 }
 
-fn Pauses.count_over(self, time: Int) -> Size { @ended.partition_point(pause => pause.to <= time) }
+fn Pauses.count_over(self, time: Int) -> Size {
+  @ended.partition_point(pause => pause.until <= time)
+}

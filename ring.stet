@@ -112,25 +112,25 @@ internal fn Ring.pop_newest(edit self) -> Buffer {
   buffer
 }
 
-// Hands over the frames at the positions from..to, and closes the gap that they leave.
-internal fn Ring.remove(edit self, from: Size, to: Size, removed: fn(Time, take Buffer)) {
-  require from <= to <= @size
-  claim @times == (old @times)[..from] + (old @times)[to..]
+// Hands over the frames at the positions from..until, and closes the gap that they leave.
+internal fn Ring.remove(edit self, from: Size, until: Size, removed: fn(Time, take Buffer)) {
+  require from <= until <= @size
+  claim @times == (old @times)[..from] + (old @times)[until..]
   claim @slot_count() == old @slot_count()
 
-  if from == to { return }
-  for position in from..to {
+  if from == until { return }
+  for position in from..until {
     invariant has_gap(@slots, @head, @times[..from] + @times[position..], from, position - from)
 
     edit slot = @slots[index_of(@slots, @head, position)]
     removed(slot.time, slot.buffer.take() else never)
   }
 
-  @times = proof_only(@times[..from] + @times[to..])
+  @times = proof_only(@times[..from] + @times[until..])
 
   // The shorter side moves, since most gaps in a long ring are near one of its ends.
-  gap = to - from
-  if from < @size - to {
+  gap = until - from
+  if from < @size - until {
     for position in reverse 0..from {
       invariant has_gap(@slots, @head, @times, position, gap)
 
@@ -139,7 +139,7 @@ internal fn Ring.remove(edit self, from: Size, to: Size, removed: fn(Time, take 
 
     @head = index_of(@slots, @head, gap)
   } else {
-    for position in to..@size {
+    for position in until..@size {
       invariant has_gap(@slots, @head, @times, position - gap, gap)
 
       @slots.swap(index_of(@slots, @head, position), index_of(@slots, @head, position - gap))

@@ -53,9 +53,9 @@ spec fn State.is_settled(self) -> Bool {
     }
 }
 
-// Whether each frame in from..=to could still be in a set within the allowed spread.
-spec fn State.have_chances(self, from: Int, to: Int) -> Bool {
-  all_have_chances(@tracks(), @timeline(), @max_spread, from, to)
+// Whether each frame in first..=last could still be in a set within the allowed spread.
+spec fn State.have_chances(self, first: Int, last: Int) -> Bool {
+  all_have_chances(@tracks(), @timeline(), @max_spread, first, last)
 }
 
 // The earliest time of any frame that's held, or that could yet be accepted.

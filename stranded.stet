@@ -51,17 +51,17 @@ inline fn State.give_back_unmatched(
     spec held = @tracks()
     @give_back_zone(zone, edit receiver)
     proof other_frames_keep_chances(held, @tracks(), @timeline(), @max_spread, zone, last + 1)
-    unchecked = zone.to
+    unchecked = zone.until
   }
 }
 
 fn State.give_back_zone(edit self, zone: DeadZone, edit receiver: any Receiver<Buffer>) {
   spec before = old @tracks()
 
-  proved require zone.from <= zone.to
-    and is_dead(before, @timeline(), @max_spread, zone.from, zone.to)
+  proved require zone.from <= zone.until
+    and is_dead(before, @timeline(), @max_spread, zone.from, zone.until)
   proved require @is_settled() and @front is some(front) and front.end < zone.from
-  claim have_lost_zone(before, @tracks(), zone.from, zone.to)
+  claim have_lost_zone(before, @tracks(), zone.from, zone.until)
   claim @is_settled()
   claim every time in 0..=max_time {
     if has_chance(before, @timeline(), @max_spread, time) {
@@ -72,20 +72,28 @@ fn State.give_back_zone(edit self, zone: DeadZone, edit receiver: any Receiver<B
   for camera in 0..@lanes.size {
     invariant every at, lane in @lanes {
       if at < camera {
-        lane.track().has_lost_zone(before[at], zone.from, zone.to)
+        lane.track().has_lost_zone(before[at], zone.from, zone.until)
       } else {
         lane.track() == before[at]
       }
     }
 
-    @lanes[camera].remove(zone.from, zone.to, (time, take buffer) => {
+    @lanes[camera].remove(zone.from, zone.until, (time, take buffer) => {
       receiver.give_back(Frame { camera, time, buffer }, :unmatched)
     })
   }
 
   proof dead_frames_cost_no_chance(before, @tracks(), @timeline(), @max_spread, zone)
   proof if not @was_rushed {
-    losing_dead_keeps_course(before, @tracks(), @timeline(), @max_spread, @sent, zone.from, zone.to)
+    losing_dead_keeps_course(
+      before,
+      @tracks(),
+      @timeline(),
+      @max_spread,
+      @sent,
+      zone.from,
+      zone.until,
+    )
   }
 
   proof if @front is some(front) {

@@ -76,8 +76,8 @@ pub spec fn Timeline.earliest_partner(self, time: Int, max_spread: Int) -> Int {
   max(time - max_spread, @previous_cut(time))
 }
 
-// The end of from..=to, once it's cut short to lie in one stretch.
-pub spec fn Timeline.clip(self, from: Int, to: Int) -> Int { min(to, @next_cut(from) - 1) }
+// The end of first..=last, once it's cut short to lie in one stretch.
+pub spec fn Timeline.clip(self, first: Int, last: Int) -> Int { min(last, @next_cut(first) - 1) }
 
 pub spec fn Timeline.has_cut(self, camera: Int, time: Int) -> Bool {
   any switch in @switches { switch.camera == camera and switch.time == time }
@@ -90,9 +90,15 @@ pub spec fn Timeline.has_switched(self, before: Timeline, camera: Int, time: Int
   @switches == before.switches + [Switch { camera, time, is_on: before.is_paused(camera) }]
 }
 
-// All that has changed is that this camera, which wasn't paused, now has a pause in from..to.
-pub spec fn Timeline.has_paused(self, before: Timeline, camera: Int, from: Int, to: Int) -> Bool {
-  not before.is_paused(camera) and from <= to and any begun: Timeline {
-    begun.has_switched(before, camera, from) and @has_switched(begun, camera, to)
+// All that has changed is that this camera, which wasn't paused, now has a pause in from..until.
+pub spec fn Timeline.has_paused(
+  self,
+  before: Timeline,
+  camera: Int,
+  from: Int,
+  until: Int,
+) -> Bool {
+  not before.is_paused(camera) and from <= until and any begun: Timeline {
+    begun.has_switched(before, camera, from) and @has_switched(begun, camera, until)
   }
 }

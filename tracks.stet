@@ -1,4 +1,6 @@
 // The words that the claims are written in. Nothing here is compiled into a program.
+//
+// Throughout the package, a range `first..=last` includes its end, and `from..until` leaves it out.
 
 part proofs/tracks
 
@@ -34,8 +36,8 @@ pub spec fn Track.earliest(self) -> Int {
   if @times.size > 0 { @times[0] } else { @horizon }
 }
 
-pub spec fn Track.has_frame_in(self, from: Int, to: Int) -> Bool {
-  any time in @times { from <= time <= to }
+pub spec fn Track.has_frame_in(self, first: Int, last: Int) -> Bool {
+  any time in @times { first <= time <= last }
 }
 
 // All that's known of it, apart from which frames are still held.
@@ -87,12 +89,12 @@ pub spec fn Track.is_end_of(self, before: Track) -> Bool {
   lost >= 0 and self == before.without_oldest(lost)
 }
 
-// All that has changed is that it has lost the frames in from..to.
-pub spec fn Track.has_lost_zone(self, before: Track, from: Int, to: Int) -> Bool {
+// All that has changed is that it has lost the frames in from..until.
+pub spec fn Track.has_lost_zone(self, before: Track, from: Int, until: Int) -> Bool {
   @intake() == before.intake()
     and @times.size <= before.times.size
-    and (every time in before.times { from <= time < to or @times.has(time) })
-    and (every time in @times { not (from <= time < to) and before.times.has(time) })
+    and (every time in before.times { from <= time < until or @times.has(time) })
+    and (every time in @times { not (from <= time < until) and before.times.has(time) })
     and if before.earliest() < from { @times.first() == before.times.first() }
 }
 
@@ -125,8 +127,8 @@ pub spec fn keep_intervals(tracks: [Track], timeline: Timeline) -> Bool {
 
 pub spec fn held_count(tracks: [Track]) -> Int { tracks.sum(track => track.times.size) }
 
-pub spec fn holds_frame_in(tracks: [Track], from: Int, to: Int) -> Bool {
-  any track in tracks { track.has_frame_in(from, to) }
+pub spec fn holds_frame_in(tracks: [Track], first: Int, last: Int) -> Bool {
+  any track in tracks { track.has_frame_in(first, last) }
 }
 
 // Whether a frame has been accepted from this time or later. No pause can now end by then.
@@ -176,21 +178,21 @@ pub spec fn can_forget_before(tracks: [Track], timeline: Timeline, time: Int) ->
   }
 }
 
-pub spec fn holds_set_in(tracks: [Track], timeline: Timeline, from: Int, to: Int) -> Bool {
-  claim if result { is_open(tracks, timeline, from, to) }
+pub spec fn holds_set_in(tracks: [Track], timeline: Timeline, first: Int, last: Int) -> Bool {
+  claim if result { is_open(tracks, timeline, first, last) }
 
-  last = timeline.clip(from, to)
+  end = timeline.clip(first, last)
   every camera, track in tracks {
-    if timeline.is_on(camera, from) { track.has_frame_in(from, last) }
+    if timeline.is_on(camera, first) { track.has_frame_in(first, end) }
   }
 }
 
-// Whether a set could lie in from..=to, before any cut. Every camera that's on has a frame there,
-// or may yet send one.
-pub spec fn is_open(tracks: [Track], timeline: Timeline, from: Int, to: Int) -> Bool {
-  last = timeline.clip(from, to)
+// Whether a set could lie in first..=last, before any cut. Every camera that's on has a frame
+// there, or may yet send one.
+pub spec fn is_open(tracks: [Track], timeline: Timeline, first: Int, last: Int) -> Bool {
+  end = timeline.clip(first, last)
   every camera, track in tracks {
-    if timeline.is_on(camera, from) { track.horizon <= last or track.has_frame_in(from, last) }
+    if timeline.is_on(camera, first) { track.horizon <= end or track.has_frame_in(first, end) }
   }
 }
 
@@ -201,28 +203,28 @@ pub spec fn has_chance(tracks: [Track], timeline: Timeline, max_spread: Int, tim
   }
 }
 
-// Whether that's so of every frame in from..=to.
+// Whether that's so of every frame in first..=last.
 pub spec fn all_have_chances(
   tracks: [Track],
   timeline: Timeline,
   max_spread: Int,
-  from: Int,
-  to: Int,
+  first: Int,
+  last: Int,
 ) -> Bool {
   every track in tracks, time in track.times {
-    if from <= time <= to { has_chance(tracks, timeline, max_spread, time) }
+    if first <= time <= last { has_chance(tracks, timeline, max_spread, time) }
   }
 }
 
-// Whether no set within the allowed spread could cover any time in from..to.
+// Whether no set within the allowed spread could cover any time in from..until.
 pub spec fn is_dead(
   tracks: [Track],
   timeline: Timeline,
   max_spread: Int,
   from: Int,
-  to: Int,
+  until: Int,
 ) -> Bool {
-  every start in from - max_spread..to {
+  every start in from - max_spread..until {
     if from < timeline.next_cut(start) { not is_open(tracks, timeline, start, start + max_spread) }
   }
 }
@@ -332,13 +334,13 @@ pub spec fn is_in_first_stretch(tracks: [Track], timeline: Timeline, time: Int) 
   every track in tracks, held in track.times { time < timeline.next_cut(held) }
 }
 
-// Each camera may have lost frames, but not its oldest, unless that was later than `until`.
-pub spec fn has_same_oldest(before: [Track], after: [Track], until: Int) -> Bool {
+// Each camera may have lost frames, but not its oldest, unless that was later than `last`.
+pub spec fn has_same_oldest(before: [Track], after: [Track], last: Int) -> Bool {
   after.size == before.size and every camera, track in after {
     was = before[camera]
     track.intake() == was.intake()
       and track.times.size <= was.times.size
-      and if was.earliest() <= until { track.times.first() == was.times.first() }
+      and if was.earliest() <= last { track.times.first() == was.times.first() }
   }
 }
 
@@ -354,9 +356,9 @@ pub spec fn has_kept_chances(
   }
 }
 
-pub spec fn have_lost_zone(before: [Track], after: [Track], from: Int, to: Int) -> Bool {
+pub spec fn have_lost_zone(before: [Track], after: [Track], from: Int, until: Int) -> Bool {
   after.size == before.size
-    and every camera, track in after { track.has_lost_zone(before[camera], from, to) }
+    and every camera, track in after { track.has_lost_zone(before[camera], from, until) }
 }
 
 // The time of each camera's frame, as a receiver sees them in a set. An absent camera's is none.

@@ -181,9 +181,10 @@ pub proof fn pause_keeps_course(
   sent: [Choice],
   camera: Int,
   from: Int,
-  to: Int,
+  until: Int,
 ) {
-  require has_skipped(before, after, camera, to) and timeline.has_paused(was, camera, from, to)
+  require has_skipped(before, after, camera, until)
+    and timeline.has_paused(was, camera, from, until)
   require can_switch(before, was, max_spread, camera, from) and before[camera].horizon <= from
   require is_on_course(before, was, max_spread, sent) and are_in_order(before)
   claim is_on_course(after, timeline, max_spread, sent)
@@ -234,11 +235,11 @@ proof fn live_set_is_open(
   timeline: Timeline,
   sent: [Choice],
   choice: Choice,
-  to: Int,
+  last: Int,
 ) {
   require streams.fit_frames(known) and streams.fit_pauses(known, timeline)
-  require streams.offers(sent, choice) and is_live(known, choice) and choice.end() <= to
-  claim is_open(known, timeline, choice.start, to)
+  require streams.offers(sent, choice) and is_live(known, choice) and choice.end() <= last
+  claim is_open(known, timeline, choice.start, last)
     and choice.end() < timeline.next_cut(choice.start)
 }
 
@@ -287,10 +288,10 @@ pub proof fn losing_dead_keeps_course(
   max_spread: Int,
   sent: [Choice],
   from: Int,
-  to: Int,
+  until: Int,
 ) {
-  require is_dead(before, timeline, max_spread, from, to)
-    and have_lost_zone(before, after, from, to)
+  require is_dead(before, timeline, max_spread, from, until)
+    and have_lost_zone(before, after, from, until)
   require are_in_order(before) and is_on_course(before, timeline, max_spread, sent)
   claim is_on_course(after, timeline, max_spread, sent)
 

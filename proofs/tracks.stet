@@ -58,11 +58,11 @@ pub proof fn pause_is_after_set(
   max_spread: Int,
   camera: Int,
   from: Int,
-  to: Int,
+  until: Int,
   set: Choice,
 ) {
   require can_switch(tracks, was, max_spread, camera, from)
-    and timeline.has_paused(was, camera, from, to)
+    and timeline.has_paused(was, camera, from, until)
   require set.has_true_spread()
     and set.spread <= max_spread
     and set.suits(was)
@@ -96,14 +96,14 @@ pub proof fn front_ends_first(
   tracks: [Track],
   timeline: Timeline,
   front: Window,
-  from: Int,
-  to: Int,
+  first: Int,
+  last: Int,
 ) {
   require are_in_order(tracks) and is_front(tracks, timeline, front)
-  require timeline.next_cut(from) == front.cut and from <= max_time
-  claim if is_open(tracks, timeline, from, to) { front.end <= timeline.clip(from, to) }
-  claim if from <= front.start and front.end <= timeline.clip(from, to) {
-    is_open(tracks, timeline, from, to)
+  require timeline.next_cut(first) == front.cut and first <= max_time
+  claim if is_open(tracks, timeline, first, last) { front.end <= timeline.clip(first, last) }
+  claim if first <= front.start and front.end <= timeline.clip(first, last) {
+    is_open(tracks, timeline, first, last)
   }
 }
 
@@ -112,11 +112,11 @@ pub proof fn recent_frames_have_chances(
   tracks: [Track],
   timeline: Timeline,
   max_spread: Int,
-  from: Int,
+  first: Int,
 ) {
-  require 0 <= max_spread <= max_time and timeline.next_cut(from) == end_of_time
-  require every track in tracks { track.horizon <= from + max_spread }
-  claim all_have_chances(tracks, timeline, max_spread, from, max_time)
+  require 0 <= max_spread <= max_time and timeline.next_cut(first) == end_of_time
+  require every track in tracks { track.horizon <= first + max_spread }
+  claim all_have_chances(tracks, timeline, max_spread, first, max_time)
 }
 
 pub proof fn dead_frames_cost_no_chance(
@@ -126,8 +126,8 @@ pub proof fn dead_frames_cost_no_chance(
   max_spread: Int,
   zone: DeadZone,
 ) {
-  require is_dead(before, timeline, max_spread, zone.from, zone.to)
-  require have_lost_zone(before, after, zone.from, zone.to)
+  require is_dead(before, timeline, max_spread, zone.from, zone.until)
+  require have_lost_zone(before, after, zone.from, zone.until)
   claim every time in 0..=max_time {
     if has_chance(before, timeline, max_spread, time) {
       has_chance(after, timeline, max_spread, time)
@@ -143,11 +143,11 @@ pub proof fn other_frames_keep_chances(
   zone: DeadZone,
   recent: Int,
 ) {
-  require is_dead(before, timeline, max_spread, zone.from, zone.to)
-  require have_lost_zone(before, after, zone.from, zone.to) and are_in_order(before)
+  require is_dead(before, timeline, max_spread, zone.from, zone.until)
+  require have_lost_zone(before, after, zone.from, zone.until) and are_in_order(before)
   require all_have_chances(before, timeline, max_spread, 0, zone.from - 1)
   require all_have_chances(before, timeline, max_spread, recent, max_time)
-  claim all_have_chances(after, timeline, max_spread, 0, zone.to - 1)
+  claim all_have_chances(after, timeline, max_spread, 0, zone.until - 1)
   claim all_have_chances(after, timeline, max_spread, recent, max_time)
 
   dead_frames_cost_no_chance(before, after, timeline, max_spread, zone)
@@ -161,8 +161,8 @@ pub proof fn dead_frames_end_no_wait(
   zone: DeadZone,
   window: Window,
 ) {
-  require is_dead(before, timeline, max_spread, zone.from, zone.to)
-  require have_lost_zone(before, after, zone.from, zone.to) and window.spread() <= max_spread
+  require is_dead(before, timeline, max_spread, zone.from, zone.until)
+  require have_lost_zone(before, after, zone.from, zone.until) and window.spread() <= max_spread
   claim if is_worth_waiting(before, timeline, window) { is_worth_waiting(after, timeline, window) }
 }
 
@@ -174,14 +174,14 @@ pub proof fn old_frames_cost_no_chance(
   timeline: Timeline,
   max_spread: Int,
   front: Window?,
-  from: Int,
-  to: Int,
+  first: Int,
+  last: Int,
 ) {
   require are_in_order(before) and are_in_order(after) and has_lost_oldest(before, after, timeline)
   require is_front(after, timeline, front)
     and if front is some(window) { window.spread() <= max_spread and window.end < window.cut }
-  require all_have_chances(before, timeline, max_spread, from, to)
-  claim all_have_chances(after, timeline, max_spread, from, to)
+  require all_have_chances(before, timeline, max_spread, first, last)
+  claim all_have_chances(after, timeline, max_spread, first, last)
 
   if front is some(window) {
     front_ends_first(after, timeline, window, window.start, window.start + max_spread)
@@ -258,9 +258,10 @@ pub proof fn pause_strands_only_neighbors(
   max_spread: Int,
   camera: Int,
   from: Int,
-  to: Int,
+  until: Int,
 ) {
-  require has_skipped(before, after, camera, to) and timeline.has_paused(was, camera, from, to)
+  require has_skipped(before, after, camera, until)
+    and timeline.has_paused(was, camera, from, until)
   require before[camera].horizon <= from
   require all_have_chances(before, was, max_spread, 0, max_time) and are_in_order(before)
 
@@ -270,7 +271,7 @@ pub proof fn pause_strands_only_neighbors(
     after,
     timeline,
     max_spread,
-    timeline.clip(to, to + max_spread) + 1,
+    timeline.clip(until, until + max_spread) + 1,
     max_time,
   )
 }

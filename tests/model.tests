@@ -56,7 +56,7 @@ expect all_sets([[0, 10], [6, 11]], 9) == [[10, 11]]
 expect all_sets([[0], [6]], 5) == []
 
 // A pause that hasn't been resumed lasts until the largest Int.
-data Pause { camera: Int, from: Int, to: Int = Int.max_value(), is_resumed: Bool = false }
+data Pause { camera: Int, from: Int, until: Int = Int.max_value(), is_resumed: Bool = false }
 
 // The pauses that a run's calls have made, and the accepted frames that their times depend on.
 pub data History {
@@ -117,7 +117,7 @@ fn History.last_frame(self, camera: Int) -> Int? {
 pub fn History.horizon(self, camera: Int) -> Int {
   if @last_frame(camera) is some(time) { return time + @longest_interval(camera) }
   pause = @latest_pause(camera) else return 0
-  if pause.is_resumed { pause.to } else { pause.from }
+  if pause.is_resumed { pause.until } else { pause.from }
 }
 
 fn History.latest_pause(self, camera: Int) -> edit Pause? {
@@ -126,7 +126,7 @@ fn History.latest_pause(self, camera: Int) -> edit Pause? {
 
 pub fn History.is_paused(self, camera: Int) -> Bool { @latest_pause(camera)?.is_resumed == false }
 
-pub fn History.latest_end(self, camera: Int) -> Int { @latest_pause(camera)?.to else 0 }
+pub fn History.latest_end(self, camera: Int) -> Int { @latest_pause(camera)?.until else 0 }
 
 fn History.pause(edit self, camera: Int, max_spread: Int) {
   if @is_paused(camera) { return }
@@ -155,17 +155,17 @@ fn History.pause_until(edit self, camera: Int, time: Int, max_spread: Int) {
 
 fn History.end_pause(edit self, camera: Int, time: Int) {
   edit pause = @latest_pause(camera) else panic("a paused camera has a pause")
-  pause.to = max(time, pause.from)
+  pause.until = max(time, pause.from)
   pause.is_resumed = true
 }
 
 pub fn History.is_on(self, camera: Int, time: Int) -> Bool {
-  not @pauses.any(pause => pause.camera == camera and pause.from <= time < pause.to)
+  not @pauses.any(pause => pause.camera == camera and pause.from <= time < pause.until)
 }
 
 // When the stretch that has this time begins.
 pub fn History.stretch_of(self, time: Int) -> Int {
-  cuts = @pauses.map(pause => pause.from) + @pauses.map(pause => pause.to)
+  cuts = @pauses.map(pause => pause.from) + @pauses.map(pause => pause.until)
   cuts.filter(cut => cut <= time).max() else 0
 }
 
