@@ -227,9 +227,9 @@ inline fn State.settle_skip(
   edit receiver: any Receiver<Buffer>,
 ) {
   spec first = old @timeline().earliest_partner(horizon, @max_spread)
-  spec last = old @timeline().clip(time, time + @max_spread)
+  spec last = old @timeline().latest_partner(time, @max_spread)
 
-  proved require @have_chances(0, first - 1) and @have_chances(last + 1, max_time)
+  proved require @have_chances_outside(first, last)
   proved require time >= @stretches.known_from
   claim @is_settled() and @have_chances(0, max_time) and @forced == old @forced
   claim @lanes.size == old @lanes.size and every at, was in old @tracks() {

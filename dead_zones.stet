@@ -11,7 +11,10 @@ pub data DeadZone { from: Int, until: Int }
 
 // Finds the first dead zone that begins with a frame in first..=last. A span lasts for max_spread
 // or until a cut. It's open if every camera that's on has a frame in it or may yet send one, and
-// the search steps over such spans. No stretch that ends before `changed_at` has a dead frame.
+// the search steps over such spans.
+//
+// `changed_at` is the earliest time that the latest change touched. No stretch that ends before it
+// has a dead frame, so the search skips those stretches.
 internal fn first_dead_zone<Buffer: Any + Owned>(
   lanes: [Lane<Buffer>],
   stretches: Stretches,

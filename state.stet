@@ -58,6 +58,10 @@ spec fn State.have_chances(self, first: Int, last: Int) -> Bool {
   all_have_chances(@tracks(), @timeline(), @max_spread, first, last)
 }
 
+spec fn State.have_chances_outside(self, first: Int, last: Int) -> Bool {
+  have_chances_outside(@tracks(), @timeline(), @max_spread, first, last)
+}
+
 // The earliest time of any frame that's held, or that could yet be accepted.
 fn State.earliest_needed(self) -> FarTime {
   proved require @is_settled()

@@ -2,20 +2,23 @@
 
 part of framesets
 
-// Gives back the frames that can't be in any set, wherever they are in their rings. The only ones
-// in doubt are no later than `to`, and could have shared a set with a frame at `from` or later.
-// Losing them changes no other frame's chances, so there's nothing to settle afterward.
+// Gives back the frames that a change has stranded, wherever they are in their rings. Losing them
+// changes no other frame's chances, so there's nothing to settle afterward.
+//
+// `changed_at` is the earliest time that the change touched. The frames in doubt run from that
+// time's earliest partner through `last_in_doubt`. Callers don't work out the first of those edges,
+// since it takes a search for a cut, which `first_dead_zone` only makes if it has to.
 //
 // It's inline since every arrival comes here, and most have nothing to search. A call cost them 5%.
 inline fn State.give_back_unmatched(
   edit self,
-  from: Int,
-  to: Int,
+  changed_at: Int,
+  last_in_doubt: Int,
   edit receiver: any Receiver<Buffer>,
 ) {
-  proved require @is_settled()
-    and @have_chances(0, @timeline().earliest_partner(from, @max_spread) - 1)
-    and @have_chances(to + 1, max_time)
+  spec first_in_doubt = old @timeline().earliest_partner(changed_at, @max_spread)
+
+  proved require @is_settled() and @have_chances_outside(first_in_doubt, last_in_doubt)
   claim @have_chances(0, max_time)
   claim has_kept_chances(old @tracks(), @tracks(), @timeline(), @max_spread)
   claim @is_settled() and has_same_oldest(old @tracks(), @tracks(), @front?.end else max_time)
@@ -25,20 +28,21 @@ inline fn State.give_back_unmatched(
   // A frame has a chance if it's near the front window and in its stretch, or so recent that every
   // camera may yet send it a partner, with no cut between them.
   recent = max(@latest_horizon - @max_spread, @stretches.latest_cut)
-  last = min(to, recent - 1)
-  var unchecked = max(from - @max_spread, min(front.start + @max_spread + 1, front.cut))
+  last = min(last_in_doubt, recent - 1)
+  var unchecked = max(changed_at - @max_spread, min(front.start + @max_spread + 1, front.cut))
   prove @have_chances(0, min(front.start + @max_spread, front.cut - 1))
 
   proof recent_frames_have_chances(@tracks(), @timeline(), @max_spread, recent)
 
   if unchecked > last { return }
-  while first_dead_zone(@lanes, @stretches, unchecked, last, @max_spread, from) is some(zone) {
+  while first_dead_zone(@lanes, @stretches, unchecked, last, @max_spread, changed_at)
+      is some(zone) {
     invariant @is_settled()
       and unchecked > front.end
       and has_same_oldest(old @tracks(), @tracks(), front.end)
 
     // Only the frames in unchecked..=last are still in doubt.
-    invariant @have_chances(0, unchecked - 1) and @have_chances(last + 1, max_time)
+    invariant @have_chances_outside(unchecked, last)
     invariant has_kept_chances(old @tracks(), @tracks(), @timeline(), @max_spread)
     invariant every time in 0..=max_time {
       if has_chance(old @tracks(), @timeline(), @max_spread, time) {

@@ -117,7 +117,7 @@ internal fn Stretches.previous_cut(self, time: FarTime) -> FarTime {
 // No later frame can share a set with one from this time or earlier.
 internal fn Stretches.latest_partner(self, time: FarTime, max_spread: Time) -> FarTime {
   proved require time >= @known_from
-  claim result >= @timeline.clip(time, time + max_spread)
+  claim result >= @timeline.latest_partner(time, max_spread)
 
   if time > max_time { return end_of_time }
   min(time + max_spread, @next_cut(time) - 1)

@@ -76,6 +76,11 @@ pub spec fn Timeline.earliest_partner(self, time: Int, max_spread: Int) -> Int {
   max(time - max_spread, @previous_cut(time))
 }
 
+// No later frame can share a set with one from this time or earlier.
+pub spec fn Timeline.latest_partner(self, time: Int, max_spread: Int) -> Int {
+  @clip(time, time + max_spread)
+}
+
 // The end of first..=last, once it's cut short to lie in one stretch.
 pub spec fn Timeline.clip(self, first: Int, last: Int) -> Int { min(last, @next_cut(first) - 1) }
 

@@ -216,6 +216,18 @@ pub spec fn all_have_chances(
   }
 }
 
+// Likewise, of every frame that isn't in first..=last.
+pub spec fn have_chances_outside(
+  tracks: [Track],
+  timeline: Timeline,
+  max_spread: Int,
+  first: Int,
+  last: Int,
+) -> Bool {
+  all_have_chances(tracks, timeline, max_spread, 0, first - 1)
+    and all_have_chances(tracks, timeline, max_spread, last + 1, max_time)
+}
+
 // Whether no set within the allowed spread could cover any time in from..until.
 pub spec fn is_dead(
   tracks: [Track],

@@ -206,8 +206,7 @@ pub proof fn arrival_strands_only_neighbors(
   require all_have_chances(before, timeline, max_spread, 0, max_time)
 
   spec first = timeline.earliest_partner(before[camera].horizon, max_spread)
-  claim all_have_chances(after, timeline, max_spread, 0, first - 1)
-  claim all_have_chances(after, timeline, max_spread, after[camera].horizon, max_time)
+  claim have_chances_outside(after, timeline, max_spread, first, after[camera].horizon - 1)
 }
 
 pub proof fn interval_strands_only_neighbors(
@@ -221,8 +220,7 @@ pub proof fn interval_strands_only_neighbors(
   require all_have_chances(before, timeline, max_spread, 0, max_time)
 
   spec first = timeline.earliest_partner(before[camera].horizon, max_spread)
-  claim all_have_chances(after, timeline, max_spread, 0, first - 1)
-  claim all_have_chances(after, timeline, max_spread, after[camera].horizon, max_time)
+  claim have_chances_outside(after, timeline, max_spread, first, after[camera].horizon - 1)
 }
 
 // Likewise, or near the new cut.
@@ -239,14 +237,8 @@ pub proof fn switch_strands_only_neighbors(
   require all_have_chances(before, was, max_spread, 0, max_time) and are_in_order(before)
 
   spec first = timeline.earliest_partner(before[camera].horizon, max_spread)
-  claim all_have_chances(after, timeline, max_spread, 0, first - 1)
-  claim all_have_chances(
-    after,
-    timeline,
-    max_spread,
-    timeline.clip(time, time + max_spread) + 1,
-    max_time,
-  )
+  spec last = timeline.latest_partner(time, max_spread)
+  claim have_chances_outside(after, timeline, max_spread, first, last)
 }
 
 // Likewise for a pause with an end, whose first cut lies between those two times.
@@ -266,14 +258,8 @@ pub proof fn pause_strands_only_neighbors(
   require all_have_chances(before, was, max_spread, 0, max_time) and are_in_order(before)
 
   spec first = timeline.earliest_partner(before[camera].horizon, max_spread)
-  claim all_have_chances(after, timeline, max_spread, 0, first - 1)
-  claim all_have_chances(
-    after,
-    timeline,
-    max_spread,
-    timeline.clip(until, until + max_spread) + 1,
-    max_time,
-  )
+  spec last = timeline.latest_partner(until, max_spread)
+  claim have_chances_outside(after, timeline, max_spread, first, last)
 }
 
 // Only other cameras' frames within the allowed spread can have been counting on a frame.
@@ -292,14 +278,8 @@ pub proof fn loss_strands_only_neighbors(
   claim every time in after[camera].times { has_chance(after, timeline, max_spread, time) }
 
   spec first = timeline.earliest_partner(lost, max_spread)
-  claim all_have_chances(after, timeline, max_spread, 0, first - 1)
-  claim all_have_chances(
-    after,
-    timeline,
-    max_spread,
-    timeline.clip(lost, lost + max_spread) + 1,
-    max_time,
-  )
+  spec last = timeline.latest_partner(lost, max_spread)
+  claim have_chances_outside(after, timeline, max_spread, first, last)
 }
 
 pub proof fn nothing_waits_at_end(tracks: [Track], timeline: Timeline, front: Window) {
