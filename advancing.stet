@@ -70,44 +70,13 @@ inline fn State.add(edit self, take frame: Frame<Buffer>, edit receiver: any Rec
     arrival_is_after_set(old @tracks(), gained, @timeline(), camera, time, set)
   }
 
-  proof arrival_strands_only_neighbors(
-    old @tracks(),
-    gained,
-    @timeline(),
-    @max_spread,
-    camera,
-    time,
-  )
+  proof advance_strands_only_neighbors(old @tracks(), gained, @timeline(), @max_spread, camera)
   proof if not @was_rushed {
     arrival_keeps_course(old @tracks(), gained, @timeline(), @max_spread, @sent, camera, time)
   }
 
-  @settle(edit receiver)
-  proof {
-    old_frames_cost_no_chance(
-      gained,
-      @tracks(),
-      @timeline(),
-      @max_spread,
-      @front,
-      0,
-      @timeline().earliest_partner(horizon, @max_spread) - 1,
-    )
-    old_frames_cost_no_chance(
-      gained,
-      @tracks(),
-      @timeline(),
-      @max_spread,
-      @front,
-      gained[camera].horizon,
-      max_time,
-    )
-  }
-
   // Other frames may have been counting on one from this camera, at a time that it has now passed.
-  // Only an arrival can strand a frame like this. When a ring's oldest frame leaves, the next one
-  // is an even nearer partner for all that lies beyond the front window.
-  @give_back_unmatched(horizon, @lanes[camera].horizon - 1, edit receiver)
+  @settle_advance(horizon, @lanes[camera].horizon - 1, edit receiver)
 }
 
 // Begins or ends a camera's pause at this time, and deals with all that this decides.
@@ -152,7 +121,8 @@ fn State.switch(edit self, camera: Size, time: FarTime, edit receiver: any Recei
     )
   }
 
-  @settle_skip(horizon, time, edit receiver)
+  // Frames may have been counting on one from this camera, or on one from across the new cut.
+  @settle_advance(horizon, @stretches.latest_partner(time, @max_spread), edit receiver)
 }
 
 // Makes both of a pause's cuts, and only then deals with all that they decide. Settling between the
@@ -216,50 +186,7 @@ fn State.pause_between(
     )
   }
 
-  @settle_skip(horizon, until, edit receiver)
-}
-
-// Deals with all that's decided now that a camera has skipped from `horizon` to a cut at `time`.
-inline fn State.settle_skip(
-  edit self,
-  horizon: FarTime,
-  time: FarTime,
-  edit receiver: any Receiver<Buffer>,
-) {
-  spec first = old @timeline().earliest_partner(horizon, @max_spread)
-  spec last = old @timeline().latest_partner(time, @max_spread)
-
-  proved require @have_chances_outside(first, last)
-  proved require time >= @stretches.known_from
-  claim @is_settled() and @have_chances(0, max_time) and @forced == old @forced
-  claim @lanes.size == old @lanes.size and every at, was in old @tracks() {
-    @tracks()[at].intake() == was.intake() and @tracks()[at].times.size <= was.times.size
-  }
-
-  @settle(edit receiver)
-  proof {
-    old_frames_cost_no_chance(
-      old @tracks(),
-      @tracks(),
-      @timeline(),
-      @max_spread,
-      @front,
-      0,
-      first - 1,
-    )
-    old_frames_cost_no_chance(
-      old @tracks(),
-      @tracks(),
-      @timeline(),
-      @max_spread,
-      @front,
-      last + 1,
-      max_time,
-    )
-  }
-
-  // Frames may have been counting on one from this camera, or on one from across the new cut.
-  @give_back_unmatched(horizon, @stretches.latest_partner(time, @max_spread), edit receiver)
+  @settle_advance(horizon, @stretches.latest_partner(until, @max_spread), edit receiver)
 }
 
 // Gives a camera a new min_interval, and deals with all that this decides.
@@ -279,36 +206,34 @@ fn State.set_min_interval(
   horizon = @lanes[camera].horizon
   @lanes[camera].set_min_interval(min_interval, since: @stretches.cameras[camera].switched_at)
   @latest_horizon = max(@latest_horizon, @lanes[camera].horizon)
-  spec changed = @tracks()
-  proof interval_strands_only_neighbors(old @tracks(), changed, @timeline(), @max_spread, camera)
+  proof advance_strands_only_neighbors(old @tracks(), @tracks(), @timeline(), @max_spread, camera)
   proof if not @was_rushed {
-    interval_keeps_course(old @tracks(), changed, @timeline(), @max_spread, @sent, camera)
+    interval_keeps_course(old @tracks(), @tracks(), @timeline(), @max_spread, @sent, camera)
   }
 
   if @lanes[camera].horizon == horizon { return }
 
-  @settle(edit receiver)
-  proof {
-    old_frames_cost_no_chance(
-      changed,
-      @tracks(),
-      @timeline(),
-      @max_spread,
-      @front,
-      0,
-      @timeline().earliest_partner(horizon, @max_spread) - 1,
-    )
-    old_frames_cost_no_chance(
-      changed,
-      @tracks(),
-      @timeline(),
-      @max_spread,
-      @front,
-      changed[camera].horizon,
-      max_time,
-    )
+  // Frames may have been counting on one from this camera, at a time that's now too soon.
+  @settle_advance(horizon, @lanes[camera].horizon - 1, edit receiver)
+}
+
+// Deals with all that's decided now that a camera's horizon has moved on from `old_horizon`. That
+// has stranded no frame later than `last_in_doubt`.
+inline fn State.settle_advance(
+  edit self,
+  old_horizon: FarTime,
+  last_in_doubt: Int,
+  edit receiver: any Receiver<Buffer>,
+) {
+  spec first_in_doubt = old @timeline().earliest_partner(old_horizon, @max_spread)
+
+  proved require @have_chances_outside(first_in_doubt, last_in_doubt)
+  claim @is_settled() and @have_chances(0, max_time) and @forced == old @forced
+  claim @lanes.size == old @lanes.size and every at, was in old @tracks() {
+    @tracks()[at].intake() == was.intake() and @tracks()[at].times.size <= was.times.size
   }
 
-  // Frames may have been counting on one from this camera, at a time that's now too soon.
-  @give_back_unmatched(horizon, @lanes[camera].horizon - 1, edit receiver)
+  @settle(edit receiver)
+  proof old_frames_cost_no_chance(old @tracks(), @tracks(), @timeline(), @max_spread, @front)
+  @give_back_unmatched(old_horizon, last_in_doubt, edit receiver)
 }

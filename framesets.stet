@@ -27,15 +27,15 @@ import ./rivals { judge }
 import ./stretches { Stretches }
 import ./timeline { Timeline }
 import ./tracks {
-  Choice, Track, all_have_chances, are_past_switches, arrival_is_after_set,
-  arrival_strands_only_neighbors, can_forget_before, can_improve, can_switch,
-  dead_frames_cost_no_chance, dead_frames_end_no_wait, front_frame_is_oldest, has_chance,
-  has_kept_chances, has_lost_oldest, has_same_oldest, have_chances_outside, have_lost_zone,
-  held_count, holds_frame_in, holds_set_in, interval_strands_only_neighbors, is_beaten, is_dead,
-  is_first_switch, is_front, is_worth_waiting, keep_intervals, loss_strands_only_neighbors,
-  losses_add_up, nothing_waits_at_end, old_frames_cost_no_chance, other_frames_keep_chances,
-  pause_is_after_set, pause_strands_only_neighbors, recent_frames_have_chances, sets_stay_in_order,
-  switch_is_after_set, switch_strands_only_neighbors, were_on,
+  Choice, Track, advance_strands_only_neighbors, all_have_chances, are_past_switches,
+  arrival_is_after_set, can_forget_before, can_improve, can_switch, dead_frames_cost_no_chance,
+  dead_frames_end_no_wait, front_frame_is_oldest, has_chance, has_kept_chances, has_lost_oldest,
+  has_same_oldest, have_chances_outside, have_lost_zone, held_count, holds_frame_in, holds_set_in,
+  is_beaten, is_dead, is_first_switch, is_front, is_worth_waiting, keep_intervals,
+  loss_strands_only_neighbors, losses_add_up, nothing_waits_at_end, old_frames_cost_no_chance,
+  other_frames_keep_chances, pause_is_after_set, pause_strands_only_neighbors,
+  recent_frames_have_chances, sets_stay_in_order, switch_is_after_set,
+  switch_strands_only_neighbors, were_on,
 }
 import ./windows { Window, front_window }
 
@@ -372,8 +372,6 @@ pub fn Matcher.expire(edit self, now: Int, edit receiver: any Receiver<Buffer>) 
     @state.timeline(),
     @state.max_spread,
     @state.front,
-    0,
-    max_time,
   )
 }
 

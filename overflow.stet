@@ -47,7 +47,7 @@ fn State.make_room(edit self, camera: Size, edit receiver: any Receiver<Buffer>)
   prove has_lost_oldest(before, left, @timeline())
   @settle(edit receiver)
   proof losses_add_up(before, left, @tracks(), @timeline())
-  proof old_frames_cost_no_chance(before, @tracks(), @timeline(), @max_spread, @front, 0, max_time)
+  proof old_frames_cost_no_chance(before, @tracks(), @timeline(), @max_spread, @front)
 }
 
 // Gives back the frame that an overfull ring loses, and any others that had no possible set without

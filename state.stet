@@ -140,8 +140,9 @@ fn State.close(take self, streams: ProofOnly<Streams>) {
 
 // Deals with the oldest frames, until nothing more can be decided without a new one.
 //
-// It's inline, as are `add` and most of what it calls. As calls they cost an arrival up to 20%.
-// `push` isn't, since a caller's build would then take half a second for each place that calls it.
+// It's inline, as are `add`, `settle_advance` and most of what it calls. As calls they cost an
+// arrival up to 20%. `push` isn't, since a caller's build would then take half a second for each
+// place that calls it.
 inline fn State.settle(edit self, edit receiver: any Receiver<Buffer>) {
   claim @is_settled() and has_lost_oldest(old @tracks(), @tracks(), @timeline())
   claim held_count(@tracks()) <= held_count(old @tracks())

@@ -174,14 +174,15 @@ pub proof fn old_frames_cost_no_chance(
   timeline: Timeline,
   max_spread: Int,
   front: Window?,
-  first: Int,
-  last: Int,
 ) {
   require are_in_order(before) and are_in_order(after) and has_lost_oldest(before, after, timeline)
   require is_front(after, timeline, front)
     and if front is some(window) { window.spread() <= max_spread and window.end < window.cut }
-  require all_have_chances(before, timeline, max_spread, first, last)
-  claim all_have_chances(after, timeline, max_spread, first, last)
+  claim every track in after, time in track.times {
+    if has_chance(before, timeline, max_spread, time) {
+      has_chance(after, timeline, max_spread, time)
+    }
+  }
 
   if front is some(window) {
     front_ends_first(after, timeline, window, window.start, window.start + max_spread)
@@ -194,29 +195,17 @@ pub proof fn old_frames_cost_no_chance(
 }
 
 // Only frames near the time that a camera has now passed can have been counting on it.
-pub proof fn arrival_strands_only_neighbors(
-  before: [Track],
-  after: [Track],
-  timeline: Timeline,
-  max_spread: Int,
-  camera: Int,
-  time: Int,
-) {
-  require has_gained(before, after, camera, time) and are_in_order(before) and max_spread >= 0
-  require all_have_chances(before, timeline, max_spread, 0, max_time)
-
-  spec first = timeline.earliest_partner(before[camera].horizon, max_spread)
-  claim have_chances_outside(after, timeline, max_spread, first, after[camera].horizon - 1)
-}
-
-pub proof fn interval_strands_only_neighbors(
+pub proof fn advance_strands_only_neighbors(
   before: [Track],
   after: [Track],
   timeline: Timeline,
   max_spread: Int,
   camera: Int,
 ) {
-  require has_new_interval(before, after, camera) and are_in_order(before) and max_spread >= 0
+  require has_new_interval(before, after, camera)
+    or any time: Int { has_gained(before, after, camera, time) }
+
+  require are_in_order(before) and max_spread >= 0
   require all_have_chances(before, timeline, max_spread, 0, max_time)
 
   spec first = timeline.earliest_partner(before[camera].horizon, max_spread)
