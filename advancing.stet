@@ -80,113 +80,57 @@ inline fn State.add(edit self, take frame: Frame<Buffer>, edit receiver: any Rec
 }
 
 // Begins or ends a camera's pause at this time, and deals with all that this decides.
-fn State.switch(edit self, camera: Size, time: FarTime, edit receiver: any Receiver<Buffer>) {
+//
+// A pause that begins can be given its `end` too. Both cuts are then made before anything is
+// settled, or sets from after the end would go out without this camera.
+fn State.switch(
+  edit self,
+  camera: Size,
+  time: FarTime,
+  end: FarTime?,
+  edit receiver: any Receiver<Buffer>,
+) {
   require camera < @lanes.size
-  proved require time >= @lanes[camera].horizon and (time <= max_time or time == end_of_time)
+  proved require @lanes[camera].horizon <= time <= (end else time)
+  proved require (end else time) <= max_time or (end else time) == end_of_time
   proved require can_switch(@tracks(), @timeline(), @max_spread, camera, time)
+  proved require end is none or not @timeline().is_paused(camera)
   proved require @have_chances(0, max_time)
   claim @lanes.size == old @lanes.size and @is_settled() and @have_chances(0, max_time)
-  claim @has_switched(old self, camera, time) and @timeline().latest(camera).time == time
+  claim @timeline().has_new_cuts(old @timeline(), camera, time, end)
+  claim @timeline().latest(camera).time == (end else time)
+  claim @has_skipped_to(old self, camera, end else time) and @forced == old @forced
   claim every at, track in @tracks() { track.times.size <= (old @tracks())[at].times.size }
 
   horizon = @lanes[camera].horizon
-  @lanes[camera].skip_to(time)
+  last_cut = end else time
+  @lanes[camera].skip_to(last_cut)
   @stretches.switch(camera, time)
-  @latest_horizon = max(@latest_horizon, time)
-  spec skipped = @tracks()
+  if end is not none { @stretches.switch(camera, last_cut) }
+  @latest_horizon = max(@latest_horizon, last_cut)
+
+  spec before = old @tracks()
+  spec was = old @timeline()
   prove every set in @sent { set.suits(@timeline()) } by {
-    switch_is_after_set(old @tracks(), old @timeline(), @timeline(), @max_spread, camera, time, set)
+    switch_is_after_set(before, was, @timeline(), @max_spread, camera, time, end, set)
   }
 
   proof switch_strands_only_neighbors(
-    old @tracks(),
-    skipped,
-    old @timeline(),
+    before,
+    @tracks(),
+    was,
     @timeline(),
     @max_spread,
     camera,
     time,
-  )
-
-  proof if not @was_rushed {
-    switch_keeps_course(
-      old @tracks(),
-      skipped,
-      old @timeline(),
-      @timeline(),
-      @max_spread,
-      @sent,
-      camera,
-      time,
-    )
-  }
-
-  // Frames may have been counting on one from this camera, or on one from across the new cut.
-  @settle_advance(horizon, @stretches.latest_partner(time, @max_spread), edit receiver)
-}
-
-// Makes both of a pause's cuts, and only then deals with all that they decide. Settling between the
-// two would send out sets from after its end without this camera.
-fn State.pause_between(
-  edit self,
-  camera: Size,
-  from: FarTime,
-  until: FarTime,
-  edit receiver: any Receiver<Buffer>,
-) {
-  require camera < @lanes.size
-  proved require @lanes[camera].horizon <= from <= until
-    and (until <= max_time or until == end_of_time)
-  proved require can_switch(@tracks(), @timeline(), @max_spread, camera, from)
-  proved require not @timeline().is_paused(camera) and @have_chances(0, max_time)
-  claim @lanes.size == old @lanes.size and @is_settled() and @have_chances(0, max_time)
-  claim @timeline().has_paused(old @timeline(), camera, from, until)
-  claim @has_skipped_to(old self, camera, until) and @forced == old @forced
-  claim every at, track in @tracks() { track.times.size <= (old @tracks())[at].times.size }
-
-  horizon = @lanes[camera].horizon
-  @lanes[camera].skip_to(until)
-  @stretches.switch(camera, from)
-  @stretches.switch(camera, until)
-  @latest_horizon = max(@latest_horizon, until)
-  prove every set in @sent { set.suits(@timeline()) } by {
-    pause_is_after_set(
-      old @tracks(),
-      old @timeline(),
-      @timeline(),
-      @max_spread,
-      camera,
-      from,
-      until,
-      set,
-    )
-  }
-
-  proof pause_strands_only_neighbors(
-    old @tracks(),
-    @tracks(),
-    old @timeline(),
-    @timeline(),
-    @max_spread,
-    camera,
-    from,
-    until,
+    end,
   )
   proof if not @was_rushed {
-    pause_keeps_course(
-      old @tracks(),
-      @tracks(),
-      old @timeline(),
-      @timeline(),
-      @max_spread,
-      @sent,
-      camera,
-      from,
-      until,
-    )
+    switch_keeps_course(before, @tracks(), was, @timeline(), @max_spread, @sent, camera, time, end)
   }
 
-  @settle_advance(horizon, @stretches.latest_partner(until, @max_spread), edit receiver)
+  // Frames may have been counting on one from this camera, or on one from across a new cut.
+  @settle_advance(horizon, @stretches.latest_partner(last_cut, @max_spread), edit receiver)
 }
 
 // Gives a camera a new min_interval, and deals with all that this decides.

@@ -17,8 +17,8 @@ part state, advancing, stranded, overflow, lending
 
 import ./closest {
   Streams, arrival_keeps_course, course_ends_with_all_sets, interval_keeps_course, is_on_course,
-  losing_beaten_keeps_course, losing_dead_keeps_course, pause_keeps_course,
-  sending_best_keeps_course, stopping_keeps_course, switch_keeps_course,
+  losing_beaten_keeps_course, losing_dead_keeps_course, sending_best_keeps_course,
+  stopping_keeps_course, switch_keeps_course,
 }
 import ./dead_zones { DeadZone, first_dead_zone }
 import ./far_time { FarTime, end_of_time }
@@ -33,8 +33,7 @@ import ./tracks {
   has_same_oldest, have_chances_outside, have_lost_zone, held_count, holds_frame_in, holds_set_in,
   is_beaten, is_dead, is_first_switch, is_front, is_worth_waiting, keep_intervals,
   loss_strands_only_neighbors, losses_add_up, nothing_waits_at_end, old_frames_cost_no_chance,
-  other_frames_keep_chances, pause_is_after_set, pause_strands_only_neighbors,
-  recent_frames_have_chances, sets_stay_in_order, switch_is_after_set,
+  other_frames_keep_chances, recent_frames_have_chances, sets_stay_in_order, switch_is_after_set,
   switch_strands_only_neighbors, were_on,
 }
 import ./windows { Window, front_window }
@@ -251,7 +250,8 @@ pub fn Matcher.pause(edit self, camera: Size, edit receiver: any Receiver<Buffer
   }
 
   if @state.stretches.is_paused(camera) { return }
-  @state.switch(camera, @state.lanes[camera].pause_start(@state.max_spread), edit receiver)
+  start = @state.lanes[camera].pause_start(@state.max_spread)
+  @state.switch(camera, start, none, edit receiver)
 }
 
 // Ends a camera's pause at the latest of `time`, which may lie ahead, the pause's own beginning,
@@ -267,7 +267,7 @@ pub fn Matcher.resume(edit self, camera: Size, time: Time, edit receiver: any Re
 
   if not @state.stretches.is_paused(camera) { return }
   earliest_end = max(@state.lanes[camera].horizon, lanes.past_all_frames(@state.lanes))
-  @state.switch(camera, max(time, earliest_end), edit receiver)
+  @state.switch(camera, max(time, earliest_end), none, edit receiver)
 
   // Only the end of a pause uses more memory, so only that has to let any go.
   @state.stretches.forget_before(@state.earliest_needed())
@@ -300,7 +300,7 @@ pub fn Matcher.pause_until(
   }
 
   start = @state.lanes[camera].pause_start(@state.max_spread)
-  @state.pause_between(camera, start, max(time, start), edit receiver)
+  @state.switch(camera, start, max(time, start), edit receiver)
   @state.stretches.forget_before(@state.earliest_needed())
 }
 

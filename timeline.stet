@@ -107,3 +107,19 @@ pub spec fn Timeline.has_paused(
     begun.has_switched(before, camera, from) and @has_switched(begun, camera, until)
   }
 }
+
+// All that has changed is that this camera has switched at this time. If there's an `end`, that
+// began a pause, which has been given its end too.
+pub spec fn Timeline.has_new_cuts(
+  self,
+  before: Timeline,
+  camera: Int,
+  time: Int,
+  end: Int?,
+) -> Bool {
+  if end is some(until) {
+    @has_paused(before, camera, time, until)
+  } else {
+    @has_switched(before, camera, time)
+  }
+}

@@ -157,40 +157,16 @@ pub proof fn switch_keeps_course(
   sent: [Choice],
   camera: Int,
   time: Int,
+  end: Int?,
 ) {
-  require has_skipped(before, after, camera, time) and timeline.has_switched(was, camera, time)
-  require can_switch(before, was, max_spread, camera, time)
-    and is_on_course(before, was, max_spread, sent)
-  require are_in_order(before)
-  claim is_on_course(after, timeline, max_spread, sent)
-
-  // This switch was among the futures that the earlier steps allowed for.
-  prove every streams: Streams {
-    if streams.fit(after, timeline, max_spread) { streams.fit(before, was, max_spread) }
-  }
-
-  step_keeps_course(before, after, was, timeline, max_spread, sent)
-}
-
-pub proof fn pause_keeps_course(
-  before: [Track],
-  after: [Track],
-  was: Timeline,
-  timeline: Timeline,
-  max_spread: Int,
-  sent: [Choice],
-  camera: Int,
-  from: Int,
-  until: Int,
-) {
-  require has_skipped(before, after, camera, until)
-    and timeline.has_paused(was, camera, from, until)
-  require can_switch(before, was, max_spread, camera, from) and before[camera].horizon <= from
+  require has_skipped(before, after, camera, end else time)
+    and timeline.has_new_cuts(was, camera, time, end)
+  require can_switch(before, was, max_spread, camera, time) and before[camera].horizon <= time
   require is_on_course(before, was, max_spread, sent) and are_in_order(before)
   claim is_on_course(after, timeline, max_spread, sent)
 
-  // The earlier steps allowed for this end even if it's past, since this camera had no frame near
-  // it.
+  // This switch was among the futures that the earlier steps allowed for. So was an end that's
+  // past, since this camera had no frame near it.
   prove every streams: Streams {
     if streams.fit(after, timeline, max_spread) { streams.fit(before, was, max_spread) }
   }

@@ -29,7 +29,8 @@ pub proof fn arrival_is_after_set(
   prove timeline.is_on(camera, set.end()) == timeline.is_on(camera, set.start)
 }
 
-// A set that has come out is never cut, and never gains or loses a camera.
+// A set that has come out is never cut, and never gains or loses a camera. That's so even if a
+// pause ends in the past, since the set was over before that pause began.
 pub proof fn switch_is_after_set(
   tracks: [Track],
   was: Timeline,
@@ -37,32 +38,11 @@ pub proof fn switch_is_after_set(
   max_spread: Int,
   camera: Int,
   time: Int,
+  end: Int?,
   set: Choice,
 ) {
   require can_switch(tracks, was, max_spread, camera, time)
-    and timeline.has_switched(was, camera, time)
-  require set.has_true_spread()
-    and set.spread <= max_spread
-    and set.suits(was)
-    and set.is_behind(tracks)
-  claim set.suits(timeline)
-
-  prove was.is_on(camera, set.end()) == was.is_on(camera, set.start)
-}
-
-// Nor by a pause that ends in the past, since the set was over before that pause began.
-pub proof fn pause_is_after_set(
-  tracks: [Track],
-  was: Timeline,
-  timeline: Timeline,
-  max_spread: Int,
-  camera: Int,
-  from: Int,
-  until: Int,
-  set: Choice,
-) {
-  require can_switch(tracks, was, max_spread, camera, from)
-    and timeline.has_paused(was, camera, from, until)
+    and timeline.has_new_cuts(was, camera, time, end)
   require set.has_true_spread()
     and set.spread <= max_spread
     and set.suits(was)
@@ -212,7 +192,7 @@ pub proof fn advance_strands_only_neighbors(
   claim have_chances_outside(after, timeline, max_spread, first, after[camera].horizon - 1)
 }
 
-// Likewise, or near the new cut.
+// Likewise, or near the last new cut. If there are two, the first lies in the time that's passed.
 pub proof fn switch_strands_only_neighbors(
   before: [Track],
   after: [Track],
@@ -221,33 +201,15 @@ pub proof fn switch_strands_only_neighbors(
   max_spread: Int,
   camera: Int,
   time: Int,
+  end: Int?,
 ) {
-  require has_skipped(before, after, camera, time) and timeline.has_switched(was, camera, time)
+  require has_skipped(before, after, camera, end else time)
+    and timeline.has_new_cuts(was, camera, time, end)
+  require before[camera].horizon <= time
   require all_have_chances(before, was, max_spread, 0, max_time) and are_in_order(before)
 
   spec first = timeline.earliest_partner(before[camera].horizon, max_spread)
-  spec last = timeline.latest_partner(time, max_spread)
-  claim have_chances_outside(after, timeline, max_spread, first, last)
-}
-
-// Likewise for a pause with an end, whose first cut lies between those two times.
-pub proof fn pause_strands_only_neighbors(
-  before: [Track],
-  after: [Track],
-  was: Timeline,
-  timeline: Timeline,
-  max_spread: Int,
-  camera: Int,
-  from: Int,
-  until: Int,
-) {
-  require has_skipped(before, after, camera, until)
-    and timeline.has_paused(was, camera, from, until)
-  require before[camera].horizon <= from
-  require all_have_chances(before, was, max_spread, 0, max_time) and are_in_order(before)
-
-  spec first = timeline.earliest_partner(before[camera].horizon, max_spread)
-  spec last = timeline.latest_partner(until, max_spread)
+  spec last = timeline.latest_partner(end else time, max_spread)
   claim have_chances_outside(after, timeline, max_spread, first, last)
 }
 
