@@ -17,10 +17,9 @@ pub type Lane<Buffer: Any + Owned> {
   accepted: ProofOnly<List<Time>> = proof_only([]),
 }
   claim @min_interval >= 1 and 1 <= @capacity < @ring.slot_count()
-  claim every time in @ring.times { time < @horizon and @accepted.has(time) }
+  claim every time in @ring.times { @accepted.has(time) }
   claim every time in @accepted { time < @horizon }
   claim every time in @accepted { time < @accepted_until }
-  claim @accepted_until == 0 or any time in @accepted { time + 1 == @accepted_until }
   claim @accepted_until == if @accepted.last() is some(time) { time + 1 } else { 0 }
   // Nothing waits for a frame that can't be pushed.
   claim @horizon <= max_time or @horizon == end_of_time
@@ -121,11 +120,27 @@ internal fn Lane.pop(edit self) -> Buffer {
   @ring.pop()
 }
 
-internal fn Lane.pop_newest(edit self) -> Buffer {
+// The time of the frame that it loses if it overflows.
+internal fn Lane.time_to_lose(self) -> Time {
   proved require @ring.size > 0
-  claim @track() == (old @track()).without_newest()
 
-  @ring.pop_newest()
+  match @loses {
+    :oldest => @ring.time(0)
+    :newest => @ring.time(@ring.size - 1)
+  }
+}
+
+internal fn Lane.lose(edit self) -> Buffer {
+  proved require @ring.size > 0
+  claim @track() == match @loses {
+    :oldest => (old @track()).without_oldest(1)
+    :newest => (old @track()).without_newest()
+  }
+
+  match @loses {
+    :oldest => @ring.pop()
+    :newest => @ring.pop_newest()
+  }
 }
 
 // Hands over the frames that were taken before `limit`.

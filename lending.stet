@@ -48,10 +48,9 @@ inline fn FrameSet.fill(
       continue
     }
 
-    Frame { time, buffer, .. } = pop(edit all_lanes, camera)
     member.is_present = true
-    member.time = time
-    if replace(edit member.buffer, buffer) is some(_held) { never }
+    member.time = all_lanes[camera].ring.time(0)
+    if replace(edit member.buffer, all_lanes[camera].pop()) is some(_held) { never }
   }
 }
 
@@ -91,12 +90,4 @@ spec fn FrameSet.choice(self) -> Choice {
     start: @start,
     spread: @spread,
   }
-}
-
-fn pop<Buffer: Any + Owned>(edit all_lanes: [Lane<Buffer>], camera: Size) -> Frame<Buffer> {
-  require camera < all_lanes.size
-  proved require all_lanes[camera].ring.size > 0
-
-  edit lane = all_lanes[camera]
-  Frame { camera, time: lane.ring.time(0), buffer: lane.pop() }
 }

@@ -31,55 +31,32 @@ fn State.make_room(edit self, camera: Size, edit receiver: any Receiver<Buffer>)
 
   @was_rushed = proof_only(true)
   front = @front else never
-  is_in_front = @stretches.is_on(camera, front.start)
-  if is_in_front and front.is_complete {
+  is_front_camera = @stretches.is_on(camera, front.start)
+  sends_set = is_front_camera and front.is_complete
+  changes_front = sends_set or (is_front_camera and @lanes[camera].loses is :oldest)
+  lost_at = @lanes[camera].time_to_lose()
+  if sends_set {
     @emit(front, true, edit receiver)
-  } else if @lanes[camera].loses is :newest or not is_in_front {
-    @overflow_behind_front(camera, edit receiver)
-    return
   } else {
-    receiver.give_back(pop(edit @lanes, camera), :overflow)
-    prove @tracks()[camera] == before[camera].without_oldest(1)
-    proof front_frame_is_oldest(before, @tracks(), @timeline(), front, camera)
+    receiver.give_back(Frame { camera, time: lost_at, buffer: @lanes[camera].lose() }, :overflow)
   }
 
   spec left = @tracks()
-  prove has_lost_oldest(before, left, @timeline())
-  @settle(edit receiver)
-  proof losses_add_up(before, left, @tracks(), @timeline())
-  proof old_frames_cost_no_chance(before, @tracks(), @timeline(), @max_spread, @front)
-}
-
-// Gives back the frame that an overfull ring loses, and any others that had no possible set without
-// it. That frame isn't in the front window, which stays as it is and gains no rival, so there's
-// nothing to settle afterward.
-fn State.overflow_behind_front(edit self, camera: Size, edit receiver: any Receiver<Buffer>) {
-  spec before = old @tracks()
-
-  require camera < @lanes.size
-  proved require @lanes[camera].is_overfull() and @was_rushed
-  proved require @is_settled()
-    and @front is some(front)
-    and if @timeline().is_on(camera, front.start) {
-      before[camera].loses is :newest and not front.is_complete
+  if changes_front {
+    // There's a new front window to settle. No frame beyond it is stranded, since the frames that
+    // are now the oldest are even nearer partners for it.
+    proof if not sends_set {
+      front_frame_is_oldest(before, left, @timeline(), front, camera)
     }
 
-  proved require @have_chances(0, max_time)
-  claim @is_settled()
-    and @have_chances(0, max_time)
-    and has_same_oldest(before, @tracks(), @front?.end else max_time)
-  claim @tracks()[camera].times.size < before[camera].times.size
-  claim if before[camera].loses is :newest {
-    every time in before[camera].without_newest().times { @tracks()[camera].times.has(time) }
+    prove has_lost_oldest(before, left, @timeline())
+    @settle(edit receiver)
+    proof losses_add_up(before, left, @tracks(), @timeline())
+    proof old_frames_cost_no_chance(before, @tracks(), @timeline(), @max_spread, @front)
+  } else {
+    // The front window stays as it is and gains no rival, so there's nothing to settle. But the
+    // lost frame may have been the only partner for others near it.
+    proof loss_strands_only_neighbors(before, left, @timeline(), @max_spread, camera, lost_at)
+    @give_back_unmatched(lost_at, @stretches.latest_partner(lost_at, @max_spread), edit receiver)
   }
-
-  edit lane = @lanes[camera]
-  (time, buffer) = match lane.loses {
-    :oldest => (lane.ring.time(0), lane.pop())
-    :newest => (lane.ring.time(lane.ring.size - 1), lane.pop_newest())
-  }
-
-  receiver.give_back(Frame { camera, time, buffer }, :overflow)
-  proof loss_strands_only_neighbors(before, @tracks(), @timeline(), @max_spread, camera, time)
-  @give_back_unmatched(time, @stretches.latest_partner(time, @max_spread), edit receiver)
 }
