@@ -142,7 +142,7 @@ fn State.set_min_interval(
 ) {
   proved require camera < @lanes.size and min_interval >= 1
   proved require @is_settled() and @have_chances(0, max_time)
-  proved require keep_intervals(@tracks(), @timeline())
+  proved require horizons_follow_intervals(@tracks(), @timeline())
   claim @lanes.size == old @lanes.size and @is_settled() and @have_chances(0, max_time)
   claim @has_set_interval(old self, camera, min_interval) and @forced == old @forced
   claim if min_interval == old @tracks()[camera].min_interval { identical(self, old self) }

@@ -1,5 +1,6 @@
-// Groups the frames of unsynchronized cameras into sets, each with one frame from every camera, and
-// gives back the other buffers as early as it can. It only moves handles, and never sees a pixel.
+// Groups the frames of unsynchronized cameras into sets, each with one frame from every camera
+// that's on, and gives back the other buffers as early as it can. It only moves handles, and never
+// sees a pixel.
 //
 // A set's spread is the time from its first frame to its last. Among the frames that are later than
 // the previous set's, the next set is the earliest one within the allowed spread that doesn't
@@ -31,7 +32,7 @@ import ./tracks {
   arrival_is_after_set, can_forget_before, can_improve, can_switch, dead_frames_cost_no_chance,
   dead_frames_end_no_wait, front_frame_is_oldest, has_chance, has_kept_chances, has_lost_oldest,
   has_same_oldest, have_chances_outside, have_lost_zone, held_count, holds_frame_in, holds_set_in,
-  is_beaten, is_dead, is_first_switch, is_front, is_worth_waiting, keep_intervals,
+  horizons_follow_intervals, is_beaten, is_dead, is_first_switch, is_front, is_worth_waiting,
   loss_strands_only_neighbors, losses_add_up, nothing_waits_at_end, old_frames_cost_no_chance,
   other_frames_keep_chances, recent_frames_have_chances, sets_stay_in_order, switch_is_after_set,
   switch_strands_only_neighbors, were_on,
@@ -136,7 +137,7 @@ pub unique type Matcher<Buffer: Any + Owned> { max_wait: Time, state: State<Buff
   // No camera has more frames held than its capacity.
   claim every track in @state.tracks() { track.times.size <= track.capacity }
   // Each camera's min_interval judges its next frame, unless that's its first or follows a pause.
-  claim keep_intervals(@state.tracks(), @state.timeline())
+  claim horizons_follow_intervals(@state.tracks(), @state.timeline())
   // A time that was too soon stays so, or a set or a buffer might have gone out in error.
   claim every method {
     every camera, was in old @state.tracks() { was.horizon <= @state.tracks()[camera].horizon }

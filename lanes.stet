@@ -10,7 +10,8 @@ pub type Lane<Buffer: Any + Owned> {
   min_interval: Time,
   pub readonly loses: RingEnd,
   pub readonly ring: Ring<Buffer>,
-  // The earliest time that a future frame can have, or end_of_time if there can be none.
+  // The earliest time that a future frame can have, or end_of_time if there can be none. While its
+  // camera is paused, this is the pause's beginning, and the resume moves it to the pause's end.
   pub readonly horizon: FarTime = 0,
   // One past the time of its last accepted frame, or 0 if it has had none.
   pub readonly accepted_until: FarTime = 0,

@@ -40,7 +40,8 @@ inline fn FrameSet.fill(
       }
     }
 
-    // A camera that's off may hold frames, but only from later stretches.
+    // A camera that's off may hold frames, but only from later stretches. Usually there are none,
+    // and testing for that first is only for speed: it saves reading each ring's oldest time.
     edit member = @members[camera]
     if all_lanes[camera].ring.size == 0
         or (has_later_stretch and all_lanes[camera].ring.time(0) > window.end) {

@@ -44,7 +44,12 @@ pub fn change_rate(edit matcher: Matcher<u64>, camera: Size, interval: Time, edi
 }
 
 // These may allocate. They're called here so that this file's proofs cover them too.
-pub fn pause_and_resume(edit matcher: Matcher<u64>, camera: Size, time: Time, edit latest: Latest) {
+pub fn make_each_pause_call(
+  edit matcher: Matcher<u64>,
+  camera: Size,
+  time: Time,
+  edit latest: Latest,
+) {
   require camera < matcher.camera_count()
 
   matcher.pause(camera, edit latest)

@@ -1,4 +1,5 @@
-// The steps that give back stranded frames, which a change has left with no possible set.
+// The steps that give back stranded frames, which a change has left with no possible set. That
+// change can be an arrival, a pause or its end, a new min_interval or an overflow.
 
 part of framesets
 

@@ -19,7 +19,8 @@ pub spec data Track {
   times: List<Int> = [],
   // The times of all its frames, apart from those that went straight back.
   accepted: List<Int> = [],
-  // The earliest time that a future frame can have, or end_of_time if there can be none.
+  // The earliest time that a future frame can have, or end_of_time if there can be none. While its
+  // camera is paused, this is the pause's beginning.
   horizon: Int = 0,
 }
 
@@ -114,7 +115,7 @@ pub spec fn are_past_switches(tracks: [Track], timeline: Timeline) -> Bool {
 
 // A camera's first frame, or its first after a pause, is never too soon. Any other has to keep to
 // the present min_interval.
-pub spec fn keep_intervals(tracks: [Track], timeline: Timeline) -> Bool {
+pub spec fn horizons_follow_intervals(tracks: [Track], timeline: Timeline) -> Bool {
   every camera, track in tracks {
     latest = timeline.latest(camera)
     if track.last_accepted() >= latest.time {
