@@ -30,10 +30,13 @@ fn State.make_room(edit self, camera: Size, edit receiver: any Receiver<Buffer>)
   claim @tracks()[camera].times.size < before[camera].times.size
 
   @was_rushed = proof_only(true)
+  prove before[camera].times.size > 0 and @front is not none
   front = @front else never
   is_front_camera = @stretches.is_on(camera, front.start)
   sends_set = is_front_camera and front.is_complete
   changes_front = sends_set or (is_front_camera and @lanes[camera].loses is :oldest)
+  prove if front.is_complete { holds_set_in(before, @timeline(), oldest, max_time) }
+  prove if holds_set_in(before, @timeline(), oldest, max_time) { front.is_complete }
   lost_at = @lanes[camera].time_to_lose()
   if sends_set {
     @emit(front, true, edit receiver)
@@ -56,7 +59,12 @@ fn State.make_room(edit self, camera: Size, edit receiver: any Receiver<Buffer>)
   } else {
     // The front window stays as it is and gains no rival, so there's nothing to settle. But the
     // lost frame may have been the only partner for others near it.
+    prove has_same_oldest(before, left, front.end)
     proof loss_strands_only_neighbors(before, left, @timeline(), @max_spread, camera, lost_at)
     @give_back_unmatched(lost_at, @stretches.latest_partner(lost_at, @max_spread), edit receiver)
+    prove has_same_oldest(before, @tracks(), @front?.end else max_time)
+    prove if before[camera].loses is :newest {
+      every time in before[camera].without_newest().times { @tracks()[camera].times.has(time) }
+    }
   }
 }
