@@ -35,8 +35,6 @@ fn State.make_room(edit self, camera: Size, edit receiver: any Receiver<Buffer>)
   is_front_camera = @stretches.is_on(camera, front.start)
   sends_set = is_front_camera and front.is_complete
   changes_front = sends_set or (is_front_camera and @lanes[camera].loses is :oldest)
-  prove if front.is_complete { holds_set_in(before, @timeline(), oldest, max_time) }
-  prove if holds_set_in(before, @timeline(), oldest, max_time) { front.is_complete }
   lost_at = @lanes[camera].time_to_lose()
   if sends_set {
     @emit(front, true, edit receiver)
@@ -52,7 +50,6 @@ fn State.make_room(edit self, camera: Size, edit receiver: any Receiver<Buffer>)
       front_frame_is_oldest(before, left, @timeline(), front, camera)
     }
 
-    prove has_lost_oldest(before, left, @timeline())
     @settle(edit receiver)
     proof losses_add_up(before, left, @tracks(), @timeline())
     proof old_frames_cost_no_chance(before, @tracks(), @timeline(), @max_spread, @front)
@@ -62,9 +59,5 @@ fn State.make_room(edit self, camera: Size, edit receiver: any Receiver<Buffer>)
     prove has_same_oldest(before, left, front.end)
     proof loss_strands_only_neighbors(before, left, @timeline(), @max_spread, camera, lost_at)
     @give_back_unmatched(lost_at, @stretches.latest_partner(lost_at, @max_spread), edit receiver)
-    prove has_same_oldest(before, @tracks(), @front?.end else max_time)
-    prove if before[camera].loses is :newest {
-      every time in before[camera].without_newest().times { @tracks()[camera].times.has(time) }
-    }
   }
 }

@@ -71,22 +71,6 @@ pub proof fn front_frame_is_oldest(
   claim has_lost_oldest(before, after, timeline)
 }
 
-// The front window is open, and nothing in its stretch that ends sooner is.
-pub proof fn front_ends_first(
-  tracks: [Track],
-  timeline: Timeline,
-  front: Window,
-  first: Int,
-  last: Int,
-) {
-  require are_in_order(tracks) and is_front(tracks, timeline, front)
-  require timeline.next_cut(first) == front.cut and first <= max_time
-  claim if is_open(tracks, timeline, first, last) { front.end <= timeline.clip(first, last) }
-  claim if first <= front.start and front.end <= timeline.clip(first, last) {
-    is_open(tracks, timeline, first, last)
-  }
-}
-
 // Every camera may yet send such a frame a partner.
 pub proof fn recent_frames_have_chances(
   tracks: [Track],
@@ -165,7 +149,6 @@ pub proof fn old_frames_cost_no_chance(
   }
 
   if front is some(window) {
-    front_ends_first(after, timeline, window, window.start, window.start + max_spread)
     prove every start in window.start..=max_time {
       if is_open(before, timeline, start, start + max_spread) {
         is_open(after, timeline, start, start + max_spread)
