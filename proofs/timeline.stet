@@ -1,4 +1,5 @@
-// All that other proofs need to know of a timeline, so that they needn't look at its switches.
+// Facts about a timeline, so that other proofs seldom have to look at its switches. The prover
+// applies those with an `about` line by itself, so they're needed even where nothing calls them.
 
 part of timeline
 
@@ -72,14 +73,6 @@ pub proof fn switch_is_latest(
   claim if after.has_switched(before, camera, cut) {
     switch = Switch { camera, time: cut, is_on: before.is_paused(camera) }
     after.latest(other) == if other == camera { switch } else { before.latest(other) }
-  }
-}
-
-pub proof fn switch_makes_cut(before: Timeline, after: Timeline, camera: Int, cut: Int, time: Int) {
-  about after.has_switched(before, camera, cut), after.next_cut(time)
-  claim if after.has_switched(before, camera, cut) {
-    after.next_cut(time)
-      == if time < cut < before.next_cut(time) { cut } else { before.next_cut(time) }
   }
 }
 
